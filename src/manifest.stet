@@ -1,0 +1,54 @@
+// Reads an image's folder: image.json, and the file that each of its sections names.
+import io
+import json { Json }
+import ./chip { Block, BlockCount, Chip }
+
+pub type Name = Text where is_name(it), "must be 1 to 32 letters, digits, '_', '-' or '.'"
+pub type Copies = Int where 1 <= it <= 255
+pub type Spares = Int where 0 <= it <= chip.max_blocks
+
+pub fn is_name(text: Str) -> Bool {
+  1 <= text.size <= 32
+    and text.bytes.all(c => c.is_letter() or c.is_digit() or c is '_' | '-' | '.')
+}
+
+// What image.json says about one section.
+pub data Rules is Json {
+  name: Name,
+  file: Text,
+  copies: Copies = 1,
+  starts: List<Block> = [],  // the first block of each copy, for as many copies as have a fixed one
+  unbroken: Bool = false,
+  spares: Spares = 0,  // for each copy
+}
+
+data Listing is Json { chip: Chip, sections: List<Rules> }
+
+pub data Section { rules: Rules, content: List<u8> }
+pub data Manifest { chip: Chip, sections: List<Section> }
+
+// A mistake in the image, which the operator has to mend.
+pub data InvalidImage { reason: LogLine }
+
+pub InvalidImage is Shown {
+  fn text(self) -> LogLine { @reason }
+}
+
+pub fn load(folder: Path) -> Manifest {
+  text = io.read("{folder}/image.json") catch e { fail InvalidImage { reason: "{e}" } }
+  listing = json.decode_strict<Listing>(text) catch e {
+    fail InvalidImage { reason: "image.json: {e}" }
+  }
+
+  var sections = List<Section>()
+  for rules in listing.sections {
+    path = folder.inside(rules.file) else fail InvalidImage {
+      reason: "the file of section {rules.name} isn't in the image's folder",
+    }
+
+    content = io.read(path) catch e { fail InvalidImage { reason: "{e}" } }
+    sections.push(Section { rules, content })
+  }
+
+  Manifest { chip: listing.chip, sections }
+}
