@@ -3,6 +3,7 @@ import json { Json }
 
 pub const max_blocks = 16_384
 pub const max_page_size = 16_384
+pub const erased_byte: u8 = 0xff
 
 pub type Block = Int where 0 <= it < max_blocks
 pub type BlockCount = Int where 1 <= it <= max_blocks

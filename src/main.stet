@@ -7,6 +7,7 @@ import net
 import tasks
 import server/config
 import server/listener
+import ./image { Image }
 import ./manifest
 import ./talk
 
@@ -18,13 +19,13 @@ data Options is cli.Cli {
 // The exit code is 2 for a bad option or image, and 1 for any other failure.
 fn main() {
   Options { listen: address, image: folder } = cli.read<Options>("flasher")
-  image = manifest.load(folder.path()) catch e { fail config.exit_error(2, e.reason) }
+  firmware = Image(manifest.load(folder.path())) catch e { fail config.exit_error(2, e.reason) }
   has_listened = listener.serve(
     address.host,
     address.port,
     talk.options,
     port => Console.line("listening on {address.line_with_port(port)}"),
-    connection => talk.handle_connection(edit connection, image),
+    connection => talk.handle_connection(edit connection, firmware),
     talk.send_goodbye,
   )
   if not has_listened { tasks.quit(1) }

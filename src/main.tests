@@ -67,6 +67,7 @@ test "a mistake in the image stops the server from starting" with scenarios {
     ("\"spares\"", "\"spare\"", "spare"),
     ("\"copies\": 2", "\"copies\": 0", "sections[0].copies"),
     ("\"app\"", "\"my app\"", "sections[1].name"),
+    ("[0]", "[12]", "past the end of the chip"),
     ("app.bin", "missing.bin", "missing.bin"),
     ("app.bin", "../app.bin", "isn't in the image's folder"),
   )

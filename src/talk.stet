@@ -2,7 +2,7 @@
 import net
 import tasks
 import server/listener
-import ./manifest { Manifest }
+import ./image { Image }
 import ./protocol { Violation }
 
 pub const options: listener.Options = listener.Options {
@@ -10,17 +10,17 @@ pub const options: listener.Options = listener.Options {
   shutdown_timeout: 4s,
 }
 
-pub fn handle_connection(edit connection: listener.Connection, image: Manifest) {
-  serve_board(edit connection, image) catch Violation(violation) {
+pub fn handle_connection(edit connection: listener.Connection, firmware: Image) {
+  serve_board(edit connection, firmware) catch Violation(violation) {
     connection.send("ERROR {violation.reason}\n")
   }
 }
 
-fn serve_board(edit connection: listener.Connection, image: Manifest) {
+fn serve_board(edit connection: listener.Connection, firmware: Image) {
   connection.mark_idle()  // A shutdown doesn't wait for a board that hasn't begun.
   hello = protocol.read_hello(connection.read_line(protocol.max_line_size))
-  if hello.chip != image.chip {
-    return connection.send("REJECTED wrong-chip the image is for {image.chip.describe()}\n")
+  if hello.chip != firmware.chip {
+    return connection.send("REJECTED wrong-chip the image is for {firmware.chip.describe()}\n")
   }
 
   connection.send("DONE\n")

@@ -1,0 +1,130 @@
+// An image that's ready to be laid out: each copy of each section is a piece, cut into blocks and
+// pages.
+import crc
+import ./chip { Chip }
+import ./layout { Layout, Need }
+import ./manifest { InvalidImage, Manifest, Name, Section }
+import ./packing
+import ./planner { Misfit }
+
+// The pages of one block. The last block of a piece may have fewer than would fit.
+pub type Pages = Frozen<List<List<u8>>>
+
+pub data Piece {
+  name: Name,
+  copy_number: u8,  // from 1
+  size: Size,       // in bytes
+  checksum: u32,
+  need: Need,
+  blocks: List<Pages>,
+}
+
+pub type Image { pub readonly chip: Chip, pub readonly pieces: List<Piece> }
+
+// One place among the runs is kept for the layout table.
+const max_movable_runs = packing.max_runs - 1
+
+// Fails unless the image fits a chip that has no bad blocks.
+pub fn Image.new(manifest: Manifest) -> Image fails InvalidImage {
+  if manifest.sections.is_empty() { fail InvalidImage { reason: "the image has no sections" } }
+  var pieces = List<Piece>()
+  for section in manifest.sections {
+    name = section.rules.name
+    if pieces.any(piece => piece.name == name) {
+      fail InvalidImage { reason: "two sections are named {name}" }
+    }
+
+    pieces.append(copies_of(section, manifest.chip))
+  }
+
+  if pieces.count(piece => planner.is_movable_run(piece.need)) > max_movable_runs {
+    fail InvalidImage {
+      reason: "more than {max_movable_runs} copies are unbroken and have no fixed start",
+    }
+  }
+
+  image = Image { chip: manifest.chip, pieces }
+  _ = image.lay_out(List.filled(image.chip.blocks, false)) catch misfit {
+    fail InvalidImage { reason: "the image doesn't fit a perfect chip: {image.explain(misfit)}" }
+  }
+
+  image
+}
+
+fn copies_of(section: Section, shape: Chip) -> List<Piece> fails InvalidImage {
+  rules = section.rules
+  content = shape.blocks_for(section.content.size)
+  if content == 0 {
+    fail InvalidImage { reason: "section {rules.name} is empty" }
+  }
+
+  if content > shape.blocks {
+    fail InvalidImage { reason: "section {rules.name} is larger than the chip" }
+  }
+
+  if rules.starts.size > rules.copies {
+    fail InvalidImage { reason: "section {rules.name} has more starts than copies" }
+  }
+
+  blocks = cut(section.content, shape)
+  checksum = crc.crc32(0, section.content)
+  List.filled_by(rules.copies, at => Piece {
+    name: rules.name,
+    copy_number: u8(at + 1),
+    size: section.content.size,
+    checksum,
+    need: Need {
+      content,
+      spares: rules.spares,
+      start: rules.starts.get(at),
+      is_unbroken: rules.unbroken,
+    },
+    blocks,
+  })
+}
+
+// Cuts bytes into blocks of whole pages. The last page is filled up as erased flash is.
+fn cut(bytes: [u8], shape: Chip) -> List<Pages> {
+  bytes.chunks(shape.pages_per_block * shape.page_size).map(block => {
+    Frozen.of(block.chunks(shape.page_size).map(part => {
+      var page = copy part
+      page.grow_to(shape.page_size, chip.erased_byte)
+      page
+    }))
+  })
+}
+
+fn Image.needs(self) -> List<Need> { @pieces.map(piece => piece.need) }
+
+pub fn Image.lay_out(self, is_bad: [Bool]) -> Layout fails Misfit {
+  planner.lay_out(@needs(), is_bad)
+}
+
+pub fn Image.explain(self, misfit: Misfit) -> Text {
+  match misfit {
+    :too_few_blocks(needed, good) => "the image needs {needed} good blocks, and the chip has {good}"
+    :fixed_block(piece, block, obstacle) => {
+      why = match obstacle {
+        :bad => "is bad"
+        :taken => "another fixed section needs too"
+        :missing => "is past the end of the chip"
+      }
+
+      "{@title(piece)} needs block {block}, which {why}"
+    }
+    :no_run(piece, longest) => {
+      length = @needs()[piece].size()
+      "{@title(piece)} needs {length} blocks in a row, and the longest free run has {longest}"
+    }
+    :crowded_runs(pieces) => {
+      titles = pieces.map(piece => @title(piece)).join(", ")
+      "the free runs can't hold all of these unbroken: {titles}"
+    }
+  }
+}
+
+fn Image.title(self, at: Size) -> Text {
+  piece = @pieces[at]
+  has_twin = @pieces.count(other => other.name == piece.name) > 1
+  if has_twin { "{piece.name} copy {piece.copy_number}" } else { piece.name }
+}
