@@ -1,8 +1,9 @@
 // An image that's ready to be laid out: each copy of each section is a piece, cut into blocks and
-// pages.
+// pages. The layout table is laid out as one more piece, after the others.
 import crc
 import ./chip { Chip }
 import ./layout { Layout, Need }
+import ./layout_table
 import ./manifest { InvalidImage, Manifest, Name, Section }
 import ./packing
 import ./planner { Misfit }
@@ -41,6 +42,10 @@ pub fn Image.new(manifest: Manifest) -> Image fails InvalidImage {
     fail InvalidImage {
       reason: "more than {max_movable_runs} copies are unbroken and have no fixed start",
     }
+  }
+
+  if manifest.chip.blocks_for(layout_table.size(pieces)) > manifest.chip.blocks {
+    fail InvalidImage { reason: "the layout table is larger than the chip" }
   }
 
   image = Image { chip: manifest.chip, pieces }
@@ -94,7 +99,17 @@ fn cut(bytes: [u8], shape: Chip) -> List<Pages> {
   })
 }
 
-fn Image.needs(self) -> List<Need> { @pieces.map(piece => piece.need) }
+// The table is unbroken, since a board is only told where it begins.
+fn Image.needs(self) -> List<Need> {
+  table_need = Need { content: @chip.blocks_for(layout_table.size(@pieces)), is_unbroken: true }
+  @pieces.map(piece => piece.need) + [table_need]
+}
+
+// Returns what belongs in each piece's blocks under this layout, apart from its spares.
+pub fn Image.contents(self, placed: Layout) -> List<List<Pages>> {
+  encoded = layout_table.encode(@pieces, placed.places[..@pieces.size])
+  @pieces.map(piece => piece.blocks) + [cut(encoded, @chip)]
+}
 
 pub fn Image.lay_out(self, is_bad: [Bool]) -> Layout fails Misfit {
   planner.lay_out(@needs(), is_bad)
@@ -124,6 +139,7 @@ pub fn Image.explain(self, misfit: Misfit) -> Text {
 }
 
 fn Image.title(self, at: Size) -> Text {
+  if at == @pieces.size { return "the layout table" }
   piece = @pieces[at]
   has_twin = @pieces.count(other => other.name == piece.name) > 1
   if has_twin { "{piece.name} copy {piece.copy_number}" } else { piece.name }

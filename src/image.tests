@@ -32,6 +32,23 @@ test "bytes are cut into blocks, and the last page is filled up" {
   expect blocks.map(pages => copy pages.value) == [[[1, 2], [3, 4]], [[5, 255]]]
 }
 
+test "the table is a last piece, and says where the others are" {
+  image = image_of(sample_sections())
+  placed = image.lay_out(List.filled(16, false))
+  expect placed.places == [[0], [5], [1, 2, 3, 4], [6, 7, 8], [9]]
+
+  contents = image.contents(placed)
+  expect contents.map(blocks => blocks.size) == [1, 1, 3, 2, 1]
+  expect contents[4][0].value.join([])
+    .starts_with(layout_table.encode(image.pieces, placed.places[..4]))
+}
+
+test "a table of several blocks needs a run of its own" {
+  many = [section(Rules { ..rules("a"), copies: 6 }, 1)]
+  expect explanation(many, [1, 3, 5, 7, 9, 11, 13, 15])
+    == "the layout table needs 2 blocks in a row, and the longest free run has 1"
+}
+
 test "an image that no board could take is refused" {
   a = rules("a")
   expect refusal([]) == "the image has no sections"
@@ -42,6 +59,8 @@ test "an image that no board could take is refused" {
     == "section a has more starts than copies"
   expect refusal([section(Rules { ..a, copies: 2, starts: [3, 3] }, 1)])
     .contains("a copy 2 needs block 3, which another fixed section needs too")
+  expect refusal([section(Rules { ..a, spares: 2000 }, 1)])
+    == "the layout table is larger than the chip"
   expect refusal([section(Rules { ..a, starts: [16] }, 1)])
     .contains("a needs block 16, which is past the end of the chip")
 }
@@ -60,7 +79,7 @@ test "a misfit is explained in the image's own names" {
   expect explanation(sample, [4, 8, 12])
     == "kernel needs 4 blocks in a row, and the longest free run has 3"
   expect explanation(sample, [8, 9, 10, 11, 12, 13, 14, 15])
-    == "the image needs 9 good blocks, and the chip has 8"
+    == "the image needs 10 good blocks, and the chip has 8"
 
   twins = [section(Rules { ..rules("a"), copies: 2, unbroken: true }, 640)]
   expect explanation(twins, [6, 11])
