@@ -1,0 +1,119 @@
+// A simulated board, for the demo and the tests. It's written from PROTOCOL.md and uses none of the
+// server's code, so that a mistake there isn't repeated here.
+import codec
+import crc
+import cursor
+
+pub data Board {
+  serial: Text = "demo",
+  blocks: Int,
+  pages_per_block: Int,
+  page_size: Int,
+  bad: List<Int> = [],
+  flash: Map<(Int, Int), List<u8>> = Map(),  // by block and page, without the erased pages
+  table_block: Int? = none,
+}
+
+// An entry of the layout table, with the bytes that the board found by following it.
+pub data Entry {
+  name: Text,
+  copy_number: Int,
+  blocks: List<Int>,
+  spares: List<Int>,
+  bytes: List<u8>,
+}
+
+pub type BootError = no_table | damaged_table | damaged_section(Text)
+
+pub fn Board.greeting(self) -> Text {
+  hello = "HELLO {@serial} {@blocks} {@pages_per_block} {@page_size}"
+  "{hello}\nBAD{@bad.map(block => " {block}").join("")}\n"
+}
+
+// Carries out a command and returns the reply, or none if the line ends the session.
+pub fn Board.answer(edit self, line: Str) -> Text? {
+  match line.words().list() {
+    ["WITHDRAW"] => @table_block = none
+    ["COMMIT", block] => @table_block = number(block)
+    ["ERASE", block] => @erase(number(block))
+    ["READ", block, page] => return @read_back(number(block), number(page))
+    ["WRITE", block, page, hex] => {
+      @program(number(block), number(page), codec.from_hex(hex) else panic("a page isn't hex"))
+      return @read_back(number(block), number(page))
+    }
+    else => return none
+  }
+
+  "OK"
+}
+
+fn number(word: Str) -> Int { word.to_int() else panic("a block or a page isn't a number") }
+
+pub fn Board.page(self, block: Int, page: Int) -> List<u8> {
+  require 0 <= block < @blocks, 0 <= page < @pages_per_block
+
+  if @flash.get((block, page)) is some(bytes) { copy bytes } else { List.filled(@page_size, 0xff) }
+}
+
+fn Board.read_back(self, block: Int, page: Int) -> Text { "DATA {codec.hex(@page(block, page))}" }
+
+fn Board.erase(edit self, block: Int) {
+  for page in 0..@pages_per_block { _ = @flash.swap_remove((block, page)) }
+}
+
+// As in real flash, a write can only clear bits.
+fn Board.program(edit self, block: Int, page: Int, bytes: [u8]) {
+  require bytes.size == @page_size
+
+  var cells = @page(block, page)
+  for at, byte in bytes { cells[at] &= byte }
+  @flash[(block, page)] = cells
+}
+
+fn Board.read_bytes(self, blocks: [Int], size: Int) -> List<u8> {
+  var bytes = List<u8>()
+  for block in blocks {
+    for page in 0..@pages_per_block {
+      if bytes.size < size { bytes.append(@page(block, page)) }
+    }
+  }
+
+  bytes.truncate(size)
+  bytes
+}
+
+// Follows the committed table to every copy of every section, and checks their checksums.
+pub fn Board.boot(self) -> List<Entry> fails BootError {
+  first = @table_block else fail :no_table
+  from_first = List.filled_by(@blocks - first, at => first + at)
+  size = Int(@read_bytes(from_first, 8).be32(4) else fail :damaged_table)
+  bytes = @read_bytes(from_first, size)
+  if not bytes.starts_with("FLT1") or not 14 <= size <= bytes.size { fail :damaged_table }
+  if bytes.be32(size - 4) != crc.crc32(0, bytes[..size - 4]) { fail :damaged_table }
+
+  var fields = cursor.new(bytes[8..size - 4]), entries = List<Entry>()
+  {
+    for _ in 0..fields.be16() { entries.push(@follow_entry(edit fields)) }
+  } catch cursor.Error(_) {
+    fail BootError.damaged_table
+  }
+
+  entries
+}
+
+fn Board.follow_entry(self, edit fields: cursor.Cursor) -> Entry {
+  name_size = fields.u8()
+  name = fields.bytes(name_size).utf8_lossy()
+  copy_number = Int(fields.u8())
+  size = Int(fields.be64())
+  checksum = fields.be32()
+  block_count = fields.be16()
+  spare_count = fields.be16()
+
+  var blocks = List<Int>(), spares = List<Int>()
+  for _ in 0..block_count { blocks.push(fields.be16()) }
+  for _ in 0..spare_count { spares.push(fields.be16()) }
+  bytes = @read_bytes(blocks, size)
+  if crc.crc32(0, bytes) != checksum { fail BootError.damaged_section(name) }
+  Entry { name, copy_number, blocks, spares, bytes }
+}
