@@ -1,4 +1,40 @@
 # The protocol
+A board connects over TCP, and the two sides exchange lines of text. A line ends with LF or CR LF, and has at most 128 KiB. Numbers are decimal, blocks and pages count from 0, and a page's bytes are in hex.
+
+## The greeting
+The board begins with these lines, without waiting for a reply.
+
+    HELLO serial blocks pages-per-block page-size
+    BAD block…
+
+The serial is 1 to 32 letters, digits, `_`, `-` or `.`, and is only used in the server's log. `BAD` lists the blocks that the chip's maker marked as bad, and may be empty.
+
+## Commands
+The server then sends one command at a time, and waits up to a minute for each reply.
+
+| Command | What the board does | Reply |
+|-|-|-|
+| `WITHDRAW` | Forgets its committed table, if it has one, so that it won't boot | `OK` |
+| `ERASE block` | Sets every byte of the block to ff | `OK` |
+| `WRITE block page bytes` | Programs the page, and then reads it back from the flash | `DATA bytes` |
+| `COMMIT block` | Records, in one step, that its layout table begins at this block | `OK` |
+
+## The last line
+The server sends one of these, and closes the connection.
+
+| Line | Meaning |
+|-|-|
+| `DONE` | The board is bootable |
+| `REJECTED code explanation` | The image can't go on this board |
+| `ERROR explanation` | The board broke the protocol, or the server is full. It says nothing about the chip |
+
+| Code | Why |
+|-|-|
+| `wrong-chip` | The image is for a chip of another shape |
+| `too-few-blocks` | The sections, their spares and the table need more good blocks than there are |
+| `fixed-block` | A block is bad that a section with a fixed start has to have |
+| `no-run` | No run of free blocks is long enough for an unbroken section, or for the table |
+| `crowded-runs` | Each unbroken section would fit, but not all of them together |
 
 ## The layout table
 Numbers are unsigned and big-endian, and checksums are the CRC-32 of zip and Ethernet. The table begins at the first page of its block, and if it's longer than a block it goes on in the next ones.

@@ -23,7 +23,7 @@ fn main() {
   has_listened = listener.serve(
     address.host,
     address.port,
-    talk.options,
+    talk.options(firmware.chip),
     port => Console.line("listening on {address.line_with_port(port)}"),
     connection => talk.handle_connection(edit connection, firmware),
     talk.send_goodbye,

@@ -1,5 +1,7 @@
 // These tests run the real main on a simulated network, disk and clock.
+import tasks
 import server/scenarios { checkpoint, run_command, send_sigterm, write_bytes }
+import ../demo/board { Board }
 
 const listing = """
   \{
@@ -29,6 +31,24 @@ fn send(connection: Str, text: Str) -> Text {
   write_bytes(connection, text, 1s).bytes().utf8_lossy()
 }
 
+fn board_with(bad: [Int]) -> Board {
+  Board { blocks: 12, pages_per_block: 2, page_size: 64, bad: copy bad }
+}
+
+// Plays the board's part, and returns each line that the server sent, without the pages' bytes.
+fn connect(connection: Str, edit target: Board) -> List<Text> {
+  var lines = List<Text>(), reply = target.greeting()
+  loop {
+    line = send(connection, reply)
+    lines.push(if line.starts_with("WRITE") { line.cut_last(' ').0 } else { line.trim() })
+    reply = "{target.answer(line) else return lines}\n"
+  }
+}
+
+fn expect_boots(target: Board) {
+  expect target.boot().map(entry => entry.bytes) == [boot, boot, app]
+}
+
 // Expects that the server won't start with this image.json, and that it says `reason`.
 fn expect_refused(broken: Str, reason: Str) {
   files: List<(Str, [u8])> = [
@@ -40,6 +60,63 @@ fn expect_refused(broken: Str, reason: Str) {
     outcome = run_command("--listen 127.0.0.1:8090 --image image")
     expect outcome.exit_code == 2
     expect outcome.stderr.contains(reason)
+  })
+}
+
+test "a board is flashed around its bad blocks, and the table goes last" with scenarios {
+  with_server(() => {
+    var target = board_with([1, 3])
+    expect connect("a", edit target) == [
+      "WITHDRAW",
+      "ERASE 0", "WRITE 0 0", "WRITE 0 1",
+      "ERASE 2", "WRITE 2 0", "WRITE 2 1",
+      "ERASE 4", "WRITE 4 0", "WRITE 4 1",
+      "ERASE 5", "WRITE 5 0", "WRITE 5 1",
+      "ERASE 6",
+      "ERASE 7", "WRITE 7 0", "WRITE 7 1",
+      "COMMIT 7",
+      "DONE",
+    ]
+    expect_boots(target)
+  })
+}
+
+test "boards that connect at once each get their own layout" with scenarios {
+  with_server(() => {
+    var boards: List<Board> = [board_with([]), board_with([1]), board_with([2, 3])]
+    simulate(only: [], () => {
+      tasks.each(edit boards, (i, target) => { _ = connect("board-{i}", edit target) })
+    })
+
+    for target in boards { expect_boots(target) }
+    expect boards.map(target => target.boot()[2].blocks) == [[1, 2], [2, 3], [4, 5]]
+  })
+}
+
+test "a board that the image doesn't fit is told why, and is left as it was" with scenarios {
+  (bad, verdict) = each(
+    ("0", "fixed-block boot copy 1 needs block 0, which is bad"),
+    ("3 6 9", "no-run app needs 3 blocks in a row, and the longest free run has 2"),
+    ("1 2 3 4 5 6 7 7", "too-few-blocks the image needs 6 good blocks, and the chip has 5"),
+  )
+  with_server(() => {
+    expect send("a", "{hello}BAD {bad}\n") == "REJECTED {verdict}\n"
+  })
+}
+
+test "a line that the protocol doesn't allow ends the download" with scenarios {
+  (lines, error) = each(
+    ("OK\n", "expected BAD and a list of blocks"),
+    ("BAD 12\n", "a block is a number from 0 to 11"),
+    ("BAD -1\n", "a block is a number from 0 to 11"),
+    ("BAD\nYES\n", "expected OK or DATA page"),
+    ("BAD\nDATA ff\n", "a page is 64 bytes in hex"),
+    ("BAD\nOK\nOK\nOK\n", "that isn't a reply to the last command"),
+  )
+  with_server(() => {
+    reply = write_bytes("a", hello + lines, 1s)
+    expect reply.bytes().ends_with("ERROR {error}\n")
+    expect reply.is_closed()
   })
 }
 

@@ -1,13 +1,19 @@
 // The lines that a board and the server exchange. PROTOCOL.md describes them.
-import ./chip { BlockCount, Chip, PageCount, PageSize }
+import codec
+import ./chip { Block, BlockCount, Chip, PageCount, PageSize }
+import ./download { Command, Reply }
 import ./manifest { Name }
+import ./planner { Misfit }
 
-pub const max_line_size = 256
+// This is room for a list of every block, and for the largest page.
+pub const max_line_size = 128 << 10
 
 pub data Hello { serial: Name, chip: Chip }
 
 // The board said something that the protocol doesn't allow.
 pub data Violation { reason: Text }
+
+// ## From the board
 
 fn parse_hello(line: [u8]) -> Hello? {
   ["HELLO", serial, blocks, pages, page_size] =
@@ -25,4 +31,48 @@ fn parse_hello(line: [u8]) -> Hello? {
 pub fn read_hello(line: [u8]) -> Hello {
   parse_hello(line)
     else fail Violation { reason: "expected HELLO serial blocks pages-per-block page-size" }
+}
+
+fn read_block(word: [u8], shape: Chip) -> Block {
+  if word.parse_digits(10) is some(block) and block < shape.blocks { return Block(block) }
+  fail Violation { reason: "a block is a number from 0 to {shape.blocks - 1}" }
+}
+
+// Reads a line such as `BAD 3 17`.
+pub fn read_blocks(keyword: Str, line: [u8], shape: Chip) -> List<Block> {
+  words = line.words().list()
+  if words.is_empty() or words[0] != keyword.bytes {
+    fail Violation { reason: "expected {keyword} and a list of blocks" }
+  }
+
+  words[1..].map(word => read_block(word, shape))
+}
+
+pub fn read_reply(line: [u8], shape: Chip) -> Reply {
+  match line.words().list() {
+    ["OK"] => :ok
+    ["DATA", hex] => {
+      if codec.from_hex(hex) is some(page) and page.size == shape.page_size { return :data(page) }
+      fail Violation { reason: "a page is {shape.page_size} bytes in hex" }
+    }
+    else => fail Violation { reason: "expected OK or DATA page" }
+  }
+}
+
+// ## To the board
+
+pub fn command_line(command: Command) -> Text {
+  match command {
+    :withdraw => "WITHDRAW\n"
+    :erase(block) => "ERASE {block}\n"
+    :write(block, page, bytes) => "WRITE {block} {page} {codec.hex(bytes)}\n"
+    :commit(block) => "COMMIT {block}\n"
+  }
+}
+
+pub table misfit_code(misfit: Misfit) -> Str {
+  :too_few_blocks(_, _) => "too-few-blocks"
+  :fixed_block(_, _, _) => "fixed-block"
+  :no_run(_, _)         => "no-run"
+  :crowded_runs(_)      => "crowded-runs"
 }

@@ -1,29 +1,69 @@
-// Handles one board's connection.
+// Handles one board's connection. Boards share nothing but the image, which never changes.
 import net
 import tasks
-import server/listener
+import server/listener { Connection }
+import ./chip { Chip }
+import ./download { Download, WrongReply }
 import ./image { Image }
-import ./protocol { Violation }
+import ./planner { Misfit }
+import ./protocol { Violation, max_line_size }
 
-pub const options: listener.Options = listener.Options {
-  files_per_connection: 0,
-  shutdown_timeout: 4s,
+pub fn options(shape: Chip) -> listener.Options {
+  listener.Options {
+    files_per_connection: 0,
+    memory_per_connection: 2 * max_line_size + 128 * shape.blocks,
+    shutdown_timeout: 4s,
+    limits: tasks.Limits { cpu: :per_slice(10s), memory: 64 << 20 },
+  }
 }
 
-pub fn handle_connection(edit connection: listener.Connection, firmware: Image) {
+type Outcome = bootable | rejected(code: Text, explanation: Text)
+
+pub fn handle_connection(edit connection: Connection, firmware: Image) {
   serve_board(edit connection, firmware) catch Violation(violation) {
     connection.send("ERROR {violation.reason}\n")
   }
 }
 
-fn serve_board(edit connection: listener.Connection, firmware: Image) {
+fn serve_board(edit connection: Connection, firmware: Image) {
   connection.mark_idle()  // A shutdown doesn't wait for a board that hasn't begun.
-  hello = protocol.read_hello(connection.read_line(protocol.max_line_size))
-  if hello.chip != firmware.chip {
-    return connection.send("REJECTED wrong-chip the image is for {firmware.chip.describe()}\n")
+  hello = protocol.read_hello(connection.read_line(max_line_size))
+  outcome = flash(edit connection, firmware, hello.chip) catch Misfit(misfit) {
+    Outcome.rejected(protocol.misfit_code(misfit), firmware.explain(misfit))
   }
 
-  connection.send("DONE\n")
+  match outcome {
+    :bootable => {
+      Log.line("board {hello.serial} is bootable")
+      connection.send("DONE\n")
+    }
+    :rejected(code, explanation) => {
+      Log.line("board {hello.serial} is rejected: {explanation}")
+      connection.send("REJECTED {code} {explanation}\n")
+    }
+  }
+}
+
+fn flash(edit connection: Connection, firmware: Image, shape: Chip) -> Outcome {
+  if shape != firmware.chip {
+    return :rejected("wrong-chip", "the image is for {firmware.chip.describe()}")
+  }
+
+  var is_bad = List.filled(shape.blocks, false)
+  for block in protocol.read_blocks("BAD", connection.read_line(max_line_size), shape) {
+    is_bad[block] = true
+  }
+
+  var progress = Download(firmware, firmware.lay_out(is_bad))
+  while progress.command is some(command) {
+    connection.send(protocol.command_line(command))
+    reply = protocol.read_reply(connection.read_line(max_line_size), shape)
+    progress.answer(reply) catch WrongReply(_) {
+      fail Violation { reason: "that isn't a reply to the last command" }
+    }
+  }
+
+  :bootable
 }
 
 // The listener calls this whenever a connection ends, unless handle_connection returned normally.
