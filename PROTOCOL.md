@@ -15,6 +15,7 @@ The server then sends one command at a time, and waits up to a minute for each r
 | Command | What the board does | Reply |
 |-|-|-|
 | `WITHDRAW` | Forgets its committed table, if it has one, so that it won't boot | `OK` |
+| `READ block page` | Reads the page, whatever it holds | `DATA bytes` |
 | `ERASE block` | Sets every byte of the block to ff | `OK` |
 | `WRITE block page bytes` | Programs the page, and then reads it back from the flash | `DATA bytes` |
 | `COMMIT block` | Records, in one step, that its layout table begins at this block | `OK` |

@@ -7,6 +7,7 @@ import ./layout { Layout }
 
 pub type Command =
   | withdraw  // The board mustn't boot from an older table while its content is overwritten.
+  | read(Block, page: Size)
   | erase(Block)
   | write(Block, page: Size, bytes: List<u8>)
   | commit(Block)
@@ -45,6 +46,10 @@ pub fn Download.answer(edit self, reply: Reply) fails WrongReply {
   sent = @command else fail WrongReply {}
   match (sent, reply) {
     (:withdraw, :ok) => @advance()
+    (:read(_, _), :data(bytes)) => {
+      @jobs[@piece][@at].record_read(bytes)
+      @advance()
+    }
     (:erase(_), :ok) => {
       @jobs[@piece][@at].record_erase()
       @advance()
@@ -77,6 +82,7 @@ fn Download.advance(edit self) {
 
 fn command_for(current: Job) -> Command {
   match current.next_step() {
+    :read(page) => :read(current.block, page)
     :erase => :erase(current.block)
     :write(page, bytes) => :write(current.block, page, bytes)
   }

@@ -1,6 +1,6 @@
 // These tests run the real main on a simulated network, disk and clock.
 import tasks
-import server/scenarios { checkpoint, run_command, send_sigterm, write_bytes }
+import server/scenarios { checkpoint, close, run_command, send_sigterm, write_bytes }
 import ../demo/board { Board }
 
 const listing = """
@@ -36,13 +36,17 @@ fn board_with(bad: [Int]) -> Board {
 }
 
 // Plays the board's part, and returns each line that the server sent, without the pages' bytes.
-fn connect(connection: Str, edit target: Board) -> List<Text> {
+// If the server has more than `max_lines` to send, the connection drops before the last reply.
+fn connect(connection: Str, edit target: Board, max_lines: Int = 200) -> List<Text> {
   var lines = List<Text>(), reply = target.greeting()
-  loop {
+  while lines.size < max_lines {
     line = send(connection, reply)
     lines.push(if line.starts_with("WRITE") { line.cut_last(' ').0 } else { line.trim() })
-    reply = "{target.answer(line) else return lines}\n"
+    reply = "{target.answer(line) else break}\n"
   }
+
+  close(connection)
+  lines
 }
 
 fn expect_boots(target: Board) {
@@ -68,15 +72,37 @@ test "a board is flashed around its bad blocks, and the table goes last" with sc
     var target = board_with([1, 3])
     expect connect("a", edit target) == [
       "WITHDRAW",
-      "ERASE 0", "WRITE 0 0", "WRITE 0 1",
-      "ERASE 2", "WRITE 2 0", "WRITE 2 1",
-      "ERASE 4", "WRITE 4 0", "WRITE 4 1",
-      "ERASE 5", "WRITE 5 0", "WRITE 5 1",
+      "READ 0 0", "ERASE 0", "WRITE 0 0", "WRITE 0 1",
+      "READ 2 0", "ERASE 2", "WRITE 2 0", "WRITE 2 1",
+      "READ 4 0", "ERASE 4", "WRITE 4 0", "WRITE 4 1",
+      "READ 5 0", "ERASE 5", "WRITE 5 0", "WRITE 5 1",
       "ERASE 6",
-      "ERASE 7", "WRITE 7 0", "WRITE 7 1",
+      "READ 7 0", "ERASE 7", "WRITE 7 0", "WRITE 7 1",
       "COMMIT 7",
       "DONE",
     ]
+    expect_boots(target)
+  })
+}
+
+test "a board that reconnects isn't sent the pages that it has" with scenarios {
+  with_server(() => {
+    var target = board_with([1, 3])
+    lines = connect("a", edit target, each(1..=23)) + connect("a", edit target)
+    writes = lines.filter(line => line.starts_with("WRITE"))
+    expect writes.size == 10 and Set.of(writes).size == 10
+    expect_boots(target)
+  })
+}
+
+test "a board that had another layout doesn't boot until the new one is committed" with scenarios {
+  with_server(() => {
+    var target = board_with([])
+    _ = connect("a", edit target)
+    target.bad = [1]
+    expect connect("a", edit target, 1) == ["WITHDRAW"]
+    expect target.boot() fails :no_table
+    _ = connect("a", edit target)
     expect_boots(target)
   })
 }
@@ -111,7 +137,7 @@ test "a line that the protocol doesn't allow ends the download" with scenarios {
     ("BAD -1\n", "a block is a number from 0 to 11"),
     ("BAD\nYES\n", "expected OK or DATA page"),
     ("BAD\nDATA ff\n", "a page is 64 bytes in hex"),
-    ("BAD\nOK\nOK\nOK\n", "that isn't a reply to the last command"),
+    ("BAD\nOK\nOK\n", "that isn't a reply to the last command"),
   )
   with_server(() => {
     reply = write_bytes("a", hello + lines, 1s)

@@ -64,6 +64,7 @@ pub fn read_reply(line: [u8], shape: Chip) -> Reply {
 pub fn command_line(command: Command) -> Text {
   match command {
     :withdraw => "WITHDRAW\n"
+    :read(block, page) => "READ {block} {page}\n"
     :erase(block) => "ERASE {block}\n"
     :write(block, page, bytes) => "WRITE {block} {page} {codec.hex(bytes)}\n"
     :commit(block) => "COMMIT {block}\n"

@@ -1,0 +1,52 @@
+// Runs a job on a block whose pages are one byte each, and returns its steps.
+fn steps(wanted: [u8], take flash: List<u8>) -> Text {
+  var job = Job(0, Frozen.of(wanted.map(byte => List.filled(1, byte)))), taken = List<Text>()
+  while not job.is_done() {
+    match job.next_step() {
+      :read(page) => {
+        taken.push("read {page}")
+        job.record_read([flash[page]])
+      }
+      :erase => {
+        taken.push("erase")
+        flash = List.filled(flash.size, 0xff)
+        job.record_erase()
+      }
+      :write(page, bytes) => {
+        taken.push("write {page}")
+        flash[page] &= bytes[0]
+        expect job.record_write([flash[page]])
+      }
+    }
+  }
+
+  expect flash.starts_with(wanted)
+  taken.join(", ")
+}
+
+expect steps([], [0, 0]) == "erase"
+expect steps([1, 2], [0xff, 0xff]) == "read 0, erase, write 0, write 1"
+expect steps([1, 2], [1, 2]) == "read 0, read 1"
+
+test "a block that was partly filled is finished without an erase" {
+  expect steps([1, 2, 3], [1, 0xff, 0xff]) == "read 0, read 1, read 2, write 1, write 2"
+}
+
+test "a wrong page after the right ones needs an erase, even behind a blank one" {
+  expect steps([1, 2], [1, 7]) == "read 0, read 1, erase, write 0, write 1"
+  expect steps([1, 2, 3], [1, 0xff, 3])
+    == "read 0, read 1, read 2, erase, write 0, write 1, write 2"
+}
+
+test "whatever a block holds, it ends up right, and no page is written twice" {
+  wanted = [each(u8(1), 0xff), each(u8(2), 0xff), each(u8(3), 0xff)]
+  flash: List<u8> = [each(u8(0), 1, 0xff), each(u8(0), 2, 0xff), each(u8(0), 3, 0xff)]
+  expect steps(wanted, flash).count("write {each(0..3)}") <= 1
+}
+
+test "a page that reads back wrong isn't counted" {
+  var job = Job(0, Frozen.of([[1]]))
+  job.record_erase()
+  expect not job.record_write([0])
+  expect job.verified == 0
+}
