@@ -18,7 +18,13 @@ The server then sends one command at a time, and waits up to a minute for each r
 | `READ block page` | Reads the page, whatever it holds | `DATA bytes` |
 | `ERASE block` | Sets every byte of the block to ff | `OK` |
 | `WRITE block page bytes` | Programs the page, and then reads it back from the flash | `DATA bytes` |
+| `RETIRE block` | Adds the block to the end of its list of retired blocks | `OK` |
 | `COMMIT block` | Records, in one step, that its layout table begins at this block | `OK` |
+
+## Failures
+A board may answer `READ`, `ERASE`, `WRITE` or `COMMIT` with `FAIL block`. That can name any block that isn't known to be bad yet, and not just the command's own. The command must then have changed nothing outside the block that failed, so a `COMMIT` that's answered this way hasn't taken effect.
+
+A block has also failed if what a `WRITE` reads back isn't what was sent. Either way, the server retires the block, revises the layout and carries on.
 
 ## The last line
 The server sends one of these, and closes the connection.

@@ -10,6 +10,8 @@ pub data Board {
   pages_per_block: Int,
   page_size: Int,
   bad: List<Int> = [],
+  retired: List<Int> = [],
+  weak: List<(Int, Int)> = [],  // the pages that silently garble what's written to them
   flash: Map<(Int, Int), List<u8>> = Map(),  // by block and page, without the erased pages
   table_block: Int? = none,
 }
@@ -35,6 +37,7 @@ pub fn Board.answer(edit self, line: Str) -> Text? {
   match line.words().list() {
     ["WITHDRAW"] => @table_block = none
     ["COMMIT", block] => @table_block = number(block)
+    ["RETIRE", block] => @retired.push(number(block))
     ["ERASE", block] => @erase(number(block))
     ["READ", block, page] => return @read_back(number(block), number(page))
     ["WRITE", block, page, hex] => {
@@ -67,6 +70,7 @@ fn Board.program(edit self, block: Int, page: Int, bytes: [u8]) {
 
   var cells = @page(block, page)
   for at, byte in bytes { cells[at] &= byte }
+  if @weak.has((block, page)) { cells[0] ^= 1 }
   @flash[(block, page)] = cells
 }
 

@@ -4,20 +4,23 @@ import ./chip { Block }
 import ./image { Image }
 import ./job { Job }
 import ./layout { Layout }
+import ./planner
 
 pub type Command =
   | withdraw  // The board mustn't boot from an older table while its content is overwritten.
   | read(Block, page: Size)
   | erase(Block)
   | write(Block, page: Size, bytes: List<u8>)
+  | retire(Block)  // The board adds it to the bad blocks that it reports.
   | commit(Block)
 
-pub type Reply = ok | data(List<u8>)
+pub type Reply = ok | data(List<u8>) | failed(Block)
 
 // The reply isn't one that the command can have.
 pub data WrongReply {}
 
 pub type Download {
+  firmware: read Image,
   pub readonly placed: Layout,
   pub readonly command: Command? = :withdraw,  // none once the board is bootable
 
@@ -30,7 +33,7 @@ pub type Download {
 }
 
 pub fn Download.new(firmware: Image, take placed: Layout) -> Download {
-  Download { jobs: jobs_for(firmware, placed), placed }
+  Download { firmware, jobs: jobs_for(firmware, placed), placed }
 }
 
 fn jobs_for(firmware: Image, placed: Layout) -> List<List<Job>> {
@@ -42,7 +45,8 @@ fn jobs_for(firmware: Image, placed: Layout) -> List<List<Job>> {
   })
 }
 
-pub fn Download.answer(edit self, reply: Reply) fails WrongReply {
+// Fails with a Misfit if a block has failed and no layout fits what's left.
+pub fn Download.answer(edit self, reply: Reply) {
   sent = @command else fail WrongReply {}
   match (sent, reply) {
     (:withdraw, :ok) => @advance()
@@ -54,13 +58,39 @@ pub fn Download.answer(edit self, reply: Reply) fails WrongReply {
       @jobs[@piece][@at].record_erase()
       @advance()
     }
-    (:write(_, _, _), :data(bytes)) => {
-      if not @jobs[@piece][@at].record_write(bytes) { fail WrongReply {} }
+    (:write(block, _, _), :data(bytes)) => {
+      if @jobs[@piece][@at].record_write(bytes) { @advance() } else { @command = :retire(block) }
+    }
+    (:read(_, _) | :erase(_) | :write(_, _, _) | :commit(_), :failed(block)) => {
+      // A block can fail only once, or a board could keep a download going forever.
+      if @placed.is_bad.get(block) != false { fail WrongReply {} }
+      @command = :retire(block)
+    }
+    (:retire(block), :ok) => {
+      @follow(planner.revise(@placed, block))
       @advance()
     }
     (:commit(_), :ok) => @command = none
     else => fail WrongReply {}
   }
+}
+
+// Changes to a revised layout, and keeps the progress of each block whose content is the same.
+fn Download.follow(edit self, take revised: Layout) {
+  if revised.places != @placed.places {
+    var jobs = jobs_for(@firmware, revised)
+    for piece in 0..jobs.size - 1 {  // The table has changed, so it starts again.
+      for at, earlier in @jobs[piece] {
+        if earlier.block == jobs[piece][at].block { jobs[piece][at] = earlier }
+      }
+    }
+
+    @jobs = jobs
+    @piece = 0
+    @at = 0
+  }
+
+  @placed = revised
 }
 
 // Moves on to the first job that isn't done, or to the commit if there's none.

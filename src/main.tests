@@ -85,6 +85,28 @@ test "a board is flashed around its bad blocks, and the table goes last" with sc
   })
 }
 
+test "a page that reads back wrong moves its block, and nothing else" with scenarios {
+  with_server(() => {
+    var target = Board { ..board_with([1, 3]), weak: [(2, 1)] }
+    expect connect("a", edit target)[5..15] == [
+      "READ 2 0", "ERASE 2", "WRITE 2 0", "WRITE 2 1",
+      "RETIRE 2",
+      "READ 8 0", "ERASE 8", "WRITE 8 0", "WRITE 8 1",
+      "READ 4 0",
+    ]
+    expect_boots(target)
+  })
+}
+
+test "a failure that leaves no layout ends in a rejection, and no table" with scenarios {
+  with_server(() => {
+    var target = Board { ..board_with([1, 3, 9]), weak: [(5, 0), (7, 1)] }
+    expect connect("a", edit target).last_items(2)
+      == ["RETIRE 7", "REJECTED no-run app needs 3 blocks in a row, and the longest free run has 2"]
+    expect target.boot() fails :no_table
+  })
+}
+
 test "a board that reconnects isn't sent the pages that it has" with scenarios {
   with_server(() => {
     var target = board_with([1, 3])
@@ -135,8 +157,11 @@ test "a line that the protocol doesn't allow ends the download" with scenarios {
     ("OK\n", "expected BAD and a list of blocks"),
     ("BAD 12\n", "a block is a number from 0 to 11"),
     ("BAD -1\n", "a block is a number from 0 to 11"),
-    ("BAD\nYES\n", "expected OK or DATA page"),
+    ("BAD\nYES\n", "expected OK, DATA page or FAIL block"),
     ("BAD\nDATA ff\n", "a page is 64 bytes in hex"),
+    ("BAD\nOK\nFAIL 12\n", "a block is a number from 0 to 11"),
+    ("BAD 5\nOK\nFAIL 5\n", "that isn't a reply to the last command"),
+    ("BAD\nFAIL 5\n", "that isn't a reply to the last command"),
     ("BAD\nOK\nOK\n", "that isn't a reply to the last command"),
   )
   with_server(() => {

@@ -51,11 +51,12 @@ pub fn read_blocks(keyword: Str, line: [u8], shape: Chip) -> List<Block> {
 pub fn read_reply(line: [u8], shape: Chip) -> Reply {
   match line.words().list() {
     ["OK"] => :ok
+    ["FAIL", block] => :failed(read_block(block, shape))
     ["DATA", hex] => {
       if codec.from_hex(hex) is some(page) and page.size == shape.page_size { return :data(page) }
       fail Violation { reason: "a page is {shape.page_size} bytes in hex" }
     }
-    else => fail Violation { reason: "expected OK or DATA page" }
+    else => fail Violation { reason: "expected OK, DATA page or FAIL block" }
   }
 }
 
@@ -67,6 +68,7 @@ pub fn command_line(command: Command) -> Text {
     :read(block, page) => "READ {block} {page}\n"
     :erase(block) => "ERASE {block}\n"
     :write(block, page, bytes) => "WRITE {block} {page} {codec.hex(bytes)}\n"
+    :retire(block) => "RETIRE {block}\n"
     :commit(block) => "COMMIT {block}\n"
   }
 }

@@ -1,0 +1,185 @@
+// Downloads to a simulated board, with an observer that checks the rules in NOTES.md from the lines
+// that are sent.
+import ../demo/board { Board }
+import ./manifest { Rules, Section }
+import ./planner { Misfit }
+import ./protocol
+import ./samples { image_of, rules, sample_sections, section, small_chip }
+
+type Bench {
+  sections: List<Section>,
+  target: Board,
+  reports: Map<Int, Int> = Map(),  // the block that the board says has failed, by command number
+  lines: List<Text> = [],
+  known_bad: Set<Int> = Set(),
+  read_back: Map<(Int, Int), List<u8>> = Map(),  // what the server has seen since the last erase
+  written: Set<(Int, Int)> = Set(),              // the pages sent whose content hasn't moved since
+}
+
+fn bench_for(sections: [Section], shape: chip.Chip = small_chip) -> Bench {
+  chip.Chip { blocks, pages_per_block, page_size } = shape
+  Bench { sections: copy sections, target: Board { blocks, pages_per_block, page_size } }
+}
+
+// Returns whether the board ended up bootable, and not rejected.
+fn Bench.run(edit self, shape: chip.Chip = small_chip) -> Bool {
+  firmware = image_of(@sections, shape)
+  @known_bad.extend(@target.bad)
+  is_bad = List.filled_by(shape.blocks, block => @known_bad.has(block))
+  var download = Download(firmware, firmware.lay_out(is_bad) catch _ { return false })
+  while download.command is some(command) {
+    expect @lines.size < 5_000
+    before = copy download.placed.places
+    reply = @exchange(protocol.command_line(command))
+    download.answer(protocol.read_reply(reply, shape)) catch Misfit(_) {
+      expect @target.boot() fails :no_table
+      return false
+    }
+
+    @forget_moved(before, download.placed.places)
+  }
+
+  @expect_bootable()
+  true
+}
+
+fn Bench.exchange(edit self, line: Str) -> Text {
+  words = line.words().list()
+  numbers = words.first_items(3).filter_map(word => word.to_int())
+  report = if words[0] is "WITHDRAW" | "RETIRE" { none } else { @reports.get(@lines.size) }
+  @lines.push(words.first_items(3).join(" "))
+  if words[0] != "RETIRE" and numbers.first() is some(block) { expect not @known_bad.has(block) }
+  if words[0] == "WRITE" { expect not @written.has((numbers[0], numbers[1])) }
+
+  if report is some(failed) and @known_bad.add(failed) { return "FAIL {failed}" }
+
+  reply = @target.answer(line) else panic("the board doesn't know a command")
+  if words[0] == "ERASE" { @read_back.retain((place, _) => place.0 != numbers[0]) }
+  if reply.starts_with("DATA") {
+    @read_back[(numbers[0], numbers[1])] = @target.page(numbers[0], numbers[1])
+  }
+
+  if words[0] == "WRITE" {
+    @written.add((numbers[0], numbers[1]))
+    if reply != "DATA {words[3]}" { @known_bad.add(numbers[0]) }
+  }
+
+  reply
+}
+
+// A block that has been given other content may be written again, and so may a changed table.
+fn Bench.forget_moved(edit self, before: [List<Block>], after: [List<Block>]) {
+  if before == after { return }
+  for piece, blocks in before {
+    for at, block in blocks {
+      if piece == before.size - 1 or after[piece][at] != block {
+        @written.retain(place => place.0 != block)
+      }
+    }
+  }
+}
+
+// Checks the board's own view of the flash against the sections' rules.
+fn Bench.expect_bootable(self) {
+  entries = @target.boot()
+  expect entries.size == @sections.sum(wanted => wanted.rules.copies)
+  var used = Set.of([@target.table_block else panic("no table")])
+  for wanted in @sections {
+    for at, entry in entries.filter(entry => entry.name == wanted.rules.name) {
+      blocks = entry.blocks + entry.spares
+      expect entry.copy_number == at + 1 and entry.bytes == wanted.content
+      expect entry.spares.size == wanted.rules.spares
+      if wanted.rules.starts.get(at) is some(start) { expect blocks[0] == start }
+      if wanted.rules.unbroken {
+        expect blocks == List.filled_by(blocks.size, i => blocks[0] + i)
+      }
+
+      for block in blocks { expect used.add(block) }
+
+      for page in 0..entry.bytes.size.ceil_div(@target.page_size) {
+        place = (entry.blocks[page / @target.pages_per_block], page % @target.pages_per_block)
+        expect @read_back.get(place) == @target.page(place.0, place.1)
+      }
+    }
+  }
+
+  expect not used.has_any(@known_bad)
+  expect Set.of(@target.retired + @target.bad) == @known_bad
+}
+
+// With no bad blocks, the sample has boot in 0 and 5, the kernel in 1 to 4, the files in 6 to 8 and
+// the table in 9.
+fn lines_with_no_failure() -> List<Text> {
+  var bench = bench_for(sample_sections())
+  expect bench.run()
+  bench.lines
+}
+
+test "any block may fail at any command, and only the fixed start is fatal" {
+  failed = each(0..16)
+  for number in 1..lines_with_no_failure().size {
+    var bench = bench_for(sample_sections())
+    bench.reports[number] = failed
+    expect bench.run() == (failed != 0)
+  }
+}
+
+test "a failure at the commit moves one block, and then the table is written again" {
+  commit = lines_with_no_failure().size - 1
+  var bench = bench_for(sample_sections())
+  bench.reports[commit] = 5
+  expect bench.run()
+  expect bench.lines[commit..] == [
+    "COMMIT 9", "RETIRE 5",
+    "READ 10 0", "ERASE 10", "WRITE 10 0", "WRITE 10 1", "WRITE 10 2",
+    "READ 9 0", "READ 9 1", "ERASE 9", "WRITE 9 0", "WRITE 9 1", "WRITE 9 2", "WRITE 9 3",
+    "COMMIT 9",
+  ]
+}
+
+test "a failure in a block that isn't used costs no page" {
+  commit = lines_with_no_failure().size - 1
+  var bench = bench_for(sample_sections())
+  bench.reports[commit] = 15
+  expect bench.run()
+  expect bench.lines[commit..] == ["COMMIT 9", "RETIRE 15", "COMMIT 9"]
+}
+
+test "a chip on which every write but the first block's fails is rejected in the end" {
+  var bench = bench_for(sample_sections())
+  bench.target.weak = List.filled_by(15, at => (at + 1, 0))
+  expect not bench.run()
+}
+
+type AnyBlock = Int where 0 <= it < 24
+type AnyPage = Int where 0 <= it < 2
+type Gap = Int where 1 <= it <= 30
+type Fault = bad(AnyBlock) | weak(AnyBlock, AnyPage) | report(after: Gap, block: AnyBlock)
+type Faults = List<Fault> where it.size <= 8
+
+// This image has every kind of rule, and a table of three blocks.
+test "whatever fails, the rules hold" (faults: Faults) {
+  shape = chip.Chip { blocks: 24, pages_per_block: 2, page_size: 32 }
+  var bench = bench_for(
+    [
+      section(Rules { ..rules("boot"), copies: 2, starts: [23], spares: 1 }, 40),
+      section(Rules { ..rules("loader"), starts: [20], unbroken: true }, 100),
+      section(Rules { ..rules("kernel"), unbroken: true, spares: 1 }, 150),
+      section(Rules { ..rules("files"), spares: 1 }, 128),
+    ],
+    shape,
+  )
+  var number = 0
+  for fault in faults {
+    match fault {
+      :bad(block) => bench.target.bad.push(block)
+      :weak(block, page) => bench.target.weak.push((block, page))
+      :report(after, block) => {
+        number += after
+        bench.reports[number] = block
+      }
+    }
+  }
+
+  _ = bench.run(shape)
+}
