@@ -6,8 +6,9 @@ The board begins with these lines, without waiting for a reply.
 
     HELLO serial blocks pages-per-block page-size
     BAD block…
+    RETIRED block…
 
-The serial is 1 to 32 letters, digits, `_`, `-` or `.`, and is only used in the server's log. `BAD` lists the blocks that the chip's maker marked as bad, and may be empty.
+The serial is 1 to 32 letters, digits, `_`, `-` or `.`, and is only used in the server's log. `BAD` lists the blocks that the chip's maker marked as bad, and `RETIRED` lists those that a server has retired since, oldest first. Either list may be empty.
 
 ## Commands
 The server then sends one command at a time, and waits up to a minute for each reply.
@@ -25,6 +26,9 @@ The server then sends one command at a time, and waits up to a minute for each r
 A board may answer `READ`, `ERASE`, `WRITE` or `COMMIT` with `FAIL block`. That can name any block that isn't known to be bad yet, and not just the command's own. The command must then have changed nothing outside the block that failed, so a `COMMIT` that's answered this way hasn't taken effect.
 
 A block has also failed if what a `WRITE` reads back isn't what was sent. Either way, the server retires the block, revises the layout and carries on.
+
+## Resuming
+The server keeps nothing about a board. If the connection drops, the board connects and greets again. Its two lists lead the server to the same layout as before, and the server reads the flash to see which pages are there already. So the board has to keep its retired blocks, in order, through a loss of power.
 
 ## The last line
 The server sends one of these, and closes the connection.

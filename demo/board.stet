@@ -29,8 +29,10 @@ pub type BootError = no_table | damaged_table | damaged_section(Text)
 
 pub fn Board.greeting(self) -> Text {
   hello = "HELLO {@serial} {@blocks} {@pages_per_block} {@page_size}"
-  "{hello}\nBAD{@bad.map(block => " {block}").join("")}\n"
+  "{hello}\nBAD{listed(@bad)}\nRETIRED{listed(@retired)}\n"
 }
+
+fn listed(blocks: [Int]) -> Text { blocks.map(block => " {block}").join("") }
 
 // Carries out a command and returns the reply, or none if the line ends the session.
 pub fn Board.answer(edit self, line: Str) -> Text? {

@@ -20,7 +20,7 @@ fn flashed_board() -> Board {
   board
 }
 
-expect new_board().greeting() == "HELLO demo 4 1 64\nBAD 1\n"
+expect new_board().greeting() == "HELLO demo 4 1 64\nBAD 1\nRETIRED\n"
 
 test "a write only clears bits, and an erase sets them again" {
   var board = Board { blocks: 1, pages_per_block: 1, page_size: 1 }

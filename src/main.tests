@@ -1,6 +1,6 @@
 // These tests run the real main on a simulated network, disk and clock.
 import tasks
-import server/scenarios { checkpoint, close, run_command, send_sigterm, write_bytes }
+import server/scenarios { checkpoint, close, kill, run_command, send_sigterm, start, write_bytes }
 import ../demo/board { Board }
 
 const listing = """
@@ -117,6 +117,38 @@ test "a board that reconnects isn't sent the pages that it has" with scenarios {
   })
 }
 
+// The app moves from 1-3 to 6-8, where a layout that began with block 2 bad wouldn't put it.
+test "a download resumes with its revised layout, even after a restart" with scenarios {
+  with_server(() => {
+    var target = Board { ..board_with([]), weak: [(2, 0)] }
+    first = connect("a", edit target, 27)
+    expect first.has("RETIRE 2") and first.last() == "READ 5 0"
+    kill()
+    start(["--listen", "127.0.0.1:8090", "--image", "image"])
+
+    expect connect("a", edit target).filter(line => line.starts_with("WRITE"))
+      == ["WRITE 5 0", "WRITE 5 1"]
+    expect_boots(target)
+    expect target.boot()[2].blocks == [6, 7]
+  })
+}
+
+test "a rejected board is rejected again, and a block may be listed twice" with scenarios {
+  with_server(() => {
+    expect send("a", "{hello}BAD 3\nRETIRED 3 6 6 9\n")
+      == "REJECTED no-run app needs 3 blocks in a row, and the longest free run has 2\n"
+  })
+}
+
+test "a board that goes silent is dropped, with no table" with scenarios {
+  with_server(() => {
+    expect send("a", "{hello}BAD\nRETIRED\n") == "WITHDRAW\n"
+    expect send("a", "OK\n") == "READ 0 0\n"
+    reply = write_bytes("a", "", 70s)
+    expect reply.bytes() == "" and reply.is_closed()
+  })
+}
+
 test "a board that had another layout doesn't boot until the new one is committed" with scenarios {
   with_server(() => {
     var target = board_with([])
@@ -148,21 +180,22 @@ test "a board that the image doesn't fit is told why, and is left as it was" wit
     ("1 2 3 4 5 6 7 7", "too-few-blocks the image needs 6 good blocks, and the chip has 5"),
   )
   with_server(() => {
-    expect send("a", "{hello}BAD {bad}\n") == "REJECTED {verdict}\n"
+    expect send("a", "{hello}BAD {bad}\nRETIRED\n") == "REJECTED {verdict}\n"
   })
 }
 
 test "a line that the protocol doesn't allow ends the download" with scenarios {
   (lines, error) = each(
     ("OK\n", "expected BAD and a list of blocks"),
+    ("BAD\nOK\n", "expected RETIRED and a list of blocks"),
     ("BAD 12\n", "a block is a number from 0 to 11"),
     ("BAD -1\n", "a block is a number from 0 to 11"),
-    ("BAD\nYES\n", "expected OK, DATA page or FAIL block"),
-    ("BAD\nDATA ff\n", "a page is 64 bytes in hex"),
-    ("BAD\nOK\nFAIL 12\n", "a block is a number from 0 to 11"),
-    ("BAD 5\nOK\nFAIL 5\n", "that isn't a reply to the last command"),
-    ("BAD\nFAIL 5\n", "that isn't a reply to the last command"),
-    ("BAD\nOK\nOK\n", "that isn't a reply to the last command"),
+    ("BAD\nRETIRED\nYES\n", "expected OK, DATA page or FAIL block"),
+    ("BAD\nRETIRED\nDATA ff\n", "a page is 64 bytes in hex"),
+    ("BAD\nRETIRED\nOK\nFAIL 12\n", "a block is a number from 0 to 11"),
+    ("BAD 5\nRETIRED\nOK\nFAIL 5\n", "that isn't a reply to the last command"),
+    ("BAD\nRETIRED\nFAIL 5\n", "that isn't a reply to the last command"),
+    ("BAD\nRETIRED\nOK\nOK\n", "that isn't a reply to the last command"),
   )
   with_server(() => {
     reply = write_bytes("a", hello + lines, 1s)

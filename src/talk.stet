@@ -2,9 +2,10 @@
 import net
 import tasks
 import server/listener { Connection }
-import ./chip { Chip }
+import ./chip { Block, Chip }
 import ./download { Download, WrongReply }
 import ./image { Image }
+import ./layout { Layout }
 import ./planner { Misfit }
 import ./protocol { Violation, max_line_size }
 
@@ -49,12 +50,9 @@ fn flash(edit connection: Connection, firmware: Image, shape: Chip) -> Outcome {
     return :rejected("wrong-chip", "the image is for {firmware.chip.describe()}")
   }
 
-  var is_bad = List.filled(shape.blocks, false)
-  for block in protocol.read_blocks("BAD", connection.read_line(max_line_size), shape) {
-    is_bad[block] = true
-  }
-
-  var progress = Download(firmware, firmware.lay_out(is_bad))
+  bad = protocol.read_blocks("BAD", connection.read_line(max_line_size), shape)
+  retired = protocol.read_blocks("RETIRED", connection.read_line(max_line_size), shape)
+  var progress = Download(firmware, latest_layout(firmware, bad, retired))
   while progress.command is some(command) {
     connection.send(protocol.command_line(command))
     reply = protocol.read_reply(connection.read_line(max_line_size), shape)
@@ -64,6 +62,21 @@ fn flash(edit connection: Connection, firmware: Image, shape: Chip) -> Outcome {
   }
 
   :bootable
+}
+
+// Going through the board's failures in their order gives the layout that its last connection had.
+// So a download can be resumed with nothing kept here, even after a restart.
+fn latest_layout(firmware: Image, bad: [Block], retired: [Block]) -> Layout {
+  var is_bad = List.filled(firmware.chip.blocks, false)
+  for block in bad { is_bad[block] = true }
+  var placed = firmware.lay_out(is_bad)
+  for block in retired {
+    if placed.is_bad[block] { continue }
+    if not tasks.yield_now() { fail listener.EndReason.aborted }
+    placed = planner.revise(placed, block)
+  }
+
+  placed
 }
 
 // The listener calls this whenever a connection ends, unless handle_connection returned normally.
