@@ -1,0 +1,91 @@
+// Runs the built server, for what a simulation can't show: real sockets, many boards and the
+// largest sizes. It starts in an empty folder, with the server in PROGRAM and a free port in PORT.
+import exec
+import io
+import net
+import random
+import settings
+import tasks
+import ../demo/board { Board }
+import ../demo/client
+
+// Serves an image whose sections all hold `content`, while `boards` runs.
+fn with_server<E>(listing: Str, content: [u8], boards: fn(net.Port) fails E) {
+  program = Env.get("PROGRAM") else panic("PROGRAM isn't set")
+  port = settings.port("PORT") else panic("PORT isn't set")
+  io.make_folders("image")
+  io.save("image/image.json", listing)
+  io.save("image/a.bin", content)
+  command = exec.any_program(program, ["--listen", "127.0.0.1:{port}", "--image", "image"])
+  :started(server) = exec.start(command, exec.Start { output: :pipe, error: :inherit })
+    else panic("the server didn't start")
+  if Exec.stream(server, :output)?.next() is none { panic("the server didn't start") }
+
+  boards(port)
+  if exec.stop(server, :term, 10s) is not :exited(0) { panic("the server didn't stop cleanly") }
+}
+
+fn noise(size: Size) -> List<u8> {
+  var rng = random.new(1)
+  List.filled_by(size, _ => u8(rng.below(256)))
+}
+
+// Returns how many pages the board was sent.
+fn flash(edit target: Board, port: net.Port, content: [u8]) -> Int {
+  session = client.connect(edit target, "127.0.0.1", port)
+  if session.last_line != "DONE" { panic("a board wasn't flashed") }
+  unusable = Set.of(target.bad + target.retired)
+  for entry in target.boot() {
+    if entry.bytes != content { panic("a section has the wrong bytes") }
+    if (entry.blocks + entry.spares).any(block => unusable.has(block)) {
+      panic("a bad block is used")
+    }
+  }
+
+  session.pages_sent
+}
+
+fn a_line_of_boards() {
+  listing = `{"chip": {"blocks": 1024, "pages_per_block": 16, "page_size": 2048}, "sections": [`
+    + `{"name": "boot", "file": "a.bin", "copies": 2, "starts": [0]},`
+    + `{"name": "kernel", "file": "a.bin", "unbroken": true, "spares": 2},`
+    + `{"name": "files", "file": "a.bin", "spares": 4}]}`
+  content = noise(200_000)
+  with_server(listing, content, port => {
+    _ = tasks.map_index(100, i => {
+      var target = Board { serial: "line-{i}", blocks: 1024, pages_per_block: 16, page_size: 2048 }
+      target.bad = [1 + i % 37]
+      target.weak = [(1 + i % 23, 1), (20 + i % 11, 0)]
+      _ = flash(edit target, port, content)
+      if flash(edit target, port, content) != 0 { panic("a finished board was sent pages") }
+    })
+  })
+}
+
+// The most blocks, the largest pages and the most runs. The second board has the longest lines, and
+// the third makes the runs move at every step of its history.
+fn the_largest_chip() {
+  listing = `{"chip": {"blocks": 16384, "pages_per_block": 1, "page_size": 16384}, "sections": [`
+    + `{"name": "runs", "file": "a.bin", "copies": 16, "unbroken": true, "spares": 4},`
+    + `{"name": "files", "file": "a.bin", "spares": 8500}]}`
+  content = noise(1 << 20)
+  with_server(listing, content, port => {
+    blank = Board { blocks: 16_384, pages_per_block: 1, page_size: 16_384 }
+    var weak = Board { ..blank, bad: List.filled_by(160, i => i * 100), weak: [(2, 0), (1_020, 0)] }
+    _ = flash(edit weak, port, content)
+
+    every_block = List.filled_by(16_384, block => block)
+    var dead = Board { ..blank, bad: every_block, retired: every_block }
+    if not client.connect(edit dead, "127.0.0.1", port).last_line.starts_with("REJECTED too-few") {
+      panic("a dead chip wasn't rejected")
+    }
+
+    var worn = Board { ..blank, retired: List.filled_by(200, i => i * 67) }
+    _ = flash(edit worn, port, content)
+  })
+}
+
+fn main() {
+  a_line_of_boards()
+  the_largest_chip()
+}
