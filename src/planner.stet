@@ -76,22 +76,8 @@ fn Draft.place_runs(edit self, needs: [Need], previous: [List<Block>]) fails Mis
     .map(piece => Run { piece, length: needs[piece].size(), previous: previous[piece].first() })
     .sorted_by(run => -run.length)
 
-  // Most failures don't touch a run, and need no search.
-  if runs.all(run => run.previous is some(start) and @has_room(start, run.length)) {
-    for run in runs { @give_run(run, previous[run.piece][0]) }
-    return
-  }
-
-  longest = packing.longest_gap(@is_free)
-  if runs[0].length > longest { fail :no_run(runs[0].piece, longest) }
-  if pack(@is_free, runs) is none { fail :crowded_runs(runs.map(run => run.piece)) }
-
-  // From here on, the waiting runs can always be packed. The longest get the first chance to stay.
-  var waiting = copy runs
-  for run in runs {
-    if run.previous is some(start) { _ = @try_run(run, start, edit waiting) }
-  }
-
+  // From here on, the waiting runs can always be packed.
+  var waiting = @keep_runs(runs)
   is_loose = loose_blocks(needs, previous, @is_free.size)
   while not waiting.is_empty() {
     run = waiting[0]
@@ -99,6 +85,36 @@ fn Draft.place_runs(edit self, needs: [Need], previous: [List<Block>]) fails Mis
     starts = pack(@is_free, waiting) else panic("the waiting runs no longer fit")
     @give_run(waiting.remove(0), starts[0])
   }
+}
+
+// Leaves runs where they were, as far as there's still room for the others. Returns those others.
+fn Draft.keep_runs(edit self, runs: [Run]) -> List<Run> fails Misfit {
+  // Usually every run that can stay may stay, and then only one is left to search for.
+  var unmoved = copy self, waiting = List<Run>()
+  for run in runs {
+    if run.previous is some(start) and unmoved.has_room(start, run.length) {
+      unmoved.give_run(run, start)
+    } else {
+      waiting.push(run)
+    }
+  }
+
+  if pack(unmoved.is_free, waiting) is not none {
+    self = unmoved
+    return waiting
+  }
+
+  longest = packing.longest_gap(@is_free)
+  if runs[0].length > longest { fail :no_run(runs[0].piece, longest) }
+  if pack(@is_free, runs) is none { fail :crowded_runs(runs.map(run => run.piece)) }
+
+  // Some have to make way. The longest come first, so they get the first chance to stay.
+  waiting = copy runs
+  for run in runs {
+    if run.previous is some(start) { _ = @try_run(run, start, edit waiting) }
+  }
+
+  waiting
 }
 
 fn pack(is_free: [Bool], runs: [Run]) -> List<Size>? {

@@ -12,7 +12,7 @@ import ./protocol { Violation, max_line_size }
 pub fn options(shape: Chip) -> listener.Options {
   listener.Options {
     files_per_connection: 0,
-    memory_per_connection: 2 * max_line_size + 128 * shape.blocks,
+    memory_per_connection: 2 * max_line_size + 256 * shape.blocks,
     shutdown_timeout: 4s,
     limits: tasks.Limits { cpu: :per_slice(10s), memory: 64 << 20 },
   }
