@@ -19,24 +19,62 @@ pub type Reply = ok | data(List<u8>) | failed(Block)
 // The reply isn't one that the command can have.
 pub data WrongReply {}
 
+type Phase = withdrawing | filling | retiring(Block) | bootable
+
+data Position { piece: Size, at: Size }
+
 pub type Download {
   firmware: read Image,
   pub readonly placed: Layout,
-  pub readonly command: Command? = :withdraw,  // none once the board is bootable
+  phase: Phase = :withdrawing,
+  jobs: List<List<Job>>,  // They're done in order, so the table is last.
+  current: Position?,     // none when every job is done
+}
+  claim @jobs.size > 0 and covers(@jobs, @placed.places)
+  claim is_first_unfinished(@jobs, @current)
 
-  // There's a job for each block in `placed.places`. They're done in order, so the table is last.
-  jobs: List<List<Job>>,
+// There's one job for each block of the layout.
+spec fn covers(jobs: [List<Job>], places: [List<Block>]) -> Bool {
+  jobs.size == places.size
+    and (every piece, list in jobs { list.size == places[piece].size })
+    and (every piece, list in jobs {
+      every at, each in list { each.block == places[piece][at] }
+    })
+}
 
-  // The position of the job that's under way.
-  piece: Size = 0,
-  at: Size = 0,
+spec fn is_done_before(jobs: [List<Job>], end_piece: Int, end_at: Int) -> Bool {
+  every piece, list in jobs {
+    every at, each in list {
+      if piece < end_piece or (piece == end_piece and at < end_at) { each.is_done() }
+    }
+  }
+}
+
+spec fn is_first_unfinished(jobs: [List<Job>], position: Position?) -> Bool {
+  first = position else return is_done_before(jobs, jobs.size, 0)
+  first.piece < jobs.size
+    and first.at < jobs[first.piece].size
+    and not jobs[first.piece][first.at].is_done()
+    and is_done_before(jobs, first.piece, first.at)
 }
 
 pub fn Download.new(firmware: Image, take placed: Layout) -> Download {
-  Download { firmware, jobs: jobs_for(firmware, placed), placed }
+  require placed.places.size == firmware.pieces.size + 1
+  claim result.placed == placed
+  claim every list in result.jobs {
+    every each in list { each.verified == 0 }
+  }
+
+  jobs = jobs_for(firmware, placed)
+  Download { firmware, placed, current: first_unfinished(jobs, 0, 0), jobs }
 }
 
 fn jobs_for(firmware: Image, placed: Layout) -> List<List<Job>> {
+  claim covers(result, placed.places)
+  claim every list in result {
+    every each in list { each.verified == 0 }
+  }
+
   contents = firmware.contents(placed)
   no_pages: image.Pages = Frozen.of([])
   List.filled_by(placed.places.size, piece => {
@@ -45,69 +83,60 @@ fn jobs_for(firmware: Image, placed: Layout) -> List<List<Job>> {
   })
 }
 
-// Fails with a Misfit if a block has failed and no layout fits what's left.
-pub fn Download.answer(edit self, reply: Reply) {
-  sent = @command else fail WrongReply {}
-  match (sent, reply) {
-    (:withdraw, :ok) => @advance()
-    (:read(_, _), :data(bytes)) => {
-      @jobs[@piece][@at].record_read(bytes)
-      @advance()
+fn first_unfinished(jobs: [List<Job>], from_piece: Size, from_at: Size) -> Position? {
+  proved require is_done_before(jobs, from_piece, from_at)
+  claim is_first_unfinished(jobs, result)
+
+  for piece in from_piece..jobs.size {
+    for at in (if piece == from_piece { from_at } else { 0 })..jobs[piece].size {
+      if not jobs[piece][at].is_done() { return Position { piece, at } }
     }
-    (:erase(_), :ok) => {
-      @jobs[@piece][@at].record_erase()
-      @advance()
-    }
-    (:write(block, _, _), :data(bytes)) => {
-      if @jobs[@piece][@at].record_write(bytes) { @advance() } else { @command = :retire(block) }
-    }
-    (:read(_, _) | :erase(_) | :write(_, _, _) | :commit(_), :failed(block)) => {
-      // A block can fail only once, or a board could keep a download going forever.
-      if @placed.is_bad.get(block) != false { fail WrongReply {} }
-      @command = :retire(block)
-    }
-    (:retire(block), :ok) => {
-      @follow(planner.revise(@placed, block))
-      @advance()
-    }
-    (:commit(_), :ok) => @command = none
-    else => fail WrongReply {}
   }
+
+  none
 }
 
-// Changes to a revised layout, and keeps the progress of each block whose content is the same.
-fn Download.follow(edit self, take revised: Layout) {
-  if revised.places != @placed.places {
-    var jobs = jobs_for(@firmware, revised)
-    for piece in 0..jobs.size - 1 {  // The table has changed, so it starts again.
-      for at, earlier in @jobs[piece] {
-        if earlier.block == jobs[piece][at].block { jobs[piece][at] = earlier }
+// Returns none once the board is bootable.
+pub fn Download.command(self) -> Command? {
+  claim never panics
+
+  // No bad block is touched.
+  claim if result is some(:erase(block) | :write(block, _, _) | :commit(block)) {
+    not @placed.is_bad[block]
+  }
+
+  // The table is committed only when every page of every block has been verified.
+  claim if result is some(:commit(block)) {
+    block == @placed.places[@placed.places.size - 1][0] and every list in @jobs {
+      every each in list { each.verified == each.pages.value.size }
+    }
+  }
+
+  // A write is of its block's first page that isn't verified, and a block that's being filled isn't
+  // erased.
+  claim every list in @jobs {
+    every each in list {
+      if result is some(:write(block, page, bytes)) and block == each.block {
+        page == each.verified and bytes == each.pages.value[page] and each.stage is :erased
       }
     }
-
-    @jobs = jobs
-    @piece = 0
-    @at = 0
   }
 
-  @placed = revised
-}
-
-// Moves on to the first job that isn't done, or to the commit if there's none.
-fn Download.advance(edit self) {
-  while @piece < @jobs.size {
-    if @at == @jobs[@piece].size {
-      @piece += 1
-      @at = 0
-    } else if @jobs[@piece][@at].is_done() {
-      @at += 1
-    } else {
-      @command = command_for(@jobs[@piece][@at])
-      return
+  claim every list in @jobs {
+    every each in list {
+      if result == :erase(each.block) { each.stage is :dirty }
     }
   }
 
-  @command = :commit(@placed.places[@piece - 1][0])
+  match @phase {
+    :withdrawing => :withdraw
+    :filling => {
+      position = @current else return :commit(@placed.places[@placed.places.size - 1][0])
+      command_for(@jobs[position.piece][position.at])
+    }
+    :retiring(block) => :retire(block)
+    :bootable => none
+  }
 }
 
 fn command_for(current: Job) -> Command {
@@ -116,4 +145,144 @@ fn command_for(current: Job) -> Command {
     :erase => :erase(current.block)
     :write(page, bytes) => :write(current.block, page, bytes)
   }
+}
+
+// Fails with a Misfit if a block has failed and no layout fits what's left.
+pub fn Download.answer(edit self, reply: Reply) {
+  // A block that fails is retired next, and is bad from then on.
+  claim if succeeds and reply is :failed(block) { @command() == :retire(block) }
+  claim if succeeds
+      and (old self).command() is some(:write(block, _, sent))
+      and reply is :data(bytes) {
+    if bytes != sent { @command() == :retire(block) }
+  }
+
+  claim if succeeds and (old self).command() is some(:retire(block)) { @placed.is_bad[block] }
+  claim @placed.is_bad.size == (old @placed.is_bad).size
+  claim every block, was_bad in old @placed.is_bad {
+    if was_bad { @placed.is_bad[block] }
+  }
+
+  // A page that's written and read back correctly is counted, so the next write is of a later one.
+  claim if succeeds
+      and (old self).command() is some(:write(block, page, sent))
+      and reply == :data(sent) {
+    every list in @jobs {
+      every each in list {
+        if each.block == block { each.verified == page + 1 }
+      }
+    }
+  }
+
+  // A revision gives up no spare, or any other rule.
+  claim @placed.needs == old @placed.needs
+
+  // When anything moves, none of the earlier table counts as verified.
+  claim if @placed.places != old @placed.places {
+    every each in @jobs[@jobs.size - 1] { each.verified == 0 }
+  }
+
+  // The download ends only with a commit that the board has confirmed.
+  claim if succeeds and @command() is none {
+    (old self).command() is some(:commit(_)) and reply is :ok
+  }
+
+  claim every piece, list in @jobs {
+    every at, after in list {
+      is_earned((old @jobs)[piece][at], after, (old self).command(), reply)
+    }
+  }
+
+  claim every piece in 0..@jobs.size - 1 {
+    every at, after in @jobs[piece] { is_kept((old @jobs)[piece][at], after) }
+  }
+
+  match (@phase, reply) {
+    (:withdrawing, :ok) => @phase = :filling
+    (:filling, :failed(block)) => {
+      // A block can fail only once, or a board could keep a download going forever.
+      if @placed.is_bad.get(block) != false { fail WrongReply {} }
+      @phase = :retiring(block)
+    }
+    (:filling, _) => @record(reply)
+    (:retiring(block), :ok) => {
+      @follow(planner.revise(@placed, block))
+      @phase = :filling
+    }
+    else => fail WrongReply {}
+  }
+}
+
+// A page counts as verified only if it did before, in the same block, or if the board has just
+// read it back from there correctly.
+spec fn is_earned(before: Job, after: Job, sent: Command?, reply: Reply) -> Bool {
+  if after.verified == 0 { return true }
+  if after.block != before.block or after.pages != before.pages { return false }
+  after.verified == before.verified
+    or (after.verified == before.verified + 1
+      and sent is some(:read(block, page) | :write(block, page, _))
+      and block == before.block
+      and page == before.verified
+      and reply is :data(bytes)
+      and bytes == before.pages.value[page])
+}
+
+// Once a block is being written or is done, it loses nothing for as long as its content stays.
+spec fn is_kept(before: Job, after: Job) -> Bool {
+  if after.block != before.block { return true }
+  (if before.is_done() { after == before })
+    and (if before.stage is :erased {
+      after.stage is :erased and after.verified >= before.verified
+    })
+}
+
+fn Download.record(edit self, reply: Reply) fails WrongReply {
+  Position { piece, at } = @current else {
+    if reply is not :ok { fail WrongReply {} }
+    @phase = :bootable
+    return
+  }
+
+  edit current = @jobs[piece][at]
+  match (current.stage, reply) {
+    (:unknown | :blank_until(_), :data(bytes)) => current.record_read(bytes)
+    (:dirty, :ok) => current.record_erase()
+    (:erased, :data(bytes)) => if not current.record_write(bytes) {
+      @phase = :retiring(current.block)
+    }
+    else => fail WrongReply {}
+  }
+
+  @current = first_unfinished(@jobs, piece, at)
+}
+
+// Changes to a revised layout, and keeps the progress of each block whose content is the same.
+fn Download.follow(edit self, take revised: Layout) {
+  proved require revised.needs == @placed.needs
+  claim @placed == revised and @phase == old @phase
+  claim if revised.places != old @placed.places {
+    every each in @jobs[@jobs.size - 1] { each.verified == 0 }
+  }
+
+  claim every piece, list in @jobs {
+    every at, after in list {
+      before = (old @jobs)[piece][at]
+      after == before
+        or (after.verified == 0 and (after.block != before.block or piece == @jobs.size - 1))
+    }
+  }
+
+  if revised.places != @placed.places {
+    fresh = jobs_for(@firmware, revised)
+    table_piece = fresh.size - 1  // The table has changed, so it starts again.
+    jobs = List.filled_by(fresh.size, piece => List.filled_by(fresh[piece].size, at => {
+      stays = piece != table_piece and @jobs[piece][at].block == fresh[piece][at].block
+      if stays { @jobs[piece][at] } else { fresh[piece][at] }
+    }))
+
+    @current = first_unfinished(jobs, 0, 0)
+    @jobs = jobs
+  }
+
+  @placed = revised
 }

@@ -27,7 +27,7 @@ fn Bench.run(edit self, shape: chip.Chip = small_chip) -> Bool {
   @known_bad.extend(@target.bad)
   is_bad = List.filled_by(shape.blocks, block => @known_bad.has(block))
   var download = Download(firmware, firmware.lay_out(is_bad) catch _ { return false })
-  while download.command is some(command) {
+  while download.command() is some(command) {
     expect @lines.size < 5_000
     before = copy download.placed.places
     reply = @exchange(protocol.command_line(command))

@@ -20,6 +20,7 @@ pub type Job {
   pub readonly verified: Size = 0,  // how many pages, from the first
   pub readonly stage: Stage,
 }
+  claim @verified <= @pages.value.size
 
 pub fn Job.new(block: Block, take pages: Pages) -> Job {
   Job { block, stage: if pages.value.is_empty() { :dirty } else { :unknown }, pages }

@@ -30,12 +30,24 @@ pub fn lay_out(needs: [Need], is_bad: [Bool]) -> Layout fails Misfit {
 
 // Returns a layout without the block that failed. Other pieces move only to make room for a run.
 pub fn revise(before: Layout, failed: Block) -> Layout fails Misfit {
+  claim if succeeds {
+    result.needs == before.needs and result.is_bad.size == before.is_bad.size
+  }
+
+  claim if succeeds {
+    every block, is_now_bad in result.is_bad {
+      is_now_bad == (before.is_bad[block] or block == failed)
+    }
+  }
+
   var is_bad = copy before.is_bad
   is_bad[failed] = true
   plan(before.needs, is_bad, before.places)
 }
 
 fn plan(needs: [Need], is_bad: [Bool], previous: [List<Block>]) -> Layout fails Misfit {
+  claim if succeeds { result.needs == needs and result.is_bad == is_bad }
+
   needed = needs.sum(need => need.size())
   good = is_bad.count(bad => not bad)
   if needed > good { fail :too_few_blocks(needed, good) }

@@ -53,7 +53,7 @@ fn flash(edit connection: Connection, firmware: Image, shape: Chip) -> Outcome {
   bad = protocol.read_blocks("BAD", connection.read_line(max_line_size), shape)
   retired = protocol.read_blocks("RETIRED", connection.read_line(max_line_size), shape)
   var progress = Download(firmware, latest_layout(firmware, bad, retired))
-  while progress.command is some(command) {
+  while progress.command() is some(command) {
     connection.send(protocol.command_line(command))
     reply = protocol.read_reply(connection.read_line(max_line_size), shape)
     progress.answer(reply) catch WrongReply(_) {
@@ -67,10 +67,21 @@ fn flash(edit connection: Connection, firmware: Image, shape: Chip) -> Outcome {
 // Going through the board's failures in their order gives the layout that its last connection had.
 // So a download can be resumed with nothing kept here, even after a restart.
 fn latest_layout(firmware: Image, bad: [Block], retired: [Block]) -> Layout {
+  claim if succeeds {
+    every block in bad { result.is_bad[block] }
+  }
+
+  claim if succeeds {
+    every block in retired { result.is_bad[block] }
+  }
+
   var is_bad = List.filled(firmware.chip.blocks, false)
   for block in bad { is_bad[block] = true }
   var placed = firmware.lay_out(is_bad)
-  for block in retired {
+  for at, block in retired {
+    invariant every earlier in bad { placed.is_bad.get(earlier) == true }
+    invariant every earlier in retired[..at] { placed.is_bad.get(earlier) == true }
+
     if placed.is_bad[block] { continue }
     if not tasks.yield_now() { fail listener.EndReason.aborted }
     placed = planner.revise(placed, block)
