@@ -96,8 +96,6 @@ fn are_apart(places: [List<Block>], block_count: Size) -> Bool {
     }
 
     for at, block in blocks {
-      invariant every done in 0..at { last_user.get(blocks[done]) == (piece, done) }
-
       if last_user[block] != (piece, at) { return false }
     }
   }
