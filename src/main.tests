@@ -204,6 +204,28 @@ test "a line that the protocol doesn't allow ends the download" with scenarios {
   })
 }
 
+test "a line that's too long closes the connection" with scenarios {
+  with_server(() => {
+    reply = write_bytes("a", "{hello}BAD{" 1".repeat(66_000)}\n", 1s)
+    expect reply.bytes() == "ERROR the line is too long\n"
+    expect reply.is_closed()
+  })
+}
+
+test "the log says how each board's connection ended" with scenarios {
+  with_server(() => {
+    since = checkpoint()
+    var target = board_with([])
+    _ = connect("a", edit target, 3)
+    _ = connect("a", edit target)
+    _ = send("b", "{hello}BAD 0\nRETIRED\n")
+    _ = send("c", "{hello}BAD x\n")
+    for line in ["demo is unfinished", "demo is bootable", "b1 is rejected", "b1 is unfinished"] {
+      expect since.was_logged(line)
+    }
+  })
+}
+
 test "a board with another chip is rejected" with scenarios {
   with_server(() => {
     reply = write_bytes("a", "HELLO b1 12 4 64\n", 1s)

@@ -29,8 +29,18 @@ pub fn handle_connection(edit connection: Connection, firmware: Image) {
 fn serve_board(edit connection: Connection, firmware: Image) {
   connection.mark_idle()  // A shutdown doesn't wait for a board that hasn't begun.
   hello = protocol.read_hello(connection.read_line(max_line_size))
-  outcome = flash(edit connection, firmware, hello.chip) catch Misfit(misfit) {
-    Outcome.rejected(protocol.misfit_code(misfit), firmware.explain(misfit))
+  outcome = flash(edit connection, firmware, hello.chip) catch e {
+    match e {
+      Misfit(misfit) => Outcome.rejected(protocol.misfit_code(misfit), firmware.explain(misfit))
+      Violation(violation) => {
+        Log.line("board {hello.serial} is unfinished: {violation.reason}")
+        fail violation
+      }
+      listener.EndReason(reason) => {
+        Log.line("board {hello.serial} is unfinished: {reason}")
+        fail reason
+      }
+    }
   }
 
   match outcome {
