@@ -12,3 +12,16 @@
 4. A verified page that hasn't moved isn't sent again.
 5. A board is rejected only if no layout fits it, and it's told why.
 6. A board that keeps answering always ends up bootable or rejected.
+
+## Other rules
+- Rule 4 has two exceptions, since flash is erased a block at a time. A table that has changed is written again, including its pages that are the same. And if a board reconnects with a wrong page in a block, as after a write that was cut short, that block's good pages are sent again too.
+- A section that isn't unbroken may have its blocks in any order, and a fixed start binds only its first block.
+- A failed block is replaced from the free blocks, and never from a section's spares. If there's no free block, the board is rejected.
+- A run that has to move goes where it pushes out the fewest blocks of other sections. Other runs move only if it wouldn't fit otherwise, and then the longest get the first chance to stay.
+- The table may go anywhere. It has one copy and no spares, and is unbroken.
+- A board that's rejected on its greeting is left untouched. One that's rejected later has no committed table.
+- Each page is verified once in a connection. Later damage to it is noticed only if the board reports it.
+- If the connection drops before a board has taken a `RETIRE`, that failure is forgotten until the block fails again.
+- Blocks that the layout doesn't use aren't erased, so they may still hold older content.
+- A shutdown gives downloads two seconds, and then drops them. Those boards can resume later.
+- An image needs at least one section, and no section may be empty.
