@@ -14,7 +14,8 @@ pub fn options(shape: Chip) -> listener.Options {
     files_per_connection: 0,
     memory_per_connection: 2 * max_line_size + 256 * shape.blocks,
     shutdown_timeout: 4s,
-    limits: tasks.Limits { cpu: :per_slice(10s), memory: 64 << 20 },
+    // The largest table, cut into the smallest pages, takes about 70 MB while it is revised.
+    limits: tasks.Limits { cpu: :per_slice(10s), memory: 256 << 20 },
   }
 }
 
