@@ -1,6 +1,7 @@
 // Downloads to a simulated board, with an observer that checks the rules in NOTES.md from the lines
 // that are sent.
 import ../demo/board { Board }
+import ./brute_force { has_layout }
 import ./manifest { Rules, Section }
 import ./planner { Misfit }
 import ./protocol
@@ -21,17 +22,23 @@ fn bench_for(sections: [Section], shape: chip.Chip = small_chip) -> Bench {
   Bench { sections: copy sections, target: Board { blocks, pages_per_block, page_size } }
 }
 
-// Returns whether the board ended up bootable, and not rejected.
+// Returns whether the board ended up bootable. It may be rejected only if no layout is left.
 fn Bench.run(edit self, shape: chip.Chip = small_chip) -> Bool {
   firmware = image_of(@sections, shape)
   @known_bad.extend(@target.bad)
   is_bad = List.filled_by(shape.blocks, block => @known_bad.has(block))
-  var download = Download(firmware, firmware.lay_out(is_bad) catch _ { return false })
+  placed = firmware.lay_out(is_bad) catch _ {
+    expect not has_layout(@sections, shape, @known_bad)
+    return false
+  }
+
+  var download = Download(firmware, placed)
   while download.command() is some(command) {
     expect @lines.size < 5_000
     before = copy download.placed.places
     reply = @exchange(protocol.command_line(command))
     download.answer(protocol.read_reply(reply, shape)) catch Misfit(_) {
+      expect not has_layout(@sections, shape, @known_bad)
       expect @target.boot() fails :no_table
       return false
     }
@@ -151,15 +158,41 @@ test "a chip on which every write but the first block's fails is rejected in the
   expect not bench.run()
 }
 
+test "four boot copies each begin at their own start, and any of those is fatal" {
+  starts: List<Block> = [0, 4, 8, 12]
+  boot = Rules { ..rules("boot"), copies: 4, starts, unbroken: each(false, true) }
+  bad = each(0..16)
+  var bench = bench_for([section(boot, 200)])
+  bench.target.bad = [bad]
+  expect bench.run() == (bad % 4 >= if boot.unbroken { 2 } else { 1 })
+}
+
+// ## Generated faults and images
+
 type AnyBlock = Int where 0 <= it < 24
 type AnyPage = Int where 0 <= it < 2
 type Gap = Int where 1 <= it <= 30
 type Fault = bad(AnyBlock) | weak(AnyBlock, AnyPage) | report(after: Gap, block: AnyBlock)
 type Faults = List<Fault> where it.size <= 8
 
+const wide_chip = chip.Chip { blocks: 24, pages_per_block: 2, page_size: 32 }
+
+fn Bench.add_faults(edit self, faults: [Fault]) {
+  var number = 0
+  for fault in faults {
+    match fault {
+      :bad(block) => @target.bad.push(block)
+      :weak(block, page) => @target.weak.push((block, page))
+      :report(after, block) => {
+        number += after
+        @reports[number] = block
+      }
+    }
+  }
+}
+
 // This image has every kind of rule, and a table of three blocks.
 test "whatever fails, the rules hold" (faults: Faults) {
-  shape = chip.Chip { blocks: 24, pages_per_block: 2, page_size: 32 }
   var bench = bench_for(
     [
       section(Rules { ..rules("boot"), copies: 2, starts: [23], spares: 1 }, 40),
@@ -167,19 +200,37 @@ test "whatever fails, the rules hold" (faults: Faults) {
       section(Rules { ..rules("kernel"), unbroken: true, spares: 1 }, 150),
       section(Rules { ..rules("files"), spares: 1 }, 128),
     ],
-    shape,
+    wide_chip,
   )
-  var number = 0
-  for fault in faults {
-    match fault {
-      :bad(block) => bench.target.bad.push(block)
-      :weak(block, page) => bench.target.weak.push((block, page))
-      :report(after, block) => {
-        number += after
-        bench.reports[number] = block
-      }
-    }
+  bench.add_faults(faults)
+  _ = bench.run(wide_chip)
+}
+
+type Few = Int where 0 <= it <= 2
+type Copies = Int where 1 <= it <= 4
+type Length = Int where 1 <= it <= 130
+type Starts = List<AnyBlock> where it.size <= 4
+data Drawn { copies: Copies, starts: Starts, unbroken: Bool, spares: Few, size: Length }
+
+fn section_of(name: Str, drawn: Drawn) -> Section {
+  Drawn { copies, starts, unbroken, spares, size } = drawn
+  fixed = starts.first_items(copies).map(start => Block(start))
+  section(Rules { ..rules(name), copies, starts: fixed, unbroken, spares }, size)
+}
+
+test "whatever the image, it's refused only if it can't fit, and else the rules hold" (
+  first: Drawn,
+  second: Drawn?,
+  faults: Faults,
+) {
+  var sections: List<Section> = [section_of("a", first)]
+  if second is some(drawn) { sections.push(section_of("b", drawn)) }
+  _ = image_of(sections, wide_chip) catch _ {
+    expect not has_layout(sections, wide_chip, Set())
+    return
   }
 
-  _ = bench.run(shape)
+  var bench = bench_for(sections, wide_chip)
+  bench.add_faults(faults)
+  _ = bench.run(wide_chip)
 }

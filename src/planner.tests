@@ -1,3 +1,5 @@
+import ./brute_force { can_fit }
+
 // An x is a bad block.
 fn bad_in(picture: Str) -> List<Bool> { picture.bytes.map(c => c == 'x') }
 
@@ -80,21 +82,6 @@ fn needs_of(drawn: [SmallNeed]) -> List<Need> {
 
 fn ten_blocks(bad: [SmallBlock]) -> List<Bool> {
   List.filled_by(10, block => bad.any(each => each == block))
-}
-
-// Tries every first block for every piece. `loose` counts the blocks that may go anywhere.
-fn can_fit(needs: [Need], is_used: [Bool], loose: Int = 0) -> Bool {
-  need = needs.first() else return is_used.count(used => not used) >= loose
-  size = need.content + need.spares
-  length = if need.is_unbroken { size } else { 1 }
-  for first in 0..=is_used.size - length {
-    if need.start is some(start) and start != first { continue }
-    if is_used[first..first + length].has(true) { continue }
-    used = List.filled_by(is_used.size, block => is_used[block] or first <= block < first + length)
-    if can_fit(needs[1..], used, loose + size - length) { return true }
-  }
-
-  false
 }
 
 test "a board is rejected only if nothing fits" (drawn: SmallNeeds, bad: FewBlocks) {
