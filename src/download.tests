@@ -6,15 +6,26 @@ import ./manifest { Rules, Section }
 import ./planner { Misfit }
 import ./protocol
 import ./samples { image_of, rules, sample_sections, section, small_chip }
+import ./talk
+
+type Kept = Int where 0 <= it < 32
+
+// How far a command gets before the board loses its power, and so its connection.
+type Cut =
+  | unheard
+  | torn(Kept)  // A write or an erase reaches only some of each page's bytes. See `Bench.tear`.
+  | unanswered
 
 type Bench {
   sections: List<Section>,
   target: Board,
   reports: Map<Int, Int> = Map(),  // the block that the board says has failed, by command number
+  cuts: Map<Int, Cut> = Map(),     // by command number
   lines: List<Text> = [],
   known_bad: Set<Int> = Set(),
-  read_back: Map<(Int, Int), List<u8>> = Map(),  // what the server has seen since the last erase
+  read_back: Map<(Int, Int), List<u8>> = Map(),  // what this connection saw since the last erase
   written: Set<(Int, Int)> = Set(),              // the pages sent whose content hasn't moved since
+  places: List<List<Block>>? = none,             // the layout that the last connection ended with
 }
 
 fn bench_for(sections: [Section], shape: chip.Chip = small_chip) -> Bench {
@@ -22,31 +33,55 @@ fn bench_for(sections: [Section], shape: chip.Chip = small_chip) -> Bench {
   Bench { sections: copy sections, target: Board { blocks, pages_per_block, page_size } }
 }
 
-// Returns whether the board ended up bootable. It may be rejected only if no layout is left.
+// Connects as often as it takes, and returns whether the board ended up bootable. It may be
+// rejected only if no layout is left.
 fn Bench.run(edit self, shape: chip.Chip = small_chip) -> Bool {
   firmware = image_of(@sections, shape)
-  @known_bad.extend(@target.bad)
-  is_bad = List.filled_by(shape.blocks, block => @known_bad.has(block))
-  placed = firmware.lay_out(is_bad) catch _ {
-    expect not has_layout(@sections, shape, @known_bad)
-    return false
-  }
-
-  var download = Download(firmware, placed)
-  while download.command() is some(command) {
-    expect @lines.size < 5_000
-    before = copy download.placed.places
-    reply = @exchange(protocol.command_line(command))
-    download.answer(protocol.read_reply(reply, shape)) catch Misfit(_) {
+  loop {
+    is_finished = @connect(firmware) catch Misfit(_) {
       expect not has_layout(@sections, shape, @known_bad)
-      expect @target.boot() fails :no_table
       return false
     }
 
-    @forget_moved(before, download.placed.places)
+    if is_finished { break }
   }
 
   @expect_bootable()
+  true
+}
+
+// Returns false if the connection is cut.
+fn Bench.connect(edit self, firmware: Image) -> Bool {
+  @known_bad = Set.of(@target.bad + @target.retired)
+  @read_back.clear()
+  bad = @target.bad.map(block => Block(block))
+  retired = @target.retired.map(block => Block(block))
+  var download = Download(firmware, talk.latest_layout(firmware, bad, retired))
+  if @places is some(earlier) { expect download.placed.places == earlier }
+  @places = download.placed.places
+
+  while download.command() is some(command) {
+    expect @lines.size < 5_000
+    cut = copy @cuts.get(@lines.size)
+    if cut is some(:unheard | :torn(_)) {
+      @lines.push("cut")
+      if cut is some(:torn(kept)) { @tear(command, kept) }
+      return false
+    }
+
+    before = copy download.placed.places
+    reply = @exchange(protocol.command_line(command))
+    download.answer(protocol.read_reply(reply, firmware.chip)) catch Misfit(misfit) {
+      expect @target.boot() fails :no_table
+      fail misfit
+    }
+
+    // Even if the reply is lost, the next connection has to find the layout that it led to.
+    @forget_moved(before, download.placed.places)
+    @places = download.placed.places
+    if cut is not none { return false }
+  }
+
   true
 }
 
@@ -56,9 +91,16 @@ fn Bench.exchange(edit self, line: Str) -> Text {
   report = if words[0] is "WITHDRAW" | "RETIRE" { none } else { @reports.get(@lines.size) }
   @lines.push(words.first_items(3).join(" "))
   if words[0] != "RETIRE" and numbers.first() is some(block) { expect not @known_bad.has(block) }
-  if words[0] == "WRITE" { expect not @written.has((numbers[0], numbers[1])) }
+  if words[0] is "ERASE" | "WRITE" { expect @target.table_block is none }
+  if words[0] == "WRITE" {
+    expect not @written.has((numbers[0], numbers[1]))
+    expect @is_blank(numbers[0], numbers[1])
+  }
 
-  if report is some(failed) and @known_bad.add(failed) { return "FAIL {failed}" }
+  if report is some(failed) and @known_bad.add(failed) {
+    @damage(failed, 0, List.filled(@target.page_size, 0))
+    return "FAIL {failed}"
+  }
 
   reply = @target.answer(line) else panic("the board doesn't know a command")
   if words[0] == "ERASE" { @read_back.retain((place, _) => place.0 != numbers[0]) }
@@ -68,10 +110,42 @@ fn Bench.exchange(edit self, line: Str) -> Text {
 
   if words[0] == "WRITE" {
     @written.add((numbers[0], numbers[1]))
-    if reply != "DATA {words[3]}" { @known_bad.add(numbers[0]) }
+    if reply != "DATA {words[3]}" {
+      expect @target.weak.has((numbers[0], numbers[1]))  // No good block is lost.
+      @known_bad.add(numbers[0])
+      @written.retain(place => place.0 != numbers[0])
+    }
   }
 
+  if words[0] == "COMMIT" { @expect_bootable() }
   reply
+}
+
+fn Bench.is_blank(self, block: Int, page: Int) -> Bool {
+  @target.page(block, page) == List.filled(@target.page_size, u8(0xff))
+}
+
+// Puts wrong bytes in a page. Its block then has to be erased, so its pages may be sent again.
+fn Bench.damage(edit self, block: Int, page: Int, take bytes: List<u8>) {
+  @target.flash[(block, page)] = bytes
+  @written.retain(place => place.0 != block)
+}
+
+// A torn write leaves the page's first bytes blank, and a torn erase makes only those blank.
+fn Bench.tear(edit self, command: Command, kept: Kept) {
+  blanked = List.filled(kept, u8(0xff))
+  if command is :write(block, page, bytes) {
+    torn = blanked + bytes[kept..]
+    if torn == bytes {
+      @target.flash[(block, page)] = torn
+    } else if torn.any(byte => byte != 0xff) {
+      @damage(block, page, torn)
+    }
+  } else if command is :erase(block) {
+    for page in 0..@target.pages_per_block {
+      @target.flash[(block, page)] = blanked + @target.page(block, page)[kept..]
+    }
+  }
 }
 
 // A block that has been given other content may be written again, and so may a changed table.
@@ -86,11 +160,25 @@ fn Bench.forget_moved(edit self, before: [List<Block>], after: [List<Block>]) {
   }
 }
 
+// Returns the committed table's blocks, and checks that each of its pages was read back.
+fn Bench.table_blocks(self) -> Set<Int> {
+  first = @target.table_block else panic("no table")
+  size = Int(@target.page(first, 0).be32(4) else panic("a page is too short"))
+  var blocks = Set<Int>()
+  for page in 0..size.ceil_div(@target.page_size) {
+    place = (first + page / @target.pages_per_block, page % @target.pages_per_block)
+    expect @read_back.get(place) == @target.page(place.0, place.1)
+    blocks.add(place.0)
+  }
+
+  blocks
+}
+
 // Checks the board's own view of the flash against the sections' rules.
 fn Bench.expect_bootable(self) {
   entries = @target.boot()
   expect entries.size == @sections.sum(wanted => wanted.rules.copies)
-  var used = Set.of([@target.table_block else panic("no table")])
+  var used = @table_blocks()
   for wanted in @sections {
     for at, entry in entries.filter(entry => entry.name == wanted.rules.name) {
       blocks = entry.blocks + entry.spares
@@ -102,6 +190,9 @@ fn Bench.expect_bootable(self) {
       }
 
       for block in blocks { expect used.add(block) }
+      for spare in entry.spares {
+        for page in 0..@target.pages_per_block { expect @is_blank(spare, page) }
+      }
 
       for page in 0..entry.bytes.size.ceil_div(@target.page_size) {
         place = (entry.blocks[page / @target.pages_per_block], page % @target.pages_per_block)
@@ -167,25 +258,71 @@ test "four boot copies each begin at their own start, and any of those is fatal"
   expect bench.run() == (bad % 4 >= if boot.unbroken { 2 } else { 1 })
 }
 
+// ## Lost connections
+
+test "the power may be cut at any command, before or after a failure" {
+  cut = each(Cut.unheard, :torn(1), :torn(31), :unanswered)
+  weak = each((2, 1), (5, 2), (9, 3))  // in the kernel, a boot copy and the table
+  for number in 0..lines_with_no_failure().size + 20 {
+    var bench = bench_for(sample_sections())
+    bench.target.weak = [weak]
+    bench.cuts[number] = cut
+    expect bench.run() and bench.target.retired == [weak.0]
+  }
+}
+
+test "a half-written page is erased before it's written again, and its block isn't lost" {
+  var bench = bench_for(sample_sections())
+  bench.cuts[4] = :torn(each(1..6))
+  bench.cuts[11] = :torn(each(1, 31))
+  expect bench.run() and bench.target.retired == []
+}
+
+test "any two failures may come before a cut, in either order" {
+  first = each(1..10)
+  for second in 1..16 {
+    var bench = bench_for(sample_sections())
+    bench.reports = Map.of_pairs([(30, first), (45, second)])
+    bench.cuts[55] = :unanswered
+    _ = bench.run()
+  }
+}
+
 // ## Generated faults and images
 
 type AnyBlock = Int where 0 <= it < 24
-type AnyPage = Int where 0 <= it < 2
+type AnyPage = Int where 0 <= it < 4
 type Gap = Int where 1 <= it <= 30
-type Fault = bad(AnyBlock) | weak(AnyBlock, AnyPage) | report(after: Gap, block: AnyBlock)
-type Faults = List<Fault> where it.size <= 8
+
+type Fault =
+  | bad(AnyBlock)
+  | weak(AnyBlock, AnyPage)
+  | report(after: Gap, block: AnyBlock)
+  | cut(after: Gap, how: Cut)
+  | old_byte(AnyBlock, AnyPage, at: Kept)  // The flash isn't blank to begin with.
+
+type Faults = List<Fault> where it.size <= 12
 
 const wide_chip = chip.Chip { blocks: 24, pages_per_block: 2, page_size: 32 }
+const deep_chip = chip.Chip { ..wide_chip, pages_per_block: 4 }
 
 fn Bench.add_faults(edit self, faults: [Fault]) {
   var number = 0
   for fault in faults {
     match fault {
       :bad(block) => @target.bad.push(block)
-      :weak(block, page) => @target.weak.push((block, page))
+      :weak(block, page) => @target.weak.push((block, page % @target.pages_per_block))
       :report(after, block) => {
         number += after
         @reports[number] = block
+      }
+      :cut(after, how) => {
+        number += after
+        @cuts[number] = how
+      }
+      :old_byte(block, page, at) => {
+        bytes = List.filled_by(32, i => if i == at { u8(0) } else { 0xff })
+        @damage(block, page % @target.pages_per_block, bytes)
       }
     }
   }
@@ -233,4 +370,38 @@ test "whatever the image, it's refused only if it can't fit, and else the rules 
   var bench = bench_for(sections, wide_chip)
   bench.add_faults(faults)
   _ = bench.run(wide_chip)
+}
+
+// Pages that are all ff can't be told from erased ones, and equal pages can't be told apart.
+type Page = blank | zeros | ones | blank_but_last
+type Pages = List<Page> where 1 <= it.size <= 10
+
+fn sections_of(pages: [Page]) -> List<Section> {
+  content = pages.flat_map(page => List.filled_by(32, at => match page {
+    :blank => u8(0xff)
+    :zeros => 0
+    :ones => 1
+    :blank_but_last => if at < 31 { 0xff } else { 7 }
+  }))
+
+  [
+    Section { rules: Rules { ..rules("run"), unbroken: true, spares: 1 }, content },
+    Section { rules: Rules { ..rules("loose"), copies: 2, spares: 1 }, content },
+  ]
+}
+
+test "whatever the pages hold, and whatever image was there before, the rules hold" (
+  pages: Pages,
+  older: Pages?,
+  faults: Faults,
+) {
+  var bench = bench_for(sections_of(pages), deep_chip)
+  if older is some(old_pages) {
+    var earlier = bench_for(sections_of(old_pages), deep_chip)
+    expect earlier.run(deep_chip)
+    bench.target = earlier.target
+  }
+
+  bench.add_faults(faults)
+  _ = bench.run(deep_chip)
 }

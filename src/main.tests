@@ -133,6 +133,30 @@ test "a download resumes with its revised layout, even after a restart" with sce
   })
 }
 
+// The second copy of boot goes from block 4 to 6, and then the app from 1-3 to 7-9. In the order of
+// the blocks, the app would have moved first.
+test "a download resumes after two failures that were out of block order" with scenarios {
+  with_server(() => {
+    var target = Board { ..board_with([]), weak: [(4, 0), (2, 0)] }
+    _ = connect("a", edit target)
+    expect target.retired == [4, 2]
+    expect connect("a", edit target).filter(line => line.starts_with("WRITE")) == []
+    expect target.boot().map(entry => entry.blocks) == [[0], [6], [7, 8]]
+  })
+}
+
+test "a board may take nearly a minute over every reply" with scenarios {
+  with_server(() => {
+    var target = board_with([]), line = send("a", target.greeting())
+    while target.answer(line) is some(reply) {
+      expect write_bytes("a", "", 58s).bytes() == ""
+      line = send("a", "{reply}\n")
+    }
+
+    expect line == "DONE\n"
+  })
+}
+
 test "a rejected board is rejected again, and a block may be listed twice" with scenarios {
   with_server(() => {
     expect send("a", "{hello}BAD 3\nRETIRED 3 6 6 9\n")

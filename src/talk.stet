@@ -77,7 +77,7 @@ fn flash(edit connection: Connection, firmware: Image, shape: Chip) -> Outcome {
 
 // Going through the board's failures in their order gives the layout that its last connection had.
 // So a download can be resumed with nothing kept here, even after a restart.
-fn latest_layout(firmware: Image, bad: [Block], retired: [Block]) -> Layout {
+pub fn latest_layout(firmware: Image, bad: [Block], retired: [Block]) -> Layout {
   claim if succeeds {
     every block in bad { result.is_bad[block] }
   }
