@@ -1,7 +1,7 @@
 // An image that's ready to be laid out: each copy of each section is a piece, cut into blocks and
 // pages. The layout table is laid out as one more piece, after the others.
 import crc
-import ./chip { Chip }
+import ./chip { Chip, PageSize }
 import ./layout { Layout, Need }
 import ./layout_table
 import ./manifest { InvalidImage, Manifest, Name, Section }
@@ -21,15 +21,68 @@ pub data Piece {
 }
 
 pub type Image { pub readonly chip: Chip, pub readonly pieces: List<Piece> }
+  claim every piece in @pieces { piece.blocks.size == piece.need.content }
+
+// The piece is the copy at position `at` of the section, with all that image.json asks of it.
+spec fn is_copy(piece: Piece, section: Section, at: Int, shape: Chip) -> Bool {
+  rules = section.rules
+  piece.name == rules.name
+    and piece.copy_number == at + 1
+    and piece.size == section.content.size
+    and piece.checksum == crc.crc32_of(0, section.content)
+    and piece.need.content == piece.blocks.size
+    and piece.need.spares == rules.spares
+    and piece.need.is_unbroken == rules.unbroken
+    and (if 0 <= at < rules.starts.size {
+      piece.need.start == rules.starts[at]
+    } else {
+      piece.need.start is none
+    })
+    and holds(piece.blocks, section.content, shape)
+}
+
+// The pieces are all the copies of all the sections, in order, and nothing else.
+spec fn are_copies(pieces: [Piece], sections: [Section], shape: Chip) -> Bool {
+  section = sections.last() else return pieces.size == 0
+  first = pieces.size - section.rules.copies
+  first >= 0
+    and (every at, piece in pieces[first..] { is_copy(piece, section, at, shape) })
+    and are_copies(pieces[..first], sections[..sections.size - 1], shape)
+}
+
+// Reading the blocks' pages in order gives the bytes, and then ff to the end of their last page.
+pub spec fn holds(blocks: [Pages], bytes: [u8], shape: Chip) -> Bool {
+  block_size = shape.pages_per_block * shape.page_size
+  (blocks.size - 1) * block_size < bytes.size <= blocks.size * block_size
+    and every at, pages in blocks {
+      end = min((at + 1) * block_size, bytes.size)
+      is_paged(pages.value, bytes[at * block_size..end], shape.page_size)
+    }
+}
+
+spec fn is_paged(pages: [List<u8>], bytes: [u8], page_size: Int) -> Bool {
+  (pages.size - 1) * page_size < bytes.size <= pages.size * page_size
+    and every number, page in pages {
+      page.size == page_size
+        and every at, byte in page { byte == (bytes.get(number * page_size + at) else 0xff) }
+    }
+}
 
 // One place among the runs is kept for the layout table.
 const max_movable_runs = packing.max_runs - 1
 
 // Fails unless the image fits a chip that has no bad blocks.
 pub fn Image.new(manifest: Manifest) -> Image fails InvalidImage {
+  claim if succeeds {
+    result.chip == manifest.chip and are_copies(result.pieces, manifest.sections, manifest.chip)
+  }
+
   if manifest.sections.is_empty() { fail InvalidImage { reason: "the image has no sections" } }
   var pieces = List<Piece>()
-  for section in manifest.sections {
+  for at, section in manifest.sections {
+    invariant are_copies(pieces, manifest.sections[..at], manifest.chip)
+    invariant every piece in pieces { piece.blocks.size == piece.need.content }
+
     name = section.rules.name
     if pieces.any(piece => piece.name == name) {
       fail InvalidImage { reason: "two sections are named {name}" }
@@ -57,6 +110,11 @@ pub fn Image.new(manifest: Manifest) -> Image fails InvalidImage {
 }
 
 fn copies_of(section: Section, shape: Chip) -> List<Piece> fails InvalidImage {
+  claim if succeeds {
+    result.size == section.rules.copies
+      and every at, piece in result { is_copy(piece, section, at, shape) }
+  }
+
   rules = section.rules
   content = shape.blocks_for(section.content.size)
   if content == 0 {
@@ -90,12 +148,19 @@ fn copies_of(section: Section, shape: Chip) -> List<Piece> fails InvalidImage {
 
 // Cuts bytes into blocks of whole pages. The last page is filled up as erased flash is.
 fn cut(bytes: [u8], shape: Chip) -> List<Pages> {
-  bytes.chunks(shape.pages_per_block * shape.page_size).map(block => {
-    Frozen.of(block.chunks(shape.page_size).map(part => {
-      var page = copy part
-      page.grow_to(shape.page_size, chip.erased_byte)
-      page
-    }))
+  claim holds(result, bytes, shape)
+
+  bytes.chunks(shape.pages_per_block * shape.page_size)
+    .map(block => Frozen.of(pages_of(block, shape.page_size)))
+}
+
+fn pages_of(bytes: [u8], page_size: PageSize) -> List<List<u8>> {
+  claim is_paged(result, bytes, page_size)
+
+  bytes.chunks(page_size).map(part => {
+    var page = copy part
+    page.grow_to(page_size, chip.erased_byte)
+    page
   })
 }
 

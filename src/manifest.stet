@@ -35,6 +35,22 @@ pub InvalidImage is Shown {
 }
 
 pub fn load(folder: Path) -> Manifest {
+  // The rules are those that were decoded, and each section has the bytes of the file that it
+  // names.
+  claim if succeeds {
+    any json.decode_strict<Listing>(_) returned listing {
+      result.chip == listing.chip and result.sections.map(each => each.rules) == listing.sections
+    }
+  }
+
+  claim if succeeds {
+    every each in result.sections {
+      any io.read(path, _) returned bytes {
+        folder.inside(each.rules.file) == path and each.content == bytes
+      }
+    }
+  }
+
   text = io.read("{folder}/image.json") catch e { fail InvalidImage { reason: "{e}" } }
   listing = json.decode_strict<Listing>(text) catch e {
     fail InvalidImage { reason: "image.json: {e}" }
