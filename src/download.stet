@@ -32,6 +32,7 @@ pub type Download {
 }
   claim @jobs.size > 0 and covers(@jobs, @placed.places)
   claim is_first_unfinished(@jobs, @current)
+  claim @firmware.is_placed_by(@placed) and carry_image(@jobs, @firmware, @placed.places)
 
 // There's one job for each block of the layout.
 spec fn covers(jobs: [List<Job>], places: [List<Block>]) -> Bool {
@@ -40,6 +41,18 @@ spec fn covers(jobs: [List<Job>], places: [List<Block>]) -> Bool {
     and (every piece, list in jobs {
       every at, each in list { each.block == places[piece][at] }
     })
+}
+
+// A piece's jobs have its blocks' pages, in order, and a spare's job has none. The last jobs have
+// the pages of the table that describes `places`.
+spec fn carry_image(jobs: [List<Job>], firmware: Image, places: [List<Block>]) -> Bool {
+  jobs.size == firmware.pieces.size + 1
+    and (every number, piece in firmware.pieces {
+      every at, each in jobs[number] {
+        if at < piece.blocks.size { each.pages == piece.blocks[at] } else { each.is_spare() }
+      }
+    })
+    and firmware.is_table(jobs[firmware.pieces.size].map(each => each.pages), places)
 }
 
 spec fn is_done_before(jobs: [List<Job>], end_piece: Int, end_at: Int) -> Bool {
@@ -60,6 +73,7 @@ spec fn is_first_unfinished(jobs: [List<Job>], position: Position?) -> Bool {
 
 pub fn Download.new(firmware: Image, take placed: Layout) -> Download {
   require placed.places.size == firmware.pieces.size + 1
+  proved require firmware.is_placed_by(placed)
   claim result.placed == placed
   claim every list in result.jobs {
     every each in list { each.verified == 0 }
@@ -70,7 +84,8 @@ pub fn Download.new(firmware: Image, take placed: Layout) -> Download {
 }
 
 fn jobs_for(firmware: Image, placed: Layout) -> List<List<Job>> {
-  claim covers(result, placed.places)
+  proved require firmware.is_placed_by(placed)
+  claim covers(result, placed.places) and carry_image(result, firmware, placed.places)
   claim every list in result {
     every each in list { each.verified == 0 }
   }
@@ -258,7 +273,7 @@ fn Download.record(edit self, reply: Reply) fails WrongReply {
 
 // Changes to a revised layout, and keeps the progress of each block whose content is the same.
 fn Download.follow(edit self, take revised: Layout) {
-  proved require revised.needs == @placed.needs
+  proved require revised.needs == @placed.needs and revised.is_bad.size == @placed.is_bad.size
   claim @placed == revised and @phase == old @phase
   claim if revised.places != old @placed.places {
     every each in @jobs[@jobs.size - 1] { each.verified == 0 }

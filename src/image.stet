@@ -1,7 +1,7 @@
 // An image that's ready to be laid out: each copy of each section is a piece, cut into blocks and
 // pages. The layout table is laid out as one more piece, after the others.
 import crc
-import ./chip { Chip, PageSize }
+import ./chip { Block, Chip, PageSize }
 import ./layout { Layout, Need }
 import ./layout_table
 import ./manifest { InvalidImage, Manifest, Name, Section }
@@ -170,13 +170,43 @@ fn Image.needs(self) -> List<Need> {
   @pieces.map(piece => piece.need) + [table_need]
 }
 
+// The layout is for this image's chip and pieces, and then a table with just enough blocks.
+pub spec fn Image.is_placed_by(self, placed: Layout) -> Bool {
+  placed.is_bad.size == @chip.blocks
+    and placed.needs.size == @pieces.size + 1
+    and (every at, piece in @pieces { placed.needs[at] == piece.need })
+    and is_table_need(placed.needs[@pieces.size], layout_table.table_size(@pieces), @chip)
+}
+
+spec fn is_table_need(need: Need, table_size: Int, shape: Chip) -> Bool {
+  need.content == table_size.ceil_div(shape.pages_per_block * shape.page_size)
+    and need.spares == 0
+    and need.start is none
+    and need.is_unbroken
+}
+
+// These blocks hold the table that says where `places` has each piece.
+pub spec fn Image.is_table(self, blocks: [Pages], places: [List<Block>]) -> Bool {
+  places.size == @pieces.size + 1
+    and holds(blocks, layout_table.table_bytes(@pieces, places[..@pieces.size]), @chip)
+}
+
 // Returns what belongs in each piece's blocks under this layout, apart from its spares.
 pub fn Image.contents(self, placed: Layout) -> List<List<Pages>> {
+  proved require @is_placed_by(placed)
+  claim result.size == @pieces.size + 1
+  claim every at, piece in @pieces { result[at] == piece.blocks }
+  claim @is_table(result[@pieces.size], placed.places)
+  claim result[@pieces.size].size == placed.places[@pieces.size].size
+
   encoded = layout_table.encode(@pieces, placed.places[..@pieces.size])
   @pieces.map(piece => piece.blocks) + [cut(encoded, @chip)]
 }
 
 pub fn Image.lay_out(self, is_bad: [Bool]) -> Layout fails Misfit {
+  proved require is_bad.size == @chip.blocks
+  claim if succeeds { @is_placed_by(result) and result.is_bad == is_bad }
+
   planner.lay_out(@needs(), is_bad)
 }
 

@@ -26,6 +26,8 @@ pub fn Job.new(block: Block, take pages: Pages) -> Job {
   Job { block, stage: if pages.value.is_empty() { :dirty } else { :unknown }, pages }
 }
 
+pub spec fn Job.is_spare(self) -> Bool { @pages.value.size == 0 }
+
 pub fn Job.is_done(self) -> Bool { @stage is not :dirty and @verified == @pages.value.size }
 
 pub fn Job.next_step(self) -> Step {

@@ -78,6 +78,7 @@ fn flash(edit connection: Connection, firmware: Image, shape: Chip) -> Outcome {
 // Going through the board's failures in their order gives the layout that its last connection had.
 // So a download can be resumed with nothing kept here, even after a restart.
 pub fn latest_layout(firmware: Image, bad: [Block], retired: [Block]) -> Layout {
+  claim if succeeds { firmware.is_placed_by(result) }
   claim if succeeds {
     every block in bad { result.is_bad[block] }
   }
@@ -90,6 +91,7 @@ pub fn latest_layout(firmware: Image, bad: [Block], retired: [Block]) -> Layout 
   for block in bad { is_bad[block] = true }
   var placed = firmware.lay_out(is_bad)
   for at, block in retired {
+    invariant firmware.is_placed_by(placed)
     invariant every earlier in bad { placed.is_bad.get(earlier) == true }
     invariant every earlier in retired[..at] { placed.is_bad.get(earlier) == true }
 
