@@ -74,9 +74,10 @@ spec fn is_first_unfinished(jobs: [List<Job>], position: Position?) -> Bool {
 pub fn Download.new(firmware: Image, take placed: Layout) -> Download {
   require placed.places.size == firmware.pieces.size + 1
   proved require firmware.is_placed_by(placed)
-  claim result.placed == placed
+  claim result.placed == placed and result.firmware == firmware
+  claim result.command() == :withdraw
   claim every list in result.jobs {
-    every each in list { each.verified == 0 }
+    every each in list { each.is_new() }
   }
 
   jobs = jobs_for(firmware, placed)
@@ -87,7 +88,7 @@ fn jobs_for(firmware: Image, placed: Layout) -> List<List<Job>> {
   proved require firmware.is_placed_by(placed)
   claim covers(result, placed.places) and carry_image(result, firmware, placed.places)
   claim every list in result {
-    every each in list { each.verified == 0 }
+    every each in list { each.is_new() }
   }
 
   contents = firmware.contents(placed)
@@ -143,6 +144,19 @@ pub fn Download.command(self) -> Command? {
     }
   }
 
+  // So on the real flash, only a blank page is written, and the commit finds every block filled.
+  claim every list in @jobs {
+    every each in list {
+      every flash: List<List<u8>> {
+        if @is_right_about(each, flash) {
+          (if result is some(:write(block, page, _)) and block == each.block and page < flash.size {
+            job.is_erased(flash[page])
+          }) and (if result is some(:commit(_)) { each.is_held_by(flash) })
+        }
+      }
+    }
+  }
+
   match @phase {
     :withdrawing => :withdraw
     :filling => {
@@ -194,7 +208,7 @@ pub fn Download.answer(edit self, reply: Reply) {
 
   // When anything moves, none of the earlier table counts as verified.
   claim if @placed.places != old @placed.places {
-    every each in @jobs[@jobs.size - 1] { each.verified == 0 }
+    every each in @jobs[@jobs.size - 1] { each.is_new() }
   }
 
   // The download ends only with a commit that the board has confirmed.
@@ -212,6 +226,38 @@ pub fn Download.answer(edit self, reply: Reply) {
     every at, after in @jobs[piece] { is_kept((old @jobs)[piece][at], after) }
   }
 
+  // If the board follows the protocol, the download stays right about what each block holds.
+  claim every piece, list in @jobs {
+    every at, after in list {
+      before = (old @jobs)[piece][at]
+      every flash: List<List<u8>> {
+        every next: List<List<u8>> {
+          if succeeds
+              and (old self).is_right_about(before, flash)
+              and is_obeyed((old self).command(), reply, before.block, flash, next) {
+            @is_right_about(after, next)
+          }
+        }
+      }
+    }
+  }
+
+  // The pages that an earlier connection left in a block are kept, if the rest of it is blank.
+  claim every piece, list in @jobs {
+    every at, after in list {
+      before = (old @jobs)[piece][at]
+      every flash: List<List<u8>> {
+        every count: Size {
+          if before.was_begun_in(flash, count)
+              and before.leaves_alone(count)
+              and is_read_from((old self).command(), reply, before.block, flash) {
+            after.leaves_alone(count)
+          }
+        }
+      }
+    }
+  }
+
   match (@phase, reply) {
     (:withdrawing, :ok) => @phase = :filling
     (:filling, :failed(block)) => {
@@ -225,6 +271,38 @@ pub fn Download.answer(edit self, reply: Reply) {
       @phase = :filling
     }
     else => fail WrongReply {}
+  }
+}
+
+// `flash` is what the job's block really holds. A block that's being retired may hold anything.
+spec fn Download.is_right_about(self, each: Job, flash: [List<u8>]) -> Bool {
+  @phase == :retiring(each.block) or each.is_true_of(flash)
+}
+
+// What PROTOCOL.md lets a command do to the pages of `block`, which go from `flash` to `next`.
+spec fn is_obeyed(
+  sent: Command?,
+  reply: Reply,
+  block: Block,
+  flash: [List<u8>],
+  next: [List<u8>],
+) -> Bool {
+  if reply is :failed(failed) { return failed == block or next == flash }
+  match sent {
+    some(:erase(erased)) if erased == block => every bytes in next { job.is_erased(bytes) }
+    some(:write(written, page, _)) if written == block => {
+      page < flash.size and reply is :data(bytes) and next == flash.with_item_at(page, bytes)
+    }
+    else => next == flash and is_read_from(sent, reply, block, flash)
+  }
+}
+
+// If the command reads a page of `block`, the bytes in the reply are those that are there.
+spec fn is_read_from(sent: Command?, reply: Reply, block: Block, flash: [List<u8>]) -> Bool {
+  if sent is some(:read(source, page)) and source == block and reply is :data(bytes) {
+    page < flash.size and flash[page] == bytes
+  } else {
+    true
   }
 }
 
@@ -276,14 +354,14 @@ fn Download.follow(edit self, take revised: Layout) {
   proved require revised.needs == @placed.needs and revised.is_bad.size == @placed.is_bad.size
   claim @placed == revised and @phase == old @phase
   claim if revised.places != old @placed.places {
-    every each in @jobs[@jobs.size - 1] { each.verified == 0 }
+    every each in @jobs[@jobs.size - 1] { each.is_new() }
   }
 
   claim every piece, list in @jobs {
     every at, after in list {
       before = (old @jobs)[piece][at]
       after == before
-        or (after.verified == 0 and (after.block != before.block or piece == @jobs.size - 1))
+        or (after.is_new() and (after.block != before.block or piece == @jobs.size - 1))
     }
   }
 

@@ -21,12 +21,62 @@ pub type Job {
   pub readonly stage: Stage,
 }
   claim @verified <= @pages.value.size
+  claim if @is_spare() { @stage is :dirty | :erased }
+  claim if @stage is :blank_until(page) { 0 < @verified < page < @pages.value.size }
+
+// In these, `flash` is what the job's block really holds, page by page.
+
+pub spec fn is_erased(bytes: [u8]) -> Bool {
+  every byte in bytes { byte == 0xff }
+}
+
+// The pages that the job counts as verified are right, and those that it takes as blank are blank.
+pub spec fn Job.is_true_of(self, flash: [List<u8>]) -> Bool {
+  blank_end = match @stage {
+    :unknown | :dirty => 0
+    :blank_until(page) => page
+    :erased => if @is_spare() { flash.size } else { @pages.value.size }
+  }
+
+  every page, bytes in flash {
+    (if page < @verified { bytes == @pages.value[page] })
+      and (if @verified <= page < blank_end { is_erased(bytes) })
+  }
+}
+
+// The block has the job's pages, or is blank if it's a spare.
+pub spec fn Job.is_held_by(self, flash: [List<u8>]) -> Bool {
+  every page, bytes in flash {
+    (if page < @pages.value.size { bytes == @pages.value[page] })
+      and (if @is_spare() { is_erased(bytes) })
+  }
+}
+
+// The block is as an earlier connection left it: `count` right pages, and then blank ones.
+pub spec fn Job.was_begun_in(self, flash: [List<u8>], count: Int) -> Bool {
+  0 < count <= @pages.value.size and every page, bytes in flash {
+    (if page < count { bytes == @pages.value[page] })
+      and (if count <= page < @pages.value.size { is_erased(bytes) })
+  }
+}
+
+// The job isn't about to erase its block, or to write one of the first `count` pages.
+pub spec fn Job.leaves_alone(self, count: Int) -> Bool {
+  @stage is :unknown or (@stage is not :dirty and @verified >= count)
+}
 
 pub fn Job.new(block: Block, take pages: Pages) -> Job {
+  claim result.block == block and result.pages == pages and result.is_new()
+
   Job { block, stage: if pages.value.is_empty() { :dirty } else { :unknown }, pages }
 }
 
 pub spec fn Job.is_spare(self) -> Bool { @pages.value.size == 0 }
+
+// The job takes nothing for granted about its block.
+pub spec fn Job.is_new(self) -> Bool {
+  @verified == 0 and @stage == if @is_spare() { Stage.dirty } else { :unknown }
+}
 
 pub fn Job.is_done(self) -> Bool { @stage is not :dirty and @verified == @pages.value.size }
 
@@ -48,6 +98,8 @@ pub fn Job.record_erase(edit self) {
 
 // Takes the bytes of the page that `next_step` asked to read.
 pub fn Job.record_read(edit self, bytes: [u8]) {
+  proved require @stage is :unknown | :blank_until(_)
+
   if @stage is :unknown and bytes == @pages.value[@verified] {
     @verified += 1
   } else if @verified == 0 or not is_blank(bytes) {
@@ -59,10 +111,16 @@ pub fn Job.record_read(edit self, bytes: [u8]) {
   }
 }
 
-fn is_blank(bytes: [u8]) -> Bool { bytes.all(byte => byte == chip.erased_byte) }
+fn is_blank(bytes: [u8]) -> Bool {
+  claim result == is_erased(bytes)
+
+  bytes.all(byte => byte == chip.erased_byte)
+}
 
 // Takes what the board read back after a write. Returns false if that's not what was sent.
 pub fn Job.record_write(edit self, read_back: [u8]) -> Bool {
+  proved require @stage is :erased
+
   if read_back != @pages.value[@verified] { return false }
   @verified += 1
   true
