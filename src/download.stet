@@ -33,6 +33,8 @@ pub type Download {
   claim @jobs.size > 0 and covers(@jobs, @placed.places)
   claim is_first_unfinished(@jobs, @current)
   claim @firmware.is_placed_by(@placed) and carry_image(@jobs, @firmware, @placed.places)
+  claim planner.is_plannable(@placed.needs, @placed.is_bad)
+  claim if @phase is :retiring(block) { @placed.is_bad.get(block) == false }
 
 // There's one job for each block of the layout.
 spec fn covers(jobs: [List<Job>], places: [List<Block>]) -> Bool {
@@ -267,8 +269,9 @@ pub fn Download.answer(edit self, reply: Reply) {
     }
     (:filling, _) => @record(reply)
     (:retiring(block), :ok) => {
-      @follow(planner.revise(@placed, block))
+      revised = planner.revise(@placed, block)
       @phase = :filling
+      @follow(revised)
     }
     else => fail WrongReply {}
   }
@@ -351,6 +354,7 @@ fn Download.record(edit self, reply: Reply) fails WrongReply {
 
 // Changes to a revised layout, and keeps the progress of each block whose content is the same.
 fn Download.follow(edit self, take revised: Layout) {
+  proved require @phase is :filling
   proved require revised.needs == @placed.needs and revised.is_bad.size == @placed.is_bad.size
   claim @placed == revised and @phase == old @phase
   claim if revised.places != old @placed.places {
@@ -363,6 +367,10 @@ fn Download.follow(edit self, take revised: Layout) {
       after == before
         or (after.is_new() and (after.block != before.block or piece == @jobs.size - 1))
     }
+  }
+
+  claim every piece, list in @jobs {
+    every at, after in list { after.is_spare() == (old @jobs)[piece][at].is_spare() }
   }
 
   if revised.places != @placed.places {

@@ -22,6 +22,12 @@ pub data Piece {
 
 pub type Image { pub readonly chip: Chip, pub readonly pieces: List<Piece> }
   claim every piece in @pieces { piece.blocks.size == piece.need.content }
+  claim @pieces.count(piece => planner.is_movable_run(piece.need)) <= max_movable_runs
+  claim 1 <= table_blocks(@pieces, @chip) <= @chip.blocks and @pieces.size < 1 << 40
+
+spec fn table_blocks(pieces: [Piece], shape: Chip) -> Int {
+  layout_table.table_size(pieces).ceil_div(shape.pages_per_block * shape.page_size)
+}
 
 // The piece is the copy at position `at` of the section, with all that image.json asks of it.
 spec fn is_copy(piece: Piece, section: Section, at: Int, shape: Chip) -> Bool {
@@ -165,24 +171,23 @@ fn pages_of(bytes: [u8], page_size: PageSize) -> List<List<u8>> {
 }
 
 // The table is unbroken, since a board is only told where it begins.
+pub spec fn Image.all_needs(self) -> [Need] {
+  claim result.size == @pieces.size + 1
+  claim result.count(need => planner.is_movable_run(need)) <= packing.max_runs
+
+  @pieces.map(piece => piece.need)
+    + [Need { content: table_blocks(@pieces, @chip), is_unbroken: true }]
+}
+
 fn Image.needs(self) -> List<Need> {
+  claim result == @all_needs()
+
   table_need = Need { content: @chip.blocks_for(layout_table.size(@pieces)), is_unbroken: true }
   @pieces.map(piece => piece.need) + [table_need]
 }
 
-// The layout is for this image's chip and pieces, and then a table with just enough blocks.
 pub spec fn Image.is_placed_by(self, placed: Layout) -> Bool {
-  placed.is_bad.size == @chip.blocks
-    and placed.needs.size == @pieces.size + 1
-    and (every at, piece in @pieces { placed.needs[at] == piece.need })
-    and is_table_need(placed.needs[@pieces.size], layout_table.table_size(@pieces), @chip)
-}
-
-spec fn is_table_need(need: Need, table_size: Int, shape: Chip) -> Bool {
-  need.content == table_size.ceil_div(shape.pages_per_block * shape.page_size)
-    and need.spares == 0
-    and need.start is none
-    and need.is_unbroken
+  placed.needs == @all_needs() and placed.is_bad.size == @chip.blocks
 }
 
 // These blocks hold the table that says where `places` has each piece.
@@ -206,6 +211,9 @@ pub fn Image.contents(self, placed: Layout) -> List<List<Pages>> {
 pub fn Image.lay_out(self, is_bad: [Bool]) -> Layout fails Misfit {
   proved require is_bad.size == @chip.blocks
   claim if succeeds { @is_placed_by(result) and result.is_bad == is_bad }
+  claim if fails misfit {
+    planner.has_no_layout(@all_needs(), is_bad) and planner.is_true(misfit, @all_needs(), is_bad)
+  }
 
   planner.lay_out(@needs(), is_bad)
 }

@@ -48,12 +48,22 @@ pub spec fn shares_no_block(places: [List<Block>]) -> Bool {
   }
 }
 
+// `places` keeps all the rules of a Layout.
+pub spec fn is_layout(needs: [Need], is_bad: [Bool], places: [List<Block>]) -> Bool {
+  places.size == needs.size
+    and (every piece, blocks in places { meets(needs[piece], blocks) })
+    and (every blocks in places { avoids(is_bad, blocks) })
+    and shares_no_block(places)
+}
+
 // Returns none if `places` breaks a rule.
 pub fn Layout.checked(
   take needs: List<Need>,
   take is_bad: List<Bool>,
   take places: List<List<Block>>,
 ) -> Layout? {
+  claim never panics
+  claim (result is not none) == is_layout(needs, is_bad, places)
   claim if result is some(layout) {
     layout.needs == needs and layout.is_bad == is_bad and layout.places == places
   }
@@ -83,17 +93,25 @@ fn is_met(need: Need, blocks: [Block]) -> Bool {
 
 // A block has one last user, so if each use of a block is its last, no block is used twice.
 fn are_apart(places: [List<Block>], block_count: Size) -> Bool {
-  claim if result { shares_no_block(places) }
+  proved require every blocks in places {
+    every block in blocks { block < block_count }
+  }
+
+  claim result == shares_no_block(places)
 
   var last_user = List.filled(block_count, (0, 0))
   for piece, blocks in places {
-    for at, block in blocks { last_user[block] = (piece, at) }
+    invariant if shares_no_block(places) { are_last_users(last_user, places, piece, 0) }
+
+    for at, block in blocks {
+      invariant if shares_no_block(places) { are_last_users(last_user, places, piece, at) }
+
+      last_user[block] = (piece, at)
+    }
   }
 
   for piece, blocks in places {
-    invariant every done in 0..piece {
-      every at, block in places[done] { last_user.get(block) == (done, at) }
-    }
+    invariant are_last_users(last_user, places, piece, 0)
 
     for at, block in blocks {
       if last_user[block] != (piece, at) { return false }
@@ -101,4 +119,20 @@ fn are_apart(places: [List<Block>], block_count: Size) -> Bool {
   }
 
   true
+}
+
+// Each use of a block that comes before `end_at` in `end_piece` is its last.
+spec fn are_last_users(
+  last_user: [(Int, Int)],
+  places: [List<Block>],
+  end_piece: Int,
+  end_at: Int,
+) -> Bool {
+  every piece, blocks in places {
+    every at, block in blocks {
+      if piece < end_piece or (piece == end_piece and at < end_at) {
+        last_user.get(block) == (piece, at)
+      }
+    }
+  }
 }
