@@ -20,6 +20,7 @@
 - A run that has to move goes where it pushes out the fewest blocks of other sections. Other runs move only if it wouldn't fit otherwise, and then the longest get the first chance to stay.
 - The table may go anywhere. It has one copy and no spares, and is unbroken.
 - A board that's rejected on its greeting is left untouched. One that's rejected later has no committed table.
+- A rejection's reason counts every block that the board lists, even those retired after the one that was too many.
 - Each page is verified once in a connection. Later damage to it is noticed only if the board reports it.
 - If the connection drops before a board has taken a `RETIRE`, that failure is forgotten until the block fails again.
 - Blocks that the layout doesn't use aren't erased, so they may still hold older content.

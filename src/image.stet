@@ -190,6 +190,11 @@ pub spec fn Image.is_placed_by(self, placed: Layout) -> Bool {
   placed.needs == @all_needs() and placed.is_bad.size == @chip.blocks
 }
 
+// No layout of this image avoids these bad blocks, and the misfit gives a true reason.
+pub spec fn Image.is_ruled_out(self, misfit: Misfit, is_bad: [Bool]) -> Bool {
+  planner.has_no_layout(@all_needs(), is_bad) and planner.is_true(misfit, @all_needs(), is_bad)
+}
+
 // These blocks hold the table that says where `places` has each piece.
 pub spec fn Image.is_table(self, blocks: [Pages], places: [List<Block>]) -> Bool {
   places.size == @pieces.size + 1
@@ -211,9 +216,7 @@ pub fn Image.contents(self, placed: Layout) -> List<List<Pages>> {
 pub fn Image.lay_out(self, is_bad: [Bool]) -> Layout fails Misfit {
   proved require is_bad.size == @chip.blocks
   claim if succeeds { @is_placed_by(result) and result.is_bad == is_bad }
-  claim if fails misfit {
-    planner.has_no_layout(@all_needs(), is_bad) and planner.is_true(misfit, @all_needs(), is_bad)
-  }
+  claim if fails misfit { @is_ruled_out(misfit, is_bad) }
 
   planner.lay_out(@needs(), is_bad)
 }

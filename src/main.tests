@@ -164,6 +164,16 @@ test "a rejected board is rejected again, and a block may be listed twice" with 
   })
 }
 
+test "a rejection's reason counts every block that the board has retired" with scenarios {
+  (lists, verdict) = each(
+    ("BAD\nRETIRED 11 10 9 8 7 6 5 4 3", "the image needs 6 good blocks, and the chip has 3"),
+    ("BAD 5 6 7 8 9 10 11\nRETIRED 4", "the image needs 6 good blocks, and the chip has 4"),
+  )
+  with_server(() => {
+    expect send("a", "{hello}{lists}\n") == "REJECTED too-few-blocks {verdict}\n"
+  })
+}
+
 test "a board that goes silent is dropped, with no table" with scenarios {
   with_server(() => {
     expect send("a", "{hello}BAD\nRETIRED\n") == "WITHDRAW\n"

@@ -75,25 +75,49 @@ fn flash(edit connection: Connection, firmware: Image, shape: Chip) -> Outcome {
   :bootable
 }
 
-// Going through the board's failures in their order gives the layout that its last connection had.
-// So a download can be resumed with nothing kept here, even after a restart.
+// Returns the layout that the board's last connection had.
 pub fn latest_layout(firmware: Image, bad: [Block], retired: [Block]) -> Layout {
-  claim if succeeds { firmware.is_placed_by(result) }
-  claim if succeeds {
-    every block in bad { result.is_bad[block] }
+  proved require every block in bad + retired { block < firmware.chip.blocks }
+  spec is_bad = marks(bad + retired, firmware.chip)
+  claim if succeeds { firmware.is_placed_by(result) and result.is_bad == is_bad }
+  claim if fails Misfit(misfit) { firmware.is_ruled_out(misfit, is_bad) }
+
+  // A replay stops at the first failure that's one too many, so its reason may be out of date.
+  replay(firmware, bad, retired) catch Misfit(_) {
+    firmware.lay_out(marked(bad + retired, firmware.chip))
+  }
+}
+
+spec fn marks(blocks: [Block], shape: Chip) -> [Bool] {
+  range_list(0, shape.blocks).map(block => any each in blocks { each == block })
+}
+
+fn marked(blocks: [Block], shape: Chip) -> List<Bool> {
+  proved require every block in blocks { block < shape.blocks }
+  claim result == marks(blocks, shape)
+
+  var is_marked = List.filled(shape.blocks, false)
+  for at, block in blocks {
+    invariant is_marked == marks(blocks[..at], shape)
+
+    is_marked[block] = true
   }
 
+  is_marked
+}
+
+// Going through the board's failures in their order gives the same layouts as it did before. So a
+// download can be resumed with nothing kept here, even after a restart.
+fn replay(firmware: Image, bad: [Block], retired: [Block]) -> Layout {
+  proved require every block in bad + retired { block < firmware.chip.blocks }
   claim if succeeds {
-    every block in retired { result.is_bad[block] }
+    firmware.is_placed_by(result) and result.is_bad == marks(bad + retired, firmware.chip)
   }
 
-  var is_bad = List.filled(firmware.chip.blocks, false)
-  for block in bad { is_bad[block] = true }
-  var placed = firmware.lay_out(is_bad)
+  var placed = firmware.lay_out(marked(bad, firmware.chip))
   for at, block in retired {
     invariant firmware.is_placed_by(placed)
-    invariant every earlier in bad { placed.is_bad.get(earlier) == true }
-    invariant every earlier in retired[..at] { placed.is_bad.get(earlier) == true }
+    invariant placed.is_bad == marks(bad + retired[..at], firmware.chip)
 
     if placed.is_bad[block] { continue }
     if not tasks.yield_now() { fail listener.EndReason.aborted }
