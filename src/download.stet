@@ -24,7 +24,7 @@ type Phase = withdrawing | filling | retiring(Block) | bootable
 data Position { piece: Size, at: Size }
 
 pub type Download {
-  firmware: read Image,
+  pub readonly firmware: read Image,
   pub readonly placed: Layout,
   phase: Phase = :withdrawing,
   jobs: List<List<Job>>,  // They're done in order, so the table is last.
@@ -76,6 +76,7 @@ spec fn is_first_unfinished(jobs: [List<Job>], position: Position?) -> Bool {
 pub fn Download.new(firmware: Image, take placed: Layout) -> Download {
   require placed.places.size == firmware.pieces.size + 1
   proved require firmware.is_placed_by(placed)
+  claim never panics
   claim result.placed == placed and result.firmware == firmware
   claim result.command() == :withdraw
   claim every list in result.jobs {
@@ -88,6 +89,7 @@ pub fn Download.new(firmware: Image, take placed: Layout) -> Download {
 
 fn jobs_for(firmware: Image, placed: Layout) -> List<List<Job>> {
   proved require firmware.is_placed_by(placed)
+  claim never panics
   claim covers(result, placed.places) and carry_image(result, firmware, placed.places)
   claim every list in result {
     every each in list { each.is_new() }
@@ -205,8 +207,20 @@ pub fn Download.answer(edit self, reply: Reply) {
     }
   }
 
+  // Every reply that the protocol allows is taken, and brings the end nearer.
+  claim never panics
+  claim terminates
+  claim (fails WrongReply) == not is_allowed((old self).command(), reply, old @placed.is_bad)
+  claim if succeeds { @is_nearer_than(old self) }
+
+  // A board is rejected only when it has retired a block, and no layout fits what's left.
+  claim if fails planner.Misfit(misfit) {
+    (old self).command() is some(:retire(block))
+      and @firmware.is_ruled_out(misfit, (old @placed.is_bad).with_item_at(block, true))
+  }
+
   // A revision gives up no spare, or any other rule.
-  claim @placed.needs == old @placed.needs
+  claim @placed.needs == old @placed.needs and @firmware == old @firmware
 
   // When anything moves, none of the earlier table counts as verified.
   claim if @placed.places != old @placed.places {
@@ -275,6 +289,47 @@ pub fn Download.answer(edit self, reply: Reply) {
     }
     else => fail WrongReply {}
   }
+}
+
+// The replies that PROTOCOL.md allows.
+spec fn is_allowed(sent: Command?, reply: Reply, is_bad: [Bool]) -> Bool {
+  command = sent else return false
+  match reply {
+    :ok => command is :withdraw | :erase(_) | :retire(_) | :commit(_)
+    :data(_) => command is :read(_, _) | :write(_, _, _)
+    :failed(block) => command is not :withdraw | :retire(_) and is_bad.get(block) == false
+  }
+}
+
+// None of these three numbers is ever negative, so a download can't get nearer forever.
+spec fn Download.is_nearer_than(self, earlier: Download) -> Bool {
+  if @good_blocks() != earlier.good_blocks() { return @good_blocks() < earlier.good_blocks() }
+  if @phases_left() != earlier.phases_left() { return @phases_left() < earlier.phases_left() }
+  @steps_left() < earlier.steps_left()
+}
+
+pub spec fn Download.good_blocks(self) -> Int {
+  claim result >= 0
+
+  @placed.is_bad.count(bad => not bad)
+}
+
+// Retiring comes after filling, since it goes back there only with one good block fewer.
+pub spec fn Download.phases_left(self) -> Int {
+  claim result >= 0
+
+  match @phase {
+    :withdrawing => 3
+    :filling => 2
+    :retiring(_) => 1
+    :bootable => 0
+  }
+}
+
+pub spec fn Download.steps_left(self) -> Int {
+  claim result >= 0
+
+  @jobs.sum(list => list.sum(each => each.steps_left()))
 }
 
 // `flash` is what the job's block really holds. A block that's being retired may hold anything.
@@ -356,6 +411,7 @@ fn Download.record(edit self, reply: Reply) fails WrongReply {
 fn Download.follow(edit self, take revised: Layout) {
   proved require @phase is :filling
   proved require revised.needs == @placed.needs and revised.is_bad.size == @placed.is_bad.size
+  claim never panics
   claim @placed == revised and @phase == old @phase
   claim if revised.places != old @placed.places {
     every each in @jobs[@jobs.size - 1] { each.is_new() }

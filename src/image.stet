@@ -192,6 +192,8 @@ pub spec fn Image.is_placed_by(self, placed: Layout) -> Bool {
 
 // No layout of this image avoids these bad blocks, and the misfit gives a true reason.
 pub spec fn Image.is_ruled_out(self, misfit: Misfit, is_bad: [Bool]) -> Bool {
+  claim if result { @can_explain(misfit) }
+
   planner.has_no_layout(@all_needs(), is_bad) and planner.is_true(misfit, @all_needs(), is_bad)
 }
 
@@ -204,11 +206,13 @@ pub spec fn Image.is_table(self, blocks: [Pages], places: [List<Block>]) -> Bool
 // Returns what belongs in each piece's blocks under this layout, apart from its spares.
 pub fn Image.contents(self, placed: Layout) -> List<List<Pages>> {
   proved require @is_placed_by(placed)
+  claim never panics
   claim result.size == @pieces.size + 1
   claim every at, piece in @pieces { result[at] == piece.blocks }
   claim @is_table(result[@pieces.size], placed.places)
   claim result[@pieces.size].size == placed.places[@pieces.size].size
 
+  proof planner.layout_has_room(placed.needs, placed.is_bad, placed.places)
   encoded = layout_table.encode(@pieces, placed.places[..@pieces.size])
   @pieces.map(piece => piece.blocks) + [cut(encoded, @chip)]
 }
@@ -221,7 +225,19 @@ pub fn Image.lay_out(self, is_bad: [Bool]) -> Layout fails Misfit {
   planner.lay_out(@needs(), is_bad)
 }
 
+// The misfit names only this image's pieces and its table.
+pub spec fn Image.can_explain(self, misfit: Misfit) -> Bool {
+  match misfit {
+    :too_few_blocks(_, _) => true
+    :fixed_block(piece, _, _) | :no_run(piece, _) => piece <= @pieces.size
+    :crowded_runs(pieces) => every piece in pieces { piece <= @pieces.size }
+  }
+}
+
 pub fn Image.explain(self, misfit: Misfit) -> Text {
+  proved require @can_explain(misfit)
+  claim never panics
+
   match misfit {
     :too_few_blocks(needed, good) => "the image needs {needed} good blocks, and the chip has {good}"
     :fixed_block(piece, block, obstacle) => {

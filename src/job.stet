@@ -78,6 +78,19 @@ pub spec fn Job.is_new(self) -> Bool {
   @verified == 0 and @stage == if @is_spare() { Stage.dirty } else { :unknown }
 }
 
+// The most steps that the job may still take.
+pub spec fn Job.steps_left(self) -> Int {
+  claim result >= 0
+
+  size = @pages.value.size
+  match @stage {
+    :unknown => (size - @verified) + 1 + size
+    :blank_until(page) => (size - page) + 1 + size
+    :dirty => 1 + size
+    :erased => size - @verified
+  }
+}
+
 pub fn Job.is_done(self) -> Bool { @stage is not :dirty and @verified == @pages.value.size }
 
 pub fn Job.next_step(self) -> Step {

@@ -49,6 +49,8 @@ pub fn size(pieces: [Piece]) -> Size {
 pub fn encode(pieces: [Piece], places: [List<Block>]) -> List<u8> {
   require places.size == pieces.size
   proved require every at, piece in pieces { places[at].size == piece.need.size() }
+  proved require pieces.size <= chip.max_blocks
+  claim never panics
   claim result == table_bytes(pieces, places)
   claim result.size == table_size(pieces)
 
@@ -68,6 +70,7 @@ pub fn encode(pieces: [Piece], places: [List<Block>]) -> List<u8> {
 }
 
 fn put_entry(edit bytes: List<u8>, piece: Piece, blocks: [Block]) {
+  claim never panics
   claim bytes == old bytes + entry_bytes(piece, blocks)
   claim bytes.size == old bytes.size + entry_size + piece.name.size + 2 * blocks.size
 

@@ -22,6 +22,8 @@ pub fn options(shape: Chip) -> listener.Options {
 type Outcome = bootable | rejected(code: Text, explanation: Text)
 
 pub fn handle_connection(edit connection: Connection, firmware: Image) {
+  claim never panics
+
   serve_board(edit connection, firmware) catch Violation(violation) {
     connection.send("ERROR {violation.reason}\n")
   }
@@ -57,6 +59,11 @@ fn serve_board(edit connection: Connection, firmware: Image) {
 }
 
 fn flash(edit connection: Connection, firmware: Image, shape: Chip) -> Outcome {
+  claim never panics
+  claim if fails Misfit(misfit) { firmware.can_explain(misfit) }
+  claim if succeeds and result is :rejected(_, _) { shape != firmware.chip }
+  claim if succeeds and result is :bootable { last Download.command returned none }
+
   if shape != firmware.chip {
     return :rejected("wrong-chip", "the image is for {firmware.chip.describe()}")
   }
@@ -65,6 +72,11 @@ fn flash(edit connection: Connection, firmware: Image, shape: Chip) -> Outcome {
   retired = protocol.read_blocks("RETIRED", connection.read_line(max_line_size), shape)
   var progress = Download(firmware, latest_layout(firmware, bad, retired))
   while progress.command() is some(command) {
+    invariant progress.firmware == firmware
+
+    // A board that keeps answering gets to the end.
+    decreases (progress.good_blocks(), progress.phases_left(), progress.steps_left())
+
     connection.send(protocol.command_line(command))
     reply = protocol.read_reply(connection.read_line(max_line_size), shape)
     progress.answer(reply) catch WrongReply(_) {
