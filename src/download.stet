@@ -219,6 +219,15 @@ pub fn Download.answer(edit self, reply: Reply) {
       and @firmware.is_ruled_out(misfit, (old @placed.is_bad).with_item_at(block, true))
   }
 
+  // The layout changes only as a block is retired, so the list of those is enough to resume.
+  claim if succeeds {
+    if (old self).command() is some(:retire(block)) {
+      planner.revise(old @placed, block) returns revised and @placed == revised
+    } else {
+      @placed == old @placed
+    }
+  }
+
   // A revision gives up no spare, or any other rule.
   claim @placed.needs == old @placed.needs and @firmware == old @firmware
 

@@ -93,11 +93,24 @@ pub fn latest_layout(firmware: Image, bad: [Block], retired: [Block]) -> Layout 
   spec is_bad = marks(bad + retired, firmware.chip)
   claim if succeeds { firmware.is_placed_by(result) and result.is_bad == is_bad }
   claim if fails Misfit(misfit) { firmware.is_ruled_out(misfit, is_bad) }
+  claim if succeeds and layout_after(firmware, bad, retired) is some(earlier) { result == earlier }
 
   // A replay stops at the first failure that's one too many, so its reason may be out of date.
   replay(firmware, bad, retired) catch Misfit(_) {
     firmware.lay_out(marked(bad + retired, firmware.chip))
   }
+}
+
+// The layout that one unbroken download has after retiring these blocks.
+spec fn layout_after(firmware: Image, bad: [Block], retired: [Block]) -> Layout? {
+  block = retired.last() else {
+    return if firmware.lay_out(marks(bad, firmware.chip)) returns first { first } else { none }
+  }
+
+  before = try layout_after(firmware, bad, retired[..retired.size - 1])
+  if before.is_bad.get(block) != false { return before }
+  if not firmware.is_placed_by(before) { return none }
+  if planner.revise(before, block) returns revised { revised } else { none }
 }
 
 spec fn marks(blocks: [Block], shape: Chip) -> [Bool] {
@@ -126,9 +139,12 @@ fn replay(firmware: Image, bad: [Block], retired: [Block]) -> Layout {
     firmware.is_placed_by(result) and result.is_bad == marks(bad + retired, firmware.chip)
   }
 
+  claim if succeeds { result == layout_after(firmware, bad, retired) }
+  claim if fails Misfit(_) { layout_after(firmware, bad, retired) is none }
+
   var placed = firmware.lay_out(marked(bad, firmware.chip))
   for at, block in retired {
-    invariant firmware.is_placed_by(placed)
+    invariant firmware.is_placed_by(placed) and placed == layout_after(firmware, bad, retired[..at])
     invariant placed.is_bad == marks(bad + retired[..at], firmware.chip)
 
     if placed.is_bad[block] { continue }
