@@ -6,6 +6,7 @@ import net
 import random
 import settings
 import tasks
+import server/listener
 import ../demo/board { Board }
 import ../demo/client
 
@@ -85,7 +86,28 @@ fn the_largest_chip() {
   })
 }
 
+// A table of 800 KB in pages of one byte, which has to move and so push out other pieces.
+// Sending all those pages would take too long, so this stops once the download has carried on.
+fn the_largest_table() {
+  sections = List.filled_by(60, i => {
+    `{"name": "` + i.zero_pad(32) + `", "file": "a.bin", "copies": 255}`
+  })
+
+  listing = `{"chip": {"blocks": 16384, "pages_per_block": 1024, "page_size": 1}, "sections": [`
+    + sections.join(", ")
+    + "]}"
+  with_server(listing, [1], port => {
+    socket = net.connect("127.0.0.1", port)
+    var connection = listener.wrap_outgoing(socket.id(), 60s)
+    connection.send("HELLO big 16384 1024 1\nBAD\nRETIRED\nOK\nFAIL 16000\nOK\n")
+    for command in ["WITHDRAW", "READ ", "RETIRE 16000", "READ "] {
+      if not connection.read_line(99).starts_with(command) { panic("the download didn't go on") }
+    }
+  })
+}
+
 fn main() {
   a_line_of_boards()
   the_largest_chip()
+  the_largest_table()
 }
