@@ -87,7 +87,6 @@ pub fn Image.new(manifest: Manifest) -> Image fails InvalidImage {
   var pieces = List<Piece>()
   for at, section in manifest.sections {
     invariant are_copies(pieces, manifest.sections[..at], manifest.chip)
-    invariant every piece in pieces { piece.blocks.size == piece.need.content }
 
     name = section.rules.name
     if pieces.any(piece => piece.name == name) {

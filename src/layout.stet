@@ -103,11 +103,7 @@ fn are_apart(places: [List<Block>], block_count: Size) -> Bool {
   for piece, blocks in places {
     invariant if shares_no_block(places) { are_last_users(last_user, places, piece, 0) }
 
-    for at, block in blocks {
-      invariant if shares_no_block(places) { are_last_users(last_user, places, piece, at) }
-
-      last_user[block] = (piece, at)
-    }
+    for at, block in blocks { last_user[block] = (piece, at) }
   }
 
   for piece, blocks in places {

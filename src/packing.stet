@@ -73,10 +73,10 @@ fn search(ends: [List<Int>], never_ends: Int) -> (List<Int>, List<u8>) {
   claim is_least(ends, never_ends, result.0, result.0.size, 0)
 
   subsets = 1 << ends.size
-  proof count_subsets(ends.size)
   var best_end = List.filled(subsets, never_ends), last_run = List.filled(subsets, u8(0))
   best_end[0] = 0
   for subset in 0..subsets {
+    // Each end can be reached, and no smaller subset leads to an earlier one.
     invariant best_end.size == subsets and is_reached(ends, never_ends, best_end, last_run, subset)
     invariant is_least(ends, never_ends, best_end, subset, 0)
 
@@ -84,7 +84,6 @@ fn search(ends: [List<Int>], never_ends: Int) -> (List<Int>, List<u8>) {
     if from == never_ends { continue }
     for run in 0..ends.size {
       invariant best_end.size == subsets and best_end[subset] == from
-      invariant is_reached(ends, never_ends, best_end, last_run, subset + 1)
       invariant is_least(ends, never_ends, best_end, subset, run)
 
       larger = subset | (1 << run)
@@ -108,7 +107,6 @@ fn earliest_ends(is_free: [Bool], length: Size) -> List<Int> {
 
   var ends = List.filled(is_free.size + 1, is_free.size + 1), gap = 0
   for block in reverse 0..is_free.size {
-    invariant are_earliest(is_free, length, ends, block)
     invariant is_gap(is_free, block, gap) and is_free.get(block + gap) != true
 
     gap = if is_free[block] { gap + 1 } else { 0 }
@@ -125,7 +123,6 @@ pub fn longest_gap(is_free: [Bool]) -> Size {
   var longest = 0, gap = 0
   for block, free in is_free {
     invariant 0 <= gap <= longest <= block and is_free.get(block - gap - 1) != true
-    invariant every start in 0..block - longest { not is_gap(is_free, start, longest + 1) }
 
     gap = if free { gap + 1 } else { 0 }
     longest = max(longest, gap)

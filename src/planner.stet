@@ -160,7 +160,6 @@ fn Draft.place_fixed(edit self, needs: [Need], is_bad: [Bool]) fails Misfit {
     start = need.start else continue
     length = if need.is_unbroken { need.size() } else { 1 }
     for block in start..start + length {
-      invariant @is_bad == is_bad and @has_fixed(needs, piece, block - start)
       invariant @rules_out_nothing(needs)
 
       proof fixed_block_is_forced(self, needs, piece, block - start)
@@ -221,9 +220,6 @@ fn runs_of(needs: [Need], previous: [List<Block>], block_count: ProofOnly<Size>)
   for piece, need in needs {
     invariant runs.size == needs[..piece].count(each => is_movable_run(each))
     invariant are_runs(runs, needs, block_count) and every run in runs { run.piece < piece }
-    invariant every done in 0..piece {
-      if is_movable_run(needs[done]) { has_piece(runs, done) }
-    }
 
     if not is_movable_run(need) { continue }
     runs.push(Run { piece, length: need.size(), previous: previous[piece].first() })
@@ -277,6 +273,7 @@ fn Draft.keep_runs(edit self, runs: [Run], needs: ProofOnly<List<Need>>) -> List
   // Some have to make way. The longest come first, so they get the first chance to stay.
   waiting = copy runs
   for at, run in runs {
+    // A run stays only if that leaves room for the others.
     invariant @is_bad == old @is_bad and @awaits(waiting, needs) and can_pack(@is_free, waiting)
     invariant every later in runs[at..] { waiting.has(later) }
 
@@ -309,11 +306,7 @@ fn Draft.give_run(edit self, run: Run, start: Size) {
   claim never panics
   claim has_given(old self, self, run.piece, start, run.length)
 
-  for block in start..start + run.length {
-    invariant has_given(old self, self, run.piece, start, block - start)
-
-    @give(run.piece, block)
-  }
+  for block in start..start + run.length { @give(run.piece, block) }
 }
 
 // Places a waiting run at `start`, unless that's in use or would leave no room for the others.
@@ -344,7 +337,6 @@ fn Draft.try_run(
 
   @give_run(run, start)
   prove @is_free == left_free
-  proof others_still_wait(old self, self, needs, waiting, run, start, others)
   waiting = others
   true
 }
@@ -360,7 +352,6 @@ fn Draft.quietest_start(self, length: Size, is_loose: [Bool]) -> Size {
   for block, free in @is_free {
     invariant 0 <= gap <= block and @is_free.get(block - gap - 1) != true
     invariant cost == is_loose[max(block - length, 0)..block].count(loose => loose)
-    invariant if best is some(start) { start + length <= @is_free.size }
     invariant if best is none {
       best_cost > length
         and every start in 0..block - length + 1 { not is_gap(@is_free, start, length) }
@@ -406,7 +397,6 @@ fn Draft.place_rest(edit self, needs: [Need], previous: [List<Block>]) {
   stays = @staying_blocks(previous)
   var next = 0
   for piece, need in needs {
-    invariant @is_bad == old @is_bad and @awaits([], needs) and @is_full_before(piece, needs)
     invariant @sets_aside(stays, previous) and @has_none_before(next, stays)
 
     for at in @places[piece].size..need.size() {
@@ -414,15 +404,12 @@ fn Draft.place_rest(edit self, needs: [Need], previous: [List<Block>]) {
       invariant @sets_aside(stays, previous) and @has_none_before(next, stays)
       invariant @places[piece].size == at
 
-      spec before = self
       if previous[piece].get(at) is some(block) and stays[block] {
         @give(piece, block)
-        proof rest_stays_aside(before, self, stays, previous, piece, block)
       } else {
         proof some_block_is_left(self, needs, stays, previous, piece)
         next = @first_left(stays, next)
         @give(piece, next)
-        proof rest_stays_aside(before, self, stays, previous, piece, Block(next))
       }
     }
   }
@@ -436,13 +423,7 @@ fn Draft.staying_blocks(self, previous: [List<Block>]) -> List<Bool> {
 
   var stays = List.filled(@is_free.size, false)
   for piece, blocks in previous {
-    invariant @sets_aside(stays, previous)
-
-    for at in @places[piece].size..blocks.size {
-      invariant @sets_aside(stays, previous)
-
-      stays[blocks[at]] = @is_free[blocks[at]]
-    }
+    for at in @places[piece].size..blocks.size { stays[blocks[at]] = @is_free[blocks[at]] }
   }
 
   stays

@@ -122,11 +122,7 @@ fn marked(blocks: [Block], shape: Chip) -> List<Bool> {
   claim result == marks(blocks, shape)
 
   var is_marked = List.filled(shape.blocks, false)
-  for at, block in blocks {
-    invariant is_marked == marks(blocks[..at], shape)
-
-    is_marked[block] = true
-  }
+  for block in blocks { is_marked[block] = true }
 
   is_marked
 }

@@ -161,7 +161,6 @@ proof fn ends_in_time(
   claim best_end[subset] <= limit
   decreases limit
 
-  count_subsets(lengths.size)
   if subset == 0 { return }
   has_some_run(subset, lengths.size)
   last = range_list(0, starts.size)

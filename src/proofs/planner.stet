@@ -56,7 +56,6 @@ pub proof fn layout_has_room(needs: [Need], is_bad: [Bool], places: [List<Block>
   claim needs.sum(need => need.size()) <= is_bad.count(bad => not bad)
 
   apart_blocks_are_few(is_bad.map(bad => not bad), places)
-  prove needs.map(need => need.size()) == places.map(blocks => blocks.size)
 }
 
 proof fn too_few_is_final(needs: [Need], is_bad: [Bool]) {
@@ -237,8 +236,6 @@ proof fn layout_packs_runs(draft: Draft, needs: [Need], runs: [Run], places: [Li
       places[run.piece][block - starts[at]] == block and draft.is_free.get(block) == true
     }
   }
-
-  prove is_packing(draft.is_free, lengths_of(runs), starts)
 }
 
 // ## Blocks that may go anywhere
@@ -270,28 +267,6 @@ spec fn Draft.has_none_before(self, end: Int, stays: [Bool]) -> Bool {
   end >= 0 and every block, free in @is_free {
     if free and block < end { stays.get(block) == true }
   }
-}
-
-// The piece's next block is the one that was set aside for it, if any was.
-proof fn rest_stays_aside(
-  before: Draft,
-  after: Draft,
-  stays: [Bool],
-  previous: [List<Block>],
-  piece: Int,
-  block: Block,
-) {
-  require before.sets_aside(stays, previous), 0 <= piece < previous.size, block < stays.size
-  require shares_no_block(previous), are_below(previous, stays.size)
-  require after.is_free == before.is_free.with_item_at(block, false)
-  require after.places == before.places.with_item_at(piece, before.places[piece] + [block])
-  require if previous[piece].get(before.places[piece].size) is some(was) and stays[was] {
-    block == was
-  } else {
-    not stays[block]
-  }
-
-  claim after.sets_aside(stays, previous)
 }
 
 // There are as many free blocks as the pieces lack, and the piece's next one has none set aside.
