@@ -83,6 +83,13 @@ pub fn Download.new(firmware: Image, take placed: Layout) -> Download {
     every each in list { each.is_new() }
   }
 
+  // It takes nothing for granted about the flash.
+  claim every list in result.jobs {
+    every each in list {
+      every flash: List<List<u8>> { each.is_true_of(flash) }
+    }
+  }
+
   jobs = jobs_for(firmware, placed)
   Download { firmware, placed, current: first_unfinished(jobs, 0, 0), jobs }
 }
@@ -194,6 +201,14 @@ pub fn Download.answer(edit self, reply: Reply) {
   claim @placed.is_bad.size == (old @placed.is_bad).size
   claim every block, was_bad in old @placed.is_bad {
     if was_bad { @placed.is_bad[block] }
+  }
+
+  // No other block is retired, so a board isn't rejected for want of one that's good.
+  claim if succeeds and @command() is some(:retire(block)) {
+    reply == :failed(block)
+      or ((old self).command() is some(:write(written, _, sent))
+        and written == block
+        and reply != :data(sent))
   }
 
   // A page that's written and read back correctly is counted, so the next write is of a later one.
