@@ -22,6 +22,7 @@
 - A board that's rejected on its greeting is left untouched. One that's rejected later has no committed table.
 - A rejection's reason counts every block that the board lists, even those retired after the one that was too many.
 - Each page is verified once in a connection. Later damage to it is noticed only if the board reports it.
+- An erase that the board confirms is believed, so spares aren't read back.
 - If the connection drops before a board has taken a `RETIRE`, that failure is forgotten until the block fails again.
 - Blocks that the layout doesn't use aren't erased, so they may still hold older content.
 - A shutdown gives downloads two seconds, and then drops them. Those boards can resume later.

@@ -53,16 +53,26 @@ An image is a folder with the sections' files and an image.json, such as:
 A chip may have up to 16,384 blocks, of up to 1,024 pages of up to 16 KiB. A section may have up to 255 copies, and at most 16 copies in an image may be unbroken over several blocks with no fixed start. The server reads the image into memory when it starts, and exits with 2 if it's invalid or wouldn't fit a perfect chip.
 
 ## What's proved, and what isn't
-**Checked on every layout, by a check that's proved to let no breach through.** No bad block is used, no block is used twice, and each copy has all its spares, its fixed start and its unbroken run. The planner itself isn't proved. If it made a mistake, that board's connection would end before the layout was used.
+The numbers are those of the rules in NOTES.md.
 
-**Proved** of the download's logic:
-- Every block that a board reports, or that reads back wrong after a write, is counted as bad for the rest of the connection. No such block is erased or written, or committed as the table.
-- The table is committed only when every page planned for every block, including the table's own, has been read back correctly from that block. When anything moves, the table has to be verified again.
-- Within a connection, a section's page that was sent and verified isn't sent again, nor its block erased, for as long as it stays in that block.
-- A revision keeps every section's rules as they were, and a download succeeds only once the board has confirmed the commit.
+**Proved,** for every image and every board:
+- **The image.** There's one piece for each copy of each section, with the start, run and spares that its decoded rules ask for, and with the bytes that were read from its file. Every layout of a download is for those pieces and their table.
+- **Bad blocks (1).** No layout uses one. Every block that a board lists, reports or reads back wrong after a write is counted as bad for the rest of the connection, and isn't erased, written or committed as the table.
+- **The layout (2).** No block is used twice, and each copy has all its spares, its fixed start and its unbroken run. This is also checked on every layout as the server runs.
+- **The commit (3).** A download begins by withdrawing any older table. It commits only when every page has been read back correctly from its block, and every spare has been erased. Those pages are the sections' bytes, and the table that PROTOCOL.md gives for the layout that's being committed. It succeeds only once the board has confirmed that.
+- **The flash (3).** Whatever the flash held before, only a blank page is written, and at the commit each block holds its pages and each spare is blank.
+- **Sending once (4).** Within a connection, a section's page that was sent and verified isn't sent again, nor its block erased, for as long as it stays in that block. A board that reconnects with the same bad blocks, and with those that it has retired in order, gets the layout that it had. A block that has its first pages and is blank after them then isn't erased, and those pages aren't sent.
+- **Rejections (5).** The planner gives up only if no layout at all avoids the bad blocks, at the greeting or after any failure, and no block is retired unless it has failed. The counts in `too-few-blocks` are right, and the block in `fixed-block` is one that the piece has to have, and is bad if it's said to be.
+- **An ending (6).** Nothing that a board sends makes its connection panic, and the planner always finishes. A download takes just the replies that the protocol allows, and can take only finitely many before it's committed or rejected.
+
+**Where the proofs stop:**
+- What's said of the flash supposes that the board follows PROTOCOL.md: an erase that it confirms has worked, it reads back what's there, and no page changes unless its block is reported.
+- They're about commands and replies as values. The lines that carry them, and the loop that passes them to and from the socket, are proved only not to panic, to end, and not to finish a download early.
+- They don't cover time or memory, and they trust Stet's libraries and the host's sockets. A connection is dropped with no verdict after a minute's silence, at a shutdown, or if it passes its limits on memory or processor time.
 
 **Only tested:**
-- Reading image.json into those rules, cutting the sections into pages, the table's bytes, and the protocol's lines. A simulated board that shares no code with the server boots from the results, with a failure of each block at each command.
-- That a board is rejected only when no layout exists, and that a failure moves no other section needlessly. Both are compared with a search of every placement on small chips.
-- That spares are erased, that an older table is withdrawn first, and that a download always ends.
-- Resuming after a lost connection or a restart, and many boards at once.
+- Decoding image.json, and which images are refused at the start.
+- The protocol's lines and the whole of a download. A simulated board that shares no code with the server boots from the results, with each block failing at each command, and the power cut at each command. Generated runs mix failures, cuts, torn writes and erases, an older image and pages of all ff, and a brute-force search judges each rejection.
+- The words of a rejection, the longest run that it gives, and which runs it blames.
+- That a failure moves no other section needlessly, which is compared with a search of every placement on small chips.
+- Restarts, slow boards, many boards at once, and the largest chip and table.
