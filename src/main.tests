@@ -269,6 +269,14 @@ test "a board with another chip is rejected" with scenarios {
   })
 }
 
+test "a chip that's larger than any image can be for is the wrong chip too" with scenarios {
+  shape = each("32768 2 64", "12 2048 64", "12 2 32768")
+  with_server(() => {
+    expect send("a", "HELLO b1 {shape}\nBAD\nRETIRED\n")
+      == "REJECTED wrong-chip the image is for 12 blocks of 2 pages of 64 bytes\n"
+  })
+}
+
 test "a malformed greeting closes the connection" with scenarios {
   with_server(() => {
     line =
