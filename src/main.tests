@@ -277,6 +277,20 @@ test "a chip that's larger than any image can be for is the wrong chip too" with
   })
 }
 
+type Positive = Int where it > 0
+
+test "whatever its chip, a board gets a download or a verdict" (
+  blocks: Positive?,
+  pages: Positive?,
+  page_size: Positive?,
+) with scenarios {
+  shape = "{blocks else 12} {pages else 2} {page_size else 64}"
+  with_server(() => {
+    expect send("a", "HELLO b1 {shape}\nBAD\nRETIRED\n")
+      .starts_with(if shape == "12 2 64" { "WITHDRAW" } else { "REJECTED wrong-chip" })
+  })
+}
+
 test "a malformed greeting closes the connection" with scenarios {
   with_server(() => {
     line =
