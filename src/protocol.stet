@@ -8,7 +8,10 @@ import ./planner { Misfit }
 // This is room for a list of every block, and for the largest page.
 pub const max_line_size = 128 << 10
 
-pub data Hello { serial: Name, chip: Chip }
+pub data Hello {
+  serial: Name,
+  chip: Chip?,  // none if it's larger than any image can be for
+}
 
 // The board said something that the protocol doesn't allow.
 pub data Violation { reason: Text }
@@ -20,11 +23,20 @@ fn parse_hello(line: [u8]) -> Hello? {
     (try line.utf8()).words().list()[..] else return none
   Hello {
     serial: try Name.of(serial),
-    chip: Chip {
-      blocks: try BlockCount.of(try blocks.parse_digits(10)),
-      pages_per_block: try PageCount.of(try pages.parse_digits(10)),
-      page_size: try PageSize.of(try page_size.parse_digits(10)),
-    },
+    chip: chip_of(try parse_count(blocks), try parse_count(pages), try parse_count(page_size)),
+  }
+}
+
+fn parse_count(word: Str) -> Int? {
+  count = try word.parse_digits(10)
+  if count > 0 { count } else { none }
+}
+
+fn chip_of(blocks: Int, pages: Int, page_size: Int) -> Chip? {
+  Chip {
+    blocks: try BlockCount.of(blocks),
+    pages_per_block: try PageCount.of(pages),
+    page_size: try PageSize.of(page_size),
   }
 }
 

@@ -58,14 +58,15 @@ fn serve_board(edit connection: Connection, firmware: Image) {
   }
 }
 
-fn flash(edit connection: Connection, firmware: Image, shape: Chip) -> Outcome {
+fn flash(edit connection: Connection, firmware: Image, reported: Chip?) -> Outcome {
   claim never panics
   claim if fails Misfit(misfit) { firmware.can_explain(misfit) }
-  claim if succeeds and result is :rejected(_, _) { shape != firmware.chip }
+  claim if succeeds and result is :rejected(_, _) { reported != firmware.chip }
   claim if succeeds and result is :bootable { last Download.command returned none }
 
-  if shape != firmware.chip {
-    return :rejected("wrong-chip", "the image is for {firmware.chip.describe()}")
+  shape = firmware.chip
+  if reported != shape {
+    return :rejected("wrong-chip", "the image is for {shape.describe()}")
   }
 
   bad = protocol.read_blocks("BAD", connection.read_line(max_line_size), shape)
