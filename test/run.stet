@@ -10,7 +10,7 @@ import server/listener
 import ../demo/board { Board }
 import ../demo/client
 
-// Serves an image whose sections all hold `content`, while `boards` runs.
+// Serves an image whose sections all hold `content`, in 512 MiB of memory, while `boards` runs.
 fn with_server<E>(listing: Str, content: [u8], boards: fn(net.Port) fails E) {
   program = Env.get("PROGRAM") else panic("PROGRAM isn't set")
   port = settings.port("PORT") else panic("PORT isn't set")
@@ -18,8 +18,9 @@ fn with_server<E>(listing: Str, content: [u8], boards: fn(net.Port) fails E) {
   io.save("image/image.json", listing)
   io.save("image/a.bin", content)
   command = exec.any_program(program, ["--listen", "127.0.0.1:{port}", "--image", "image"])
-  :started(server) = exec.start(command, exec.Start { output: :pipe, error: :inherit })
-    else panic("the server didn't start")
+  memory = exec.EnvVar { name: "STET_MEMORY", value: "512M" }
+  start = exec.Start { output: :pipe, error: :inherit, settings: [memory] }
+  :started(server) = exec.start(command, start) else panic("the server didn't start")
   if Exec.stream(server, :output)?.next() is none { panic("the server didn't start") }
 
   boards(port)
@@ -86,8 +87,30 @@ fn the_largest_chip() {
   })
 }
 
+// Connects boards until the server says that it's full, and then fails a block on each of them.
+// Sending all the pages would take too long, so this stops once the downloads have carried on.
+fn fill_server(port: net.Port, shape: Str, failed: Int) {
+  var sockets = List<net.Conn>(), boards = List<listener.Connection>()
+  loop {
+    socket = net.connect("127.0.0.1", port)
+    var connection = listener.wrap_outgoing(socket.id(), 60s)
+    connection.send("HELLO big {shape}\nBAD\nRETIRED\n")
+    line = connection.read_line(99) catch _ { panic("a board was dropped without a word") }
+    if line == "ERROR the server is full" and boards.size >= 4 { break }
+    if line != "WITHDRAW" { panic("a download didn't begin") }
+    sockets.push(socket)
+    boards.push(connection)
+  }
+
+  for edit connection in boards {
+    connection.send("OK\nFAIL {failed}\nOK\n")
+    for command in ["READ ", "RETIRE {failed}", "READ "] {
+      if not connection.read_line(99).starts_with(command) { panic("a download didn't go on") }
+    }
+  }
+}
+
 // A table of 800 KB in pages of one byte, which has to move and so push out other pieces.
-// Sending all those pages would take too long, so this stops once the download has carried on.
 fn the_largest_table() {
   sections = List.filled_by(60, i => {
     `{"name": "` + i.zero_pad(32) + `", "file": "a.bin", "copies": 255}`
@@ -96,14 +119,7 @@ fn the_largest_table() {
   listing = `{"chip": {"blocks": 16384, "pages_per_block": 1024, "page_size": 1}, "sections": [`
     + sections.join(", ")
     + "]}"
-  with_server(listing, [1], port => {
-    socket = net.connect("127.0.0.1", port)
-    var connection = listener.wrap_outgoing(socket.id(), 60s)
-    connection.send("HELLO big 16384 1024 1\nBAD\nRETIRED\nOK\nFAIL 16000\nOK\n")
-    for command in ["WITHDRAW", "READ ", "RETIRE 16000", "READ "] {
-      if not connection.read_line(99).starts_with(command) { panic("the download didn't go on") }
-    }
-  })
+  with_server(listing, [1], port => fill_server(port, "16384 1024 1", 16_000))
 }
 
 fn main() {
