@@ -110,20 +110,27 @@ fn fill_server(port: net.Port, shape: Str, failed: Int) {
   }
 }
 
-// A table of 800 KB in pages of one byte, which has to move and so push out other pieces.
-fn the_largest_table() {
-  sections = List.filled_by(60, i => {
+// The most pieces, whose table has 800 KB, and the most spares. The smaller the pages, the more
+// memory a table takes. Block 0 is the table's if it has several, and block 16,000 is a section's.
+fn the_largest_tables() {
+  most_pieces = List.filled_by(60, i => {
     `{"name": "` + i.zero_pad(32) + `", "file": "a.bin", "copies": 255}`
   })
 
-  listing = `{"chip": {"blocks": 16384, "pages_per_block": 1024, "page_size": 1}, "sections": [`
-    + sections.join(", ")
-    + "]}"
-  with_server(listing, [1], port => fill_server(port, "16384 1024 1", 16_000))
+  most_spares = `{"name": "a", "file": "a.bin", "spares": 16200}`
+  for sections in [most_pieces.join(", "), most_spares] {
+    for page_size in [1, 3, 17, 16_384] {
+      listing = `{"chip": {"blocks": 16384, "pages_per_block": 1024, "page_size": `
+        + "{page_size}\}, \"sections\": [{sections}]\}"
+      for failed in [0, 16_000] {
+        with_server(listing, [1], port => fill_server(port, "16384 1024 {page_size}", failed))
+      }
+    }
+  }
 }
 
 fn main() {
   a_line_of_boards()
   the_largest_chip()
-  the_largest_table()
+  the_largest_tables()
 }
