@@ -23,7 +23,7 @@ fn main() {
   has_listened = listener.serve(
     address.host,
     address.port,
-    talk.options(firmware.chip),
+    talk.options(firmware),
     port => Console.line("listening on {address.line_with_port(port)}"),
     connection => talk.handle_connection(edit connection, firmware),
     talk.send_goodbye,

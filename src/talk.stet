@@ -6,15 +6,23 @@ import ./chip { Block, Chip }
 import ./download { Download, WrongReply }
 import ./image { Image }
 import ./layout { Layout }
+import ./layout_table
 import ./planner { Misfit }
 import ./protocol { Violation, max_line_size }
 
-pub fn options(shape: Chip) -> listener.Options {
+// What a page takes in memory besides its bytes, with a margin.
+const page_overhead = 48
+
+pub fn options(firmware: Image) -> listener.Options {
+  // Each board has a table of its own. A revision briefly doubles it, but only one runs at a time.
+  shape = firmware.chip
+  table_pages = layout_table.size(firmware.pieces).ceil_div(shape.page_size)
+  table_memory = table_pages * (shape.page_size + page_overhead)
   listener.Options {
     files_per_connection: 0,
-    memory_per_connection: 2 * max_line_size + 256 * shape.blocks,
+    memory_per_connection: 2 * max_line_size + 256 * shape.blocks + table_memory,
     shutdown_timeout: 4s,
-    // The largest table, cut into the smallest pages, takes about 70 MB while it is revised.
+    // This doesn't count pages, which are Frozen.
     limits: tasks.Limits { cpu: :per_slice(10s), memory: 256 << 20 },
   }
 }
