@@ -17,11 +17,13 @@ const boot: List<u8> = List.filled_by(70, i => u8(i))
 const app: List<u8> = List.filled_by(200, i => u8(250 - i))
 const hello = "HELLO b1 12 2 64\n"
 
-fn with_server(scene: fn()) {
+fn with_server(scene: fn()) { with_listing(listing, scene) }
+
+fn with_listing(text: Str, scene: fn()) {
   scenarios.run(
     main,
     settings: ["--listen", "127.0.0.1:8090", "--image", "image"],
-    files: [("image/image.json", listing), ("image/boot.bin", boot), ("image/app.bin", app)],
+    files: [("image/image.json", text), ("image/boot.bin", boot), ("image/app.bin", app)],
     scene,
   )
 }
@@ -311,6 +313,14 @@ test "a mistake in the image stops the server from starting" with scenarios {
     ("app.bin", "../app.bin", "isn't in the image's folder"),
   )
   expect_refused(listing.replace(right, wrong), reason)
+}
+
+test "a section's file may have a path that begins with a dot" with scenarios {
+  with_listing(listing.replace("app.bin", each("./app.bin", ".//app.bin")), () => {
+    var target = board_with([])
+    _ = connect("a", edit target)
+    expect_boots(target)
+  })
 }
 
 test "a shutdown doesn't wait for a board that hasn't begun" with scenarios {
