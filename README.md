@@ -47,6 +47,7 @@ An image is a folder with the sections' files and an image.json, such as:
 
 | Field | Meaning | Default |
 |-|-|-|
+| `file` | The section's file, which has to be inside the image's folder. Its path can't have `..` | |
 | `copies` | How many copies to write, each in blocks of its own | 1 |
 | `starts` | The block where the first copy has to begin, then the second, and so on. Other copies may begin anywhere | none |
 | `unbroken` | Each copy and its spares have to be in consecutive blocks | false |

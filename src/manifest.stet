@@ -45,8 +45,8 @@ pub fn load(folder: Path) -> Manifest {
 
   claim if succeeds {
     every each in result.sections {
-      any io.read(path, _) returned bytes {
-        folder.inside(each.rules.file) == path and each.content == bytes
+      any Path.resolve_inside(base, name) returned path {
+        base == folder and name == each.rules.file and io.read(path, _) returned each.content
       }
     }
   }
@@ -58,8 +58,10 @@ pub fn load(folder: Path) -> Manifest {
 
   var sections = List<Section>()
   for rules in listing.sections {
-    path = folder.inside(rules.file) else fail InvalidImage {
-      reason: "the file of section {rules.name} isn't in the image's folder",
+    path = folder.resolve_inside(rules.file) catch e {
+      fail InvalidImage {
+        reason: "the file of section {rules.name} isn't in the image's folder: {e}",
+      }
     }
 
     content = io.read(path) catch e { fail InvalidImage { reason: "{e}" } }
