@@ -243,6 +243,17 @@ test "a failure in a block that isn't used costs no page" {
   expect bench.lines[commit..] == ["COMMIT 9", "RETIRE 15", "COMMIT 9"]
 }
 
+// The kernel is in 0 to 2, the files are in 3 to 12, and the table is in 13.
+test "a run takes the table's place rather than push out a section" {
+  kernel = section(Rules { ..rules("kernel"), unbroken: true }, 3 * 128)
+  var bench = bench_for([kernel, section(rules("files"), 10 * 128)])
+  expect bench.run()
+  bench.reports[bench.lines.size + 1] = 0
+  expect bench.run()
+  expect bench.target.boot().map(entry => entry.blocks)
+    == [[13, 14, 15], List.filled_by(10, at => 3 + at)]
+}
+
 test "a chip on which every write but the first block's fails is rejected in the end" {
   var bench = bench_for(sample_sections())
   bench.target.weak = List.filled_by(15, at => (at + 1, 0))
