@@ -1,7 +1,7 @@
 // Downloads to a simulated board, with an observer that checks the rules in NOTES.md from the lines
 // that are sent.
 import ../demo/board { Board }
-import ./brute_force { has_layout }
+import ./brute_force { can_fit, has_layout }
 import ./manifest { Rules, Section }
 import ./planner { Misfit }
 import ./protocol
@@ -69,15 +69,17 @@ fn Bench.connect(edit self, firmware: Image) -> Bool {
       return false
     }
 
-    before = copy download.placed.places
+    before = copy download.placed
     reply = @exchange(protocol.command_line(command))
     download.answer(protocol.read_reply(reply, firmware.chip)) catch Misfit(misfit) {
       expect @target.boot() fails :no_table
       fail misfit
     }
 
+    if command is :retire(block) { expect_sections_stay(before, download.placed, block) }
+
     // Even if the reply is lost, the next connection has to find the layout that it led to.
-    @forget_moved(before, download.placed.places)
+    @forget_moved(before.places, download.placed.places)
     @places = download.placed.places
     if cut is not none { return false }
   }
@@ -146,6 +148,21 @@ fn Bench.tear(edit self, command: Command, kept: Kept) {
       @target.flash[(block, page)] = blanked + @target.page(block, page)[kept..]
     }
   }
+}
+
+// The sections that didn't have the failed block stay where they are, if any layout allows that.
+fn expect_sections_stay(before: Layout, after: Layout, failed: Block) {
+  var is_used = copy after.is_bad, movable = List<layout.Need>(), have_stayed = true
+  for piece, blocks in before.places {
+    if blocks.has(failed) or piece == before.places.size - 1 {
+      movable.push(before.needs[piece])
+    } else {
+      for block in blocks { is_used[block] = true }
+      if after.places[piece] != blocks { have_stayed = false }
+    }
+  }
+
+  expect have_stayed or not can_fit(movable, is_used)
 }
 
 // A block that has been given other content may be written again, and so may a changed table.
@@ -267,6 +284,24 @@ test "four boot copies each begin at their own start, and any of those is fatal"
   var bench = bench_for([section(boot, 200)])
   bench.target.bad = [bad]
   expect bench.run() == (bad % 4 >= if boot.unbroken { 2 } else { 1 })
+}
+
+// The table has one block with pages of 64 bytes, and two with pages of 32.
+test "on a crowded chip, any two failures move no section needlessly" {
+  shape = chip.Chip { blocks: each(12..=14), pages_per_block: 2, page_size: each(32, 64) }
+  block_size = 2 * shape.page_size
+  sections = [
+    section(Rules { ..rules("a"), unbroken: true }, each(3, 4) * block_size),
+    section(Rules { ..rules("b"), unbroken: each(false, true) }, 2 * block_size),
+    section(rules("c"), block_size),
+  ]
+  for first in 0..shape.blocks {
+    for second in 0..shape.blocks {
+      var bench = bench_for(sections, shape)
+      bench.reports = Map.of_pairs([(10, first), (25, second)])
+      _ = bench.run(shape)
+    }
+  }
 }
 
 // ## Lost connections
