@@ -17,7 +17,7 @@
 - Rule 4 has two exceptions, since flash is erased a block at a time. A table that has changed is written again, including its pages that are the same. And if a board reconnects with a wrong page in a block, as after a write that was cut short, that block's good pages are sent again too.
 - A section that isn't unbroken may have its blocks in any order, and a fixed start binds only its first block.
 - A failed block is replaced from the free blocks, and never from a section's spares. If there's no free block, the board is rejected.
-- A run that has to move goes where it pushes out the fewest blocks of other sections. Other runs move only if it wouldn't fit otherwise, and then the longest get the first chance to stay.
+- A failure moves no other section if the one that it's in, and the table, fit in the blocks that the others leave. Failing that, a run goes where it pushes out the fewest blocks, counting spares and the table, unless that leaves no room for another run. Other runs move only if it wouldn't fit otherwise, and then the longest get the first chance to stay.
 - The table may go anywhere. It has one copy and no spares, and is unbroken.
 - A board that's rejected on its greeting is left untouched. One that's rejected later has no committed table.
 - A rejection's reason counts every block that the board lists, even those retired after the one that was too many.

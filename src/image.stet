@@ -39,6 +39,7 @@ spec fn is_copy(piece: Piece, section: Section, at: Int, shape: Chip) -> Bool {
     and piece.need.content == piece.blocks.size
     and piece.need.spares == rules.spares
     and piece.need.is_unbroken == rules.unbroken
+    and not piece.need.is_table
     and (if 0 <= at < rules.starts.size {
       piece.need.start == rules.starts[at]
     } else {
@@ -175,14 +176,14 @@ pub spec fn Image.all_needs(self) -> [Need] {
   claim result.count(need => planner.is_movable_run(need)) <= packing.max_runs
 
   @pieces.map(piece => piece.need)
-    + [Need { content: table_blocks(@pieces, @chip), is_unbroken: true }]
+    + [Need { content: table_blocks(@pieces, @chip), is_unbroken: true, is_table: true }]
 }
 
 fn Image.needs(self) -> List<Need> {
   claim result == @all_needs()
 
-  table_need = Need { content: @chip.blocks_for(layout_table.size(@pieces)), is_unbroken: true }
-  @pieces.map(piece => piece.need) + [table_need]
+  content = @chip.blocks_for(layout_table.size(@pieces))
+  @pieces.map(piece => piece.need) + [Need { content, is_unbroken: true, is_table: true }]
 }
 
 pub spec fn Image.is_placed_by(self, placed: Layout) -> Bool {

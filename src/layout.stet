@@ -8,6 +8,7 @@ pub data Need {
   spares: Size = 0,
   start: Block? = none,
   is_unbroken: Bool = false,
+  is_table: Bool = false,  // It's written again whenever anything moves, so it's cheap to move too.
 } where 1 <= content <= chip.max_blocks and spares <= chip.max_blocks
 
 pub fn Need.size(self) -> Size { @content + @spares }

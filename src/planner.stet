@@ -99,7 +99,56 @@ pub fn revise(before: Layout, failed: Block) -> Layout fails Misfit {
 
   var is_bad = copy before.is_bad
   is_bad[failed] = true
-  plan(before.needs, is_bad, before.places)
+  after = plan(before.needs, is_bad, before.places)
+
+  // That plan may have moved another section, where moving the table would have made room.
+  hit = before.places.find_where(blocks => blocks.has(failed)) else return after
+  table_piece = before.needs.find_where(need => need.is_table) else return after
+  if hit == table_piece or moves_only(before, after, hit, table_piece) { return after }
+  move_pair(before, is_bad, hit, table_piece) else after
+}
+
+fn moves_only(before: Layout, after: Layout, first: Size, second: Size) -> Bool {
+  proved require after.needs == before.needs
+
+  for piece, blocks in before.places {
+    if piece != first and piece != second and after.places[piece] != blocks { return false }
+  }
+
+  true
+}
+
+// Lays two pieces out afresh, and leaves the others where they are. Returns none if they don't fit.
+fn move_pair(before: Layout, is_bad: [Bool], first: Size, second: Size) -> Layout? {
+  proved require first < before.needs.size and second < before.needs.size and first != second
+  proved require is_bad.size == before.is_bad.size <= chip.max_blocks
+  proved require every piece, blocks in before.places { piece == first or avoids(is_bad, blocks) }
+  claim never panics
+  claim terminates
+  claim if result is some(after) { after.needs == before.needs and after.is_bad == is_bad }
+
+  var is_taken = copy is_bad
+  for piece, blocks in before.places {
+    invariant takes_others(is_taken, is_bad, before.places[..piece], first, second)
+
+    if piece == first or piece == second { continue }
+    for at, block in blocks {
+      invariant takes_others(is_taken, is_bad, before.places[..piece], first, second)
+      invariant every each in blocks[..at] { is_taken[each] }
+
+      is_taken[block] = true
+    }
+  }
+
+  pair = lay_out([before.needs[first], before.needs[second]], is_taken) catch _ { return none }
+  var places = copy before.places
+  places[first] = pair.places[0]
+  places[second] = pair.places[1]
+  prove every piece, blocks in places { meets(before.needs[piece], blocks) }
+  prove every blocks in places { avoids(is_bad, blocks) }
+  prove shares_no_block(places)
+  Layout.checked(copy before.needs, is_bad, places)
+    else panic("the planner broke a rule of layouts")
 }
 
 fn plan(needs: [Need], is_bad: [Bool], previous: [List<Block>]) -> Layout fails Misfit {

@@ -83,6 +83,23 @@ spec fn is_previous(places: [List<Block>], needs: [Need], block_count: Int) -> B
     and shares_no_block(places)
 }
 
+// The bad blocks are taken, and so are those of every piece but two.
+spec fn takes_others(
+  is_taken: [Bool],
+  is_bad: [Bool],
+  places: [List<Block>],
+  first: Int,
+  second: Int,
+) -> Bool {
+  is_taken.size == is_bad.size
+    and (every block, bad in is_bad {
+      if bad { is_taken[block] }
+    })
+    and every piece, blocks in places {
+      piece == first or piece == second or every block in blocks { is_taken.get(block) == true }
+    }
+}
+
 // ## Fixed starts
 
 // The pieces before `end_piece` have their fixed blocks, and it has `end_at` of its own.
