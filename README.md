@@ -62,7 +62,7 @@ The numbers are those of the rules in NOTES.md.
 - **The image.** There's one piece for each copy of each section, with the start, run and spares that its decoded rules ask for, and with the bytes that were read from its file. Every layout of a download is for those pieces and their table.
 - **Bad blocks (1).** No layout uses one. Every block that a board lists, reports or reads back wrong after a write is counted as bad for the rest of the connection, and isn't erased, written or committed as the table.
 - **The layout (2).** No block is used twice, and each copy has all its spares, its fixed start and its unbroken run. This is also checked on every layout as the server runs.
-- **The commit (3).** A download begins by withdrawing any older table. It commits only when every page has been read back correctly from its block, and every spare has been erased. Those pages are the sections' bytes, and the table that PROTOCOL.md gives for the layout that's being committed. It succeeds only once the board has confirmed that.
+- **The commit (3).** A download begins by withdrawing any older table. It commits only when every page has been read back correctly from its block, and every spare has been erased. Those pages are the sections' bytes, and the table that PROTOCOL.md gives for the layout that's being committed. The board is told `DONE` only once it has confirmed that.
 - **The flash (3).** Whatever the flash held before, only a blank page is written, and at the commit each block holds its pages and each spare is blank.
 - **Sending once (4).** Within a connection, a section's page that was sent and verified isn't sent again, nor its block erased, for as long as it stays in that block. A board that reconnects with the same bad blocks, and with those that it has retired in order, gets the layout that it had. A block that has its first pages and is blank after them then isn't erased, and those pages aren't sent.
 - **Rejections (5).** The planner gives up only if no layout at all avoids the bad blocks, at the greeting or after any failure, and no block is retired unless it has failed. The counts in `too-few-blocks` are right, and the block in `fixed-block` is one that the piece has to have, and is bad if it's said to be.
@@ -70,7 +70,7 @@ The numbers are those of the rules in NOTES.md.
 
 **Where the proofs stop:**
 - What's said of the flash supposes that the board follows PROTOCOL.md: an erase that it confirms has worked, it reads back what's there, and no page changes unless its block is reported.
-- They're about commands and replies as values. The lines that carry them, and the loop that passes them to and from the socket, are proved only not to panic, to end, and not to finish a download early.
+- They're about commands and replies as values. A connection is proved to start its download from the two lists that it parsed, and to pass on the download's commands and the parsed replies unchanged. Turning those values into lines and back is proved only not to panic.
 - They don't cover time or memory, and they trust Stet's libraries and the host's sockets. A connection is dropped with no verdict after a minute's silence, at a shutdown, or if it passes its limits on memory or processor time.
 
 **Only tested:**

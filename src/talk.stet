@@ -38,6 +38,11 @@ pub fn handle_connection(edit connection: Connection, firmware: Image) {
 }
 
 fn serve_board(edit connection: Connection, firmware: Image) {
+  // A board is told that it's done only once its download has ended with a commit.
+  claim before Connection.send(_, line) {
+    if line == "DONE\n".bytes { last Download.command returned none }
+  }
+
   connection.mark_idle()  // A shutdown doesn't wait for a board that hasn't begun.
   hello = protocol.read_hello(connection.read_line(max_line_size))
   outcome = flash(edit connection, firmware, hello.chip) catch e {
@@ -71,6 +76,25 @@ fn flash(edit connection: Connection, firmware: Image, reported: Chip?) -> Outco
   claim if fails Misfit(misfit) { firmware.can_explain(misfit) }
   claim if succeeds and result is :rejected(_, _) { reported != firmware.chip }
   claim if succeeds and result is :bootable { last Download.command returned none }
+
+  // A download starts from both of the lists that the board sent, in their order.
+  claim before Download.new(_, placed) {
+    any protocol.read_blocks(first, _, _) returned bad {
+      any protocol.read_blocks(second, _, _) returned retired {
+        first == "BAD"
+          and second == "RETIRED"
+          and placed.is_bad == marks(bad + retired, firmware.chip)
+          and (if layout_after(firmware, bad, retired) is some(earlier) { placed == earlier })
+      }
+    }
+  }
+
+  // The board is sent only the download's commands, and the download is given only its replies.
+  claim before Connection.send(_, line) {
+    last Download.command returned some(command) and line == protocol.command_line(command).bytes
+  }
+
+  claim before Download.answer(_, reply) { last protocol.read_reply returned reply }
 
   shape = firmware.chip
   if reported != shape {
