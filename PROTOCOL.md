@@ -11,7 +11,7 @@ The board begins with these lines, without waiting for a reply.
 The serial is 1 to 32 letters, digits, `_`, `-` or `.`, and is only used in the server's log. Each of the three numbers is from 1 to 2^63 - 1. `BAD` lists the blocks that the chip's maker marked as bad, and `RETIRED` lists those that a server has retired since, oldest first. Either list may be empty.
 
 ## Commands
-The server then sends one command at a time, and waits up to a minute for each reply.
+The server then sends one command at a time, and waits for its reply. It drops a board that's silent for a minute.
 
 | Command | What the board does | Reply |
 |-|-|-|

@@ -159,6 +159,14 @@ test "a board may take nearly a minute over every reply" with scenarios {
   })
 }
 
+test "a reply may take over a minute, as long as it keeps arriving" with scenarios {
+  with_server(() => {
+    expect send("a", "{hello}BAD\nRETIRED\n") == "WITHDRAW\n"
+    for part in ["O", "K"] { expect write_bytes("a", part, 50s).bytes() == "" }
+    expect send("a", "\n") == "READ 0 0\n"
+  })
+}
+
 test "a rejected board is rejected again, and a block may be listed twice" with scenarios {
   with_server(() => {
     expect send("a", "{hello}BAD 3\nRETIRED 3 6 6 9\n")
