@@ -78,4 +78,4 @@ The numbers are those of the rules in NOTES.md.
 - The protocol's lines and the whole of a download. A simulated board that shares no code with the server boots from the results, with each block failing at each command, and the power cut at each command. Generated runs mix failures, cuts, torn writes and erases, an older image and pages of all ff, and a brute-force search judges each rejection.
 - The words of a rejection, the longest run that it gives, and which runs it blames.
 - That a failure moves no other section when there's room without that, which is compared with a search of every placement on small chips.
-- Restarts, slow boards, many boards at once, and the largest chip and table.
+- Restarts, slow boards, many boards at once, a full server, and the largest chip and table.
