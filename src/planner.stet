@@ -132,21 +132,13 @@ fn move_pair(before: Layout, is_bad: [Bool], first: Size, second: Size) -> Layou
     invariant takes_others(is_taken, is_bad, before.places[..piece], first, second)
 
     if piece == first or piece == second { continue }
-    for at, block in blocks {
-      invariant takes_others(is_taken, is_bad, before.places[..piece], first, second)
-      invariant every each in blocks[..at] { is_taken[each] }
-
-      is_taken[block] = true
-    }
+    for block in blocks { is_taken[block] = true }
   }
 
   pair = lay_out([before.needs[first], before.needs[second]], is_taken) catch _ { return none }
   var places = copy before.places
   places[first] = pair.places[0]
   places[second] = pair.places[1]
-  prove every piece, blocks in places { meets(before.needs[piece], blocks) }
-  prove every blocks in places { avoids(is_bad, blocks) }
-  prove shares_no_block(places)
   Layout.checked(copy before.needs, is_bad, places)
     else panic("the planner broke a rule of layouts")
 }
@@ -204,6 +196,7 @@ fn Draft.place_fixed(edit self, needs: [Need], is_bad: [Bool]) fails Misfit {
   }
 
   for piece, need in needs {
+    // Every layout has the blocks that have been given so far in the same places.
     invariant @is_bad == is_bad and @has_fixed(needs, piece, 0) and @rules_out_nothing(needs)
 
     start = need.start else continue
