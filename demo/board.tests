@@ -51,3 +51,8 @@ test "it doesn't boot without its table or its content" {
 
   panic("it booted")
 }
+
+test "a damaged command ends the session" {
+  var target = Board { blocks: 4, pages_per_block: 2, page_size: 1 }
+  expect target.answer(each("READ 2 5", "WRITE 0 3 40", "WRITE 1 1 b", "ERASE x")) is none
+}
