@@ -56,3 +56,17 @@ test "a damaged command ends the session" {
   var target = Board { blocks: 4, pages_per_block: 2, page_size: 1 }
   expect target.answer(each("READ 2 5", "WRITE 0 3 40", "WRITE 1 1 b", "ERASE x")) is none
 }
+
+type Verb = read | write | erase | retire | commit
+type Word = Int where -1 <= it <= 11
+type Words = List<Word> where it.size <= 3
+
+test "a command is either carried out on the chip, or changes nothing" (verb: Verb, words: Words) {
+  blank = Board { blocks: 4, pages_per_block: 2, page_size: 1 }
+  var target = copy blank
+  if target.answer("{verb.name.upper_ascii()}{listed(words.map(word => Int(word)))}") is none {
+    expect target == blank
+  } else {
+    expect 0 <= words[0] < 4 and words.get(1) is none | some(0 | 1)
+  }
+}
