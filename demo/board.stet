@@ -34,17 +34,23 @@ pub fn Board.greeting(self) -> Text {
 
 fn listed(blocks: [Int]) -> Text { blocks.map(block => " {block}").join("") }
 
-// Carries out a command and returns the reply, or none if the line ends the session.
+// Carries out a command and returns the reply. Any other line ends the session, and gives none.
 pub fn Board.answer(edit self, line: Str) -> Text? {
   match line.words().list() {
     ["WITHDRAW"] => @table_block = none
-    ["COMMIT", block] => @table_block = number(block)
-    ["RETIRE", block] => @retired.push(number(block))
-    ["ERASE", block] => @erase(number(block))
-    ["READ", block, page] => return @read_back(number(block), number(page))
-    ["WRITE", block, page, hex] => {
-      @program(number(block), number(page), codec.from_hex(hex) else panic("a page isn't hex"))
-      return @read_back(number(block), number(page))
+    ["COMMIT", block] => @table_block = try number_below(@blocks, block)
+    ["RETIRE", block] => @retired.push(try number_below(@blocks, block))
+    ["ERASE", block] => @erase(try number_below(@blocks, block))
+    ["READ", block_word, page_word] => {
+      (block, page) = try @place(block_word, page_word)
+      return @read_back(block, page)
+    }
+    ["WRITE", block_word, page_word, hex] => {
+      (block, page) = try @place(block_word, page_word)
+      bytes = try codec.from_hex(hex)
+      if bytes.size != @page_size { return none }
+      @program(block, page, bytes)
+      return @read_back(block, page)
     }
     else => return none
   }
@@ -52,7 +58,14 @@ pub fn Board.answer(edit self, line: Str) -> Text? {
   "OK"
 }
 
-fn number(word: Str) -> Int { word.to_int() else panic("a block or a page isn't a number") }
+fn Board.place(self, block: Str, page: Str) -> (Int, Int)? {
+  (try number_below(@blocks, block), try number_below(@pages_per_block, page))
+}
+
+fn number_below(end: Int, word: Str) -> Int? {
+  number = try word.parse_digits(10)
+  if number < end { number } else { none }
+}
 
 pub fn Board.page(self, block: Int, page: Int) -> List<u8> {
   require 0 <= block < @blocks, 0 <= page < @pages_per_block
