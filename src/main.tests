@@ -37,19 +37,25 @@ fn board_with(bad: [Int]) -> Board {
   Board { blocks: 12, pages_per_block: 2, page_size: 64, bad: copy bad }
 }
 
+fn without_bytes(line: Str) -> Str {
+  if line.starts_with("WRITE") { line.cut_last(' ').0 } else { line.trim() }
+}
+
 // Plays the board's part, and returns each line that the server sent, without the pages' bytes.
 // If the server has more than `max_lines` to send, the connection drops before the last reply.
 fn connect(connection: Str, edit target: Board, max_lines: Int = 200) -> List<Text> {
   var lines = List<Text>(), reply = target.greeting()
   while lines.size < max_lines {
     line = send(connection, reply)
-    lines.push(if line.starts_with("WRITE") { line.cut_last(' ').0 } else { line.trim() })
+    lines.push(without_bytes(line))
     reply = "{target.answer(line) else break}\n"
   }
 
   close(connection)
   lines
 }
+
+fn writes_in(lines: [Text]) -> List<Text> { lines.filter(line => line.starts_with("WRITE")) }
 
 fn expect_boots(target: Board) {
   expect target.boot().map(entry => entry.bytes) == [boot, boot, app]
@@ -113,7 +119,7 @@ test "a board that reconnects isn't sent the pages that it has" with scenarios {
   with_server(() => {
     var target = board_with([1, 3])
     lines = connect("a", edit target, each(1..=23)) + connect("a", edit target)
-    writes = lines.filter(line => line.starts_with("WRITE"))
+    writes = writes_in(lines)
     expect writes.size == 10 and Set.of(writes).size == 10
     expect_boots(target)
   })
@@ -128,8 +134,7 @@ test "a download resumes with its revised layout, even after a restart" with sce
     kill()
     start(["--listen", "127.0.0.1:8090", "--image", "image"])
 
-    expect connect("a", edit target).filter(line => line.starts_with("WRITE"))
-      == ["WRITE 5 0", "WRITE 5 1"]
+    expect writes_in(connect("a", edit target)) == ["WRITE 5 0", "WRITE 5 1"]
     expect_boots(target)
     expect target.boot()[2].blocks == [6, 7]
   })
@@ -142,7 +147,7 @@ test "a download resumes after two failures that were out of block order" with s
     var target = Board { ..board_with([]), weak: [(4, 0), (2, 0)] }
     _ = connect("a", edit target)
     expect target.retired == [4, 2]
-    expect connect("a", edit target).filter(line => line.starts_with("WRITE")) == []
+    expect writes_in(connect("a", edit target)) == []
     expect target.boot().map(entry => entry.blocks) == [[0], [6], [7, 8]]
   })
 }
@@ -339,5 +344,106 @@ test "a shutdown doesn't wait for a board that hasn't begun" with scenarios {
     expect since.exit_codes() == [0]
     elapsed_ms = checkpoint().at - since.at
     expect elapsed_ms < 1000
+  })
+}
+
+// ## Failures that outlast a connection
+
+const demo_files = embed "../demo/image/"
+
+fn with_demo_image(scene: fn()) {
+  scenarios.run(
+    main,
+    settings: ["--listen", "127.0.0.1:8090", "--image", "."],
+    files: demo_files,
+    scene,
+  )
+}
+
+fn demo_board(serial: Str) -> Board {
+  Board { serial, blocks: 24, pages_per_block: 4, page_size: 64 }
+}
+
+fn places_of(target: Board) -> List<(List<Int>, List<Int>)> {
+  target.boot().map(entry => (entry.blocks, entry.spares))
+}
+
+// Expects the layout that the demo image has on a perfect chip, but for the files' blocks.
+fn expect_files_in(target: Board, blocks: [Int], spares: [Int] = [12, 13]) {
+  expect places_of(target) == [([0, 1], []), ([6, 7], []), ([2, 3, 4], [5]), (blocks, spares)]
+  expect target.table_block == 14
+}
+
+// Greets, and plays the board's part until the server sends `last`. The board doesn't carry that
+// out, and the connection stays open. Returns the lines before it.
+fn connect_until(connection: Str, edit target: Board, last: Str) -> List<Text> {
+  var lines = List<Text>(), line = send(connection, target.greeting())
+  while without_bytes(line) != last {
+    lines.push(without_bytes(line))
+    line = send(connection, "{target.answer(line) else panic("the download has ended")}\n")
+  }
+
+  lines
+}
+
+// The board says that `block` has failed at its first write, and doesn't take the RETIRE.
+fn fail_first_write(connection: Str, edit target: Board, block: Int) {
+  _ = connect_until(connection, edit target, "WRITE {block} 0")
+  expect send(connection, "FAIL {block}\n") == "RETIRE {block}\n"
+}
+
+test "a wrong read-back is remembered until it's retired, and only for its board" with scenarios {
+  with_demo_image(() => {
+    var a = Board { ..demo_board("A"), weak: [(9, 0)] }, b = demo_board("B")
+    expect connect_until("a", edit a, "RETIRE 9").last() == "WRITE 9 0"
+    close("a")
+    a.weak = []
+
+    expect not connect("b", edit b).any(line => line.starts_with("RETIRE"))
+    expect_files_in(b, [8, 9, 10, 11])
+
+    expect connect_until("a", edit a, "RETIRE 9") == ["WITHDRAW"]
+    close("a")
+
+    lines = connect("a", edit a)
+    expect lines[..2] == ["WITHDRAW", "RETIRE 9"] and lines.last() == "DONE"
+    expect writes_in(lines).size == 13
+    expect_files_in(a, [8, 15, 10, 11])
+  })
+}
+
+test "a failure is remembered while its connection still seems to be open" with scenarios {
+  with_demo_image(() => {
+    var target = demo_board("A")
+    fail_first_write("a", edit target, 9)
+
+    lines = connect("b", edit target)
+    expect lines[..2] == ["WITHDRAW", "RETIRE 9"] and lines.last() == "DONE"
+    expect_files_in(target, [8, 15, 10, 11])
+  })
+}
+
+test "a block that the board retired without saying so isn't retired again" with scenarios {
+  with_demo_image(() => {
+    var target = demo_board("A")
+    fail_first_write("a", edit target, 9)
+    _ = target.answer("RETIRE 9")
+    close("a")
+
+    lines = connect("a", edit target)
+    expect not lines.any(line => line.starts_with("RETIRE")) and lines.last() == "DONE"
+    expect writes_in(lines).size == 13
+    expect_files_in(target, [8, 15, 10, 11])
+  })
+}
+
+test "a remembered failure that leaves no layout is retired, and then rejected" with scenarios {
+  with_demo_image(() => {
+    var target = demo_board("A")
+    fail_first_write("a", edit target, 1)
+    close("a")
+
+    expect connect("a", edit target)
+      == ["WITHDRAW", "RETIRE 1", "REJECTED fixed-block boot copy 1 needs block 1, which is bad"]
   })
 }
