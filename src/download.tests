@@ -22,7 +22,7 @@ type Bench {
   reports: Map<Int, Int> = Map(),  // the block that the board says has failed, by command number
   cuts: Map<Int, Cut> = Map(),     // by command number
   lines: List<Text> = [],
-  known_bad: Set<Int> = Set(),
+  known_bad: Set<Int> = Set(),                   // on any connection so far
   read_back: Map<(Int, Int), List<u8>> = Map(),  // what this connection saw since the last erase
   written: Set<(Int, Int)> = Set(),              // the pages sent whose content hasn't moved since
   places: List<List<Block>>? = none,             // the layout that the last connection ended with
@@ -52,7 +52,7 @@ fn Bench.run(edit self, shape: chip.Chip = small_chip) -> Bool {
 
 // Returns false if the connection is cut.
 fn Bench.connect(edit self, firmware: Image) -> Bool {
-  @known_bad = Set.of(@target.bad + @target.retired)
+  @known_bad.extend(@target.bad + @target.retired)
   @read_back.clear()
   bad = @target.bad.map(block => Block(block))
   retired = @target.retired.map(block => Block(block))

@@ -447,3 +447,71 @@ test "a remembered failure that leaves no layout is retired, and then rejected" 
       == ["WITHDRAW", "RETIRE 1", "REJECTED fixed-block boot copy 1 needs block 1, which is bad"]
   })
 }
+
+// What the board does in place of confirming a RETIRE. It then greets again.
+type Drop = hang_up | go_silent | retire_and_hang_up
+type Drops = List<Drop> where it.size <= 3
+type Writes = Int where 0 <= it <= 10
+type AnyBlock = Int where 0 <= it < 12
+
+// A failure that happens only once, after this many more writes. The board reports the block, and
+// if there's none, its next write reads back wrong.
+data Mishap { after: Writes, reported: AnyBlock?, drops: Drops }
+type Mishaps = List<Mishap> where it.size <= 4
+
+data Ending { verdict: Text, writes: List<Text>, target: Board }
+
+fn suffer(serial: Str, mishaps: [Mishap]) -> Ending {
+  var target = Board { ..board_with([]), serial }, attempt = 0, drops = List<Drop>()
+  var next = 0, writes = List<Text>(), writes_before = 0, failed = Set<Int>()
+  var line = send("{serial}-{attempt}", target.greeting())
+  loop {
+    words = line.words().list()
+    if words[0] == "RETIRE" and drops.pop() is some(drop) {
+      if drop is :retire_and_hang_up { _ = target.answer(line) }
+      if drop is not :go_silent { close("{serial}-{attempt}") }
+      attempt += 1
+      line = send("{serial}-{attempt}", target.greeting())
+      continue
+    }
+
+    var report: Int? = none
+    if mishaps.get(next) is some(mishap)
+        and writes.size >= writes_before + mishap.after
+        and (words[0] == "WRITE" or (mishap.reported is not none and can_fail(words[0]))) {
+      block = mishap.reported else (words[1].to_int() else panic("no block"))
+      if mishap.reported is none { target.weak = [(block, 0), (block, 1)] }
+      if failed.add(block) { report = mishap.reported }
+      drops = mishap.drops
+      next += 1
+      writes_before = writes.size
+    }
+
+    reply = if report is some(block) { "FAIL {block}" } else { target.answer(line) else break }
+    if words[0] == "WRITE" and report is none { writes.push(line) }
+    target.weak = []
+    line = send("{serial}-{attempt}", "{reply}\n")
+  }
+
+  expect Set.of(target.retired) == failed and target.retired.size == failed.size
+  if line == "DONE\n" { expect_boots_without(target, failed.keys()) }
+  Ending { verdict: line, writes, target: Board { ..target, serial: "any" } }
+}
+
+fn can_fail(command: Str) -> Bool { command is "READ" | "ERASE" | "WRITE" | "COMMIT" }
+
+fn expect_boots_without(target: Board, failed: [Int]) {
+  expect_boots(target)
+  for block in failed {
+    expect target.table_block != block
+    expect not target.boot().any(entry => (entry.blocks + entry.spares).has(block))
+  }
+}
+
+test "whatever fails, drops before its RETIRE change no write, layout or verdict" (mishaps: Mishaps)
+    with scenarios {
+  with_server(() => {
+    expect suffer("dropped", mishaps)
+      == suffer("steady", mishaps.map(mishap => Mishap { ..mishap, drops: [] }))
+  })
+}
