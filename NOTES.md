@@ -1,7 +1,6 @@
 # Notes
 
 ## Open questions
-- **Must a failure be remembered if the connection drops before the board has taken its `RETIRE`?** Today it's forgotten, since the server keeps nothing. If the block then reads back correctly, the board ships with it, though SPEC.md says that nothing is placed in a block known to be bad. To close that, the server would have to keep failures by serial, or the board would have to check its own writes and retire blocks unasked.
 - **Should spares be read back?** Today an erase that the board confirms is believed, so a spare with a stuck bit counts as good. Checking would cost a `READ` for each page of each spare, on every connection.
 - **Should a board that's rejected on its greeting keep its old table?** Today it's left untouched, so it may still boot older firmware, even from a block that it has just listed as bad. The alternative is to send `WITHDRAW` first.
 - **Where do an unbroken section's spares go?** SPEC.md doesn't say. They follow its content in the same run, since the section couldn't use them anywhere else. So a spare that fails moves the whole section, or rejects the board if the section's start is fixed too.
@@ -16,6 +15,8 @@
 4. A verified page that hasn't moved isn't sent again.
 5. A board is rejected only if no layout fits it, and it's told why.
 6. A board that keeps answering always ends up bootable or rejected.
+7. While the server runs, a block that it has seen fail on a board is never in a layout that it commits on that board, however often the connection drops.
+8. By itself, a drop between a failure and its `RETIRE` changes neither the board's final layout nor its verdict, and no verified page that hasn't moved is sent again.
 
 ## Other rules
 - Rule 4 has two exceptions, since flash is erased a block at a time. A block of the table that has changed is written again, including its pages that are the same. And if a board reconnects with a wrong page in a block, as after a write that was cut short, that block's good pages are sent again too.

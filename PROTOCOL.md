@@ -8,7 +8,7 @@ The board begins with these lines, without waiting for a reply.
     BAD block…
     RETIRED block…
 
-The serial is 1 to 32 letters, digits, `_`, `-` or `.`, and is only used in the server's log. Each of the three numbers is from 1 to 2^63 - 1. `BAD` lists the blocks that the chip's maker marked as bad, and `RETIRED` lists those that a server has retired since, oldest first. Either list may be empty.
+The serial is 1 to 32 letters, digits, `_`, `-` or `.`. Each board needs a serial of its own, the same on every connection, since the server remembers failures by it. Each of the three numbers is from 1 to 2^63 - 1. `BAD` lists the blocks that the chip's maker marked as bad, and `RETIRED` lists those that a server has retired since, oldest first. Either list may be empty.
 
 ## Commands
 The server then sends one command at a time, and waits for its reply. It drops a board that's silent for a minute.
@@ -28,7 +28,9 @@ A board may answer `READ`, `ERASE`, `WRITE` or `COMMIT` with `FAIL block`. That 
 A block has also failed if what a `WRITE` reads back isn't what was sent. Either way, the server retires the block, revises the layout and carries on.
 
 ## Resuming
-The server keeps nothing about a board. If the connection drops, the board connects and greets again. Its two lists lead the server to the same layout as before, and the server reads the flash to see which pages are there already. So the board has to keep its retired blocks, in order, through a loss of power.
+The server keeps no layout for a board. If the connection drops, the board connects and greets again. Its two lists lead the server to the same layout as before, and the server reads the flash to see which pages are there already. So the board has to keep its retired blocks, in order, through a loss of power.
+
+The server remembers a failure from the moment that it learns of it, until the board confirms its `RETIRE` or lists the block in `BAD` or `RETIRED`. When that serial next begins a download, `WITHDRAW` is followed at once by `RETIRE` for each remembered block, oldest first.
 
 ## The last line
 The server sends one of these, and closes the connection.

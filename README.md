@@ -27,6 +27,8 @@ This one can't be saved:
     5 pages sent, blocks retired: [1]
     REJECTED fixed-block boot copy 1 needs block 1, which is bad
 
+If a connection drops between a failure and its `RETIRE`, the server remembers the block by the board's serial, and retires it when the board comes back. Nothing is written to disk, so a restart forgets these failures, and such a block may then be shipped if it happens to work.
+
 The server takes as many boards at once as fit in half of its memory, and tells others that it's full. `STET_MEMORY=2G` sets that memory, which is otherwise the machine's.
 
 There's no sign-in, so anyone who can connect can read the firmware. Listen only on the assembly line's own network.

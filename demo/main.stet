@@ -1,4 +1,4 @@
-// board --server HOST:PORT [--bad BLOCK]… [--weak BLOCK]…
+// board --server HOST:PORT [--serial SERIAL] [--bad BLOCK]… [--weak BLOCK]…
 //
 // Plays a board with the chip that demo/image is for, and prints what it finds when it boots.
 import cli
@@ -8,16 +8,20 @@ import ./client
 
 data Options {
   server: settings.Peer,  // where the server listens
+  serial: Text = "demo",  // Boards that run at the same time need different ones.
   bad: List<Int> = [],    // a block that the board reports as bad
   weak: List<Int> = [],   // a block that seems good until a page is written to it
 }
 
-Options is cli.Cli { server as "--server", bad as "--bad", weak as "--weak" }
+Options is cli.Cli {
+  server as "--server", serial as "--serial", bad as "--bad", weak as "--weak"
+}
 
 // The exit code is 1 if the board doesn't end up bootable.
 fn main() -> u8 {
-  Options { server, bad, weak } = cli.read<Options>("board")
+  Options { server, serial, bad, weak } = cli.read<Options>("board")
   var target = Board {
+    serial,
     blocks: 24,
     pages_per_block: 4,
     page_size: 64,

@@ -187,6 +187,18 @@ fn command_for(current: Job) -> Command {
   }
 }
 
+// Returns the block that has failed, until the board confirms that it has retired it.
+pub fn Download.failed_block(self) -> Block? {
+  if @phase is :retiring(block) { block } else { none }
+}
+
+// Takes the blocks that the server has seen fail on any of this board's connections, oldest first.
+// The first that isn't bad yet is retired next, unless a withdrawal or a retirement is due.
+pub fn Download.heed(edit self, failures: [Block]) {
+  block = failures.first_where(failed => @placed.is_bad.get(failed) == false) else return
+  if @phase is :filling { @phase = :retiring(block) }
+}
+
 // Fails with a Misfit if a block has failed and no layout fits what's left.
 pub fn Download.answer(edit self, reply: Reply) {
   // A block that fails is retired next, and is bad from then on.

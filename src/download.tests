@@ -25,6 +25,7 @@ type Bench {
   known_bad: Set<Int> = Set(),                   // on any connection so far
   read_back: Map<(Int, Int), List<u8>> = Map(),  // what this connection saw since the last erase
   written: Set<(Int, Int)> = Set(),              // the pages sent whose content hasn't moved since
+  unretired: List<Block> = [],                   // what the server's ledger would hold
   places: List<List<Block>>? = none,             // the layout that the last connection ended with
 }
 
@@ -77,6 +78,9 @@ fn Bench.connect(edit self, firmware: Image) -> Bool {
     }
 
     if command is :retire(block) { expect_sections_stay(before, download.placed, block) }
+    @unretired.retain(block => not @target.retired.has(block))
+    if download.failed_block() is some(block) { @unretired.push(block) }
+    download.heed(@unretired)
 
     // Even if the reply is lost, the next connection has to find the layout that it led to.
     @forget_moved(before.places, download.placed.places)

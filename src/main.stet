@@ -8,6 +8,7 @@ import tasks
 import server/config
 import server/listener
 import ./image { Image }
+import ./ledger { Failures, Ledger }
 import ./manifest
 import ./talk
 
@@ -20,13 +21,15 @@ data Options is cli.Cli {
 fn main() {
   Options { listen: address, image: folder } = cli.read<Options>("flasher")
   firmware = Image(manifest.load(folder.path())) catch e { fail config.exit_error(2, e.reason) }
-  has_listened = listener.serve(
-    address.host,
-    address.port,
-    talk.options(firmware),
-    port => Console.line("listening on {address.line_with_port(port)}"),
-    connection => talk.handle_connection(edit connection, firmware),
-    talk.send_goodbye,
-  )
-  if not has_listened { tasks.quit(1) }
+  with Failures = Ledger() {
+    has_listened = listener.serve(
+      address.host,
+      address.port,
+      talk.options(firmware),
+      port => Console.line("listening on {address.line_with_port(port)}"),
+      connection => talk.handle_connection(edit connection, firmware),
+      talk.send_goodbye,
+    )
+    if not has_listened { tasks.quit(1) }
+  }
 }

@@ -213,6 +213,7 @@ test "a board that had another layout doesn't boot until the new one is committe
 test "boards that connect at once each get their own layout" with scenarios {
   with_server(() => {
     var boards: List<Board> = [board_with([]), board_with([1]), board_with([2, 3])]
+    for i, edit target in boards { target.serial = "board-{i}" }
     simulate(only: [], () => {
       tasks.each(edit boards, (i, target) => { _ = connect("board-{i}", edit target) })
     })
@@ -445,6 +446,37 @@ test "a remembered failure that leaves no layout is retired, and then rejected" 
 
     expect connect("a", edit target)
       == ["WITHDRAW", "RETIRE 1", "REJECTED fixed-block boot copy 1 needs block 1, which is bad"]
+  })
+}
+
+type Forgetting = retired | listed(Text) | restarted
+
+test "a failure is forgotten once it's retired or listed, and at a restart" with scenarios {
+  how = each(Forgetting.retired, :listed("BAD 9\nRETIRED"), :listed("BAD 0\nRETIRED 9"), :restarted)
+  with_demo_image(() => {
+    var target = demo_board("A")
+    fail_first_write("a", edit target, 9)
+    match how {
+      :retired => _ = send("a", "OK\n")
+      :listed(lists) => _ = send("b", "HELLO A 24 4 64\n{lists}\n")
+      :restarted => {
+        kill()
+        start(["--listen", "127.0.0.1:8090", "--image", "."])
+      }
+    }
+
+    expect connect("c", edit target, 2) == ["WITHDRAW", "READ 0 0"]
+  })
+}
+
+test "a failure is remembered through an error, a timeout and a rejected greeting" with scenarios {
+  with_demo_image(() => {
+    var target = demo_board("A")
+    fail_first_write("a", edit target, 9)
+    expect write_bytes("a", each("", "FAIL 9\n", "NO\n"), 70s).is_closed()
+    expect send("b", "HELLO A 24 4 64\nBAD 0\nRETIRED\n").starts_with("REJECTED fixed-block")
+    expect send("c", "HELLO A 24 4 32\nBAD 9\nRETIRED\n").starts_with("REJECTED wrong-chip")
+    expect connect("d", edit target, 2) == ["WITHDRAW", "RETIRE 9"]
   })
 }
 

@@ -1,4 +1,4 @@
-// Handles one board's connection. Boards share nothing but the image, which never changes.
+// Handles one board's connection. Connections share only the image and the ledger of failures.
 import net
 import tasks
 import server/listener { Connection }
@@ -7,6 +7,7 @@ import ./download { Download, WrongReply }
 import ./image { Image }
 import ./layout { Layout }
 import ./layout_table
+import ./ledger { Watch }
 import ./planner { Misfit }
 import ./protocol { Violation, max_line_size }
 
@@ -45,7 +46,7 @@ fn serve_board(edit connection: Connection, firmware: Image) {
 
   connection.mark_idle()  // A shutdown doesn't wait for a board that hasn't begun.
   hello = protocol.read_hello(connection.read_line(max_line_size))
-  outcome = flash(edit connection, firmware, hello.chip) catch e {
+  outcome = flash(edit connection, firmware, hello.serial, hello.chip) catch e {
     match e {
       Misfit(misfit) => Outcome.rejected(protocol.misfit_code(misfit), firmware.explain(misfit))
       Violation(violation) => {
@@ -71,7 +72,7 @@ fn serve_board(edit connection: Connection, firmware: Image) {
   }
 }
 
-fn flash(edit connection: Connection, firmware: Image, reported: Chip?) -> Outcome {
+fn flash(edit connection: Connection, firmware: Image, serial: Str, reported: Chip?) -> Outcome {
   claim never panics
   claim if fails Misfit(misfit) { firmware.can_explain(misfit) }
   claim if succeeds and result is :rejected(_, _) { reported != firmware.chip }
@@ -101,8 +102,10 @@ fn flash(edit connection: Connection, firmware: Image, reported: Chip?) -> Outco
     return :rejected("wrong-chip", "the image is for {shape.describe()}")
   }
 
+  watch = Watch(serial)
   bad = protocol.read_blocks("BAD", connection.read_line(max_line_size), shape)
   retired = protocol.read_blocks("RETIRED", connection.read_line(max_line_size), shape)
+  watch.forget(bad + retired)
   var progress = Download(firmware, latest_layout(firmware, bad, retired))
   while progress.command() is some(command) {
     invariant progress.firmware == firmware
@@ -112,9 +115,14 @@ fn flash(edit connection: Connection, firmware: Image, reported: Chip?) -> Outco
 
     connection.send(protocol.command_line(command))
     reply = protocol.read_reply(connection.read_line(max_line_size), shape)
+    if command is :retire(block) and reply is :ok { watch.forget([block]) }
     progress.answer(reply) catch WrongReply(_) {
       fail Violation { reason: "that isn't a reply to the last command" }
     }
+
+    // The connection may end at any wait, so there's none between a failure and this.
+    if progress.failed_block() is some(block) { watch.remember(block) }
+    progress.heed(watch.pending())
   }
 
   :bootable
@@ -161,7 +169,7 @@ fn marked(blocks: [Block], shape: Chip) -> List<Bool> {
 }
 
 // Going through the board's failures in their order gives the same layouts as it did before. So a
-// download can be resumed with nothing kept here, even after a restart.
+// download can be resumed with no layout kept here, even after a restart.
 fn replay(firmware: Image, bad: [Block], retired: [Block]) -> Layout {
   proved require every block in bad + retired { block < firmware.chip.blocks }
   claim if succeeds {

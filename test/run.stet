@@ -73,16 +73,22 @@ fn the_largest_chip() {
   content = noise(1 << 20)
   with_server(listing, content, port => {
     blank = Board { blocks: 16_384, pages_per_block: 1, page_size: 16_384 }
-    var weak = Board { ..blank, bad: List.filled_by(160, i => i * 100), weak: [(2, 0), (1_020, 0)] }
+    var weak = Board {
+      ..blank,
+      serial: "weak",
+      bad: List.filled_by(160, i => i * 100),
+      weak: [(2, 0), (1_020, 0)],
+    }
+
     _ = flash(edit weak, port, content)
 
     every_block = List.filled_by(16_384, block => block)
-    var dead = Board { ..blank, bad: every_block, retired: every_block }
+    var dead = Board { ..blank, serial: "dead", bad: every_block, retired: every_block }
     if not client.connect(edit dead, "127.0.0.1", port).last_line.starts_with("REJECTED too-few") {
       panic("a dead chip wasn't rejected")
     }
 
-    var worn = Board { ..blank, retired: List.filled_by(200, i => i * 67) }
+    var worn = Board { ..blank, serial: "worn", retired: List.filled_by(200, i => i * 67) }
     _ = flash(edit worn, port, content)
   })
 }
@@ -94,7 +100,7 @@ fn fill_server(port: net.Port, shape: Str, failed: Int) {
   loop {
     socket = net.connect("127.0.0.1", port)
     var connection = listener.wrap_outgoing(socket.id(), 60s)
-    connection.send("HELLO big {shape}\nBAD\nRETIRED\n")
+    connection.send("HELLO big-{boards.size} {shape}\nBAD\nRETIRED\n")
     line = connection.read_line(99) catch _ { panic("a board was dropped without a word") }
     if line == "ERROR the server is full" and boards.size >= 4 { break }
     if line != "WITHDRAW" { panic("a download didn't begin") }
