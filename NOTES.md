@@ -25,6 +25,7 @@
 - A failure moves no other section if the one that it's in, and the table, fit in the blocks that the others leave. Failing that, a run goes where it pushes out the fewest blocks, counting spares and the table, unless that leaves no room for another run. Other runs move only if it wouldn't fit otherwise, and then the longest get the first chance to stay.
 - The table may go anywhere. It has one copy and no spares, and is unbroken.
 - A board that's rejected after its download has begun has no committed table.
+- A new connection doesn't end an older one with the same serial. Each retires every failure that either sees, so a board that answers on both may be told to retire a block twice. A failure that arrives after `DONE` waits for the board's next download.
 - A rejection's reason counts every block that the board lists, even those retired after the one that was too many.
 - Each page is verified once in a connection. Later damage to it is noticed only if the board reports it.
 - Blocks that the layout doesn't use aren't erased, so they may still hold older content.

@@ -32,6 +32,8 @@ The server keeps no layout for a board. If the connection drops, the board conne
 
 The server remembers a failure from the moment that it learns of it, until the board confirms its `RETIRE` or lists the block in `BAD` or `RETIRED`. When that serial next begins a download, `WITHDRAW` is followed at once by `RETIRE` for each remembered block, oldest first.
 
+A failure may also arrive late, on a connection that the board has left. The board's other connections then retire the block too, as their next command. One whose `COMMIT` was already on its way sends `WITHDRAW` first, and carries on.
+
 ## The last line
 The server sends one of these, and closes the connection.
 

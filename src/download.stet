@@ -19,7 +19,12 @@ pub type Reply = ok | data(List<u8>) | failed(Block)
 // The reply isn't one that the command can have.
 pub data WrongReply {}
 
-type Phase = withdrawing | filling | retiring(Block) | bootable
+type Phase =
+  | withdrawing
+  | filling
+  | retiring(Block)
+  | bootable
+  | recalling(Block)  // It failed during the commit, so the table is withdrawn before it's retired.
 
 data Position { piece: Size, at: Size }
 
@@ -34,7 +39,7 @@ pub type Download {
   claim is_first_unfinished(@jobs, @current)
   claim @firmware.is_placed_by(@placed) and carry_image(@jobs, @firmware, @placed.places)
   claim planner.is_plannable(@placed.needs, @placed.is_bad)
-  claim if @phase is :retiring(block) { @placed.is_bad.get(block) == false }
+  claim if @phase is :retiring(block) | :recalling(block) { @placed.is_bad.get(block) == false }
 
 // There's one job for each block of the layout.
 spec fn covers(jobs: [List<Job>], places: [List<Block>]) -> Bool {
@@ -169,7 +174,7 @@ pub fn Download.command(self) -> Command? {
   }
 
   match @phase {
-    :withdrawing => :withdraw
+    :withdrawing | :recalling(_) => :withdraw
     :filling => {
       position = @current else return :commit(@placed.places[@placed.places.size - 1][0])
       command_for(@jobs[position.piece][position.at])
@@ -196,7 +201,11 @@ pub fn Download.failed_block(self) -> Block? {
 // The first that isn't bad yet is retired next, unless a withdrawal or a retirement is due.
 pub fn Download.heed(edit self, failures: [Block]) {
   block = failures.first_where(failed => @placed.is_bad.get(failed) == false) else return
-  if @phase is :filling { @phase = :retiring(block) }
+  match @phase {
+    :filling => @phase = :retiring(block)
+    :bootable => @phase = :recalling(block)
+    :withdrawing | :retiring(_) | :recalling(_) => {}
+  }
 }
 
 // Fails with a Misfit if a block has failed and no layout fits what's left.
@@ -312,6 +321,7 @@ pub fn Download.answer(edit self, reply: Reply) {
 
   match (@phase, reply) {
     (:withdrawing, :ok) => @phase = :filling
+    (:recalling(block), :ok) => @phase = :retiring(block)
     (:filling, :failed(block)) => {
       // A block can fail only once, or a board could keep a download going forever.
       if @placed.is_bad.get(block) != false { fail WrongReply {} }
@@ -350,15 +360,16 @@ pub spec fn Download.good_blocks(self) -> Int {
   @placed.is_bad.count(bad => not bad)
 }
 
-// Retiring comes after filling, since it goes back there only with one good block fewer.
+// Retiring comes last, since it goes back to filling only with one good block fewer.
 pub spec fn Download.phases_left(self) -> Int {
   claim result >= 0
 
   match @phase {
-    :withdrawing => 3
-    :filling => 2
-    :retiring(_) => 1
-    :bootable => 0
+    :withdrawing => 4
+    :filling => 3
+    :bootable => 2
+    :recalling(_) => 1
+    :retiring(_) => 0
   }
 }
 

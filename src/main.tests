@@ -547,3 +547,87 @@ test "whatever fails, drops before its RETIRE change no write, layout or verdict
       == suffer("steady", mishaps.map(mishap => Mishap { ..mishap, drops: [] }))
   })
 }
+
+// ## Two connections of one board
+
+// Takes a board's first connection up to a READ, whose reply is then held up.
+fn leave_open(connection: Str, edit target: Board) {
+  _ = connect_until(connection, edit target, "READ 0 0")
+}
+
+// Plays the board's part from `first`, a line that the server has sent, to the verdict.
+fn carry_on(connection: Str, edit target: Board, first: Str) -> List<Text> {
+  var line = copy first, lines: List<Text> = [without_bytes(first)]
+  while target.answer(line) is some(reply) {
+    line = send(connection, "{reply}\n")
+    lines.push(without_bytes(line))
+  }
+
+  lines
+}
+
+test "a failure that arrives late on an old connection is retired on the new one" with scenarios {
+  commit = 22
+  number = each(0..=commit)
+  with_server(() => {
+    var target = board_with([])
+    leave_open("old", edit target)
+    var line = send("new", target.greeting())
+    for _ in 0..number {
+      line = send("new", "{target.answer(line) else panic("it has ended")}\n")
+    }
+
+    expect send("old", "FAIL 4\n") == "RETIRE 4\n"
+
+    lines = carry_on("new", edit target, line)
+    if number == commit {
+      expect lines[..3] == ["COMMIT 5", "WITHDRAW", "RETIRE 4"]
+    } else {
+      expect lines[1] == "RETIRE 4"
+    }
+
+    expect lines.last() == "DONE"
+    expect_boots_without(target, [4])
+  })
+}
+
+test "a failure during the commit may still reject the board, with no table" with scenarios {
+  with_server(() => {
+    var target = board_with([])
+    leave_open("old", edit target)
+    _ = connect_until("new", edit target, "COMMIT 5")
+    expect send("old", "FAIL 0\n") == "RETIRE 0\n"
+
+    expect carry_on("new", edit target, "COMMIT 5") == [
+      "COMMIT 5",
+      "WITHDRAW",
+      "RETIRE 0",
+      "REJECTED fixed-block boot copy 1 needs block 0, which is bad",
+    ]
+    expect target.boot() fails :no_table
+  })
+}
+
+test "an old connection that wakes up doesn't use a block that a newer one retired" with scenarios {
+  with_server(() => {
+    var target = Board { ..board_with([]), weak: [(4, 0)] }
+    leave_open("old", edit target)
+    expect connect("new", edit target).last() == "DONE"
+    target.weak = []
+
+    lines = carry_on("old", edit target, "READ 0 0")
+    expect lines[1] == "RETIRE 4" and lines.last() == "DONE"
+    expect_boots_without(target, [4])
+  })
+}
+
+test "a failure that arrives late isn't retired again if the board has listed it" with scenarios {
+  with_server(() => {
+    var target = board_with([])
+    leave_open("old", edit target)
+    target.bad = [4]
+    leave_open("new", edit target)
+    expect send("old", "FAIL 4\n") == "RETIRE 4\n"
+    expect carry_on("new", edit target, "READ 0 0").last() == "DONE" and target.retired == []
+  })
+}
