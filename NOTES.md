@@ -26,7 +26,7 @@
 - The table may go anywhere. It has one copy and no spares, and is unbroken.
 - A board that's rejected after its download has begun has no committed table.
 - A new connection doesn't end an older one with the same serial. Each retires every failure that either sees, so a board that answers on both may be told to retire a block twice. A failure that arrives after `DONE` waits for the board's next download.
-- A rejection's reason counts every block that the board lists, even those retired after the one that was too many.
+- A rejection's reason counts every block that the board lists, even those retired after the one that was too many. But if a remembered failure is the one too many, the reason is as of that one, and the later ones are retired before it's given.
 - Each page is verified once in a connection. Later damage to it is noticed only if the board reports it.
 - Blocks that the layout doesn't use aren't erased, so they may still hold older content.
 - A shutdown gives downloads two seconds, and then drops them. Those boards can resume later.

@@ -631,3 +631,51 @@ test "a failure that arrives late isn't retired again if the board has listed it
     expect carry_on("new", edit target, "READ 0 0").last() == "DONE" and target.retired == []
   })
 }
+
+// Each failure arrives on a connection of its own, which is then dropped.
+fn leave_failures(edit target: Board, blocks: [Int]) {
+  for block in blocks { leave_open("old-{block}", edit target) }
+  for block in blocks {
+    expect send("old-{block}", "FAIL {block}\n") == "RETIRE {block}\n"
+    close("old-{block}")
+  }
+}
+
+test "several remembered failures are retired oldest first, but for listed ones" with scenarios {
+  with_server(() => {
+    var target = board_with([])
+    leave_failures(edit target, [4, 11, 2])
+    target.bad = [11]
+    expect connect("new", edit target)[..4] == ["WITHDRAW", "RETIRE 4", "RETIRE 2", "READ 0 0"]
+    expect target.boot().map(entry => entry.blocks) == [[0], [6], [7, 8]]
+  })
+}
+
+test "every remembered failure is retired, even after one that's fatal" with scenarios {
+  with_server(() => {
+    var target = board_with([])
+    leave_failures(edit target, [4, 0, 9, 2])
+    expect connect("new", edit target) == [
+      "WITHDRAW",
+      "RETIRE 4",
+      "RETIRE 0",
+      "RETIRE 9",
+      "RETIRE 2",
+      "REJECTED fixed-block boot copy 1 needs block 0, which is bad",
+    ]
+    target.retired = []
+    expect connect("new", edit target, 2) == ["WITHDRAW", "READ 0 0"]
+  })
+}
+
+test "a failure that follows a fatal one is remembered until its RETIRE is confirmed"
+    with scenarios {
+  with_server(() => {
+    var target = board_with([])
+    leave_failures(edit target, [0, 9])
+    _ = connect_until("a", edit target, "RETIRE 9")
+    expect send("a", "FAIL 9\n") == "ERROR that isn't a reply to the last command\n"
+    target.retired = []
+    expect connect("b", edit target, 2) == ["WITHDRAW", "RETIRE 9"]
+  })
+}

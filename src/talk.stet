@@ -116,8 +116,14 @@ fn flash(edit connection: Connection, firmware: Image, serial: Str, reported: Ch
     connection.send(protocol.command_line(command))
     reply = protocol.read_reply(connection.read_line(max_line_size), shape)
     if command is :retire(block) and reply is :ok { watch.forget([block]) }
-    progress.answer(reply) catch WrongReply(_) {
-      fail Violation { reason: "that isn't a reply to the last command" }
+    progress.answer(reply) catch e {
+      match e {
+        WrongReply(_) => fail wrong_reply()
+        Misfit(misfit) => {
+          retire_the_rest(edit connection, watch, progress.placed, shape)
+          fail misfit
+        }
+      }
     }
 
     // The connection may end at any wait, so there's none between a failure and this.
@@ -126,6 +132,21 @@ fn flash(edit connection: Connection, firmware: Image, serial: Str, reported: Ch
   }
 
   :bootable
+}
+
+// A board that's about to be rejected still records its other failures.
+fn retire_the_rest(edit connection: Connection, watch: Watch, placed: Layout, shape: Chip) {
+  for block in watch.pending() {
+    if placed.is_bad.get(block) != false { continue }
+    connection.send(protocol.command_line(:retire(block)))
+    reply = protocol.read_reply(connection.read_line(max_line_size), shape)
+    if reply is not :ok { fail wrong_reply() }
+    watch.forget([block])
+  }
+}
+
+fn wrong_reply() -> Violation {
+  Violation { reason: "that isn't a reply to the last command" }
 }
 
 // Returns the layout that the board's last connection had.
