@@ -12,6 +12,7 @@ pub data Board {
   bad: List<Int> = [],
   retired: List<Int> = [],
   weak: List<(Int, Int)> = [],  // the pages that silently garble what's written to them
+  stuck: List<(Int, Int, Int)> = [],  // the block, page and byte where an erase leaves a bit 0
   flash: Map<(Int, Int), List<u8>> = Map(),  // by block and page, without the erased pages
   table_block: Int? = none,
 }
@@ -77,6 +78,12 @@ fn Board.read_back(self, block: Int, page: Int) -> Text { "DATA {codec.hex(@page
 
 fn Board.erase(edit self, block: Int) {
   for page in 0..@pages_per_block { _ = @flash.swap_remove((block, page)) }
+  for (stuck_block, page, at) in @stuck {
+    if stuck_block != block { continue }
+    var cells = @page(block, page)
+    cells[at] = 0xfe
+    @flash[(block, page)] = cells
+  }
 }
 
 // As in real flash, a write can only clear bits.

@@ -679,3 +679,70 @@ test "a failure that follows a fatal one is remembered until its RETIRE is confi
     expect connect("b", edit target, 2) == ["WITHDRAW", "RETIRE 9"]
   })
 }
+
+// ## Spares
+
+// After any erase, the last byte of the block's last page reads as fe.
+fn board_stuck_in(block: Int) -> Board { Board { ..demo_board("A"), stuck: [(block, 3, 63)] } }
+
+fn lines_about(block: Int, lines: [Text]) -> List<Text> {
+  lines.filter(line => line.words().get(1) == "{block}")
+}
+
+fn check_of(spare: Int) -> List<Text> {
+  ["ERASE {spare}"] + List.filled_by(4, page => "READ {spare} {page}")
+}
+
+test "each page of each spare is read once, between its erase and the commit" with scenarios {
+  with_demo_image(() => {
+    var target = demo_board("A")
+    lines = connect("a", edit target)
+    expect lines.last_items(2) == ["COMMIT 14", "DONE"] and writes_in(lines).size == 38
+    expect_files_in(target, [8, 9, 10, 11])
+    for spare in [5, 12, 13] { expect lines_about(spare, lines) == check_of(spare) }
+  })
+}
+
+test "a spare with a stuck bit is replaced, and the other isn't checked again" with scenarios {
+  with_demo_image(() => {
+    var target = board_stuck_in(13)
+    lines = connect("a", edit target)
+    expect lines.join(", ").contains("READ 13 3, RETIRE 13, ")
+    expect lines.last() == "DONE" and writes_in(lines).size == 38
+    expect_files_in(target, [8, 9, 10, 11], [12, 15])
+    for spare in [12, 15] { expect lines_about(spare, lines) == check_of(spare) }
+  })
+}
+
+test "an unbroken section's spare with a stuck bit moves the section" with scenarios {
+  with_demo_image(() => {
+    var target = board_stuck_in(5)
+    lines = connect("a", edit target)
+    expect lines.last() == "DONE" and target.retired == [5] and writes_in(lines).size <= 49
+    expect places_of(target)
+      == [([0, 1], []), ([6, 7], []), ([15, 16, 17], [18]), ([8, 9, 10, 11], [12, 13])]
+    expect target.table_block == 14
+  })
+}
+
+test "a spare with a stuck bit rejects a board that has no block left" with scenarios {
+  with_demo_image(() => {
+    var target = Board { ..board_stuck_in(12), bad: List.filled_by(9, at => 15 + at) }
+    lines = connect("a", edit target)
+    expect target.retired == [12] and not lines.any(line => line.starts_with("COMMIT"))
+    expect lines.last()
+      == "REJECTED too-few-blocks the image needs 15 good blocks, and the chip has 14"
+  })
+}
+
+test "a spare's failure is remembered through a drop too" with scenarios {
+  with_demo_image(() => {
+    var target = board_stuck_in(13)
+    expect connect_until("a", edit target, "RETIRE 13").last() == "READ 13 3"
+    close("a")
+    target.stuck = []
+
+    expect connect("a", edit target)[..2] == ["WITHDRAW", "RETIRE 13"]
+    expect_files_in(target, [8, 9, 10, 11], [12, 15])
+  })
+}
