@@ -22,11 +22,13 @@ type Bench {
   reports: Map<Int, Int> = Map(),  // the block that the board says has failed, by command number
   cuts: Map<Int, Cut> = Map(),     // by command number
   lines: List<Text> = [],
-  known_bad: Set<Int> = Set(),                   // on any connection so far
+  known_bad: Set<Int> = Set(),  // on any connection so far
   read_back: Map<(Int, Int), List<u8>> = Map(),  // what this connection saw since the last erase
-  written: Set<(Int, Int)> = Set(),              // the pages sent whose content hasn't moved since
-  unretired: List<Block> = [],                   // what the server's ledger would hold
-  places: List<List<Block>>? = none,             // the layout that the last connection ended with
+  written: Set<(Int, Int)> = Set(),  // the pages sent whose content hasn't moved since
+  unretired: List<Block> = [],  // what the server's ledger would hold
+  spares: Set<Int> = Set(),  // those of the current layout
+  passed: Set<Int> = Set(),  // the spares that this connection has read to the end as blank
+  places: List<List<Block>>? = none,  // the layout that the last connection ended with
 }
 
 fn bench_for(sections: [Section], shape: chip.Chip = small_chip) -> Bench {
@@ -55,6 +57,10 @@ fn Bench.run(edit self, shape: chip.Chip = small_chip) -> Bool {
 fn Bench.connect(edit self, firmware: Image) -> Bool {
   @known_bad.extend(@target.bad + @target.retired)
   @read_back.clear()
+  @passed.clear()
+
+  // A stuck bit is a wrong page to a board that reconnects, so its block may be sent again.
+  for (block, _, _) in @target.stuck { @written.retain(place => place.0 != block) }
   bad = @target.bad.map(block => Block(block))
   retired = @target.retired.map(block => Block(block))
   var download = Download(firmware, talk.latest_layout(firmware, bad, retired))
@@ -71,6 +77,8 @@ fn Bench.connect(edit self, firmware: Image) -> Bool {
     }
 
     before = copy download.placed
+    @spares = spares_of(before)
+    @passed.retain(block => @spares.has(block))
     reply = @exchange(protocol.command_line(command))
     download.answer(protocol.read_reply(reply, firmware.chip)) catch Misfit(misfit) {
       expect @target.boot() fails :no_table
@@ -91,16 +99,28 @@ fn Bench.connect(edit self, firmware: Image) -> Bool {
   true
 }
 
+fn spares_of(placed: Layout) -> Set<Int> {
+  var spares = Set<Int>()
+  for piece, blocks in placed.places {
+    for block in blocks[placed.needs[piece].content..] { spares.add(block) }
+  }
+
+  spares
+}
+
 fn Bench.exchange(edit self, line: Str) -> Text {
   words = line.words().list()
   numbers = words.first_items(3).filter_map(word => word.to_int())
   report = if words[0] is "WITHDRAW" | "RETIRE" { none } else { @reports.get(@lines.size) }
   @lines.push(words.first_items(3).join(" "))
-  if words[0] != "RETIRE" and numbers.first() is some(block) { expect not @known_bad.has(block) }
+  if words[0] != "RETIRE" and numbers.first() is some(block) {
+    expect not @known_bad.has(block) and not @passed.has(block)
+  }
+
   if words[0] is "ERASE" | "WRITE" { expect @target.table_block is none }
   if words[0] == "WRITE" {
     expect not @written.has((numbers[0], numbers[1]))
-    expect @is_blank(numbers[0], numbers[1])
+    expect @is_blank(numbers[0], numbers[1]) or @is_stuck(numbers[0], numbers[1])
   }
 
   if report is some(failed) and @known_bad.add(failed) {
@@ -117,9 +137,19 @@ fn Bench.exchange(edit self, line: Str) -> Text {
   if words[0] == "WRITE" {
     @written.add((numbers[0], numbers[1]))
     if reply != "DATA {words[3]}" {
-      expect @target.weak.has((numbers[0], numbers[1]))  // No good block is lost.
+      // No good block is lost.
+      expect @target.weak.has((numbers[0], numbers[1])) or @is_stuck(numbers[0], numbers[1])
       @known_bad.add(numbers[0])
       @written.retain(place => place.0 != numbers[0])
+    }
+  }
+
+  if words[0] == "READ" and @spares.has(numbers[0]) {
+    if not @is_blank(numbers[0], numbers[1]) {
+      expect @is_stuck(numbers[0], numbers[1])
+      @known_bad.add(numbers[0])
+    } else if numbers[1] == @target.pages_per_block - 1 {
+      @passed.add(numbers[0])
     }
   }
 
@@ -129,6 +159,10 @@ fn Bench.exchange(edit self, line: Str) -> Text {
 
 fn Bench.is_blank(self, block: Int, page: Int) -> Bool {
   @target.page(block, page) == List.filled(@target.page_size, u8(0xff))
+}
+
+fn Bench.is_stuck(self, block: Int, page: Int) -> Bool {
+  @target.stuck.any(cell => cell.0 == block and cell.1 == page)
 }
 
 // Puts wrong bytes in a page. Its block then has to be erased, so its pages may be sent again.
@@ -212,7 +246,10 @@ fn Bench.expect_bootable(self) {
 
       for block in blocks { expect used.add(block) }
       for spare in entry.spares {
-        for page in 0..@target.pages_per_block { expect @is_blank(spare, page) }
+        for page in 0..@target.pages_per_block {
+          expect @is_blank(spare, page)
+            and @read_back.get((spare, page)) == @target.page(spare, page)
+        }
       }
 
       for page in 0..entry.bytes.size.ceil_div(@target.page_size) {
@@ -308,6 +345,24 @@ test "on a crowded chip, any two failures move no section needlessly" {
   }
 }
 
+test "a stuck bit anywhere in a spare retires it" {
+  var bench = bench_for(sample_sections())
+  spare = each(4, 8)
+  bench.target.stuck = [(spare, each(0..4), each(0..32))]
+  expect bench.run() and bench.target.retired == [spare]
+}
+
+// The run is in 0 to 3, and moves to 1 to 4. So its second spare's block now has its first.
+test "a spare that has passed is left alone when its run shifts around it" {
+  shape = chip.Chip { ..small_chip, blocks: 6 }
+  var bench = bench_for([section(Rules { ..rules("a"), unbroken: true, spares: 2 }, 256)], shape)
+  commit = 29
+  bench.reports[commit] = 0
+  expect bench.run(shape)
+  expect bench.lines[commit] == "COMMIT 4" and bench.target.boot()[0].spares == [3, 4]
+  expect bench.lines.count(line => line == "ERASE 3") == 1
+}
+
 // ## Lost connections
 
 test "the power may be cut at any command, before or after a failure" {
@@ -347,6 +402,7 @@ type Gap = Int where 1 <= it <= 30
 type Fault =
   | bad(AnyBlock)
   | weak(AnyBlock, AnyPage)
+  | stuck(AnyBlock, AnyPage, at: Kept)
   | report(after: Gap, block: AnyBlock)
   | cut(after: Gap, how: Cut)
   | old_byte(AnyBlock, AnyPage, at: Kept)  // The flash isn't blank to begin with.
@@ -362,6 +418,7 @@ fn Bench.add_faults(edit self, faults: [Fault]) {
     match fault {
       :bad(block) => @target.bad.push(block)
       :weak(block, page) => @target.weak.push((block, page % @target.pages_per_block))
+      :stuck(block, page, at) => @target.stuck.push((block, page % @target.pages_per_block, at))
       :report(after, block) => {
         number += after
         @reports[number] = block
