@@ -1,7 +1,6 @@
 # Notes
 
 ## Open questions
-- **Should spares be read back?** Today an erase that the board confirms is believed, so a spare with a stuck bit counts as good. Checking would cost a `READ` for each page of each spare, on every connection.
 - **Should a board that's rejected on its greeting keep its old table?** Today it's left untouched, so it may still boot older firmware, even from a block that it has just listed as bad. The alternative is to send `WITHDRAW` first.
 - **Where do an unbroken section's spares go?** SPEC.md doesn't say. They follow its content in the same run, since the section couldn't use them anywhere else. So a spare that fails moves the whole section, or rejects the board if the section's start is fixed too.
 - **Does each copy of a section get its own spares?** We assume so.
@@ -11,7 +10,7 @@
 ## Rules that must always hold
 1. Nothing is placed in a block that's known to be bad, and no such block is erased or written.
 2. Every copy of every section has its own blocks and all of its spares, begins at its fixed start if it has one, and is in one run if it has to be unbroken.
-3. The layout table is committed only after all the content that it points to, and the table itself, has been read back correctly, and every spare has been erased.
+3. The layout table is committed only after all the content that it points to, and the table itself, has been read back correctly, and every page of every spare has been read back blank.
 4. A verified page that hasn't moved isn't sent again.
 5. A board is rejected only if no layout fits it, and it's told why.
 6. A board that keeps answering always ends up bootable or rejected.
@@ -28,6 +27,7 @@
 - A new connection doesn't end an older one with the same serial. Each retires every failure that either sees, so a board that answers on both may be told to retire a block twice. A failure that arrives after `DONE` waits for the board's next download.
 - A rejection's reason counts every block that the board lists, even those retired after the one that was too many. But if a remembered failure is the one too many, the reason is as of that one, and the later ones are retired before it's given.
 - Each page is verified once in a connection. Later damage to it is noticed only if the board reports it.
+- Within a connection, a spare that has passed isn't erased or read again for as long as its block stays a spare, even if the run around it shifts. Each new connection erases and reads every spare.
 - Blocks that the layout doesn't use aren't erased, so they may still hold older content.
 - A shutdown gives downloads two seconds, and then drops them. Those boards can resume later.
 - An image needs at least one section, and no section may be empty.

@@ -111,7 +111,9 @@ fn jobs_for(firmware: Image, placed: Layout) -> List<List<Job>> {
   no_pages: image.Pages = Frozen.of([])
   List.filled_by(placed.places.size, piece => {
     blocks = placed.places[piece]
-    List.filled_by(blocks.size, at => Job(blocks[at], contents[piece].get(at) else no_pages))
+    List.filled_by(blocks.size, at => {
+      Job(blocks[at], firmware.chip.pages_per_block, contents[piece].get(at) else no_pages)
+    })
   })
 }
 
@@ -445,6 +447,9 @@ fn Download.record(edit self, reply: Reply) fails WrongReply {
   match (current.stage, reply) {
     (:unknown | :blank_until(_), :data(bytes)) => current.record_read(bytes)
     (:dirty, :ok) => current.record_erase()
+    (:checking(page), :data(bytes)) => if not current.record_check(page, bytes) {
+      @phase = :retiring(current.block)
+    }
     (:erased, :data(bytes)) => if not current.record_write(bytes) {
       @phase = :retiring(current.block)
     }
@@ -479,9 +484,12 @@ fn Download.follow(edit self, take revised: Layout) {
   if revised.places != @placed.places {
     fresh = jobs_for(@firmware, revised)
     table_piece = fresh.size - 1  // The table has changed, so it starts again.
+    passed = passed_spares(@jobs)
     jobs = List.filled_by(fresh.size, piece => List.filled_by(fresh[piece].size, at => {
-      stays = piece != table_piece and @jobs[piece][at].block == fresh[piece][at].block
-      if stays { @jobs[piece][at] } else { fresh[piece][at] }
+      next = fresh[piece][at]
+      if next.pages.value.is_empty() and passed.get(next.block) is some(spare) { return spare }
+      stays = piece != table_piece and @jobs[piece][at].block == next.block
+      if stays { @jobs[piece][at] } else { next }
     }))
 
     @current = first_unfinished(jobs, 0, 0)
@@ -489,4 +497,16 @@ fn Download.follow(edit self, take revised: Layout) {
   }
 
   @placed = revised
+}
+
+// One spare is as good as another, so these are found by their blocks and not by their positions.
+fn passed_spares(jobs: [List<Job>]) -> Map<Block, Job> {
+  var passed = Map<Block, Job>()
+  for list in jobs {
+    for each in list {
+      if each.pages.value.is_empty() and each.is_done() { passed[each.block] = each }
+    }
+  }
+
+  passed
 }

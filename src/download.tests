@@ -356,7 +356,7 @@ test "a stuck bit anywhere in a spare retires it" {
 test "a spare that has passed is left alone when its run shifts around it" {
   shape = chip.Chip { ..small_chip, blocks: 6 }
   var bench = bench_for([section(Rules { ..rules("a"), unbroken: true, spares: 2 }, 256)], shape)
-  commit = 29
+  commit = 27
   bench.reports[commit] = 0
   expect bench.run(shape)
   expect bench.lines[commit] == "COMMIT 4" and bench.target.boot()[0].spares == [3, 4]

@@ -2,26 +2,29 @@
 //
 // A job begins by reading the block, since an earlier connection may have filled some or all of it.
 // It goes on from there if it finds the right pages followed by blank ones, and else it erases.
-import ./chip { Block }
+import ./chip { Block, PageCount }
 import ./image { Pages }
 
 pub type Stage =
   | unknown            // The page after the verified ones has to be read.
   | blank_until(Size)  // The pages from the verified ones up to this one are blank.
   | dirty              // The block has to be erased.
-  | erased             // The pages after the verified ones can be written.
+  | checking(Size)     // A spare has been erased, and its pages before this one were read as blank.
+  | erased             // The pages after the verified ones can be written, or a spare has passed.
 
 pub type Step = read(page: Size) | erase | write(page: Size, bytes: List<u8>)
 
-// A spare is a job with no pages. It's still erased, which shows that it works.
+// A spare is a job with no pages. It's erased, and then every page of its block is read.
 pub type Job {
   pub readonly block: Block,
+  pub readonly block_size: PageCount,
   pub readonly pages: Pages,
   pub readonly verified: Size = 0,  // how many pages, from the first
   pub readonly stage: Stage,
 }
   claim @verified <= @pages.value.size
-  claim if @is_spare() { @stage is :dirty | :erased }
+  claim if @is_spare() { @stage is :dirty | :checking(_) | :erased }
+  claim if @stage is :checking(page) { @is_spare() and page < @block_size }
   claim if @stage is :blank_until(page) { 0 < @verified < page < @pages.value.size }
 
 // In these, `flash` is what the job's block really holds, page by page.
@@ -34,8 +37,8 @@ pub spec fn is_erased(bytes: [u8]) -> Bool {
 pub spec fn Job.is_true_of(self, flash: [List<u8>]) -> Bool {
   blank_end = match @stage {
     :unknown | :dirty => 0
-    :blank_until(page) => page
-    :erased => if @is_spare() { flash.size } else { @pages.value.size }
+    :blank_until(page) | :checking(page) => page
+    :erased => if @is_spare() { @block_size } else { @pages.value.size }
   }
 
   every page, bytes in flash {
@@ -48,7 +51,7 @@ pub spec fn Job.is_true_of(self, flash: [List<u8>]) -> Bool {
 pub spec fn Job.is_held_by(self, flash: [List<u8>]) -> Bool {
   every page, bytes in flash {
     (if page < @pages.value.size { bytes == @pages.value[page] })
-      and (if @is_spare() { is_erased(bytes) })
+      and (if @is_spare() and page < @block_size { is_erased(bytes) })
   }
 }
 
@@ -65,10 +68,11 @@ pub spec fn Job.leaves_alone(self, count: Int) -> Bool {
   @stage is :unknown or (@stage is not :dirty and @verified >= count)
 }
 
-pub fn Job.new(block: Block, take pages: Pages) -> Job {
-  claim result.block == block and result.pages == pages and result.is_new()
+pub fn Job.new(block: Block, block_size: PageCount, take pages: Pages) -> Job {
+  claim result.block == block and result.block_size == block_size and result.pages == pages
+  claim result.is_new()
 
-  Job { block, stage: if pages.value.is_empty() { :dirty } else { :unknown }, pages }
+  Job { block, block_size, stage: if pages.value.is_empty() { :dirty } else { :unknown }, pages }
 }
 
 pub spec fn Job.is_spare(self) -> Bool { @pages.value.size == 0 }
@@ -86,19 +90,22 @@ pub spec fn Job.steps_left(self) -> Int {
   match @stage {
     :unknown => (size - @verified) + 1 + size
     :blank_until(page) => (size - page) + 1 + size
-    :dirty => 1 + size
+    :dirty => 1 + if @is_spare() { @block_size } else { size }
+    :checking(page) => @block_size - page
     :erased => size - @verified
   }
 }
 
-pub fn Job.is_done(self) -> Bool { @stage is not :dirty and @verified == @pages.value.size }
+pub fn Job.is_done(self) -> Bool {
+  @stage is not :dirty | :checking(_) and @verified == @pages.value.size
+}
 
 pub fn Job.next_step(self) -> Step {
   require not @is_done()
 
   match @stage {
     :unknown => :read(@verified)
-    :blank_until(page) => :read(page)
+    :blank_until(page) | :checking(page) => :read(page)
     :dirty => :erase
     :erased => :write(@verified, @pages.value[@verified])
   }
@@ -106,7 +113,7 @@ pub fn Job.next_step(self) -> Step {
 
 pub fn Job.record_erase(edit self) {
   @verified = 0
-  @stage = :erased
+  @stage = if @pages.value.is_empty() { :checking(0) } else { :erased }
 }
 
 // Takes the bytes of the page that `next_step` asked to read.
@@ -122,6 +129,16 @@ pub fn Job.record_read(edit self, bytes: [u8]) {
     next = (if @stage is :blank_until(page) { page } else { @verified }) + 1
     @stage = if next == @pages.value.size { :erased } else { :blank_until(next) }
   }
+}
+
+// Takes the bytes of the spare's page that `next_step` asked to read. Returns false if it isn't
+// blank.
+pub fn Job.record_check(edit self, page: Size, bytes: [u8]) -> Bool {
+  proved require @stage == :checking(page)
+
+  if not is_blank(bytes) { return false }
+  @stage = if page + 1 == @block_size { :erased } else { :checking(page + 1) }
+  true
 }
 
 fn is_blank(bytes: [u8]) -> Bool {

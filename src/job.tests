@@ -1,11 +1,16 @@
 // Runs a job on a block whose pages are one byte each, and returns its steps.
 fn steps(wanted: [u8], take flash: List<u8>) -> Text {
-  var job = Job(0, Frozen.of(wanted.map(byte => List.filled(1, byte)))), taken = List<Text>()
+  var job = Job(0, flash.size, Frozen.of(wanted.map(byte => List.filled(1, byte))))
+  var taken = List<Text>()
   while not job.is_done() {
     match job.next_step() {
       :read(page) => {
         taken.push("read {page}")
-        job.record_read([flash[page]])
+        if wanted.is_empty() {
+          expect job.record_check(page, [flash[page]])
+        } else {
+          job.record_read([flash[page]])
+        }
       }
       :erase => {
         taken.push("erase")
@@ -24,7 +29,7 @@ fn steps(wanted: [u8], take flash: List<u8>) -> Text {
   taken.join(", ")
 }
 
-expect steps([], [0, 0]) == "erase"
+expect steps([], [0, 0]) == "erase, read 0, read 1"
 expect steps([1, 2], [0xff, 0xff]) == "read 0, erase, write 0, write 1"
 expect steps([1, 2], [1, 2]) == "read 0, read 1"
 
@@ -45,7 +50,7 @@ test "whatever a block holds, it ends up right, and no page is written twice" {
 }
 
 test "a page that reads back wrong isn't counted" {
-  var job = Job(0, Frozen.of([[1]]))
+  var job = Job(0, 1, Frozen.of([[1]]))
   job.record_erase()
   expect not job.record_write([0])
   expect job.verified == 0

@@ -84,7 +84,7 @@ test "a board is flashed around its bad blocks, and the table goes last" with sc
       "READ 2 0", "ERASE 2", "WRITE 2 0", "WRITE 2 1",
       "READ 4 0", "ERASE 4", "WRITE 4 0", "WRITE 4 1",
       "READ 5 0", "ERASE 5", "WRITE 5 0", "WRITE 5 1",
-      "ERASE 6",
+      "ERASE 6", "READ 6 0", "READ 6 1",
       "READ 7 0", "ERASE 7", "WRITE 7 0", "WRITE 7 1",
       "COMMIT 7",
       "DONE",
@@ -118,7 +118,7 @@ test "a failure that leaves no layout ends in a rejection, and no table" with sc
 test "a board that reconnects isn't sent the pages that it has" with scenarios {
   with_server(() => {
     var target = board_with([1, 3])
-    lines = connect("a", edit target, each(1..=23)) + connect("a", edit target)
+    lines = connect("a", edit target, each(1..=25)) + connect("a", edit target)
     writes = writes_in(lines)
     expect writes.size == 10 and Set.of(writes).size == 10
     expect_boots(target)
@@ -129,7 +129,7 @@ test "a board that reconnects isn't sent the pages that it has" with scenarios {
 test "a download resumes with its revised layout, even after a restart" with scenarios {
   with_server(() => {
     var target = Board { ..board_with([]), weak: [(2, 0)] }
-    first = connect("a", edit target, 27)
+    first = connect("a", edit target, 29)
     expect first.has("RETIRE 2") and first.last() == "READ 5 0"
     kill()
     start(["--listen", "127.0.0.1:8090", "--image", "image"])
@@ -567,7 +567,7 @@ fn carry_on(connection: Str, edit target: Board, first: Str) -> List<Text> {
 }
 
 test "a failure that arrives late on an old connection is retired on the new one" with scenarios {
-  commit = 22
+  commit = 24
   number = each(0..=commit)
   with_server(() => {
     var target = board_with([])
