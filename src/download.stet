@@ -54,6 +54,9 @@ spec fn covers(jobs: [List<Job>], places: [List<Block>]) -> Bool {
 // the pages of the table that describes `places`.
 spec fn carry_image(jobs: [List<Job>], firmware: Image, places: [List<Block>]) -> Bool {
   jobs.size == firmware.pieces.size + 1
+    and (every list in jobs {
+      every each in list { each.block_size == firmware.chip.pages_per_block }
+    })
     and (every number, piece in firmware.pieces {
       every at, each in jobs[number] {
         if at < piece.blocks.size { each.pages == piece.blocks[at] } else { each.is_spare() }
@@ -162,6 +165,13 @@ pub fn Download.command(self) -> Command? {
     }
   }
 
+  // A block whose job is done, such as a spare that has passed, isn't read again.
+  claim every list in @jobs {
+    every each in list {
+      if result is some(:read(block, _)) and block == each.block { not each.is_done() }
+    }
+  }
+
   // So on the real flash, only a blank page is written, and the commit finds every block filled.
   claim every list in @jobs {
     every each in list {
@@ -196,12 +206,34 @@ fn command_for(current: Job) -> Command {
 
 // Returns the block that has failed, until the board confirms that it has retired it.
 pub fn Download.failed_block(self) -> Block? {
+  claim result == if @command() is some(:retire(block)) { some(block) } else { none }
+
   if @phase is :retiring(block) { block } else { none }
+}
+
+// Unless all these blocks count as bad, the download won't touch the flash, commit or end.
+pub spec fn Download.has_heeded(self, failures: [Block]) -> Bool {
+  @command() is some(:withdraw | :retire(_))
+    or every block in failures { @placed.is_bad.get(block) != false }
 }
 
 // Takes the blocks that the server has seen fail on any of this board's connections, oldest first.
 // The first that isn't bad yet is retired next, unless a withdrawal or a retirement is due.
 pub fn Download.heed(edit self, failures: [Block]) {
+  claim never panics
+  claim @has_heeded(failures)
+  claim identical(self, Download { ..old self, phase: @phase })
+  claim @phases_left() <= (old self).phases_left()
+
+  // It adds only the retirement of the oldest of them, and withdraws a committed table first.
+  claim @phase == old @phase
+    or (failures.first_where(failed => @placed.is_bad.get(failed) == false) is some(block)
+      and match old @phase {
+        :filling => @phase == :retiring(block)
+        :bootable => @phase == :recalling(block)
+        else => false
+      })
+
   block = failures.first_where(failed => @placed.is_bad.get(failed) == false) else return
   match @phase {
     :filling => @phase = :retiring(block)
@@ -220,6 +252,10 @@ pub fn Download.answer(edit self, reply: Reply) {
     if bytes != sent { @command() == :retire(block) }
   }
 
+  claim if succeeds and (old self).shows_bad_spare(reply) is some(block) {
+    @command() == :retire(block)
+  }
+
   claim if succeeds and (old self).command() is some(:retire(block)) { @placed.is_bad[block] }
   claim @placed.is_bad.size == (old @placed.is_bad).size
   claim every block, was_bad in old @placed.is_bad {
@@ -232,6 +268,8 @@ pub fn Download.answer(edit self, reply: Reply) {
       or ((old self).command() is some(:write(written, _, sent))
         and written == block
         and reply != :data(sent))
+      or (old self).shows_bad_spare(reply) == block
+      or old @phase == :recalling(block)
   }
 
   // A page that's written and read back correctly is counted, so the next write is of a later one.
@@ -289,15 +327,16 @@ pub fn Download.answer(edit self, reply: Reply) {
     every at, after in @jobs[piece] { is_kept((old @jobs)[piece][at], after) }
   }
 
+  claim keeps_spares(old @jobs, @jobs)
+
   // If the board follows the protocol, the download stays right about what each block holds.
-  claim every piece, list in @jobs {
-    every at, after in list {
-      before = (old @jobs)[piece][at]
+  claim every list in @jobs {
+    every after in list {
       every flash: List<List<u8>> {
         every next: List<List<u8>> {
           if succeeds
-              and (old self).is_right_about(before, flash)
-              and is_obeyed((old self).command(), reply, before.block, flash, next) {
+              and (old self).is_right_about_block(after.block, flash)
+              and is_obeyed((old self).command(), reply, after, flash, next) {
             @is_right_about(after, next)
           }
         }
@@ -386,17 +425,43 @@ spec fn Download.is_right_about(self, each: Job, flash: [List<u8>]) -> Bool {
   @phase == :retiring(each.block) or each.is_true_of(flash)
 }
 
-// What PROTOCOL.md lets a command do to the pages of `block`, which go from `flash` to `next`.
+spec fn Download.is_right_about_block(self, block: Block, flash: [List<u8>]) -> Bool {
+  every list in @jobs {
+    every each in list {
+      if each.block == block { @is_right_about(each, flash) }
+    }
+  }
+}
+
+// Returns the spare that's being read, if the reply has a page of it that isn't blank.
+spec fn Download.shows_bad_spare(self, reply: Reply) -> Block? {
+  if @command() is some(:read(block, _))
+      and reply is :data(bytes)
+      and not job.is_erased(bytes)
+      and any list in @jobs {
+        any each in list { each.block == block and each.is_spare() }
+      } {
+    block
+  } else {
+    none
+  }
+}
+
+// What PROTOCOL.md lets a command do to the pages of a job's block, which go from `flash` to
+// `next`. A spare's erase isn't trusted, so it may leave anything.
 spec fn is_obeyed(
   sent: Command?,
   reply: Reply,
-  block: Block,
+  each: Job,
   flash: [List<u8>],
   next: [List<u8>],
 ) -> Bool {
+  block = each.block
   if reply is :failed(failed) { return failed == block or next == flash }
   match sent {
-    some(:erase(erased)) if erased == block => every bytes in next { job.is_erased(bytes) }
+    some(:erase(erased)) if erased == block => {
+      each.is_spare() or every bytes in next { job.is_erased(bytes) }
+    }
     some(:write(written, page, _)) if written == block => {
       page < flash.size and reply is :data(bytes) and next == flash.with_item_at(page, bytes)
     }
@@ -434,6 +499,24 @@ spec fn is_kept(before: Job, after: Job) -> Bool {
     and (if before.stage is :erased {
       after.stage is :erased and after.verified >= before.verified
     })
+}
+
+// A spare that has passed is left as it is for as long as its block is a spare.
+spec fn keeps_spares(earlier: [List<Job>], later: [List<Job>]) -> Bool {
+  every earlier_list in earlier {
+    every before in earlier_list {
+      every list in later {
+        every after in list {
+          if before.is_spare()
+              and before.is_done()
+              and after.is_spare()
+              and after.block == before.block {
+            after == before
+          }
+        }
+      }
+    }
+  }
 }
 
 fn Download.record(edit self, reply: Reply) fails WrongReply {
@@ -474,8 +557,11 @@ fn Download.follow(edit self, take revised: Layout) {
       before = (old @jobs)[piece][at]
       after == before
         or (after.is_new() and (after.block != before.block or piece == @jobs.size - 1))
+        or (after.block != before.block and is_passed_spare(after, old @jobs))
     }
   }
+
+  claim keeps_spares(old @jobs, @jobs)
 
   claim every piece, list in @jobs {
     every at, after in list { after.is_spare() == (old @jobs)[piece][at].is_spare() }
@@ -483,15 +569,13 @@ fn Download.follow(edit self, take revised: Layout) {
 
   if revised.places != @placed.places {
     fresh = jobs_for(@firmware, revised)
-    table_piece = fresh.size - 1  // The table has changed, so it starts again.
-    passed = passed_spares(@jobs)
-    jobs = List.filled_by(fresh.size, piece => List.filled_by(fresh[piece].size, at => {
-      next = fresh[piece][at]
-      if next.pages.value.is_empty() and passed.get(next.block) is some(spare) { return spare }
-      stays = piece != table_piece and @jobs[piece][at].block == next.block
-      if stays { @jobs[piece][at] } else { next }
-    }))
+    prove every each in fresh[fresh.size - 1] { not each.is_spare() }
+    prove every each in @jobs[@jobs.size - 1] { not each.is_spare() }
+    prove every piece, list in fresh {
+      every at, each in list { each.is_spare() == @jobs[piece][at].is_spare() }
+    }
 
+    jobs = with_progress(fresh, @jobs)
     @current = first_unfinished(jobs, 0, 0)
     @jobs = jobs
   }
@@ -499,8 +583,59 @@ fn Download.follow(edit self, take revised: Layout) {
   @placed = revised
 }
 
+// Puts an earlier job in place of each fresh one that's for the same block and content. The table
+// has changed, so it starts again.
+fn with_progress(fresh: [List<Job>], earlier: [List<Job>]) -> List<List<Job>> {
+  proved require fresh.size == earlier.size > 0
+  proved require every piece, list in fresh { list.size == earlier[piece].size }
+  claim never panics
+  claim result.size == fresh.size and result[fresh.size - 1] == fresh[fresh.size - 1]
+  claim every piece, list in result { list.size == fresh[piece].size }
+  claim every piece in 0..fresh.size - 1 {
+    every at, after in result[piece] {
+      next = fresh[piece][at]
+      before = earlier[piece][at]
+      after.block == next.block
+        and if next.is_spare() and has_passed(next.block, earlier) {
+          is_passed_spare(after, earlier)
+        } else {
+          after == if before.block == next.block { before } else { next }
+        }
+    }
+  }
+
+  passed = passed_spares(earlier)
+  List.filled_by(fresh.size, piece => {
+    if piece == fresh.size - 1 { return fresh[piece] }
+    List.filled_by(fresh[piece].size, at => {
+      next = fresh[piece][at]
+      if next.pages.value.is_empty() and passed.get(next.block) is some(spare) { return spare }
+      if earlier[piece][at].block == next.block { earlier[piece][at] } else { next }
+    })
+  })
+}
+
+spec fn has_passed(block: Block, jobs: [List<Job>]) -> Bool {
+  any list in jobs {
+    any each in list { each.block == block and each.is_spare() and each.is_done() }
+  }
+}
+
+spec fn is_passed_spare(spare: Job, jobs: [List<Job>]) -> Bool {
+  spare.is_spare() and spare.is_done() and any list in jobs {
+    any each in list { each == spare }
+  }
+}
+
 // One spare is as good as another, so these are found by their blocks and not by their positions.
 fn passed_spares(jobs: [List<Job>]) -> Map<Block, Job> {
+  claim every block, spare in result { spare.block == block and is_passed_spare(spare, jobs) }
+  claim every list in jobs {
+    every each in list {
+      if each.is_spare() and each.is_done() { result.has(each.block) }
+    }
+  }
+
   var passed = Map<Block, Job>()
   for list in jobs {
     for each in list {

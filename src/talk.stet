@@ -44,6 +44,10 @@ fn serve_board(edit connection: Connection, firmware: Image) {
     if line == "DONE\n".bytes { last Download.command returned none }
   }
 
+  claim before flash(_, _, serial, _) {
+    last protocol.read_hello returned hello and serial == hello.serial
+  }
+
   connection.mark_idle()  // A shutdown doesn't wait for a board that hasn't begun.
   hello = protocol.read_hello(connection.read_line(max_line_size))
   outcome = flash(edit connection, firmware, hello.serial, hello.chip) catch e {
@@ -90,12 +94,49 @@ fn flash(edit connection: Connection, firmware: Image, serial: Str, reported: Ch
     }
   }
 
-  // The board is sent only the download's commands, and the download is given only its replies.
+  // The board is sent only the download's commands, and after a misfit its other failures. The
+  // download is given only the board's replies.
   claim before Connection.send(_, line) {
-    last Download.command returned some(command) and line == protocol.command_line(command).bytes
+    if Download.answer failed Misfit(_) {
+      last Watch.pending returned failures
+        and any block in failures { line == protocol.command_line(:retire(block)).bytes }
+    } else {
+      last Download.command returned some(command) and line == protocol.command_line(command).bytes
+    }
   }
 
   claim before Download.answer(_, reply) { last protocol.read_reply returned reply }
+
+  // A failure is in the ledger before its RETIRE is sent, and the ledger is asked after each reply.
+  claim before Watch.new(watched) { watched == serial }
+  claim before Connection.send {
+    after Download.answer(download, _) returned _ {
+      Watch.pending called
+        and if download.failed_block() is some(block) { Watch.remember(_, block) called }
+    }
+  }
+
+  claim before Watch.remember(_, block) { last Download.failed_block returned some(block) }
+
+  // It's forgotten only if the board lists it or confirms that it's retired.
+  claim before Watch.forget(_, blocks) {
+    if Connection.send called {
+      last protocol.command_line(command) returned _
+        and command is :retire(block)
+        and blocks == [block]
+        and last protocol.read_reply returned :ok
+    } else {
+      any protocol.read_blocks returned bad {
+        any protocol.read_blocks returned retired { blocks == bad + retired }
+      }
+    }
+  }
+
+  // The download goes on, commits and ends only once all that the ledger has for it counts as bad.
+  claim before Download.command(download) {
+    download.command() == :withdraw
+      or (last Watch.pending returned failures and download.has_heeded(failures))
+  }
 
   shape = firmware.chip
   if reported != shape {
@@ -126,7 +167,6 @@ fn flash(edit connection: Connection, firmware: Image, serial: Str, reported: Ch
       }
     }
 
-    // The connection may end at any wait, so there's none between a failure and this.
     if progress.failed_block() is some(block) { watch.remember(block) }
     progress.heed(watch.pending())
   }
