@@ -360,6 +360,11 @@ pub fn Download.answer(edit self, reply: Reply) {
     }
   }
 
+  // No two jobs share a block, so a spare that's being read is the current job.
+  prove if @shows_bad_spare(reply) is not none {
+    @current is some(position) and @jobs[position.piece][position.at].is_spare()
+  }
+
   match (@phase, reply) {
     (:withdrawing, :ok) => @phase = :filling
     (:recalling(block), :ok) => @phase = :retiring(block)
