@@ -548,6 +548,17 @@ test "whatever fails, drops before its RETIRE change no write, layout or verdict
   })
 }
 
+test "boards that fail and drop at once each retire only their own blocks" with scenarios {
+  with_server(() => {
+    simulate(only: [], () => {
+      _ = tasks.map([1, 4, 5], block => {
+        mishap = Mishap { after: 1, reported: block, drops: [:hang_up, :go_silent] }
+        expect suffer("board-{block}", [mishap]).verdict == "DONE\n"
+      })
+    })
+  })
+}
+
 // ## Two connections of one board
 
 // Takes a board's first connection up to a READ, whose reply is then held up.
