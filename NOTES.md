@@ -1,11 +1,7 @@
 # Notes
 
 ## Open questions
-- **Should a board that's rejected on its greeting keep its old table?** Today it's left untouched, so it may still boot older firmware, even from a block that it has just listed as bad. The alternative is to send `WITHDRAW` first.
-- **Where do an unbroken section's spares go?** SPEC.md doesn't say. They follow its content in the same run, since the section couldn't use them anywhere else. So a spare that fails moves the whole section, or rejects the board if the section's start is fixed too.
-- **Does each copy of a section get its own spares?** We assume so.
-- **Is one wrong read-back enough to give up on a block?** We assume so, and don't retry. A good block that's retired costs less than a weak one that's shipped.
-- **Can a board have thousands of retired blocks?** We assume not. A greeting plans once for each, which takes up to about 7 ms if 16 unbroken copies have to make way for each other. That slows every other board, and goes on even if the board hangs up. A cap would bound it, but would reject some boards that fit.
+- **Should the failures of a board that never comes back expire?** Today they're kept until a restart, as rule 7 asks, and nothing bounds them but the server's memory. README.md gives the cost. An expiry or a cap would bound it, but could ship a block that has failed.
 
 ## Rules that must always hold
 1. Nothing is placed in a block that's known to be bad, and no such block is erased or written.
@@ -20,13 +16,17 @@
 ## Other rules
 - Rule 4 has two exceptions, since flash is erased a block at a time. A block of the table that has changed is written again, including its pages that are the same. And if a board reconnects with a wrong page in a block, as after a write that was cut short, that block's good pages are sent again too.
 - A section that isn't unbroken may have its blocks in any order, and a fixed start binds only its first block.
+- Each copy of a section has its own spares. An unbroken section's follow its content in the same run, so a spare that fails moves the whole section, or rejects the board if the section's start is fixed too.
+- One wrong read-back retires a block, with no retry.
+- There's no cap on a board's retired blocks.
 - A failed block is replaced from the free blocks, and never from a section's spares. If there's no free block, the board is rejected.
 - A failure moves no other section if the one that it's in, and the table, fit in the blocks that the others leave. Failing that, a run goes where it pushes out the fewest blocks, counting spares and the table, unless that leaves no room for another run. Other runs move only if it wouldn't fit otherwise, and then the longest get the first chance to stay.
 - The table may go anywhere. It has one copy and no spares, and is unbroken.
+- A board that's rejected on its greeting is left untouched, so it may still boot older firmware. Its remembered failures stay, unless it has listed them.
 - A board that's rejected after its download has begun has no committed table.
 - A new connection doesn't end an older one with the same serial. Each retires every failure that either sees, so a board that answers on both may be told to retire a block twice. A failure that arrives after `DONE` waits for the board's next download.
 - A rejection's reason counts every block that the board lists, even those retired after the one that was too many. But if a remembered failure is the one too many, the reason is as of that one, and the later ones are retired before it's given.
-- Each page is verified once in a connection. Later damage to it is noticed only if the board reports it.
+- Each page is verified once in a connection, and isn't read a second time before the commit. Later damage to it is noticed only if the board reports it.
 - Within a connection, a spare that has passed isn't erased or read again for as long as its block stays a spare, even if the run around it shifts. Each new connection erases and reads every spare.
 - Blocks that the layout doesn't use aren't erased, so they may still hold older content.
 - A shutdown gives downloads two seconds, and then drops them. Those boards can resume later.

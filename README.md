@@ -31,6 +31,8 @@ If a connection drops between a failure and its `RETIRE`, the server remembers t
 
 The server takes as many boards at once as fit in half of its memory, and tells others that it's full. `STET_MEMORY=2G` sets that memory, which is otherwise the machine's.
 
+There's no cap on retired blocks, but the server plans once for each when a board greets. Thousands of them can make a greeting slow, and hold up other boards meanwhile.
+
 There's no sign-in, so anyone who can connect can read the firmware. Listen only on the assembly line's own network.
 
 ## An image
