@@ -1,6 +1,6 @@
 # Images Around Bad Blocks
 
-A TCP server that fits a firmware image around each board's bad flash blocks. It sends the pages, checks what the board reads back, and commits a layout table last. If another block fails on the way, it moves what was there and writes the table again. Each board ends up bootable, or is told why it's rejected. A board that loses its connection carries on where it stopped.
+A TCP server that fits a firmware image around each board's bad flash blocks. It sends the pages, checks what the board reads back, checks that the spares are blank, and commits a layout table last. If another block fails on the way, it moves what was there and writes the table again. Each board ends up bootable, or is told why it's rejected. A board that loses its connection carries on where it stopped.
 
 PROTOCOL.md has what a board has to do, and NOTES.md has the open questions and the finer rules.
 
@@ -27,7 +27,7 @@ This one can't be saved:
     5 pages sent, blocks retired: [1]
     REJECTED fixed-block boot copy 1 needs block 1, which is bad
 
-If a connection drops between a failure and its `RETIRE`, the server remembers the block by the board's serial, and retires it when the board comes back. Nothing is written to disk, so a restart forgets these failures, and such a block may then be shipped if it happens to work.
+If a connection drops between a failure and its `RETIRE`, the server remembers the block by the board's serial, and retires it when the board comes back. Nothing is written to disk, so a restart forgets these failures, and such a block may then be shipped if it happens to work. A board that never comes back takes about 150 bytes until then, and if those fill the server's memory, it drops new boards with no verdict.
 
 The server takes as many boards at once as fit in half of its memory, and tells others that it's full. `STET_MEMORY=2G` sets that memory, which is otherwise the machine's.
 
@@ -64,22 +64,25 @@ The numbers are those of the rules in NOTES.md.
 
 **Proved,** for every image and every board:
 - **The image.** There's one piece for each copy of each section, with the start, run and spares that its decoded rules ask for, and with the bytes that were read from its file. Every layout of a download is for those pieces and their table.
-- **Bad blocks (1).** No layout uses one. Every block that a board lists, reports or reads back wrong after a write is counted as bad for the rest of the connection, and isn't erased, written or committed as the table.
+- **Bad blocks (1).** No layout uses one. Every block that a board lists, reports, reads back wrong after a write or shows not to be blank as a spare is counted as bad for the rest of the connection, and isn't erased, written or committed as the table.
 - **The layout (2).** No block is used twice, and each copy has all its spares, its fixed start and its unbroken run. This is also checked on every layout as the server runs.
-- **The commit (3).** A download begins by withdrawing any older table. It commits only when every page has been read back correctly from its block, and every spare has been erased. Those pages are the sections' bytes, and the table that PROTOCOL.md gives for the layout that's being committed. The board is told `DONE` only once it has confirmed that.
-- **The flash (3).** Whatever the flash held before, only a blank page is written, and at the commit each block holds its pages and each spare is blank.
-- **Sending once (4).** Within a connection, a section's page that was sent and verified isn't sent again, nor its block erased, for as long as it stays in that block. A board that reconnects with the same bad blocks, and with those that it has retired in order, gets the layout that it had. A block that has its first pages and is blank after them then isn't erased, and those pages aren't sent.
+- **The commit (3).** A download begins by withdrawing any older table. It commits only when every page has been read back correctly from its block, and every page of every spare has been read back blank. The blocks' pages are the sections' bytes, and the table that PROTOCOL.md gives for the layout that's being committed. The board is told `DONE` only once it has confirmed that.
+- **The flash (3).** Whatever the flash held before, only a blank page is written, and at the commit each block holds its pages. Each spare is then blank, whatever its erase did.
+- **Sending once (4).** Within a connection, a section's page that was sent and verified isn't sent again, nor its block erased, for as long as it stays in that block. A spare that has passed isn't erased or read again while its block stays a spare. A board that reconnects with the same bad blocks, and with those that it has retired in order, gets the layout that it had. A block that has its first pages and is blank after them then isn't erased, and those pages aren't sent.
 - **Rejections (5).** The planner gives up only if no layout at all avoids the bad blocks, at the greeting or after any failure, and no block is retired unless it has failed. The counts in `too-few-blocks` are right, and the block in `fixed-block` is one that the piece has to have, and is bad if it's said to be.
 - **An ending (6).** Nothing that a board sends makes its connection panic, and the planner always finishes. A download takes just the replies that the protocol allows, and can take only finitely many before it's committed or rejected.
+- **Remembered failures (7).** A connection enters each failure in the server's ledger before it sends anything more, and takes one out only when the board lists it or confirms its `RETIRE`. It asks the ledger after each reply, and reads, erases, writes, commits or says `DONE` only when every block in the answer counts as bad. The ledger keeps a failure, in order, for its serial and for each of that serial's open connections, and changes nothing for any other serial.
 
 **Where the proofs stop:**
-- What's said of the flash supposes that the board follows PROTOCOL.md: an erase that it confirms has worked, it reads back what's there, and no page changes unless its block is reported.
-- They're about commands and replies as values. A connection is proved to start its download from the two lists that it parsed, and to pass on the download's commands and the parsed replies unchanged. Turning those values into lines and back is proved only not to panic.
+- What's said of the flash supposes that the board follows PROTOCOL.md: an erase that it confirms has worked unless it's a spare's, it reads back what's there, it takes commands from one connection at a time, and no page changes unless its block is reported.
+- They're about commands and replies as values. A connection is proved to start its download from the two lists that it parsed, and to pass on the download's commands and the parsed replies unchanged. All else that it sends before a verdict is `RETIRE` for failures that came after a fatal one. Turning those values into lines and back is proved only not to panic.
+- The ledger and the connection are proved separately. The few lines that join them, in `Watch`, are only tested.
 - They don't cover time or memory, and they trust Stet's libraries and the host's sockets. A connection is dropped with no verdict after a minute's silence, at a shutdown, or if it passes its limits on memory or processor time.
 
 **Only tested:**
 - Decoding image.json, and which images are refused at the start.
-- The protocol's lines and the whole of a download. A simulated board that shares no code with the server boots from the results, with each block failing at each command, and the power cut at each command. Generated runs mix failures, cuts, torn writes and erases, an older image and pages of all ff, and a brute-force search judges each rejection.
+- The protocol's lines and the whole of a download. A simulated board that shares no code with the server boots from the results, with each block failing at each command, and the power cut at each command. Generated runs mix failures, cuts, torn writes and erases, stuck bits, an older image and pages of all ff, and a brute-force search judges each rejection.
+- That a drop before a `RETIRE` changes no write, layout or verdict (8), which is compared with a board that stays connected. Also that a failure is forgotten once it's retired or listed, and that a late one on an old connection reaches the new one at every command.
 - The words of a rejection, the longest run that it gives, and which runs it blames.
 - That a failure moves no other section when there's room without that, which is compared with a search of every placement on small chips.
 - Restarts, slow boards, many boards at once, a full server, and the largest chip and table.
