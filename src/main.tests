@@ -507,13 +507,17 @@ fn suffer(serial: Str, mishaps: [Mishap]) -> Ending {
       continue
     }
 
+    // A block fails only once. Skipping it takes no command, since those differ after a drop.
+    while mishaps.get(next)?.reported is some(block) and failed.has(block) { next += 1 }
+
     var report: Int? = none
     if mishaps.get(next) is some(mishap)
         and writes.size >= writes_before + mishap.after
         and (words[0] == "WRITE" or (mishap.reported is not none and can_fail(words[0]))) {
       block = mishap.reported else (words[1].to_int() else panic("no block"))
       if mishap.reported is none { target.weak = [(block, 0), (block, 1)] }
-      if failed.add(block) { report = mishap.reported }
+      expect failed.add(block)
+      report = mishap.reported
       drops = mishap.drops
       next += 1
       writes_before = writes.size
@@ -540,12 +544,24 @@ fn expect_boots_without(target: Board, failed: [Int]) {
   }
 }
 
-test "whatever fails, drops before its RETIRE change no write, layout or verdict" (mishaps: Mishaps)
-    with scenarios {
+fn expect_drops_change_nothing(mishaps: [Mishap]) {
   with_server(() => {
     expect suffer("dropped", mishaps)
       == suffer("steady", mishaps.map(mishap => Mishap { ..mishap, drops: [] }))
   })
+}
+
+test "whatever fails, drops before its RETIRE change no write, layout or verdict" (mishaps: Mishaps)
+    with scenarios {
+  expect_drops_change_nothing(mishaps)
+}
+
+test "a drop changes nothing when a block is drawn to fail twice" with scenarios {
+  expect_drops_change_nothing([
+    Mishap { after: 1, reported: 1, drops: [:go_silent] },
+    Mishap { after: 0, reported: 1, drops: [] },
+    Mishap { after: 0, reported: none, drops: [] },
+  ])
 }
 
 test "boards that fail and drop at once each retire only their own blocks" with scenarios {
