@@ -1,17 +1,19 @@
 # Notes
 
 ## Open questions
-- **Should the failures of a board that never comes back expire?** Today they're kept until a restart, as rule 7 asks, and nothing bounds them but the server's memory. README.md gives the cost. An expiry or a cap would bound it, but could ship a block that has failed.
+None.
 
 ## Rules that must always hold
 1. Nothing is placed in a block that's known to be bad, and no such block is erased or written.
-2. Every copy of every section has its own blocks and all of its spares, begins at its fixed start if it has one, and is in one run if it has to be unbroken.
+2. Every copy that a board has of a section has its own blocks and all of its spares, begins at its fixed start if it has one, and is in one run if it has to be unbroken.
 3. The layout table is committed only after all the content that it points to, and the table itself, has been read back correctly, and every page of every spare has been read back blank.
 4. A verified page that hasn't moved isn't sent again.
 5. A board is rejected only if no layout fits it, and it's told why.
 6. A board that keeps answering always ends up bootable or rejected.
 7. While the server runs, a block that it has seen fail on a board is never in a layout that it commits on that board, however often the connection drops.
 8. By itself, a drop between a failure and its `RETIRE` changes neither the board's final layout nor its verdict, and no verified page that hasn't moved is sent again.
+9. At a commit, every slot holds a verified copy of its section, or has a first block that's known to be bad or has been read back blank. Nothing else is in a slot.
+10. A bootable board has as many copies as its good slots allow, up to `copies`, and never fewer than `min_copies`. It has every copy of a section without slots.
 
 ## Other rules
 - Rule 4 has two exceptions, since flash is erased a block at a time. A block of the table that has changed is written again, including its pages that are the same. And if a board reconnects with a wrong page in a block, as after a write that was cut short, that block's good pages are sent again too.
@@ -19,15 +21,20 @@
 - Each copy of a section has its own spares. An unbroken section's follow its content in the same run, so a spare that fails moves the whole section, or rejects the board if the section's start is fixed too.
 - One wrong read-back retires a block, with no retry.
 - There's no cap on a board's retired blocks.
+- Remembered failures never expire.
 - A failed block is replaced from the free blocks, and never from a section's spares. If there's no free block, the board is rejected.
 - A failure moves no other section if the one that it's in, and the table, fit in the blocks that the others leave. Failing that, a run goes where it pushes out the fewest blocks, counting spares and the table, unless that leaves no room for another run. Other runs move only if it wouldn't fit otherwise, and then the longest get the first chance to stay.
 - The table may go anywhere. It has one copy and no spares, and is unbroken.
 - A board that's rejected on its greeting is left untouched, so it may still boot older firmware. Its remembered failures stay, unless it has listed them.
 - A board that's rejected after its download has begun has no committed table.
 - A new connection doesn't end an older one with the same serial. Each retires every failure that either sees, so a board that answers on both may be told to retire a block twice. A failure that arrives after `DONE` waits for the board's next download.
-- A rejection's reason counts every block that the board lists, even those retired after the one that was too many. But if a remembered failure is the one too many, the reason is as of that one, and the later ones are retired before it's given.
+- A rejection's reason counts every block that the board lists, even those retired after the one that was too many. But if a remembered failure is the one too many, the reason is as of that one, even if the later ones leave too few slots, and those are retired before it's given.
 - Each page is verified once in a connection, and isn't read a second time before the commit. Later damage to it is noticed only if the board reports it.
-- Within a connection, a spare that has passed isn't erased or read again for as long as its block stays a spare, even if the run around it shifts. Each new connection erases and reads every spare.
-- Blocks that the layout doesn't use aren't erased, so they may still hold older content.
+- Within a connection, a spare that has passed isn't erased or read again for as long as its block stays a spare, even if the run around it shifts. Each new connection erases and reads every spare. The same goes for the first block of a slot with no copy.
+- Blocks that the layout doesn't use aren't erased, so they may still hold older content. Nor are an empty slot's blocks after its first, or the blocks that a shorter table doesn't reach.
 - A shutdown gives downloads two seconds, and then drops them. Those boards can resume later.
 - An image needs at least one section, and no section may be empty.
+- A copy that stays in its slot isn't sent or read again, even if its number changes.
+- A failure in a slot moves nothing outside the slots, and one in a slot with no copy leaves the table as it is.
+- The table keeps the blocks that it would need with every copy. So it moves if one of them fails, even one that it doesn't reach.
+- `"slots": []` is refused, as fewer slots than copies. `"starts": []` fixes nothing, so it may stand beside slots.
