@@ -7,6 +7,7 @@ import ./layout_table
 import ./manifest { InvalidImage, Manifest, Name, Section }
 import ./packing
 import ./planner { Misfit }
+import ./slots
 
 // The pages of one block. The last block of a piece may have fewer than would fit.
 pub type Pages = Frozen<List<List<u8>>>
@@ -85,6 +86,7 @@ pub fn Image.new(manifest: Manifest) -> Image fails InvalidImage {
   }
 
   if manifest.sections.is_empty() { fail InvalidImage { reason: "the image has no sections" } }
+  slots.check(manifest)
   var pieces = List<Piece>()
   for at, section in manifest.sections {
     invariant are_copies(pieces, manifest.sections[..at], manifest.chip)

@@ -773,3 +773,33 @@ test "a spare's failure is remembered through a drop too" with scenarios {
     expect_files_in(target, [8, 9, 10, 11], [12, 15])
   })
 }
+
+// ## Slots
+
+// Returns the demo's image.json, with these fields in place of boot's `starts`.
+fn demo_listing(fields: Str) -> List<u8> {
+  (_, bytes) = demo_files.first_where(file => file.0 == "image.json") else panic("no image.json")
+  bytes.replace(`"starts": [0]`, fields)
+}
+
+fn demo_files_with(text: [u8]) -> List<(Str, [u8])> {
+  demo_files.map(((name, bytes)) => (name, if name == "image.json" { text } else { bytes }))
+}
+
+test "a mistake in a section's slots stops the server, which names the section" with scenarios {
+  broken = demo_listing(
+    each(
+      `"slots": [0, 1, 4]`,
+      `"slots": [0, 2, 23]`,
+      `"slots": [0]`,
+      `"slots": []`,
+      `"slots": [0, 2, 99999]`,
+      `"slots": [0, 2, 4], "min_copies": 0`,
+      `"min_copies": 1`,
+    )
+  )
+  scenarios.run(main, autostart: false, files: demo_files_with(broken), () => {
+    outcome = run_command("--listen 127.0.0.1:8090 --image .")
+    expect outcome.exit_code == 2 and outcome.stderr.contains("section boot ")
+  })
+}

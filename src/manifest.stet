@@ -20,6 +20,10 @@ pub data Rules is Json {
   starts: List<Block> = [],  // the first block of each copy, for as many copies as have a fixed one
   unbroken: Bool = false,
   spares: Spares = 0,  // for each copy
+
+  // slots.stet checks the ranges of these two, so that its message can name the section.
+  slots: List<Int>? = none,  // the first block of each, in the order that the ROM tries them
+  min_copies: Int? = none,
 }
 
 data Listing is Json { chip: Chip, sections: List<Rules> }
