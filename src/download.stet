@@ -1,9 +1,8 @@
 // One board's download, as a machine that never waits. `command` is what to send next, and `answer`
 // takes the board's reply to it.
 import ./chip { Block }
-import ./image { Image }
+import ./image { Image, Placement }
 import ./job { Job }
-import ./layout { Layout }
 import ./planner
 
 pub type Command =
@@ -30,15 +29,15 @@ data Position { piece: Size, at: Size }
 
 pub type Download {
   pub readonly firmware: read Image,
-  pub readonly placed: Layout,
+  pub readonly placed: Placement,
   phase: Phase = :withdrawing,
   jobs: List<List<Job>>,  // They're done in order, so the table is last.
   current: Position?,     // none when every job is done
 }
-  claim @jobs.size > 0 and covers(@jobs, @placed.places)
+  claim @jobs.size > 0 and covers(@jobs, @placed.layout.places)
   claim is_first_unfinished(@jobs, @current)
-  claim @firmware.is_placed_by(@placed) and carry_image(@jobs, @firmware, @placed.places)
-  claim planner.is_plannable(@placed.needs, @placed.is_bad)
+  claim @firmware.is_placed_by(@placed) and carry_image(@jobs, @firmware, @placed)
+  claim planner.is_plannable(@placed.layout.needs, @placed.layout.is_bad)
   claim if @phase is :retiring(block) | :recalling(block) { @placed.is_bad.get(block) == false }
 
 // There's one job for each block of the layout.
@@ -51,8 +50,8 @@ spec fn covers(jobs: [List<Job>], places: [List<Block>]) -> Bool {
 }
 
 // A piece's jobs have its blocks' pages, in order, and a spare's job has none. The last jobs have
-// the pages of the table that describes `places`.
-spec fn carry_image(jobs: [List<Job>], firmware: Image, places: [List<Block>]) -> Bool {
+// the pages of the table that describes `placed`.
+spec fn carry_image(jobs: [List<Job>], firmware: Image, placed: Placement) -> Bool {
   jobs.size == firmware.pieces.size + 1
     and (every list in jobs {
       every each in list { each.block_size == firmware.chip.pages_per_block }
@@ -62,7 +61,7 @@ spec fn carry_image(jobs: [List<Job>], firmware: Image, places: [List<Block>]) -
         if at < piece.blocks.size { each.pages == piece.blocks[at] } else { each.is_spare() }
       }
     })
-    and firmware.is_table(jobs[firmware.pieces.size].map(each => each.pages), places)
+    and firmware.is_table(jobs[firmware.pieces.size].map(each => each.pages), placed)
 }
 
 spec fn is_done_before(jobs: [List<Job>], end_piece: Int, end_at: Int) -> Bool {
@@ -81,8 +80,8 @@ spec fn is_first_unfinished(jobs: [List<Job>], position: Position?) -> Bool {
     and is_done_before(jobs, first.piece, first.at)
 }
 
-pub fn Download.new(firmware: Image, take placed: Layout) -> Download {
-  require placed.places.size == firmware.pieces.size + 1
+pub fn Download.new(firmware: Image, take placed: Placement) -> Download {
+  require placed.layout.places.size == firmware.pieces.size + 1
   proved require firmware.is_placed_by(placed)
   claim never panics
   claim result.placed == placed and result.firmware == firmware
@@ -102,18 +101,18 @@ pub fn Download.new(firmware: Image, take placed: Layout) -> Download {
   Download { firmware, placed, current: first_unfinished(jobs, 0, 0), jobs }
 }
 
-fn jobs_for(firmware: Image, placed: Layout) -> List<List<Job>> {
+fn jobs_for(firmware: Image, placed: Placement) -> List<List<Job>> {
   proved require firmware.is_placed_by(placed)
   claim never panics
-  claim covers(result, placed.places) and carry_image(result, firmware, placed.places)
+  claim covers(result, placed.layout.places) and carry_image(result, firmware, placed)
   claim every list in result {
     every each in list { each.is_new() }
   }
 
   contents = firmware.contents(placed)
   no_pages: image.Pages = Frozen.of([])
-  List.filled_by(placed.places.size, piece => {
-    blocks = placed.places[piece]
+  List.filled_by(placed.layout.places.size, piece => {
+    blocks = placed.layout.places[piece]
     List.filled_by(blocks.size, at => {
       Job(blocks[at], firmware.chip.pages_per_block, contents[piece].get(at) else no_pages)
     })
@@ -144,7 +143,7 @@ pub fn Download.command(self) -> Command? {
 
   // The table is committed only when every page of every block has been verified.
   claim if result is some(:commit(block)) {
-    block == @placed.places[@placed.places.size - 1][0] and every list in @jobs {
+    block == @placed.layout.places[@placed.layout.places.size - 1][0] and every list in @jobs {
       every each in list { each.verified == each.pages.value.size }
     }
   }
@@ -188,7 +187,8 @@ pub fn Download.command(self) -> Command? {
   match @phase {
     :withdrawing | :recalling(_) => :withdraw
     :filling => {
-      position = @current else return :commit(@placed.places[@placed.places.size - 1][0])
+      position =
+        @current else return :commit(@placed.layout.places[@placed.layout.places.size - 1][0])
       command_for(@jobs[position.piece][position.at])
     }
     :retiring(block) => :retire(block)
@@ -298,17 +298,17 @@ pub fn Download.answer(edit self, reply: Reply) {
   // The layout changes only as a block is retired, so the list of those is enough to resume.
   claim if succeeds {
     if (old self).command() is some(:retire(block)) {
-      planner.revise(old @placed, block) returns revised and @placed == revised
+      @firmware.revise(old @placed, block) returns revised and @placed == revised
     } else {
       @placed == old @placed
     }
   }
 
   // A revision gives up no spare, or any other rule.
-  claim @placed.needs == old @placed.needs and @firmware == old @firmware
+  claim @placed.layout.needs == old @placed.layout.needs and @firmware == old @firmware
 
   // When anything moves, none of the earlier table counts as verified.
-  claim if @placed.places != old @placed.places {
+  claim if @placed.layout.places != old @placed.layout.places {
     every each in @jobs[@jobs.size - 1] { each.is_new() }
   }
 
@@ -375,7 +375,7 @@ pub fn Download.answer(edit self, reply: Reply) {
     }
     (:filling, _) => @record(reply)
     (:retiring(block), :ok) => {
-      revised = planner.revise(@placed, block)
+      revised = @firmware.revise(@placed, block)
       @phase = :filling
       @follow(revised)
     }
@@ -548,12 +548,12 @@ fn Download.record(edit self, reply: Reply) fails WrongReply {
 }
 
 // Changes to a revised layout, and keeps the progress of each block whose content is the same.
-fn Download.follow(edit self, take revised: Layout) {
+fn Download.follow(edit self, take revised: Placement) {
   proved require @phase is :filling
-  proved require revised.needs == @placed.needs and revised.is_bad.size == @placed.is_bad.size
+  proved require @firmware.is_placed_by(revised)
   claim never panics
   claim @placed == revised and @phase == old @phase
-  claim if revised.places != old @placed.places {
+  claim if revised.layout.places != old @placed.layout.places {
     every each in @jobs[@jobs.size - 1] { each.is_new() }
   }
 
@@ -572,7 +572,7 @@ fn Download.follow(edit self, take revised: Layout) {
     every at, after in list { after.is_spare() == (old @jobs)[piece][at].is_spare() }
   }
 
-  if revised.places != @placed.places {
+  if revised.layout.places != @placed.layout.places {
     fresh = jobs_for(@firmware, revised)
     prove every each in fresh[fresh.size - 1] { not each.is_spare() }
     prove every each in @jobs[@jobs.size - 1] { not each.is_spare() }

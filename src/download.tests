@@ -2,6 +2,7 @@
 // that are sent.
 import ../demo/board { Board }
 import ./brute_force { can_fit, has_layout }
+import ./layout { Layout }
 import ./manifest { Rules, Section }
 import ./planner { Misfit }
 import ./protocol
@@ -64,8 +65,8 @@ fn Bench.connect(edit self, firmware: Image) -> Bool {
   bad = @target.bad.map(block => Block(block))
   retired = @target.retired.map(block => Block(block))
   var download = Download(firmware, talk.latest_layout(firmware, bad, retired))
-  if @places is some(earlier) { expect download.placed.places == earlier }
-  @places = download.placed.places
+  if @places is some(earlier) { expect download.placed.layout.places == earlier }
+  @places = download.placed.layout.places
 
   while download.command() is some(command) {
     expect @lines.size < 5_000
@@ -76,7 +77,7 @@ fn Bench.connect(edit self, firmware: Image) -> Bool {
       return false
     }
 
-    before = copy download.placed
+    before = copy download.placed.layout
     @spares = spares_of(before)
     @passed.retain(block => @spares.has(block))
     reply = @exchange(protocol.command_line(command))
@@ -85,14 +86,14 @@ fn Bench.connect(edit self, firmware: Image) -> Bool {
       fail misfit
     }
 
-    if command is :retire(block) { expect_sections_stay(before, download.placed, block) }
+    if command is :retire(block) { expect_sections_stay(before, download.placed.layout, block) }
     @unretired.retain(block => not @target.retired.has(block))
     if download.failed_block() is some(block) { @unretired.push(block) }
     download.heed(@unretired)
 
     // Even if the reply is lost, the next connection has to find the layout that it led to.
-    @forget_moved(before.places, download.placed.places)
-    @places = download.placed.places
+    @forget_moved(before.places, download.placed.layout.places)
+    @places = download.placed.layout.places
     if cut is not none { return false }
   }
 

@@ -26,9 +26,19 @@ pub type Image { pub readonly chip: Chip, pub readonly pieces: List<Piece> }
   claim @pieces.count(piece => planner.is_movable_run(piece.need)) <= max_movable_runs
   claim 1 <= table_blocks(@pieces, @chip) <= @chip.blocks and @pieces.size < 1 << 40
 
-spec fn table_blocks(pieces: [Piece], shape: Chip) -> Int {
-  layout_table.table_size(pieces).ceil_div(shape.pages_per_block * shape.page_size)
+// How an image lies on one board.
+pub data Placement {
+  is_bad: List<Bool>,
+  layout: Layout,
+  copy_numbers: List<u8?>,  // which copy each piece holds, if any
 }
+
+pub fn full_table_size(pieces: [Piece]) -> Size {
+  layout_table.frame_size
+    + pieces.sum(piece => layout_table.entry_size(piece.name, piece.need.size()))
+}
+
+fn table_blocks(pieces: [Piece], shape: Chip) -> Size { shape.blocks_for(full_table_size(pieces)) }
 
 // The piece is the copy at position `at` of the section, with all that image.json asks of it.
 spec fn is_copy(piece: Piece, section: Section, at: Int, shape: Chip) -> Bool {
@@ -105,7 +115,7 @@ pub fn Image.new(manifest: Manifest) -> Image fails InvalidImage {
     }
   }
 
-  if manifest.chip.blocks_for(layout_table.size(pieces)) > manifest.chip.blocks {
+  if table_blocks(pieces, manifest.chip) > manifest.chip.blocks {
     fail InvalidImage { reason: "the layout table is larger than the chip" }
   }
 
@@ -184,12 +194,15 @@ pub spec fn Image.all_needs(self) -> [Need] {
 fn Image.needs(self) -> List<Need> {
   claim result == @all_needs()
 
-  content = @chip.blocks_for(layout_table.size(@pieces))
+  content = table_blocks(@pieces, @chip)
   @pieces.map(piece => piece.need) + [Need { content, is_unbroken: true, is_table: true }]
 }
 
-pub spec fn Image.is_placed_by(self, placed: Layout) -> Bool {
-  placed.needs == @all_needs() and placed.is_bad.size == @chip.blocks
+pub spec fn Image.is_placed_by(self, placed: Placement) -> Bool {
+  placed.layout.needs == @all_needs()
+    and placed.is_bad.size == @chip.blocks
+    and placed.layout.is_bad == placed.is_bad
+    and placed.copy_numbers == @pieces.map(piece => some(piece.copy_number))
 }
 
 // No layout of this image avoids these bad blocks, and the misfit gives a true reason.
@@ -199,32 +212,57 @@ pub spec fn Image.is_ruled_out(self, misfit: Misfit, is_bad: [Bool]) -> Bool {
   planner.has_no_layout(@all_needs(), is_bad) and planner.is_true(misfit, @all_needs(), is_bad)
 }
 
-// These blocks hold the table that says where `places` has each piece.
-pub spec fn Image.is_table(self, blocks: [Pages], places: [List<Block>]) -> Bool {
+// These blocks hold the table that says where `placed` has each copy.
+pub spec fn Image.is_table(self, blocks: [Pages], placed: Placement) -> Bool {
+  places = placed.layout.places
   places.size == @pieces.size + 1
-    and holds(blocks, layout_table.table_bytes(@pieces, places[..@pieces.size]), @chip)
+    and holds(
+      blocks,
+      layout_table.table_bytes(@pieces, places[..@pieces.size], placed.copy_numbers),
+      @chip,
+    )
 }
 
 // Returns what belongs in each piece's blocks under this layout, apart from its spares.
-pub fn Image.contents(self, placed: Layout) -> List<List<Pages>> {
+pub fn Image.contents(self, placed: Placement) -> List<List<Pages>> {
   proved require @is_placed_by(placed)
   claim never panics
   claim result.size == @pieces.size + 1
   claim every at, piece in @pieces { result[at] == piece.blocks }
-  claim @is_table(result[@pieces.size], placed.places)
-  claim result[@pieces.size].size == placed.places[@pieces.size].size
+  claim @is_table(result[@pieces.size], placed)
+  claim result[@pieces.size].size == placed.layout.places[@pieces.size].size
 
-  proof planner.layout_has_room(placed.needs, placed.is_bad, placed.places)
-  encoded = layout_table.encode(@pieces, placed.places[..@pieces.size])
+  places = placed.layout.places
+  proof planner.layout_has_room(placed.layout.needs, placed.layout.is_bad, places)
+  encoded = layout_table.encode(@pieces, places[..@pieces.size], placed.copy_numbers)
   @pieces.map(piece => piece.blocks) + [cut(encoded, @chip)]
 }
 
-pub fn Image.lay_out(self, is_bad: [Bool]) -> Layout fails Misfit {
+pub fn Image.lay_out(self, is_bad: [Bool]) -> Placement fails Misfit {
   proved require is_bad.size == @chip.blocks
   claim if succeeds { @is_placed_by(result) and result.is_bad == is_bad }
   claim if fails misfit { @is_ruled_out(misfit, is_bad) }
 
-  planner.lay_out(@needs(), is_bad)
+  copy_numbers = @pieces.map(piece => some(piece.copy_number))
+  Placement { is_bad, copy_numbers, layout: planner.lay_out(@needs(), is_bad) }
+}
+
+// Returns a placement without the block that failed.
+pub fn Image.revise(self, before: Placement, failed: Block) -> Placement fails Misfit {
+  proved require @is_placed_by(before) and failed < @chip.blocks
+  claim never panics
+  claim terminates
+  spec now_bad = before.is_bad.with_item_at(failed, true)
+  claim if succeeds { @is_placed_by(result) and result.is_bad == now_bad }
+  claim if fails misfit { @is_ruled_out(misfit, now_bad) }
+
+  var is_bad = copy before.is_bad
+  is_bad[failed] = true
+  Placement {
+    is_bad,
+    copy_numbers: before.copy_numbers,
+    layout: planner.revise(before.layout, failed),
+  }
 }
 
 // The misfit names only this image's pieces and its table.

@@ -2,31 +2,34 @@
 import crc
 import ./chip { Block }
 import ./image { Piece }
+import ./manifest { Name }
 
 const magic = "FLT1"
-const frame_size = 14  // the magic, the length, the count and the checksum
-const entry_size = 18  // without its name and its blocks
+pub const frame_size = 14  // the magic, the length, the count and the checksum
 
-// The table as PROTOCOL.md gives it. `places` has the blocks of each piece.
-pub spec fn table_bytes(pieces: [Piece], places: [List<Block>]) -> [u8] {
-  entries = entries_bytes(pieces, places)
+// The table as PROTOCOL.md gives it. `places` has the blocks of each piece, and `numbers` says
+// which copy it holds. A piece that holds none has no entry.
+pub spec fn table_bytes(pieces: [Piece], places: [List<Block>], numbers: [u8?]) -> [u8] {
+  entries = entries_bytes(pieces, places, numbers)
   body = "FLT1".bytes
     + big_endian_bytes(4 + 4 + 2 + entries.size + 4, 4)
-    + big_endian_bytes(pieces.size, 2)
+    + big_endian_bytes(numbers.count(number => number is not none), 2)
     + entries
   body + big_endian_bytes(Int(crc.crc32_of(0, body)), 4)
 }
 
-spec fn entries_bytes(pieces: [Piece], places: [List<Block>]) -> [u8] {
+spec fn entries_bytes(pieces: [Piece], places: [List<Block>], numbers: [u8?]) -> [u8] {
   piece = pieces.last() else return []
   at = pieces.size - 1
-  entries_bytes(pieces[..at], places) + entry_bytes(piece, places.get(at) else [])
+  earlier = entries_bytes(pieces[..at], places, numbers)
+  some(some(number)) = numbers.get(at) else return earlier
+  earlier + entry_bytes(piece, places.get(at) else [], number)
 }
 
-spec fn entry_bytes(piece: Piece, blocks: [Block]) -> [u8] {
+spec fn entry_bytes(piece: Piece, blocks: [Block], number: u8) -> [u8] {
   big_endian_bytes(piece.name.size, 1)
     + piece.name.bytes
-    + [piece.copy_number]
+    + [number]
     + big_endian_bytes(piece.size, 8)
     + big_endian_bytes(Int(piece.checksum), 4)
     + big_endian_bytes(piece.need.content, 2)
@@ -35,48 +38,58 @@ spec fn entry_bytes(piece: Piece, blocks: [Block]) -> [u8] {
 }
 
 // The size doesn't depend on where the pieces go, so the table can be laid out along with them.
-pub spec fn table_size(pieces: [Piece]) -> Int {
-  14 + pieces.sum(piece => 18 + piece.name.size + 2 * (piece.need.content + piece.need.spares))
+pub spec fn table_size(pieces: [Piece], numbers: [u8?]) -> Int {
+  piece = pieces.last() else return 14
+  at = pieces.size - 1
+  entry = 18 + piece.name.size + 2 * (piece.need.content + piece.need.spares)
+  table_size(pieces[..at], numbers) + if numbers.get(at) is some(some(_)) { entry } else { 0 }
 }
 
-pub fn size(pieces: [Piece]) -> Size {
-  claim result == table_size(pieces)
+// `blocks` counts the spares too.
+pub fn entry_size(name: Name, blocks: Size) -> Int { 18 + name.size + 2 * blocks }
 
-  frame_size + pieces.sum(piece => entry_size + piece.name.size + 2 * piece.need.size())
+fn size(pieces: [Piece], numbers: [u8?]) -> Int {
+  claim result == table_size(pieces, numbers)
+
+  var total = frame_size
+  for at, piece in pieces {
+    if numbers[at] is not none { total += entry_size(piece.name, piece.need.size()) }
+  }
+
+  total
 }
 
-// `places` has the blocks of each piece.
-pub fn encode(pieces: [Piece], places: [List<Block>]) -> List<u8> {
-  require places.size == pieces.size
+pub fn encode(pieces: [Piece], places: [List<Block>], numbers: [u8?]) -> List<u8> {
+  require places.size == numbers.size == pieces.size
   proved require every at, piece in pieces { places[at].size == piece.need.size() }
   proved require pieces.size <= chip.max_blocks
   claim never panics
-  claim result == table_bytes(pieces, places)
-  claim result.size == table_size(pieces)
+  claim result == table_bytes(pieces, places, numbers)
+  claim result.size == table_size(pieces, numbers)
 
   var bytes = copy magic.bytes
-  bytes.put_be32(u32(size(pieces)))
-  bytes.put_be16(u16(pieces.size))
+  bytes.put_be32(u32(size(pieces, numbers)))
+  bytes.put_be16(u16(numbers.count(number => number is not none)))
   spec header = bytes
   for at, piece in pieces {
-    invariant bytes == header + entries_bytes(pieces[..at], places)
-    invariant bytes.size + 4 == table_size(pieces[..at])
+    invariant bytes == header + entries_bytes(pieces[..at], places, numbers)
+    invariant bytes.size + 4 == table_size(pieces[..at], numbers)
 
-    put_entry(edit bytes, piece, places[at])
+    if numbers[at] is some(number) { put_entry(edit bytes, piece, places[at], number) }
   }
 
   bytes.put_be32(crc.crc32(0, bytes))
   bytes
 }
 
-fn put_entry(edit bytes: List<u8>, piece: Piece, blocks: [Block]) {
+fn put_entry(edit bytes: List<u8>, piece: Piece, blocks: [Block], number: u8) {
   claim never panics
-  claim bytes == old bytes + entry_bytes(piece, blocks)
-  claim bytes.size == old bytes.size + entry_size + piece.name.size + 2 * blocks.size
+  claim bytes == old bytes + entry_bytes(piece, blocks, number)
+  claim bytes.size == old bytes.size + entry_size(piece.name, blocks.size)
 
   bytes.push(u8(piece.name.size))
   bytes.extend(piece.name)
-  bytes.push(piece.copy_number)
+  bytes.push(number)
   bytes.put_be64(u64(piece.size))
   bytes.put_be32(piece.checksum)
   bytes.put_be16(u16(piece.need.content))

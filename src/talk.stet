@@ -4,9 +4,7 @@ import tasks
 import server/listener { Connection }
 import ./chip { Block, Chip }
 import ./download { Download, WrongReply }
-import ./image { Image }
-import ./layout { Layout }
-import ./layout_table
+import ./image { Image, Placement }
 import ./ledger { Watch }
 import ./planner { Misfit }
 import ./protocol { Violation, max_line_size }
@@ -17,7 +15,7 @@ const page_overhead = 48
 pub fn options(firmware: Image) -> listener.Options {
   // Each board has a table of its own. A revision briefly doubles it, but only one runs at a time.
   shape = firmware.chip
-  table_pages = layout_table.size(firmware.pieces).ceil_div(shape.page_size)
+  table_pages = image.full_table_size(firmware.pieces).ceil_div(shape.page_size)
   table_memory = table_pages * (shape.page_size + page_overhead)
   listener.Options {
     files_per_connection: 0,
@@ -175,7 +173,7 @@ fn flash(edit connection: Connection, firmware: Image, serial: Str, reported: Ch
 }
 
 // A board that's about to be rejected still records its other failures.
-fn retire_the_rest(edit connection: Connection, watch: Watch, placed: Layout, shape: Chip) {
+fn retire_the_rest(edit connection: Connection, watch: Watch, placed: Placement, shape: Chip) {
   for block in watch.pending() {
     if placed.is_bad.get(block) != false { continue }
     connection.send(protocol.command_line(:retire(block)))
@@ -190,7 +188,7 @@ fn wrong_reply() -> Violation {
 }
 
 // Returns the layout that the board's last connection had.
-pub fn latest_layout(firmware: Image, bad: [Block], retired: [Block]) -> Layout {
+pub fn latest_layout(firmware: Image, bad: [Block], retired: [Block]) -> Placement {
   proved require every block in bad + retired { block < firmware.chip.blocks }
   spec is_bad = marks(bad + retired, firmware.chip)
   claim if succeeds { firmware.is_placed_by(result) and result.is_bad == is_bad }
@@ -204,7 +202,7 @@ pub fn latest_layout(firmware: Image, bad: [Block], retired: [Block]) -> Layout 
 }
 
 // The layout that one unbroken download has after retiring these blocks.
-spec fn layout_after(firmware: Image, bad: [Block], retired: [Block]) -> Layout? {
+spec fn layout_after(firmware: Image, bad: [Block], retired: [Block]) -> Placement? {
   block = retired.last() else {
     return if firmware.lay_out(marks(bad, firmware.chip)) returns first { first } else { none }
   }
@@ -212,7 +210,7 @@ spec fn layout_after(firmware: Image, bad: [Block], retired: [Block]) -> Layout?
   before = try layout_after(firmware, bad, retired[..retired.size - 1])
   if before.is_bad.get(block) != false { return before }
   if not firmware.is_placed_by(before) { return none }
-  if planner.revise(before, block) returns revised { revised } else { none }
+  if firmware.revise(before, block) returns revised { revised } else { none }
 }
 
 spec fn marks(blocks: [Block], shape: Chip) -> [Bool] {
@@ -231,7 +229,7 @@ fn marked(blocks: [Block], shape: Chip) -> List<Bool> {
 
 // Going through the board's failures in their order gives the same layouts as it did before. So a
 // download can be resumed with no layout kept here, even after a restart.
-fn replay(firmware: Image, bad: [Block], retired: [Block]) -> Layout {
+fn replay(firmware: Image, bad: [Block], retired: [Block]) -> Placement {
   proved require every block in bad + retired { block < firmware.chip.blocks }
   claim if succeeds {
     firmware.is_placed_by(result) and result.is_bad == marks(bad + retired, firmware.chip)
@@ -247,7 +245,7 @@ fn replay(firmware: Image, bad: [Block], retired: [Block]) -> Layout {
 
     if placed.is_bad[block] { continue }
     if not tasks.yield_now() { fail listener.EndReason.aborted }
-    placed = planner.revise(placed, block)
+    placed = firmware.revise(placed, block)
   }
 
   placed
