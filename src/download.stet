@@ -40,10 +40,10 @@ pub type Download {
   claim planner.is_plannable(@placed.layout.needs, @placed.layout.is_bad)
   claim if @phase is :retiring(block) | :recalling(block) { @placed.is_bad.get(block) == false }
 
-// There's one job for each block of the layout.
+// Each piece's jobs are for its blocks, from the first.
 spec fn covers(jobs: [List<Job>], places: [List<Block>]) -> Bool {
   jobs.size == places.size
-    and (every piece, list in jobs { list.size == places[piece].size })
+    and (every piece, list in jobs { list.size <= places[piece].size })
     and (every piece, list in jobs {
       every at, each in list { each.block == places[piece][at] }
     })
@@ -110,11 +110,10 @@ fn jobs_for(firmware: Image, placed: Placement) -> List<List<Job>> {
   }
 
   contents = firmware.contents(placed)
-  no_pages: image.Pages = Frozen.of([])
   List.filled_by(placed.layout.places.size, piece => {
     blocks = placed.layout.places[piece]
-    List.filled_by(blocks.size, at => {
-      Job(blocks[at], firmware.chip.pages_per_block, contents[piece].get(at) else no_pages)
+    List.filled_by(contents[piece].size, at => {
+      Job(blocks[at], firmware.chip.pages_per_block, contents[piece][at])
     })
   })
 }
@@ -572,7 +571,7 @@ fn Download.follow(edit self, take revised: Placement) {
     every at, after in list { after.is_spare() == (old @jobs)[piece][at].is_spare() }
   }
 
-  if revised.layout.places != @placed.layout.places {
+  if not revised.has_same_table(@placed) {
     fresh = jobs_for(@firmware, revised)
     prove every each in fresh[fresh.size - 1] { not each.is_spare() }
     prove every each in @jobs[@jobs.size - 1] { not each.is_spare() }
@@ -592,7 +591,6 @@ fn Download.follow(edit self, take revised: Placement) {
 // has changed, so it starts again.
 fn with_progress(fresh: [List<Job>], earlier: [List<Job>]) -> List<List<Job>> {
   proved require fresh.size == earlier.size > 0
-  proved require every piece, list in fresh { list.size == earlier[piece].size }
   claim never panics
   claim result.size == fresh.size and result[fresh.size - 1] == fresh[fresh.size - 1]
   claim every piece, list in result { list.size == fresh[piece].size }
@@ -615,9 +613,19 @@ fn with_progress(fresh: [List<Job>], earlier: [List<Job>]) -> List<List<Job>> {
     List.filled_by(fresh[piece].size, at => {
       next = fresh[piece][at]
       if next.pages.value.is_empty() and passed.get(next.block) is some(spare) { return spare }
-      if earlier[piece][at].block == next.block { earlier[piece][at] } else { next }
+      if earlier[piece].get(at) is some(before) and is_same_work(before, next) {
+        before
+      } else {
+        next
+      }
     })
   })
+}
+
+// Takes two jobs for the same position in a piece. A slot's first block gains and loses its pages
+// as a copy comes and goes.
+fn is_same_work(before: Job, after: Job) -> Bool {
+  before.block == after.block and before.pages.value.is_empty() == after.pages.value.is_empty()
 }
 
 spec fn has_passed(block: Block, jobs: [List<Job>]) -> Bool {

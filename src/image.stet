@@ -1,50 +1,71 @@
 // An image that's ready to be laid out: each copy of each section is a piece, cut into blocks and
-// pages. The layout table is laid out as one more piece, after the others.
+// pages. A section with slots has a piece for each slot instead. The layout table is laid out as
+// one more piece, after the others.
 import crc
 import ./chip { Block, Chip, PageSize }
 import ./layout { Layout, Need }
-import ./layout_table
+import ./layout_table { entry_size }
 import ./manifest { InvalidImage, Manifest, Name, Section }
 import ./packing
 import ./planner { Misfit }
-import ./slots
+import ./slots { Quota }
 
 // The pages of one block. The last block of a piece may have fewer than would fit.
 pub type Pages = Frozen<List<List<u8>>>
 
+pub type Role =
+  | numbered(u8)       // It's this copy of its section, from 1, on every board.
+  | slot(quota: Size)  // Its section's quota has this position in the image.
+
 pub data Piece {
   name: Name,
-  copy_number: u8,  // from 1
-  size: Size,       // in bytes
+  role: Role,
+  size: Size,  // in bytes
   checksum: u32,
   need: Need,
   blocks: List<Pages>,
 }
 
-pub type Image { pub readonly chip: Chip, pub readonly pieces: List<Piece> }
+pub type Image {
+  pub readonly chip: Chip,
+  pub readonly pieces: List<Piece>,
+  pub readonly quotas: List<Quota>,  // one for each section with slots
+}
   claim every piece in @pieces { piece.blocks.size == piece.need.content }
   claim @pieces.count(piece => planner.is_movable_run(piece.need)) <= max_movable_runs
-  claim 1 <= table_blocks(@pieces, @chip) <= @chip.blocks and @pieces.size < 1 << 40
+  claim 1 <= table_blocks(@pieces, @quotas, @chip) <= @chip.blocks and @pieces.size < 1 << 40
 
 // How an image lies on one board.
 pub data Placement {
   is_bad: List<Bool>,
-  layout: Layout,
+  layout: Layout,  // It gives each slot its blocks, and takes them as good even if they aren't.
   copy_numbers: List<u8?>,  // which copy each piece holds, if any
 }
 
-pub fn full_table_size(pieces: [Piece]) -> Size {
-  layout_table.frame_size
-    + pieces.sum(piece => layout_table.entry_size(piece.name, piece.need.size()))
+pub fn Placement.has_same_table(self, other: Placement) -> Bool {
+  @layout.places == other.layout.places and @copy_numbers == other.copy_numbers
 }
 
-fn table_blocks(pieces: [Piece], shape: Chip) -> Size { shape.blocks_for(full_table_size(pieces)) }
+// Returns the size of a table that lists every copy.
+pub fn full_table_size(pieces: [Piece], quotas: [Quota]) -> Size {
+  layout_table.frame_size
+    + pieces.sum(piece => if piece.role is :slot(_) {
+      0
+    } else {
+      entry_size(piece.name, piece.need.size())
+    })
+    + quotas.sum(quota => quota.copies * entry_size(quota.name, quota.length))
+}
+
+fn table_blocks(pieces: [Piece], quotas: [Quota], shape: Chip) -> Size {
+  shape.blocks_for(full_table_size(pieces, quotas))
+}
 
 // The piece is the copy at position `at` of the section, with all that image.json asks of it.
 spec fn is_copy(piece: Piece, section: Section, at: Int, shape: Chip) -> Bool {
   rules = section.rules
   piece.name == rules.name
-    and piece.copy_number == at + 1
+    and (if rules.slots is none { piece.role is :numbered(number) and number == at + 1 })
     and piece.size == section.content.size
     and piece.checksum == crc.crc32_of(0, section.content)
     and piece.need.content == piece.blocks.size
@@ -97,7 +118,7 @@ pub fn Image.new(manifest: Manifest) -> Image fails InvalidImage {
 
   if manifest.sections.is_empty() { fail InvalidImage { reason: "the image has no sections" } }
   slots.check(manifest)
-  var pieces = List<Piece>()
+  var pieces = List<Piece>(), quotas = List<Quota>()
   for at, section in manifest.sections {
     invariant are_copies(pieces, manifest.sections[..at], manifest.chip)
 
@@ -106,7 +127,8 @@ pub fn Image.new(manifest: Manifest) -> Image fails InvalidImage {
       fail InvalidImage { reason: "two sections are named {name}" }
     }
 
-    pieces.append(copies_of(section, manifest.chip))
+    pieces.append(pieces_of(section, quotas.size, manifest.chip))
+    if slots.quota_of(section, manifest.chip) is some(quota) { quotas.push(quota) }
   }
 
   if pieces.count(piece => planner.is_movable_run(piece.need)) > max_movable_runs {
@@ -115,11 +137,11 @@ pub fn Image.new(manifest: Manifest) -> Image fails InvalidImage {
     }
   }
 
-  if table_blocks(pieces, manifest.chip) > manifest.chip.blocks {
+  if table_blocks(pieces, quotas, manifest.chip) > manifest.chip.blocks {
     fail InvalidImage { reason: "the layout table is larger than the chip" }
   }
 
-  image = Image { chip: manifest.chip, pieces }
+  image = Image { chip: manifest.chip, pieces, quotas }
   _ = image.lay_out(List.filled(image.chip.blocks, false)) catch misfit {
     fail InvalidImage { reason: "the image doesn't fit a perfect chip: {image.explain(misfit)}" }
   }
@@ -127,7 +149,8 @@ pub fn Image.new(manifest: Manifest) -> Image fails InvalidImage {
   image
 }
 
-fn copies_of(section: Section, shape: Chip) -> List<Piece> fails InvalidImage {
+// `quota` is the position that the section's quota will have, if it has slots.
+fn pieces_of(section: Section, quota: Size, shape: Chip) -> List<Piece> fails InvalidImage {
   claim if succeeds {
     result.size == section.rules.copies
       and every at, piece in result { is_copy(piece, section, at, shape) }
@@ -149,15 +172,15 @@ fn copies_of(section: Section, shape: Chip) -> List<Piece> fails InvalidImage {
 
   blocks = cut(section.content, shape)
   checksum = crc.crc32(0, section.content)
-  List.filled_by(rules.copies, at => Piece {
+  List.filled_by(rules.slots?.size else rules.copies, at => Piece {
     name: rules.name,
-    copy_number: u8(at + 1),
+    role: if rules.slots is none { :numbered(u8(at + 1)) } else { :slot(quota) },
     size: section.content.size,
     checksum,
     need: Need {
       content,
       spares: rules.spares,
-      start: rules.starts.get(at),
+      start: if rules.slots is some(starts) { Block(starts[at]) } else { rules.starts.get(at) },
       is_unbroken: rules.unbroken,
     },
     blocks,
@@ -188,21 +211,20 @@ pub spec fn Image.all_needs(self) -> [Need] {
   claim result.count(need => planner.is_movable_run(need)) <= packing.max_runs
 
   @pieces.map(piece => piece.need)
-    + [Need { content: table_blocks(@pieces, @chip), is_unbroken: true, is_table: true }]
+    + [Need { content: table_blocks(@pieces, @quotas, @chip), is_unbroken: true, is_table: true }]
 }
 
 fn Image.needs(self) -> List<Need> {
   claim result == @all_needs()
 
-  content = table_blocks(@pieces, @chip)
+  content = table_blocks(@pieces, @quotas, @chip)
   @pieces.map(piece => piece.need) + [Need { content, is_unbroken: true, is_table: true }]
 }
 
 pub spec fn Image.is_placed_by(self, placed: Placement) -> Bool {
   placed.layout.needs == @all_needs()
     and placed.is_bad.size == @chip.blocks
-    and placed.layout.is_bad == placed.is_bad
-    and placed.copy_numbers == @pieces.map(piece => some(piece.copy_number))
+    and placed.layout.is_bad == slots.bad_outside(@pieces, placed.is_bad)
 }
 
 // No layout of this image avoids these bad blocks, and the misfit gives a true reason.
@@ -223,19 +245,25 @@ pub spec fn Image.is_table(self, blocks: [Pages], placed: Placement) -> Bool {
     )
 }
 
-// Returns what belongs in each piece's blocks under this layout, apart from its spares.
+// Returns the pages that belong in each piece's blocks, from its first. A block with no pages has
+// to be blank, and the blocks past the end of a piece's list are left alone.
 pub fn Image.contents(self, placed: Placement) -> List<List<Pages>> {
   proved require @is_placed_by(placed)
   claim never panics
   claim result.size == @pieces.size + 1
-  claim every at, piece in @pieces { result[at] == piece.blocks }
   claim @is_table(result[@pieces.size], placed)
-  claim result[@pieces.size].size == placed.layout.places[@pieces.size].size
+  claim result[@pieces.size].size <= placed.layout.places[@pieces.size].size
 
   places = placed.layout.places
   proof planner.layout_has_room(placed.layout.needs, placed.layout.is_bad, places)
   encoded = layout_table.encode(@pieces, places[..@pieces.size], placed.copy_numbers)
-  @pieces.map(piece => piece.blocks) + [cut(encoded, @chip)]
+  List.filled_by(@pieces.size, at => @pieces[at].contents(placed.copy_numbers[at]))
+    + [cut(encoded, @chip)]
+}
+
+fn Piece.contents(self, copy_number: u8?) -> List<Pages> {
+  blank: Pages = Frozen.of([])
+  if copy_number is none { [] } else { @blocks + List.filled(@need.spares, blank) }
 }
 
 pub fn Image.lay_out(self, is_bad: [Bool]) -> Placement fails Misfit {
@@ -243,8 +271,9 @@ pub fn Image.lay_out(self, is_bad: [Bool]) -> Placement fails Misfit {
   claim if succeeds { @is_placed_by(result) and result.is_bad == is_bad }
   claim if fails misfit { @is_ruled_out(misfit, is_bad) }
 
-  copy_numbers = @pieces.map(piece => some(piece.copy_number))
-  Placement { is_bad, copy_numbers, layout: planner.lay_out(@needs(), is_bad) }
+  copy_numbers = slots.number_copies(@pieces, @quotas, is_bad)
+  planned = planner.lay_out(@needs(), slots.bad_outside(@pieces, is_bad))
+  Placement { is_bad, copy_numbers, layout: planned }
 }
 
 // Returns a placement without the block that failed.
@@ -258,16 +287,16 @@ pub fn Image.revise(self, before: Placement, failed: Block) -> Placement fails M
 
   var is_bad = copy before.is_bad
   is_bad[failed] = true
-  Placement {
-    is_bad,
-    copy_numbers: before.copy_numbers,
-    layout: planner.revise(before.layout, failed),
-  }
+  copy_numbers = slots.number_copies(@pieces, @quotas, is_bad)
+  is_in_slot = @pieces.any(piece => slots.has_block(piece, failed))
+  planned = if is_in_slot { copy before.layout } else { planner.revise(before.layout, failed) }
+  Placement { is_bad, copy_numbers, layout: planned }
 }
 
 // The misfit names only this image's pieces and its table.
 pub spec fn Image.can_explain(self, misfit: Misfit) -> Bool {
   match misfit {
+    :too_few_slots(quota, _) => quota < @quotas.size
     :too_few_blocks(_, _) => true
     :fixed_block(piece, _, _) | :no_run(piece, _) => piece <= @pieces.size
     :crowded_runs(pieces) => every piece in pieces { piece <= @pieces.size }
@@ -279,7 +308,16 @@ pub fn Image.explain(self, misfit: Misfit) -> Text {
   claim never panics
 
   match misfit {
-    :too_few_blocks(needed, good) => "the image needs {needed} good blocks, and the chip has {good}"
+    :too_few_slots(at, good) => {
+      quota = @quotas[at]
+      "{quota.name} needs {quota.min_copies} of its {quota.slots} slots, and can use {good}"
+    }
+    :too_few_blocks(needed, good) => {
+      // The planner counts every block of a slot as both needed and good.
+      in_slots = @pieces.sum(piece => if piece.role is :slot(_) { piece.need.size() } else { 0 })
+      which = if @quotas.is_empty() { "good blocks" } else { "good blocks outside its slots" }
+      "the image needs {needed - in_slots} {which}, and the chip has {good - in_slots}"
+    }
     :fixed_block(piece, block, obstacle) => {
       why = match obstacle {
         :bad => "is bad"
@@ -304,5 +342,9 @@ fn Image.title(self, at: Size) -> Text {
   if at == @pieces.size { return "the layout table" }
   piece = @pieces[at]
   has_twin = @pieces.count(other => other.name == piece.name) > 1
-  if has_twin { "{piece.name} copy {piece.copy_number}" } else { piece.name }
+  if has_twin and piece.role is :numbered(number) {
+    "{piece.name} copy {number}"
+  } else {
+    piece.name
+  }
 }

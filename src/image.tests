@@ -17,8 +17,8 @@ fn explanation(sections: [Section], bad: [Int]) -> Text {
 
 test "each copy is a piece, and only the first ones have fixed starts" {
   pieces = image_of(sample_sections()).pieces
-  expect pieces.map(piece => "{piece.name} {piece.copy_number}")
-    == ["boot 1", "boot 2", "kernel 1", "files 1"]
+  expect pieces.map(piece => piece.name) == ["boot", "boot", "kernel", "files"]
+  expect pieces.map(piece => piece.role) == [:numbered(1), :numbered(2), :numbered(1), :numbered(1)]
   expect pieces.map(piece => piece.need) == [
     Need { content: 1, start: 0 },
     Need { content: 1 },
@@ -38,7 +38,7 @@ test "the table is a last piece, and says where the others are" {
   expect placed.layout.places == [[0], [5], [1, 2, 3, 4], [6, 7, 8], [9]]
 
   contents = image.contents(placed)
-  expect contents.map(blocks => blocks.size) == [1, 1, 3, 2, 1]
+  expect contents.map(blocks => blocks.size) == [1, 1, 4, 3, 1]
   expect contents[4][0].value.join([])
     .starts_with(layout_table.encode(image.pieces, placed.layout.places[..4], [1, 2, 1, 1]))
 }

@@ -2,7 +2,7 @@
 // the planner can't reach a board.
 import ./chip { Block }
 
-// What one piece of an image asks for. A piece is one copy of a section, or the layout table.
+// What one piece of an image asks for. A piece is a copy of a section, a slot or the layout table.
 pub data Need {
   content: Size,  // how many blocks its bytes fill
   spares: Size = 0,

@@ -3,7 +3,7 @@ import ./layout { Need }
 
 fn sample() -> Piece {
   need = Need { content: 2, spares: 1 }
-  Piece { name: "os", copy_number: 1, size: 300, checksum: 0x01020304, need, blocks: [] }
+  Piece { name: "os", role: :numbered(1), size: 300, checksum: 0x01020304, need, blocks: [] }
 }
 
 test "a table has the bytes that PROTOCOL.md describes" {

@@ -803,3 +803,118 @@ test "a mistake in a section's slots stops the server, which names the section" 
     expect outcome.exit_code == 2 and outcome.stderr.contains("section boot ")
   })
 }
+
+const three_slots = `"slots": [0, 2, 4], "min_copies": 1`
+
+fn with_slots(fields: Str, scene: fn()) {
+  text = demo_listing(fields)
+  scenarios.run(
+    main,
+    settings: ["--listen", "127.0.0.1:8090", "--image", "."],
+    files: demo_files_with(text),
+    scene,
+  )
+}
+
+// Every byte of this board's flash is 00.
+fn used_board(bad: [Int] = []) -> Board {
+  var target = Board { ..demo_board("b7"), bad: copy bad }
+  for page in 0..24 * 4 { target.flash[(page / 4, page % 4)] = List.filled(64, 0) }
+  target
+}
+
+// Expects boot's copies in these slots, in order, and all the rest where a perfect chip has it.
+fn expect_boot_in(target: Board, starts: [Int]) {
+  copies: List<(List<Int>, List<Int>)> = starts.map(first => ([first, first + 1], []))
+  expect places_of(target) == copies + [([6, 7, 8], [9]), ([10, 11, 12, 13], [14, 15])]
+  expect target.boot().map(entry => entry.copy_number)
+    == List.filled_by(starts.size, at => at + 1) + [1, 1]
+  expect target.table_block == 16
+}
+
+fn expect_done(lines: [Text], writes: Int) {
+  expect lines.last_items(2) == ["COMMIT 16", "DONE"] and writes_in(lines).size == writes
+}
+
+test "copies go in the first slots, and nothing goes in the others" with scenarios {
+  with_slots(three_slots, () => {
+    var target = used_board()
+    lines = connect("a", edit target)
+    expect_done(lines, 38)
+    expect_boot_in(target, [0, 2])
+    expect lines_about(5, lines) == []
+  })
+}
+
+test "a slot with a bad block is passed over" with scenarios {
+  with_slots(three_slots, () => {
+    var target = used_board([1])
+    lines = connect("a", edit target)
+    expect_done(lines, 38)
+    expect_boot_in(target, [2, 4])
+  })
+}
+
+test "a copy that stays in its slot is left alone, though its number changes" with scenarios {
+  hangs_up = each(false, true)
+  with_slots(three_slots, () => {
+    var target = used_board()
+    _ = connect_until("a", edit target, "COMMIT 16")
+    expect send("a", "FAIL 1\n") == "RETIRE 1\n"
+    if hangs_up {
+      close("a")
+      expect connect_until("a", edit target, "RETIRE 1") == ["WITHDRAW"]
+    }
+
+    lines = carry_on("a", edit target, "RETIRE 1")
+    expect_done(lines, 8)
+    expect_boot_in(target, [2, 4])
+    if not hangs_up { expect lines_about(2, lines) + lines_about(3, lines) == [] }
+  })
+}
+
+test "a board may be short of copies, and its table lists those that it has" with scenarios {
+  with_slots(three_slots, () => {
+    var target = used_board([0, 3])
+    lines = connect("a", edit target)
+    expect_done(lines, 32)
+    expect_boot_in(target, [4])
+    expect target.page(16, 0).be32(4) == 107
+    for block in [0, 1, 3] { expect lines_about(block, lines) == [] }
+  })
+}
+
+test "a board with too few good slots is rejected, and for that before all else" with scenarios {
+  verdict = "REJECTED too-few-slots boot needs 1 of its 3 slots, and can use 0"
+  with_slots(three_slots, () => {
+    var target = used_board([0, 3])
+    fail_first_write("a", edit target, 5)
+    expect carry_on("a", edit target, "RETIRE 5") == ["RETIRE 5", verdict]
+    expect target.boot() fails :no_table
+
+    var dead = used_board([0, 3, 5] + List.filled_by(14, at => 10 + at))
+    expect connect("b", edit dead) == [verdict]
+  })
+}
+
+test "too-few-blocks leaves the slots out of both counts" with scenarios {
+  in_slots: List<Int> = each([], [1, 2])
+  with_slots(three_slots, () => {
+    var target = used_board(in_slots + List.filled_by(8, at => 16 + at))
+    expect connect("a", edit target) == [
+      "REJECTED too-few-blocks the image needs 11 good blocks outside its slots, "
+        + "and the chip has 10",
+    ]
+  })
+}
+
+test "slots are tried in their list's order, and min_copies is copies by default" with scenarios {
+  with_slots(`"slots": [4, 0, 2]`, () => {
+    var target = used_board(), short = used_board([0, 3])
+    lines = connect("a", edit target)
+    expect_done(lines, 38)
+    expect_boot_in(target, [4, 0])
+    expect connect("b", edit short)
+      == ["REJECTED too-few-slots boot needs 2 of its 3 slots, and can use 1"]
+  })
+}

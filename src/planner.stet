@@ -9,6 +9,7 @@ import ./packing { is_gap, is_packing }
 
 // Why no layout exists. A piece is named by its position among the needs.
 pub type Misfit =
+  | too_few_slots(quota: Size, good: Size)  // slots.stet finds this one.
   | too_few_blocks(needed: Int, good: Int)
   | fixed_block(piece: Size, block: Int, obstacle: Obstacle)
   | no_run(piece: Size, longest: Size)
@@ -47,6 +48,7 @@ pub spec fn has_no_layout(needs: [Need], is_bad: [Bool]) -> Bool {
 pub spec fn is_true(misfit: Misfit, needs: [Need], is_bad: [Bool]) -> Bool {
   opaque
   match misfit {
+    :too_few_slots(_, _) => false
     :too_few_blocks(needed, good) => {
       needed == needs.sum(need => need.size()) > good and good == is_bad.count(bad => not bad)
     }

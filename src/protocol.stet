@@ -86,6 +86,7 @@ pub fn command_line(command: Command) -> Text {
 }
 
 pub table misfit_code(misfit: Misfit) -> Str {
+  :too_few_slots(_, _)  => "too-few-slots"
   :too_few_blocks(_, _) => "too-few-blocks"
   :fixed_block(_, _, _) => "fixed-block"
   :no_run(_, _)         => "no-run"

@@ -1,6 +1,18 @@
-// A slot is a run of blocks where the boot ROM looks for a copy of a section.
+// A slot is a run of blocks where the boot ROM looks for a copy of a section. Each slot is a piece
+// with a fixed start, whether or not it holds a copy, so the planner puts nothing else there.
 import ./chip { Chip }
-import ./manifest { InvalidImage, Manifest, Section }
+import ./image { Piece }
+import ./manifest { Copies, InvalidImage, Manifest, Name, Section }
+import ./planner { Misfit }
+
+// What a section with slots asks of a board.
+pub data Quota {
+  name: Name,
+  slots: Size,
+  length: Size,  // of each slot, in blocks
+  copies: Copies,
+  min_copies: Copies,
+}
 
 // ## In the image
 
@@ -8,6 +20,18 @@ import ./manifest { InvalidImage, Manifest, Section }
 pub fn check(manifest: Manifest) fails InvalidImage {
   for section in manifest.sections { check_section(section, manifest.chip) }
   check_overlaps(manifest.sections, manifest.chip)
+}
+
+// Returns none if the section has no slots.
+pub fn quota_of(section: Section, shape: Chip) -> Quota? {
+  rules = section.rules
+  Quota {
+    name: rules.name,
+    slots: (try rules.slots).size,
+    length: run_length(section, shape),
+    copies: rules.copies,
+    min_copies: rules.min_copies else rules.copies,
+  }
 }
 
 // Returns how many blocks one copy and its spares fill.
@@ -65,4 +89,50 @@ fn check_overlaps(sections: [Section], shape: Chip) fails InvalidImage {
       }
     }
   }
+}
+
+// ## On a board
+
+// Whether the piece is a slot that has this block.
+pub fn has_block(piece: Piece, block: Int) -> Bool {
+  piece.role is :slot(_)
+    and piece.need.start is some(start)
+    and start <= block < start + piece.need.size()
+}
+
+// Returns the bad blocks that the planner has to avoid, which are those outside the slots.
+pub fn bad_outside(pieces: [Piece], is_bad: [Bool]) -> List<Bool> {
+  var outside = copy is_bad
+  for piece in pieces {
+    if piece.role is :slot(_) and piece.need.start is some(start) {
+      for block in start..start + piece.need.size() { outside[block] = false }
+    }
+  }
+
+  outside
+}
+
+fn is_good(slot: Piece, is_bad: [Bool]) -> Bool {
+  slot.need.start is some(start) and not is_bad[start..start + slot.need.size()].has(true)
+}
+
+// Returns which copy each piece holds. A section's copies go in the first of its good slots.
+pub fn number_copies(pieces: [Piece], quotas: [Quota], is_bad: [Bool]) -> List<u8?> fails Misfit {
+  var numbers = List<u8?>(), filled = List<u8>.filled(quotas.size, 0)
+  for piece in pieces {
+    match piece.role {
+      :numbered(number) => numbers.push(number)
+      :slot(quota) if filled[quota] < quotas[quota].copies and is_good(piece, is_bad) => {
+        filled[quota] += 1
+        numbers.push(filled[quota])
+      }
+      :slot(_) => numbers.push(none)
+    }
+  }
+
+  for quota, count in filled {
+    if count < quotas[quota].min_copies { fail :too_few_slots(quota, count) }
+  }
+
+  numbers
 }

@@ -1,5 +1,5 @@
 import ./manifest { Rules }
-import ./samples { image_of, rules, section }
+import ./samples { image_of, rules, section, small_chip }
 
 // Each slot has a block of content and a spare.
 const boot = Rules { ..rules("boot"), copies: 2, unbroken: true, spares: 1, slots: [0, 2, 4] }
@@ -48,4 +48,11 @@ test "a slot overlaps no block that a fixed start binds" {
   clash = each(Rules { ..fixed, unbroken: true }, Rules { ..fixed, starts: [9] })
   expect refusal(each([late, clash], [clash, late]))
     == "section boot has a slot at 8 that overlaps a fixed start of a"
+}
+
+test "copies in slots don't count toward the limit on unbroken copies" {
+  many = Rules { ..boot, copies: 20, slots: List.filled_by(20, at => 2 * at) }
+  runs = Rules { ..rules("a"), copies: 16, unbroken: true, spares: 1 }
+  shape = Chip { ..small_chip, blocks: 99 }
+  expect image_of([section(many, 1), section(runs, 1)], shape).pieces.size == 36
 }

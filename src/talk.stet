@@ -15,7 +15,7 @@ const page_overhead = 48
 pub fn options(firmware: Image) -> listener.Options {
   // Each board has a table of its own. A revision briefly doubles it, but only one runs at a time.
   shape = firmware.chip
-  table_pages = image.full_table_size(firmware.pieces).ceil_div(shape.page_size)
+  table_pages = image.full_table_size(firmware.pieces, firmware.quotas).ceil_div(shape.page_size)
   table_memory = table_pages * (shape.page_size + page_overhead)
   listener.Options {
     files_per_connection: 0,
