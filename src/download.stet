@@ -579,11 +579,15 @@ fn Download.follow(edit self, take revised: Placement) {
       every at, each in list { each.is_spare() == @jobs[piece][at].is_spare() }
     }
 
-    jobs = with_progress(fresh, @jobs)
-    @current = first_unfinished(jobs, 0, 0)
-    @jobs = jobs
+    @jobs = with_progress(fresh, @jobs)
+  } else {
+    // Nothing has moved, but the block that failed may be an empty slot's first.
+    for edit list in @jobs {
+      if list.first() is some(first) and revised.is_bad[first.block] { list.clear() }
+    }
   }
 
+  @current = first_unfinished(@jobs, 0, 0)
   @placed = revised
 }
 

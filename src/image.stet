@@ -257,13 +257,16 @@ pub fn Image.contents(self, placed: Placement) -> List<List<Pages>> {
   places = placed.layout.places
   proof planner.layout_has_room(placed.layout.needs, placed.layout.is_bad, places)
   encoded = layout_table.encode(@pieces, places[..@pieces.size], placed.copy_numbers)
-  List.filled_by(@pieces.size, at => @pieces[at].contents(placed.copy_numbers[at]))
+  List.filled_by(@pieces.size, at => @pieces[at].contents(placed.copy_numbers[at], placed.is_bad))
     + [cut(encoded, @chip)]
 }
 
-fn Piece.contents(self, copy_number: u8?) -> List<Pages> {
+fn Piece.contents(self, copy_number: u8?, is_bad: [Bool]) -> List<Pages> {
   blank: Pages = Frozen.of([])
-  if copy_number is none { [] } else { @blocks + List.filled(@need.spares, blank) }
+  if copy_number is not none { return @blocks + List.filled(@need.spares, blank) }
+
+  // The ROM mustn't find older firmware, or an abandoned copy, in an empty slot.
+  if @need.start is some(first) and not is_bad[first] { [blank] } else { [] }
 }
 
 pub fn Image.lay_out(self, is_bad: [Bool]) -> Placement fails Misfit {

@@ -14,7 +14,8 @@ pub type Stage =
 
 pub type Step = read(page: Size) | erase | write(page: Size, bytes: List<u8>)
 
-// A spare is a job with no pages. It's erased, and then every page of its block is read.
+// A spare is a job with no pages. It's erased, and then every page of its block is read. An empty
+// slot's first block counts as a spare here.
 pub type Job {
   pub readonly block: Block,
   pub readonly block_size: PageCount,

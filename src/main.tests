@@ -836,12 +836,18 @@ fn expect_done(lines: [Text], writes: Int) {
   expect lines.last_items(2) == ["COMMIT 16", "DONE"] and writes_in(lines).size == writes
 }
 
-test "copies go in the first slots, and nothing goes in the others" with scenarios {
+fn expect_blanked(target: Board, block: Int, lines: [Text]) {
+  expect lines_about(block, lines) == check_of(block)
+  for page in 0..4 { expect target.page(block, page).all(byte => byte == 0xff) }
+}
+
+test "copies go in the first slots, and only the first block of another is erased" with scenarios {
   with_slots(three_slots, () => {
     var target = used_board()
     lines = connect("a", edit target)
     expect_done(lines, 38)
     expect_boot_in(target, [0, 2])
+    expect_blanked(target, 4, lines)
     expect lines_about(5, lines) == []
   })
 }
@@ -852,6 +858,7 @@ test "a slot with a bad block is passed over" with scenarios {
     lines = connect("a", edit target)
     expect_done(lines, 38)
     expect_boot_in(target, [2, 4])
+    expect_blanked(target, 0, lines)
   })
 }
 
@@ -869,6 +876,7 @@ test "a copy that stays in its slot is left alone, though its number changes" wi
     lines = carry_on("a", edit target, "RETIRE 1")
     expect_done(lines, 8)
     expect_boot_in(target, [2, 4])
+    expect_blanked(target, 0, lines)
     if not hangs_up { expect lines_about(2, lines) + lines_about(3, lines) == [] }
   })
 }
@@ -880,6 +888,7 @@ test "a board may be short of copies, and its table lists those that it has" wit
     expect_done(lines, 32)
     expect_boot_in(target, [4])
     expect target.page(16, 0).be32(4) == 107
+    expect_blanked(target, 2, lines)
     for block in [0, 1, 3] { expect lines_about(block, lines) == [] }
   })
 }
@@ -914,7 +923,29 @@ test "slots are tried in their list's order, and min_copies is copies by default
     lines = connect("a", edit target)
     expect_done(lines, 38)
     expect_boot_in(target, [4, 0])
+    expect_blanked(target, 2, lines)
     expect connect("b", edit short)
       == ["REJECTED too-few-slots boot needs 2 of its 3 slots, and can use 1"]
+  })
+}
+
+test "an empty slot's first block fails as a spare does" with scenarios {
+  with_slots(three_slots, () => {
+    var target = Board { ..used_board(), stuck: [(4, 3, 63)] }
+    lines = connect("a", edit target)
+    expect lines.join(", ").contains("READ 4 3, RETIRE 4, ")
+    expect lines_about(4, lines) == check_of(4) + ["RETIRE 4"]
+    expect_done(lines, 38)
+    expect_boot_in(target, [0, 2])
+  })
+}
+
+test "a failure in an empty slot costs no other command" with scenarios {
+  failed = each(4, 5)
+  with_slots(three_slots, () => {
+    var target = used_board()
+    _ = connect_until("a", edit target, "COMMIT 16")
+    expect carry_on("a", edit target, send("a", "FAIL {failed}\n"))
+      == ["RETIRE {failed}", "COMMIT 16", "DONE"]
   })
 }
