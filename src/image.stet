@@ -296,6 +296,29 @@ pub fn Image.revise(self, before: Placement, failed: Block) -> Placement fails M
   Placement { is_bad, copy_numbers, layout: planned }
 }
 
+// Returns the end of a bootable board's log line, which is empty if it has every copy.
+pub fn Image.describe_shortfalls(self, placed: Placement) -> LogLine {
+  proved require @is_placed_by(placed)
+  claim never panics
+
+  // A section's last copy has the highest number.
+  var counts = List<u8>.filled(@quotas.size, 0)
+  for at, piece in @pieces {
+    if piece.role is :slot(quota) and placed.copy_numbers[at] is some(number) {
+      counts[quota] = number
+    }
+  }
+
+  var line: LogLine = "", lead: LogLine = ", with"
+  for at, quota in @quotas {
+    if counts[at] == quota.copies { continue }
+    line.add("{lead} {counts[at]} of {quota.copies} copies of {quota.name}")
+    lead = ","
+  }
+
+  line
+}
+
 // The misfit names only this image's pieces and its table.
 pub spec fn Image.can_explain(self, misfit: Misfit) -> Bool {
   match misfit {

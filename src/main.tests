@@ -949,3 +949,34 @@ test "a failure in an empty slot costs no other command" with scenarios {
       == ["RETIRE {failed}", "COMMIT 16", "DONE"]
   })
 }
+
+test "the log says if a bootable board is short of copies" with scenarios {
+  with_slots(three_slots, () => {
+    since = checkpoint()
+    var whole = used_board(), short = used_board([0, 3])
+    _ = connect("a", edit whole)
+    expect since.was_logged("board b7 is bootable") and not since.was_logged("is bootable,")
+    _ = connect("b", edit short)
+    expect since.was_logged("board b7 is bootable, with 1 of 2 copies of boot")
+  })
+}
+
+const three_with_slots = `{"chip": {"blocks": 12, "pages_per_block": 2, "page_size": 64},`
+  + `"sections": [{"name": "boot", "file": "boot.bin", "unbroken": true,`
+  + `"copies": 2, "min_copies": 1, "slots": [10, 11]},`
+  + `{"name": "keys", "file": "boot.bin", "unbroken": true, "slots": [3, 4]},`
+  + `{"name": "loader", "file": "boot.bin", "unbroken": true,`
+  + `"copies": 3, "min_copies": 2, "slots": [0, 1, 2]}]}`
+
+test "sections that are short of copies or slots come in the image's order" with scenarios {
+  with_listing(three_with_slots, () => {
+    since = checkpoint()
+    var target = board_with([1, 3, 10])
+    expect connect("a", edit target).last() == "DONE"
+    expect since.was_logged("is bootable, with 1 of 2 copies of boot, 2 of 3 copies of loader")
+    expect send("b", "{hello}BAD 0 1\nRETIRED\n")
+      == "REJECTED too-few-slots loader needs 2 of its 3 slots, and can use 1\n"
+    expect send("c", "{hello}BAD\nRETIRED 5 6 7 8 9 0 1 10 11\n")
+      == "REJECTED too-few-slots boot needs 1 of its 2 slots, and can use 0\n"
+  })
+}

@@ -26,7 +26,7 @@ pub fn options(firmware: Image) -> listener.Options {
   }
 }
 
-type Outcome = bootable | rejected(code: Text, explanation: Text)
+type Outcome = bootable(shortfalls: LogLine) | rejected(code: Text, explanation: Text)
 
 pub fn handle_connection(edit connection: Connection, firmware: Image) {
   claim never panics
@@ -63,8 +63,8 @@ fn serve_board(edit connection: Connection, firmware: Image) {
   }
 
   match outcome {
-    :bootable => {
-      Log.line("board {hello.serial} is bootable")
+    :bootable(shortfalls) => {
+      Log.line("board {hello.serial} is bootable{shortfalls}")
       connection.send("DONE\n")
     }
     :rejected(code, explanation) => {
@@ -78,7 +78,7 @@ fn flash(edit connection: Connection, firmware: Image, serial: Str, reported: Ch
   claim never panics
   claim if fails Misfit(misfit) { firmware.can_explain(misfit) }
   claim if succeeds and result is :rejected(_, _) { reported != firmware.chip }
-  claim if succeeds and result is :bootable { last Download.command returned none }
+  claim if succeeds and result is :bootable(_) { last Download.command returned none }
 
   // A download starts from both of the lists that the board sent, in their order.
   claim before Download.new(_, placed) {
@@ -169,7 +169,7 @@ fn flash(edit connection: Connection, firmware: Image, serial: Str, reported: Ch
     progress.heed(watch.pending())
   }
 
-  :bootable
+  :bootable(firmware.describe_shortfalls(progress.placed))
 }
 
 // A board that's about to be rejected still records its other failures.
