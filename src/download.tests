@@ -1,7 +1,7 @@
 // Downloads to a simulated board, with an observer that checks the rules in NOTES.md from the lines
 // that are sent.
 import ../demo/board { Board }
-import ./brute_force { can_fit, has_layout }
+import ./brute_force { can_fit, filled_slots, has_layout, slots_of }
 import ./layout { Layout }
 import ./manifest { Rules, Section }
 import ./planner { Misfit }
@@ -27,7 +27,7 @@ type Bench {
   read_back: Map<(Int, Int), List<u8>> = Map(),  // what this connection saw since the last erase
   written: Set<(Int, Int)> = Set(),  // the pages sent whose content hasn't moved since
   unretired: List<Block> = [],  // what the server's ledger would hold
-  spares: Set<Int> = Set(),  // those of the current layout
+  spares: Set<Int> = Set(),  // those of the current layout, and empty slots' first blocks
   passed: Set<Int> = Set(),  // the spares that this connection has read to the end as blank
   places: List<List<Block>>? = none,  // the layout that the last connection ended with
 }
@@ -77,8 +77,9 @@ fn Bench.connect(edit self, firmware: Image) -> Bool {
       return false
     }
 
-    before = copy download.placed.layout
-    @spares = spares_of(before)
+    before = copy download.placed
+    @spares = spares_of(before.layout)
+    for slot in @empty_slots() { @spares.add(slot[0]) }
     @passed.retain(block => @spares.has(block))
     reply = @exchange(protocol.command_line(command))
     download.answer(protocol.read_reply(reply, firmware.chip)) catch Misfit(misfit) {
@@ -86,18 +87,37 @@ fn Bench.connect(edit self, firmware: Image) -> Bool {
       fail misfit
     }
 
-    if command is :retire(block) { expect_sections_stay(before, download.placed.layout, block) }
+    if command is :retire(block) {
+      expect_sections_stay(before.layout, download.placed.layout, block)
+    }
+
     @unretired.retain(block => not @target.retired.has(block))
     if download.failed_block() is some(block) { @unretired.push(block) }
     download.heed(@unretired)
 
     // Even if the reply is lost, the next connection has to find the layout that it led to.
-    @forget_moved(before.places, download.placed.layout.places)
+    @forget_moved(before, download.placed)
     @places = download.placed.layout.places
     if cut is not none { return false }
   }
 
   true
+}
+
+fn Bench.shape(self) -> chip.Chip {
+  chip.Chip {
+    blocks: @target.blocks,
+    pages_per_block: @target.pages_per_block,
+    page_size: @target.page_size,
+  }
+}
+
+// Returns the blocks of each slot that should have no copy.
+fn Bench.empty_slots(self) -> List<List<Int>> {
+  @sections.flat_map(wanted => {
+    filled = filled_slots(wanted, @shape(), @known_bad)
+    slots_of(wanted, @shape()).filter(slot => not filled.has(slot))
+  })
 }
 
 fn spares_of(placed: Layout) -> Set<Int> {
@@ -116,6 +136,7 @@ fn Bench.exchange(edit self, line: Str) -> Text {
   @lines.push(words.first_items(3).join(" "))
   if words[0] != "RETIRE" and numbers.first() is some(block) {
     expect not @known_bad.has(block) and not @passed.has(block)
+    expect not @empty_slots().any(slot => slot[1..].has(block))
   }
 
   if words[0] is "ERASE" | "WRITE" { expect @target.table_block is none }
@@ -205,8 +226,10 @@ fn expect_sections_stay(before: Layout, after: Layout, failed: Block) {
 }
 
 // A block that has been given other content may be written again, and so may a changed table.
-fn Bench.forget_moved(edit self, before: [List<Block>], after: [List<Block>]) {
-  if before == after { return }
+fn Bench.forget_moved(edit self, earlier: Placement, later: Placement) {
+  before = earlier.layout.places
+  after = later.layout.places
+  if before == after and earlier.copy_numbers == later.copy_numbers { return }
   for piece, blocks in before {
     for at, block in blocks {
       if piece == before.size - 1 or after[piece][at] != block {
@@ -233,10 +256,19 @@ fn Bench.table_blocks(self) -> Set<Int> {
 // Checks the board's own view of the flash against the sections' rules.
 fn Bench.expect_bootable(self) {
   entries = @target.boot()
-  expect entries.size == @sections.sum(wanted => wanted.rules.copies)
-  var used = @table_blocks()
+  var used = @table_blocks(), names = List<Text>()
   for wanted in @sections {
-    for at, entry in entries.filter(entry => entry.name == wanted.rules.name) {
+    copies = entries.filter(entry => entry.name == wanted.rules.name)
+    names.grow_by(copies.size, wanted.rules.name)
+    if wanted.rules.slots is none {
+      expect copies.size == wanted.rules.copies
+    } else {
+      expect copies.map(entry => entry.blocks + entry.spares)
+        == filled_slots(wanted, @shape(), @known_bad)
+      expect copies.size >= (wanted.rules.min_copies else wanted.rules.copies)
+    }
+
+    for at, entry in copies {
       blocks = entry.blocks + entry.spares
       expect entry.copy_number == at + 1 and entry.bytes == wanted.content
       expect entry.spares.size == wanted.rules.spares
@@ -246,12 +278,7 @@ fn Bench.expect_bootable(self) {
       }
 
       for block in blocks { expect used.add(block) }
-      for spare in entry.spares {
-        for page in 0..@target.pages_per_block {
-          expect @is_blank(spare, page)
-            and @read_back.get((spare, page)) == @target.page(spare, page)
-        }
-      }
+      for spare in entry.spares { @expect_read_blank(spare) }
 
       for page in 0..entry.bytes.size.ceil_div(@target.page_size) {
         place = (entry.blocks[page / @target.pages_per_block], page % @target.pages_per_block)
@@ -260,8 +287,20 @@ fn Bench.expect_bootable(self) {
     }
   }
 
+  for slot in @empty_slots() {
+    expect not slot.any(block => used.has(block))
+    if not @known_bad.has(slot[0]) { @expect_read_blank(slot[0]) }
+  }
+
+  expect entries.map(entry => entry.name) == names
   expect not used.has_any(@known_bad)
   expect Set.of(@target.retired + @target.bad) == @known_bad
+}
+
+fn Bench.expect_read_blank(self, block: Int) {
+  for page in 0..@target.pages_per_block {
+    expect @is_blank(block, page) and @read_back.get((block, page)) == @target.page(block, page)
+  }
 }
 
 // With no bad blocks, the sample has boot in 0 and 5, the kernel in 1 to 4, the files in 6 to 8 and
@@ -512,4 +551,86 @@ test "whatever the pages hold, and whatever image was there before, the rules ho
 
   bench.add_faults(faults)
   _ = bench.run(deep_chip)
+}
+
+// ## Slots
+
+// On `wide_chip`, boot's slots have a block and a spare, and the loader's have two blocks. The
+// table has four blocks, and reaches only three if a copy is missing.
+fn slotted_sections() -> List<Section> {
+  boot = Rules { ..rules("boot"), copies: 2, min_copies: 1, unbroken: true }
+  [
+    section(Rules { ..boot, slots: [4, 0, 2], spares: 1 }, 40),
+    section(Rules { ..rules("kernel"), unbroken: true }, 100),
+    section(Rules { ..boot, name: "loader", copies: 3, min_copies: 2, slots: [22, 6, 20] }, 70),
+    section(Rules { ..rules("files"), spares: 1 }, 64),
+  ]
+}
+
+test "with slots, any block may fail at any command, and the power may be cut soon after" {
+  failed = each(0..24)
+  var steady = bench_for(slotted_sections(), wide_chip)
+  expect steady.run(wide_chip)
+  for number in 1..steady.lines.size {
+    var bench = bench_for(slotted_sections(), wide_chip)
+    bench.reports[number] = failed
+    bench.cuts[number + number % 7] = :unanswered
+    expect bench.run(wide_chip)
+  }
+}
+
+test "a table that's short of a copy doesn't move, and its last block is left alone" {
+  var whole = bench_for(slotted_sections(), wide_chip), short = copy whole
+  short.target.bad = [7]
+  expect whole.run(wide_chip) and short.run(wide_chip)
+  expect whole.table_blocks().keys() == [8, 9, 10, 11]
+  expect short.table_blocks().keys() == [8, 9, 10]
+  expect not short.lines.any(line => line.words().get(1) == "11")
+}
+
+test "with slots, whatever fails and whatever was there before, the rules hold" (
+  faults: Faults,
+  was_flashed: Bool,
+) {
+  var bench = bench_for(slotted_sections(), wide_chip)
+  if was_flashed {
+    // This leaves a sound copy of boot in its last slot.
+    var earlier = copy bench
+    earlier.target.bad = [4]
+    expect earlier.run(wide_chip)
+    bench.target.flash = earlier.target.flash
+  }
+
+  bench.add_faults(faults)
+  _ = bench.run(wide_chip)
+}
+
+// Each slot is in a fifth of the chip, so two overlap only if they're drawn the same.
+type Fifth = Int where 0 <= it < 5
+type Fifths = List<Fifth> where 1 <= it.size <= 4
+type Short = Int where 1 <= it <= 128
+data Slotted { fifths: Fifths, extra_slots: Few, may_lose: Few, spares: Few, size: Short }
+
+test "whatever the slots, an image is refused only if it can't fit, and else the rules hold" (
+  drawn: Slotted,
+  other: Drawn?,
+  faults: Faults,
+) {
+  slots = Set.of(drawn.fifths).keys().map(fifth => 5 * fifth)
+  copies = max(slots.size - drawn.extra_slots, 1)
+  min_copies = max(copies - drawn.may_lose, 1)
+  slotted = section(
+    Rules { ..rules("a"), copies, min_copies, slots, unbroken: true, spares: drawn.spares },
+    drawn.size,
+  )
+  var sections: List<Section> = [slotted]
+  if other is some(rest) { sections.insert(0, section_of("b", rest)) }
+  _ = image_of(sections, wide_chip) catch _ {
+    expect not has_layout(sections, wide_chip, Set())
+    return
+  }
+
+  var bench = bench_for(sections, wide_chip)
+  bench.add_faults(faults)
+  _ = bench.run(wide_chip)
 }

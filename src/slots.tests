@@ -56,3 +56,34 @@ test "copies in slots don't count toward the limit on unbroken copies" {
   shape = Chip { ..small_chip, blocks: 99 }
   expect image_of([section(many, 1), section(runs, 1)], shape).pieces.size == 36
 }
+
+// ## A comparison with a chip whose slots are bad
+
+type AnyBlock = Int where 0 <= it < 24
+
+test "the other pieces go where they would if the slots' blocks were bad" (
+  failures: List<AnyBlock>,
+) {
+  firmware = image_of(
+    [
+      section(Rules { ..boot, min_copies: 1, slots: [14, 3, 5] }, 1),
+      section(Rules { ..rules("kernel"), unbroken: true, spares: 1 }, 300),
+      section(Rules { ..rules("files"), spares: 1 }, 256),
+    ],
+    Chip { ..small_chip, blocks: 24 },
+  )
+  is_in_slot = List.filled_by(24, block => block is 3..=6 | 14 | 15)
+  var placed = firmware.lay_out(List.filled(24, false))
+  var twin = planner.lay_out(placed.layout.needs[3..], is_in_slot)
+  expect placed.layout.places[3..] == twin.places
+  for failed in failures {
+    placed = firmware.revise(placed, failed) catch misfit {
+      expect (misfit is :too_few_slots(_, _)) == is_in_slot[failed]
+      if not is_in_slot[failed] { expect planner.revise(twin, failed) fails _ }
+      return
+    }
+
+    twin = planner.revise(twin, failed)
+    expect placed.layout.places[3..] == twin.places
+  }
+}
