@@ -93,6 +93,25 @@ fn the_largest_chip() {
   })
 }
 
+// Nearly every block is a slot. The worn board has moved a copy at each step of its history.
+fn the_most_slots() {
+  slots = List.filled_by(16_000, block => block)
+  listing = `{"chip": {"blocks": 16384, "pages_per_block": 1, "page_size": 64}, "sections": [`
+    + `{"name": "boot", "file": "a.bin", "copies": 255, "min_copies": 2, "unbroken": true, `
+    + "\"slots\": {slots}\}]\}"
+  content = noise(64)
+  with_server(listing, content, port => {
+    blank = Board { blocks: 16_384, pages_per_block: 1, page_size: 64 }
+    var worn = Board { ..blank, serial: "worn", retired: slots[..1_000], weak: [(1_100, 0)] }
+    _ = flash(edit worn, port, content)
+    if worn.boot().size != 255 { panic("a board with enough slots is short of copies") }
+
+    var short = Board { ..blank, serial: "short", bad: slots[2..] }
+    _ = flash(edit short, port, content)
+    if short.boot().size != 2 { panic("a board with two good slots doesn't have two copies") }
+  })
+}
+
 // Connects boards until the server says that it's full, and then fails a block on each of them.
 // Sending all the pages would take too long, so this stops once the downloads have carried on.
 fn fill_server(port: net.Port, shape: Str, failed: Int) {
@@ -138,5 +157,6 @@ fn the_largest_tables() {
 fn main() {
   a_line_of_boards()
   the_largest_chip()
+  the_most_slots()
   the_largest_tables()
 }
