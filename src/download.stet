@@ -35,7 +35,7 @@ pub type Download {
   current: Position?,     // none when every job is done
 }
   claim @jobs.size > 0 and covers(@jobs, @placed.layout.places)
-  claim is_first_unfinished(@jobs, @current)
+  claim is_first_unfinished(@jobs, @current) and are_good(@jobs, @placed.is_bad)
   claim @firmware.is_placed_by(@placed) and carry_image(@jobs, @firmware, @placed)
   claim planner.is_plannable(@placed.layout.needs, @placed.layout.is_bad)
   claim if @phase is :retiring(block) | :recalling(block) { @placed.is_bad.get(block) == false }
@@ -49,17 +49,26 @@ spec fn covers(jobs: [List<Job>], places: [List<Block>]) -> Bool {
     })
 }
 
-// A piece's jobs have its blocks' pages, in order, and a spare's job has none. The last jobs have
-// the pages of the table that describes `placed`.
+spec fn are_good(jobs: [List<Job>], is_bad: [Bool]) -> Bool {
+  every list in jobs {
+    every each in list { is_bad.get(each.block) == false }
+  }
+}
+
+// A piece's jobs have the pages that belong in its blocks, in order. The last jobs have the pages
+// of the table that describes `placed`.
 spec fn carry_image(jobs: [List<Job>], firmware: Image, placed: Placement) -> Bool {
   jobs.size == firmware.pieces.size + 1
+    and placed.copy_numbers.size == firmware.pieces.size
     and (every list in jobs {
       every each in list { each.block_size == firmware.chip.pages_per_block }
     })
     and (every number, piece in firmware.pieces {
-      every at, each in jobs[number] {
-        if at < piece.blocks.size { each.pages == piece.blocks[at] } else { each.is_spare() }
-      }
+      piece.is_filled_by(
+        jobs[number].map(each => each.pages),
+        placed.copy_numbers[number],
+        placed.is_bad,
+      )
     })
     and firmware.is_table(jobs[firmware.pieces.size].map(each => each.pages), placed)
 }
@@ -105,6 +114,7 @@ fn jobs_for(firmware: Image, placed: Placement) -> List<List<Job>> {
   proved require firmware.is_placed_by(placed)
   claim never panics
   claim covers(result, placed.layout.places) and carry_image(result, firmware, placed)
+  claim are_good(result, placed.is_bad)
   claim every list in result {
     every each in list { each.is_new() }
   }
@@ -144,6 +154,15 @@ pub fn Download.command(self) -> Command? {
   claim if result is some(:commit(block)) {
     block == @placed.layout.places[@placed.layout.places.size - 1][0] and every list in @jobs {
       every each in list { each.verified == each.pages.value.size }
+    }
+  }
+
+  // By then, the first block of each slot with no copy is bad, or has been read back blank.
+  claim if result is some(:commit(_)) {
+    every at, piece in @firmware.pieces {
+      if @placed.copy_numbers[at] is none and piece.need.start is some(first) {
+        @placed.is_bad.get(first) != false or has_passed(first, @jobs)
+      }
     }
   }
 
@@ -307,7 +326,8 @@ pub fn Download.answer(edit self, reply: Reply) {
   claim @placed.layout.needs == old @placed.layout.needs and @firmware == old @firmware
 
   // When anything moves, none of the earlier table counts as verified.
-  claim if @placed.layout.places != old @placed.layout.places {
+  claim if @placed.layout.places != old @placed.layout.places
+      or @placed.copy_numbers != old @placed.copy_numbers {
     every each in @jobs[@jobs.size - 1] { each.is_new() }
   }
 
@@ -318,12 +338,14 @@ pub fn Download.answer(edit self, reply: Reply) {
 
   claim every piece, list in @jobs {
     every at, after in list {
-      is_earned((old @jobs)[piece][at], after, (old self).command(), reply)
+      is_earned((old @jobs)[piece].get(at), after, (old self).command(), reply)
     }
   }
 
   claim every piece in 0..@jobs.size - 1 {
-    every at, after in @jobs[piece] { is_kept((old @jobs)[piece][at], after) }
+    every at, after in @jobs[piece] {
+      if (old @jobs)[piece].get(at) is some(before) { is_kept(before, after) }
+    }
   }
 
   claim keeps_spares(old @jobs, @jobs)
@@ -343,13 +365,15 @@ pub fn Download.answer(edit self, reply: Reply) {
     }
   }
 
-  // The pages that an earlier connection left in a block are kept, if the rest of it is blank.
+  // The pages that an earlier connection left in a block are kept, if the rest of it is blank,
+  // unless they're those of a copy that has left its slot.
   claim every piece, list in @jobs {
     every at, after in list {
-      before = (old @jobs)[piece][at]
       every flash: List<List<u8>> {
         every count: Size {
-          if before.was_begun_in(flash, count)
+          if (old @jobs)[piece].get(at) is some(before)
+              and not after.is_spare()
+              and before.was_begun_in(flash, count)
               and before.leaves_alone(count)
               and is_read_from((old self).command(), reply, before.block, flash) {
             after.leaves_alone(count)
@@ -484,8 +508,9 @@ spec fn is_read_from(sent: Command?, reply: Reply, block: Block, flash: [List<u8
 
 // A page counts as verified only if it did before, in the same block, or if the board has just
 // read it back from there correctly.
-spec fn is_earned(before: Job, after: Job, sent: Command?, reply: Reply) -> Bool {
+spec fn is_earned(earlier: Job?, after: Job, sent: Command?, reply: Reply) -> Bool {
   if after.verified == 0 { return true }
+  before = earlier else return false
   if after.block != before.block or after.pages != before.pages { return false }
   after.verified == before.verified
     or (after.verified == before.verified + 1
@@ -498,7 +523,7 @@ spec fn is_earned(before: Job, after: Job, sent: Command?, reply: Reply) -> Bool
 
 // Once a block is being written or is done, it loses nothing for as long as its content stays.
 spec fn is_kept(before: Job, after: Job) -> Bool {
-  if after.block != before.block { return true }
+  if after.block != before.block or after.is_spare() != before.is_spare() { return true }
   (if before.is_done() { after == before })
     and (if before.stage is :erased {
       after.stage is :erased and after.verified >= before.verified
@@ -550,45 +575,61 @@ fn Download.record(edit self, reply: Reply) fails WrongReply {
 fn Download.follow(edit self, take revised: Placement) {
   proved require @phase is :filling
   proved require @firmware.is_placed_by(revised)
+  proved require every block, was_bad in @placed.is_bad {
+    if was_bad { revised.is_bad[block] }
+  }
+
   claim never panics
   claim @placed == revised and @phase == old @phase
-  claim if revised.layout.places != old @placed.layout.places {
+  claim if not revised.has_same_table(old @placed) {
     every each in @jobs[@jobs.size - 1] { each.is_new() }
   }
 
   claim every piece, list in @jobs {
     every at, after in list {
-      before = (old @jobs)[piece][at]
-      after == before
-        or (after.is_new() and (after.block != before.block or piece == @jobs.size - 1))
-        or (after.block != before.block and is_passed_spare(after, old @jobs))
+      if (old @jobs)[piece].get(at) is some(before) and is_same_work(before, after) {
+        after == before or (after.is_new() and piece == @jobs.size - 1)
+      } else {
+        after.is_new() or is_passed_spare(after, old @jobs)
+      }
     }
   }
 
   claim keeps_spares(old @jobs, @jobs)
 
-  claim every piece, list in @jobs {
-    every at, after in list { after.is_spare() == (old @jobs)[piece][at].is_spare() }
-  }
-
   if not revised.has_same_table(@placed) {
     fresh = jobs_for(@firmware, revised)
     prove every each in fresh[fresh.size - 1] { not each.is_spare() }
     prove every each in @jobs[@jobs.size - 1] { not each.is_spare() }
-    prove every piece, list in fresh {
-      every at, each in list { each.is_spare() == @jobs[piece][at].is_spare() }
-    }
-
     @jobs = with_progress(fresh, @jobs)
   } else {
     // Nothing has moved, but the block that failed may be an empty slot's first.
-    for edit list in @jobs {
-      if list.first() is some(first) and revised.is_bad[first.block] { list.clear() }
-    }
+    proof image.copies_avoid_bad_blocks(@firmware, revised)
+    drop_failed_slots(edit @jobs, revised.is_bad)
   }
 
   @current = first_unfinished(@jobs, 0, 0)
   @placed = revised
+}
+
+fn drop_failed_slots(edit jobs: List<List<Job>>, is_bad: [Bool]) {
+  proved require every list in jobs {
+    every each in list { each.block < is_bad.size }
+  }
+
+  claim never panics
+  claim jobs.size == (old jobs).size
+  claim every piece, list in old jobs {
+    if list.size > 0 and is_bad[list[0].block] {
+      jobs[piece].size == 0
+    } else {
+      jobs[piece] == list
+    }
+  }
+
+  for edit list in jobs {
+    if list.first() is some(first) and is_bad[first.block] { list.clear() }
+  }
 }
 
 // Puts an earlier job in place of each fresh one that's for the same block and content. The table
@@ -601,12 +642,13 @@ fn with_progress(fresh: [List<Job>], earlier: [List<Job>]) -> List<List<Job>> {
   claim every piece in 0..fresh.size - 1 {
     every at, after in result[piece] {
       next = fresh[piece][at]
-      before = earlier[piece][at]
       after.block == next.block
         and if next.is_spare() and has_passed(next.block, earlier) {
           is_passed_spare(after, earlier)
+        } else if earlier[piece].get(at) is some(before) and is_same_work(before, next) {
+          after == before
         } else {
-          after == if before.block == next.block { before } else { next }
+          after == next
         }
     }
   }

@@ -4,7 +4,7 @@
 import crc
 import ./chip { Block, Chip, PageSize }
 import ./layout { Layout, Need }
-import ./layout_table { entry_size }
+import ./layout_table
 import ./manifest { InvalidImage, Manifest, Name, Section }
 import ./packing
 import ./planner { Misfit }
@@ -34,6 +34,7 @@ pub type Image {
   claim every piece in @pieces { piece.blocks.size == piece.need.content }
   claim @pieces.count(piece => planner.is_movable_run(piece.need)) <= max_movable_runs
   claim 1 <= table_blocks(@pieces, @quotas, @chip) <= @chip.blocks and @pieces.size < 1 << 40
+  claim slots.are_slots_sound(@pieces, @quotas, @chip.blocks)
 
 // How an image lies on one board.
 pub data Placement {
@@ -46,47 +47,53 @@ pub fn Placement.has_same_table(self, other: Placement) -> Bool {
   @layout.places == other.layout.places and @copy_numbers == other.copy_numbers
 }
 
-// Returns the size of a table that lists every copy.
-pub fn full_table_size(pieces: [Piece], quotas: [Quota]) -> Size {
-  layout_table.frame_size
-    + pieces.sum(piece => if piece.role is :slot(_) {
-      0
-    } else {
-      entry_size(piece.name, piece.need.size())
-    })
-    + quotas.sum(quota => quota.copies * entry_size(quota.name, quota.length))
+spec fn table_blocks(pieces: [Piece], quotas: [Quota], shape: Chip) -> Int {
+  layout_table.full_table_size(pieces, quotas).ceil_div(shape.pages_per_block * shape.page_size)
 }
 
-fn table_blocks(pieces: [Piece], quotas: [Quota], shape: Chip) -> Size {
-  shape.blocks_for(full_table_size(pieces, quotas))
-}
-
-// The piece is the copy at position `at` of the section, with all that image.json asks of it.
-spec fn is_copy(piece: Piece, section: Section, at: Int, shape: Chip) -> Bool {
+// The piece is the section's copy or slot at position `at`, with all that image.json asks of it.
+spec fn is_piece(piece: Piece, section: Section, at: Int, quota: Int, shape: Chip) -> Bool {
   rules = section.rules
   piece.name == rules.name
-    and (if rules.slots is none { piece.role is :numbered(number) and number == at + 1 })
     and piece.size == section.content.size
     and piece.checksum == crc.crc32_of(0, section.content)
     and piece.need.content == piece.blocks.size
     and piece.need.spares == rules.spares
     and piece.need.is_unbroken == rules.unbroken
     and not piece.need.is_table
-    and (if 0 <= at < rules.starts.size {
-      piece.need.start == rules.starts[at]
+    and (if rules.slots is some(starts) {
+      piece.role is :slot(own)
+        and own == quota
+        and piece.need.start is some(start)
+        and starts.get(at) == Int(start)
     } else {
-      piece.need.start is none
+      piece.role is :numbered(number)
+        and number == at + 1
+        and piece.need.start == rules.starts.get(at)
     })
     and holds(piece.blocks, section.content, shape)
 }
 
-// The pieces are all the copies of all the sections, in order, and nothing else.
-spec fn are_copies(pieces: [Piece], sections: [Section], shape: Chip) -> Bool {
-  section = sections.last() else return pieces.size == 0
-  first = pieces.size - section.rules.copies
+spec fn piece_count(section: Section) -> Int { section.rules.slots?.size else section.rules.copies }
+
+spec fn is_quota(quota: Quota, section: Section) -> Bool {
+  rules = section.rules
+  quota.name == rules.name
+    and quota.slots == piece_count(section)
+    and quota.copies == rules.copies
+    and quota.min_copies == (rules.min_copies else rules.copies)
+}
+
+// These are all the pieces and quotas of all the sections, in order, and nothing else.
+spec fn are_pieces(pieces: [Piece], quotas: [Quota], sections: [Section], shape: Chip) -> Bool {
+  section = sections.last() else return pieces.size == 0 and quotas.size == 0
+  first = pieces.size - piece_count(section)
+  quota = quotas.size - Int(section.rules.slots is not none)
   first >= 0
-    and (every at, piece in pieces[first..] { is_copy(piece, section, at, shape) })
-    and are_copies(pieces[..first], sections[..sections.size - 1], shape)
+    and quota >= 0
+    and (if section.rules.slots is not none { is_quota(quotas[quota], section) })
+    and (every at, piece in pieces[first..] { is_piece(piece, section, at, quota, shape) })
+    and are_pieces(pieces[..first], quotas[..quota], sections[..sections.size - 1], shape)
 }
 
 // Reading the blocks' pages in order gives the bytes, and then ff to the end of their last page.
@@ -113,14 +120,16 @@ const max_movable_runs = packing.max_runs - 1
 // Fails unless the image fits a chip that has no bad blocks.
 pub fn Image.new(manifest: Manifest) -> Image fails InvalidImage {
   claim if succeeds {
-    result.chip == manifest.chip and are_copies(result.pieces, manifest.sections, manifest.chip)
+    result.chip == manifest.chip
+      and are_pieces(result.pieces, result.quotas, manifest.sections, manifest.chip)
   }
 
   if manifest.sections.is_empty() { fail InvalidImage { reason: "the image has no sections" } }
   slots.check(manifest)
   var pieces = List<Piece>(), quotas = List<Quota>()
   for at, section in manifest.sections {
-    invariant are_copies(pieces, manifest.sections[..at], manifest.chip)
+    invariant are_pieces(pieces, quotas, manifest.sections[..at], manifest.chip)
+    invariant slots.are_slots_sound(pieces, quotas, manifest.chip.blocks)
 
     name = section.rules.name
     if pieces.any(piece => piece.name == name) {
@@ -137,9 +146,14 @@ pub fn Image.new(manifest: Manifest) -> Image fails InvalidImage {
     }
   }
 
-  if table_blocks(pieces, quotas, manifest.chip) > manifest.chip.blocks {
+  if manifest.chip.blocks_for(layout_table.full_size(pieces, quotas)) > manifest.chip.blocks {
     fail InvalidImage { reason: "the layout table is larger than the chip" }
   }
+
+  // Every other piece has an entry in the table, so this limits how many pieces there are.
+  slot_count = pieces.count(piece => piece.role is :slot(_))
+  if slot_count > manifest.chip.blocks { panic("slots that overlap were accepted") }
+  proof layout_table.entries_take_room(pieces, quotas)
 
   image = Image { chip: manifest.chip, pieces, quotas }
   _ = image.lay_out(List.filled(image.chip.blocks, false)) catch misfit {
@@ -151,9 +165,12 @@ pub fn Image.new(manifest: Manifest) -> Image fails InvalidImage {
 
 // `quota` is the position that the section's quota will have, if it has slots.
 fn pieces_of(section: Section, quota: Size, shape: Chip) -> List<Piece> fails InvalidImage {
+  proved require slots.is_valid(section, shape)
   claim if succeeds {
-    result.size == section.rules.copies
-      and every at, piece in result { is_copy(piece, section, at, shape) }
+    result.size == piece_count(section) and every at, piece in result {
+      is_piece(piece, section, at, quota, shape)
+        and piece.need.content == shape.blocks_for(section.content.size)
+    }
   }
 
   rules = section.rules
@@ -217,21 +234,79 @@ pub spec fn Image.all_needs(self) -> [Need] {
 fn Image.needs(self) -> List<Need> {
   claim result == @all_needs()
 
-  content = table_blocks(@pieces, @quotas, @chip)
+  content = @chip.blocks_for(layout_table.full_size(@pieces, @quotas))
   @pieces.map(piece => piece.need) + [Need { content, is_unbroken: true, is_table: true }]
 }
 
 pub spec fn Image.is_placed_by(self, placed: Placement) -> Bool {
   placed.layout.needs == @all_needs()
     and placed.is_bad.size == @chip.blocks
-    and placed.layout.is_bad == slots.bad_outside(@pieces, placed.is_bad)
+    and placed.layout.is_bad == slots.outside_slots(@pieces, placed.is_bad)
+    and placed.copy_numbers.size == @pieces.size
+    and slots.are_numbered(@pieces, @quotas, placed.is_bad, placed.copy_numbers)
+    and slots.has_enough_slots(@pieces, @quotas, placed.is_bad)
+}
+
+// No piece has a block of a slot but that slot itself, and nor does the table.
+pub proof fn nothing_else_is_in_a_slot(firmware: Image, placed: Placement) {
+  require firmware.is_placed_by(placed)
+  claim every slot, piece in firmware.pieces {
+    every other, blocks in placed.layout.places {
+      every block in blocks {
+        if slots.has_block(piece, block) { other == slot }
+      }
+    }
+  }
+
+  prove every slot, piece in firmware.pieces {
+    every block: Block {
+      if slots.has_block(piece, block) and piece.need.start is some(start) {
+        placed.layout.places[slot][block - start] == block
+      }
+    }
+  }
+}
+
+// Only an empty slot may have a bad block.
+pub proof fn copies_avoid_bad_blocks(firmware: Image, placed: Placement) {
+  require firmware.is_placed_by(placed)
+  claim every piece, blocks in placed.layout.places {
+    placed.copy_numbers.get(piece) is some(none) or layout.avoids(placed.is_bad, blocks)
+  }
+
+  nothing_else_is_in_a_slot(firmware, placed)
+}
+
+// A board has every copy of a section without slots. Of one with slots, it has as many as its good
+// slots allow, up to `copies`, and never fewer than `min_copies`.
+pub proof fn no_copy_is_missing(firmware: Image, placed: Placement) {
+  require firmware.is_placed_by(placed)
+  claim every at, piece in firmware.pieces {
+    if piece.role is :numbered(number) { placed.copy_numbers[at] == number }
+  }
+
+  claim every at, quota in firmware.quotas {
+    quota.min_copies
+      <= slots.copies_held(firmware.pieces, placed.copy_numbers, at)
+      == min(slots.good_slots(firmware.pieces, at, placed.is_bad), quota.copies)
+  } by {
+    slots.good_slots_are_filled(
+      firmware.pieces, firmware.quotas, placed.is_bad, placed.copy_numbers, at,
+      firmware.pieces.size,
+    )
+  }
 }
 
 // No layout of this image avoids these bad blocks, and the misfit gives a true reason.
 pub spec fn Image.is_ruled_out(self, misfit: Misfit, is_bad: [Bool]) -> Bool {
   claim if result { @can_explain(misfit) }
 
-  planner.has_no_layout(@all_needs(), is_bad) and planner.is_true(misfit, @all_needs(), is_bad)
+  if misfit is :too_few_slots(quota, good) {
+    return slots.is_first_short(@pieces, @quotas, is_bad, quota, good)
+  }
+
+  outside = slots.outside_slots(@pieces, is_bad)
+  planner.has_no_layout(@all_needs(), outside) and planner.is_true(misfit, @all_needs(), outside)
 }
 
 // These blocks hold the table that says where `placed` has each copy.
@@ -252,16 +327,45 @@ pub fn Image.contents(self, placed: Placement) -> List<List<Pages>> {
   claim never panics
   claim result.size == @pieces.size + 1
   claim @is_table(result[@pieces.size], placed)
-  claim result[@pieces.size].size <= placed.layout.places[@pieces.size].size
+  claim every at, piece in @pieces {
+    piece.is_filled_by(result[at], placed.copy_numbers[at], placed.is_bad)
+  }
+
+  claim every piece, blocks in placed.layout.places {
+    result[piece].size <= blocks.size
+      and every at in 0..result[piece].size { placed.is_bad.get(blocks[at]) == false }
+  }
 
   places = placed.layout.places
   proof planner.layout_has_room(placed.layout.needs, placed.layout.is_bad, places)
+  proof slots.table_fits(@pieces, @quotas, placed.is_bad, placed.copy_numbers)
+  proof copies_avoid_bad_blocks(self, placed)
+  proof no_copy_is_missing(self, placed)
   encoded = layout_table.encode(@pieces, places[..@pieces.size], placed.copy_numbers)
   List.filled_by(@pieces.size, at => @pieces[at].contents(placed.copy_numbers[at], placed.is_bad))
     + [cut(encoded, @chip)]
 }
 
+// A copy has its section's pages, and then blank spares. An empty slot has just a blank first
+// block, unless that's bad.
+pub spec fn Piece.is_filled_by(self, blocks: [Pages], copy_number: u8?, is_bad: [Bool]) -> Bool {
+  is_first_good = @need.start is some(first) and is_bad.get(first) == false
+  blocks.size == (if copy_number is none { Int(is_first_good) } else { @need.size() })
+    and every at, pages in blocks {
+      if copy_number is not none and at < @blocks.size {
+        pages == @blocks[at]
+      } else {
+        pages.value.size == 0
+      }
+    }
+}
+
 fn Piece.contents(self, copy_number: u8?, is_bad: [Bool]) -> List<Pages> {
+  proved require @blocks.size == @need.content
+  proved require if copy_number is none and @need.start is some(start) { start < is_bad.size }
+  claim never panics
+  claim @is_filled_by(result, copy_number, is_bad)
+
   blank: Pages = Frozen.of([])
   if copy_number is not none { return @blocks + List.filled(@need.spares, blank) }
 
@@ -287,6 +391,16 @@ pub fn Image.revise(self, before: Placement, failed: Block) -> Placement fails M
   spec now_bad = before.is_bad.with_item_at(failed, true)
   claim if succeeds { @is_placed_by(result) and result.is_bad == now_bad }
   claim if fails misfit { @is_ruled_out(misfit, now_bad) }
+
+  // A failure in a slot moves nothing outside the slots, and a copy leaves only a slot that fails.
+  claim if succeeds and slots.is_in_slot(@pieces, failed) { result.layout == before.layout }
+  claim if succeeds {
+    every at, piece in @pieces {
+      if before.copy_numbers[at] is not none and not slots.has_block(piece, failed) {
+        result.copy_numbers[at] is not none
+      }
+    }
+  }
 
   var is_bad = copy before.is_bad
   is_bad[failed] = true
@@ -323,7 +437,7 @@ pub fn Image.describe_shortfalls(self, placed: Placement) -> LogLine {
 pub spec fn Image.can_explain(self, misfit: Misfit) -> Bool {
   match misfit {
     :too_few_slots(quota, _) => quota < @quotas.size
-    :too_few_blocks(_, _) => true
+    :too_few_blocks(needed, good) => needed > good >= 0
     :fixed_block(piece, _, _) | :no_run(piece, _) => piece <= @pieces.size
     :crowded_runs(pieces) => every piece in pieces { piece <= @pieces.size }
   }

@@ -3,9 +3,10 @@ import crc
 import ./chip { Block }
 import ./image { Piece }
 import ./manifest { Name }
+import ./slots { Quota }
 
 const magic = "FLT1"
-pub const frame_size = 14  // the magic, the length, the count and the checksum
+const frame_size = 14  // the magic, the length, the count and the checksum
 
 // The table as PROTOCOL.md gives it. `places` has the blocks of each piece, and `numbers` says
 // which copy it holds. A piece that holds none has no entry.
@@ -37,22 +38,55 @@ spec fn entry_bytes(piece: Piece, blocks: [Block], number: u8) -> [u8] {
     + blocks.flat_map(block => big_endian_bytes(block, 2))
 }
 
-// The size doesn't depend on where the pieces go, so the table can be laid out along with them.
 pub spec fn table_size(pieces: [Piece], numbers: [u8?]) -> Int {
+  claim 14 <= result <= 14 + pieces.size * (1 << 17)
+
   piece = pieces.last() else return 14
   at = pieces.size - 1
   entry = 18 + piece.name.size + 2 * (piece.need.content + piece.need.spares)
   table_size(pieces[..at], numbers) + if numbers.get(at) is some(some(_)) { entry } else { 0 }
 }
 
+// The size of a table that lists every copy.
+pub spec fn full_table_size(pieces: [Piece], quotas: [Quota]) -> Int {
+  14
+    + pieces.sum(piece => fixed_entry_size(piece))
+    + quotas.sum(quota => quota.copies * entry_size(quota.name, quota.length))
+}
+
+pub proof fn entries_take_room(pieces: [Piece], quotas: [Quota]) {
+  claim full_table_size(pieces, quotas)
+    >= 14 + pieces.size - pieces.count(piece => piece.role is :slot(_))
+
+  if pieces.size > 0 { entries_take_room(pieces[..pieces.size - 1], quotas) }
+}
+
+// This doesn't depend on the board, so the table can be laid out along with the pieces.
+pub fn full_size(pieces: [Piece], quotas: [Quota]) -> Size {
+  claim result == full_table_size(pieces, quotas)
+
+  frame_size
+    + pieces.sum(piece => fixed_entry_size(piece))
+    + quotas.sum(quota => quota.copies * entry_size(quota.name, quota.length))
+}
+
+// The entries of copies in slots are counted by their quotas.
+fn fixed_entry_size(piece: Piece) -> Int {
+  if piece.role is :slot(_) { 0 } else { entry_size(piece.name, piece.need.size()) }
+}
+
 // `blocks` counts the spares too.
 pub fn entry_size(name: Name, blocks: Size) -> Int { 18 + name.size + 2 * blocks }
 
 fn size(pieces: [Piece], numbers: [u8?]) -> Int {
+  proved require numbers.size == pieces.size <= chip.max_blocks
+  claim never panics
   claim result == table_size(pieces, numbers)
 
   var total = frame_size
   for at, piece in pieces {
+    invariant total == table_size(pieces[..at], numbers)
+
     if numbers[at] is not none { total += entry_size(piece.name, piece.need.size()) }
   }
 

@@ -5,6 +5,7 @@ import server/listener { Connection }
 import ./chip { Block, Chip }
 import ./download { Download, WrongReply }
 import ./image { Image, Placement }
+import ./layout_table
 import ./ledger { Watch }
 import ./planner { Misfit }
 import ./protocol { Violation, max_line_size }
@@ -15,7 +16,7 @@ const page_overhead = 48
 pub fn options(firmware: Image) -> listener.Options {
   // Each board has a table of its own. A revision briefly doubles it, but only one runs at a time.
   shape = firmware.chip
-  table_pages = image.full_table_size(firmware.pieces, firmware.quotas).ceil_div(shape.page_size)
+  table_pages = layout_table.full_size(firmware.pieces, firmware.quotas).ceil_div(shape.page_size)
   table_memory = table_pages * (shape.page_size + page_overhead)
   listener.Options {
     files_per_connection: 0,
