@@ -25,7 +25,7 @@ The server then sends one command at a time, and waits for its reply. It drops a
 ## Failures
 A board may answer `READ`, `ERASE`, `WRITE` or `COMMIT` with `FAIL block`. That can name any block that isn't known to be bad yet, and not just the command's own. The command must then have changed nothing outside the block that failed, so a `COMMIT` that's answered this way hasn't taken effect.
 
-A block has also failed if what a `WRITE` reads back isn't what was sent. After erasing a spare, the server reads every page of it in order, and it has failed if one isn't all ff. In each case, the server retires the block, revises the layout and carries on.
+A block has also failed if what a `WRITE` reads back isn't what was sent. After erasing a spare, the server reads every page of it in order, and it has failed if one isn't all ff. The first block of a slot with no copy is checked in the same way. In each case, the server retires the block, revises the layout and carries on.
 
 ## Resuming
 The server keeps no layout for a board. If the connection drops, the board connects and greets again. Its two lists lead the server to the same layout as before, and the server reads the flash to see which pages are there already. So the board has to keep its retired blocks, in order, through a loss of power.
@@ -39,14 +39,15 @@ The server sends one of these, and closes the connection.
 
 | Line | Meaning |
 |-|-|
-| `DONE` | The board is bootable |
+| `DONE` | The board is bootable, though it may be short of copies of a section with slots |
 | `REJECTED code explanation` | The image can't go on this board |
 | `ERROR explanation` | The board broke the protocol, or the server is full. It says nothing about the chip |
 
 | Code | Why |
 |-|-|
 | `wrong-chip` | The image is for a chip of another shape |
-| `too-few-blocks` | The sections, their spares and the table need more good blocks than there are |
+| `too-few-slots` | A section has fewer good slots than its `min_copies`. This names the first such section, and comes before the reasons below |
+| `too-few-blocks` | The sections, their spares and the table need more good blocks than there are. Slots and their sections are left out of both counts |
 | `fixed-block` | A block is bad that a section with a fixed start has to have |
 | `no-run` | No run of free blocks is long enough for an unbroken section, or for the table |
 | `crowded-runs` | Each unbroken section would fit, but not all of them together |
@@ -59,7 +60,7 @@ Numbers are unsigned and big-endian, and checksums are the CRC-32 of zip and Eth
 | 4 | `FLT1` |
 | 4 | The table's length in bytes, including its checksum |
 | 2 | The number of entries |
-| | The entries: one for each copy of each section, in the order of image.json |
+| | The entries: one for each copy that the board has of each section, in the order of image.json |
 | 4 | The checksum of all the bytes before it |
 
 | Bytes | Field of an entry |

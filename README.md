@@ -27,7 +27,7 @@ This one can't be saved:
     5 pages sent, blocks retired: [1]
     REJECTED fixed-block boot copy 1 needs block 1, which is bad
 
-If a connection drops between a failure and its `RETIRE`, the server remembers the block by the board's serial, and retires it when the board comes back. Nothing is written to disk, so a restart forgets these failures, and such a block may then be shipped if it happens to work. A board that never comes back takes about 150 bytes until then, and if those fill the server's memory, it drops new boards with no verdict.
+If a connection drops between a failure and its `RETIRE`, the server remembers the block by the board's serial, and retires it when the board comes back. Nothing is written to disk, so a restart forgets these failures, and such a block may then be shipped if it happens to work. A board that never comes back takes about 150 bytes until then, since they never expire, and if those fill the server's memory, it drops new boards with no verdict.
 
 The server takes as many boards at once as fit in half of its memory, and tells others that it's full. `STET_MEMORY=2G` sets that memory, which is otherwise the machine's.
 
@@ -56,20 +56,36 @@ An image is a folder with the sections' files and an image.json, such as:
 | `starts` | The block where the first copy has to begin, then the second, and so on. Other copies may begin anywhere | none |
 | `unbroken` | Each copy and its spares have to be in consecutive blocks | false |
 | `spares` | How many good, erased blocks to keep for each copy | 0 |
+| `slots` | The blocks where the boot ROM looks for a copy, in the order that it tries them | none |
+| `min_copies` | With `slots`, the fewest copies that a board may ship with, from 1 to `copies` | `copies` |
 
-A chip may have up to 16,384 blocks, of up to 1,024 pages of up to 16 KiB. A section may have up to 255 copies, and at most 16 copies in an image may be unbroken over several blocks with no fixed start. The server reads the image into memory when it starts, and exits with 2 if it's invalid or wouldn't fit a perfect chip.
+A chip may have up to 16,384 blocks, of up to 1,024 pages of up to 16 KiB. A section may have up to 255 copies, and at most 16 copies in an image may be unbroken over several blocks with no fixed start or slots. The server reads the image into memory when it starts, and exits with 2 if it's invalid or wouldn't fit a perfect chip.
+
+### Slots
+One bad block at a fixed start rejects a board. With slots, the copies go wherever the ROM can still find them:
+
+```json
+{"name": "boot", "file": "boot.txt", "copies": 2, "min_copies": 1, "slots": [0, 2, 4], "unbroken": true}
+```
+
+A slot is the run of blocks that one copy and its spares would fill, and it's good if none of them is known to be bad. The copies go in the first good slots of the list, and are numbered in that order, again after each failure. A board with fewer good slots than `min_copies` is rejected. One that's only short of `copies` gets `DONE`, and the log says `board b7 is bootable, with 1 of 2 copies of boot`.
+
+A section with slots has to be unbroken, with no `starts` and at least as many slots as copies. A slot can't pass the chip's end, or overlap another slot or a block that a fixed start binds.
+
+Nothing else goes in a slot, even an empty or damaged one. In a slot with no copy, the first block is erased and read back blank, and the others are left alone. **A first block that's bad isn't touched,** so it may still hold older firmware or an abandoned copy, which a ROM that can read it may start.
 
 ## What's proved, and what isn't
 The numbers are those of the rules in NOTES.md.
 
 **Proved,** for every image and every board:
-- **The image.** There's one piece for each copy of each section, with the start, run and spares that its decoded rules ask for, and with the bytes that were read from its file. Every layout of a download is for those pieces and their table.
-- **Bad blocks (1).** No layout uses one. Every block that a board lists, reports, reads back wrong after a write or shows not to be blank as a spare is counted as bad for the rest of the connection, and isn't erased, written or committed as the table.
+- **The image.** There's one piece for each copy of each section, or for each slot if it has slots, with the start, run, spares and numbers of copies that its decoded rules ask for, and with the bytes that were read from its file. Every layout of a download is for those pieces and their table.
+- **Bad blocks (1).** No copy, spare or table is put in one. Every block that a board lists, reports, reads back wrong after a write or shows not to be blank as a spare is counted as bad for the rest of the connection, and isn't erased, written or committed as the table.
 - **The layout (2).** No block is used twice, and each copy has all its spares, its fixed start and its unbroken run. This is also checked on every layout as the server runs.
+- **Slots (9, 10).** A section's copies are in its first good slots, numbered in order. A board has as many as those allow, up to `copies` and never fewer than `min_copies`, and has every copy of the other sections. No other piece, nor the table, has a block of a slot. At the commit, each empty slot's first block is bad or has been read back blank, and below it counts as a spare. A copy leaves its slot only if that slot fails, and such a failure moves nothing outside the slots.
 - **The commit (3).** A download begins by withdrawing any older table. It commits only when every page has been read back correctly from its block, and every page of every spare has been read back blank. The blocks' pages are the sections' bytes, and the table that PROTOCOL.md gives for the layout that's being committed. The board is told `DONE` only once it has confirmed that.
 - **The flash (3).** Whatever the flash held before, only a blank page is written, and at the commit each block holds its pages. Each spare is then blank, whatever its erase did.
-- **Sending once (4).** Within a connection, a section's page that was sent and verified isn't sent again, nor its block erased, for as long as it stays in that block. A spare that has passed isn't erased or read again while its block stays a spare. A board that reconnects with the same bad blocks, and with those that it has retired in order, gets the layout that it had. A block that has its first pages and is blank after them then isn't erased, and those pages aren't sent.
-- **Rejections (5).** The planner gives up only if no layout at all avoids the bad blocks, at the greeting or after any failure, and no block is retired unless it has failed. The counts in `too-few-blocks` are right, and the block in `fixed-block` is one that the piece has to have, and is bad if it's said to be.
+- **Sending once (4).** Within a connection, a section's page that was sent and verified isn't sent again, nor its block erased, for as long as it stays in that block. A spare that has passed isn't erased or read again while its block stays a spare. A board that reconnects with the same bad blocks, and with those that it has retired in order, gets the layout that it had. A block that has the first of the pages that belong there, and is blank after them, then isn't erased, and those pages aren't sent.
+- **Rejections (5).** The planner gives up only if a section has too few good slots or no layout at all avoids the bad blocks and the slots, at the greeting or after any failure, and no block is retired unless it has failed. `too-few-slots` is for the first such section, and its count is right. So are the counts in `too-few-blocks`, before any slots are taken out of them, and the block in `fixed-block` is one that the piece has to have, and is bad if it's said to be.
 - **An ending (6).** Nothing that a board sends makes its connection panic, and the planner always finishes. A download takes just the replies that the protocol allows, and can take only finitely many before it's committed or rejected.
 - **Remembered failures (7).** A connection enters each failure in the server's ledger before it sends anything more, and takes one out only when the board lists it or confirms its `RETIRE`. It asks the ledger after each reply, and reads, erases, writes, commits or says `DONE` only when every block in the answer counts as bad. The ledger keeps a failure, in order, for its serial and for each of that serial's open connections, and changes nothing for any other serial.
 
@@ -81,8 +97,9 @@ The numbers are those of the rules in NOTES.md.
 
 **Only tested:**
 - Decoding image.json, and which images are refused at the start.
-- The protocol's lines and the whole of a download. A simulated board that shares no code with the server boots from the results, with each block failing at each command, and the power cut at each command. Generated runs mix failures, cuts, torn writes and erases, stuck bits, an older image and pages of all ff, and a brute-force search judges each rejection.
+- The protocol's lines and the whole of a download. A simulated board that shares no code with the server boots from the results, with each block failing at each command, and the power cut at each command. Generated runs mix failures, cuts, torn writes and erases, stuck bits, an older image, slots and pages of all ff, and a brute-force search judges each rejection.
 - That a drop before a `RETIRE` changes no write, layout or verdict (8), which is compared with a board that stays connected. Also that a failure is forgotten once it's retired or listed, and that a late one on an old connection reaches the new one at every command.
-- The words of a rejection, the longest run that it gives, and which runs it blames.
+- The words of a rejection, the longest run that it gives, and which runs it blames. Also that `too-few-slots` comes before the other reasons, taking the slots out of the counts in `too-few-blocks`, and the log line of a board that's short of copies.
+- That the other sections and the table go just where they would if the slots' blocks were bad, and that a failure in an empty slot costs no other command.
 - That a failure moves no other section when there's room without that, which is compared with a search of every placement on small chips.
-- Restarts, slow boards, many boards at once, a full server, and the largest chip and table.
+- Restarts, slow boards, many boards at once, a full server, the largest chip and table, and the most slots.
