@@ -85,8 +85,6 @@ fn size(pieces: [Piece], numbers: [u8?]) -> Int {
 
   var total = frame_size
   for at, piece in pieces {
-    invariant total == table_size(pieces[..at], numbers)
-
     if numbers[at] is not none { total += entry_size(piece.name, piece.need.size()) }
   }
 

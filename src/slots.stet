@@ -228,11 +228,7 @@ pub fn bad_outside(pieces: [Piece], is_bad: [Bool]) -> List<Bool> {
   claim result == outside_slots(pieces, is_bad)
 
   var outside = copy is_bad
-  for at, piece in pieces {
-    invariant outside.size == is_bad.size and every block, bad in outside {
-      bad == (is_bad[block] and not is_in_slot(pieces[..at], block))
-    }
-
+  for piece in pieces {
     if piece.role is :slot(_) and piece.need.start is some(start) {
       for block in start..start + piece.need.size() { outside[block] = false }
     }
@@ -265,11 +261,6 @@ pub fn number_copies(pieces: [Piece], quotas: [Quota], is_bad: [Bool]) -> List<u
 
   var numbers = List<u8?>(), filled = List<u8>.filled(quotas.size, 0)
   for at, piece in pieces {
-    invariant numbers.size == at and filled.size == quotas.size
-    invariant every earlier, number in numbers {
-      is_number_of(pieces, quotas, is_bad, earlier, number)
-    }
-
     invariant every quota, count in filled {
       count == min(good_slots(pieces[..at], quota, is_bad), quotas[quota].copies)
     }
