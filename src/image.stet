@@ -404,10 +404,19 @@ pub fn Image.revise(self, before: Placement, failed: Block) -> Placement fails M
 
   var is_bad = copy before.is_bad
   is_bad[failed] = true
-  copy_numbers = slots.number_copies(@pieces, @quotas, is_bad)
-  is_in_slot = @pieces.any(piece => slots.has_block(piece, failed))
-  planned = if is_in_slot { copy before.layout } else { planner.revise(before.layout, failed) }
-  Placement { is_bad, copy_numbers, layout: planned }
+  if not @quotas.is_empty() and @pieces.any(piece => slots.has_block(piece, failed)) {
+    copy_numbers = slots.number_copies(@pieces, @quotas, is_bad)
+    return Placement { is_bad, copy_numbers, layout: copy before.layout }
+  }
+
+  proof slots.other_failures_change_nothing(
+    @pieces, @quotas, before.is_bad, before.copy_numbers, failed,
+  )
+  Placement {
+    is_bad,
+    copy_numbers: copy before.copy_numbers,
+    layout: planner.revise(before.layout, failed),
+  }
 }
 
 // Returns the end of a bootable board's log line, which is empty if it has every copy.

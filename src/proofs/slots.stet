@@ -21,6 +21,21 @@ pub proof fn good_slots_are_filled(
   }
 }
 
+// A failure outside the slots leaves every copy in its slot.
+pub proof fn other_failures_change_nothing(
+  pieces: [Piece],
+  quotas: [Quota],
+  is_bad: [Bool],
+  numbers: [u8?],
+  failed: Int,
+) {
+  require 0 <= failed < is_bad.size, not is_in_slot(pieces, failed)
+  require are_numbered(pieces, quotas, is_bad, numbers), has_enough_slots(pieces, quotas, is_bad)
+
+  spec now_bad = is_bad.with_item_at(failed, true)
+  claim are_numbered(pieces, quotas, now_bad, numbers) and has_enough_slots(pieces, quotas, now_bad)
+}
+
 // No board's table is larger than one that lists every copy.
 pub proof fn table_fits(pieces: [Piece], quotas: [Quota], is_bad: [Bool], numbers: [u8?]) {
   require are_slots_sound(pieces, quotas, is_bad.size),
