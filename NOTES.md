@@ -14,12 +14,14 @@ None.
 8. By itself, a drop between a failure and its `RETIRE` changes neither the board's final layout nor its verdict, and no verified page that hasn't moved is sent again.
 9. At a commit, every slot holds a verified copy of its section, or has a first block that's known to be bad or has been read back blank. Nothing else is in a slot.
 10. A bootable board has as many copies as its good slots allow, up to `copies`, and never fewer than `min_copies`. It has every copy of a section without slots.
+11. No `WRITE` ever carries a page that's all ff, counting a short last page's padding. Rule 3 covers such a page too, so it's read where it would have been written.
 
 ## Other rules
 - Rule 4 has two exceptions, since flash is erased a block at a time. A block of the table that has changed is written again, including its pages that are the same. And if a board reconnects with a wrong page in a block, as after a write that was cut short, that block's good pages are sent again too.
 - A section that isn't unbroken may have its blocks in any order, and a fixed start binds only its first block.
 - Each copy of a section has its own spares. An unbroken section's follow its content in the same run, so a spare that fails moves the whole section, or rejects the board if the section's start is fixed too.
-- One wrong read-back retires a block, with no retry.
+- One wrong read-back retires a block, with no retry. That includes a skipped page that isn't blank after its block's erase.
+- A block whose pages are all ff is content, and not a spare. So it's erased only if one of them is wrong.
 - There's no cap on a board's retired blocks.
 - Remembered failures never expire.
 - A failed block is replaced from the free blocks, and never from a section's spares. If there's no free block, the board is rejected.
@@ -29,7 +31,7 @@ None.
 - A board that's rejected after its download has begun has no committed table.
 - A new connection doesn't end an older one with the same serial. Each retires every failure that either sees, so a board that answers on both may be told to retire a block twice. A failure that arrives after `DONE` waits for the board's next download.
 - A rejection's reason counts every block that the board lists, even those retired after the one that was too many. But if a remembered failure is the one too many, the reason is as of that one, even if the later ones leave too few slots, and those are retired before it's given.
-- Each page is verified once in a connection, and isn't read a second time before the commit. Later damage to it is noticed only if the board reports it.
+- Each page is verified once in a connection, and isn't read a second time before the commit. Later damage to it is noticed only if the board reports it. The reads that decide whether a block needs an erase verify only the pages before its first missing one, so a skipped page after that is read again in its turn.
 - Within a connection, a spare that has passed isn't erased or read again for as long as its block stays a spare, even if the run around it shifts. Each new connection erases and reads every spare. The same goes for the first block of a slot with no copy.
 - Blocks that the layout doesn't use aren't erased, so they may still hold older content. Nor are an empty slot's blocks after its first, or the blocks that a shorter table doesn't reach.
 - A shutdown gives downloads two seconds, and then drops them. Those boards can resume later.
