@@ -562,7 +562,7 @@ fn Download.record(edit self, reply: Reply) fails WrongReply {
     (:checking(page), :data(bytes)) => if not current.record_check(page, bytes) {
       @phase = :retiring(current.block)
     }
-    (:erased, :data(bytes)) => if not current.record_write(bytes) {
+    (:erased, :data(bytes)) => if not current.record_read_back(bytes) {
       @phase = :retiring(current.block)
     }
     else => fail WrongReply {}

@@ -29,6 +29,7 @@ type Bench {
   unretired: List<Block> = [],  // what the server's ledger would hold
   spares: Set<Int> = Set(),  // those of the current layout, and empty slots' first blocks
   passed: Set<Int> = Set(),  // the spares that this connection has read to the end as blank
+  erased: Set<Int> = Set(),  // the blocks that this connection has erased for their present content
   places: List<List<Block>>? = none,  // the layout that the last connection ended with
 }
 
@@ -59,6 +60,7 @@ fn Bench.connect(edit self, firmware: Image) -> Bool {
   @known_bad.extend(@target.bad + @target.retired)
   @read_back.clear()
   @passed.clear()
+  @erased.clear()
 
   // A stuck bit is a wrong page to a board that reconnects, so its block may be sent again.
   for (block, _, _) in @target.stuck { @written.retain(place => place.0 != block) }
@@ -141,7 +143,8 @@ fn Bench.exchange(edit self, line: Str) -> Text {
 
   if words[0] is "ERASE" | "WRITE" { expect @target.table_block is none }
   if words[0] == "WRITE" {
-    expect not @written.has((numbers[0], numbers[1]))
+    expect words[3] != "ff".repeat(@target.page_size)
+    expect not @written.any(place => place.0 == numbers[0] and place.1 >= numbers[1])
     expect @is_blank(numbers[0], numbers[1]) or @is_stuck(numbers[0], numbers[1])
   }
 
@@ -151,7 +154,11 @@ fn Bench.exchange(edit self, line: Str) -> Text {
   }
 
   reply = @target.answer(line) else panic("the board doesn't know a command")
-  if words[0] == "ERASE" { @read_back.retain((place, _) => place.0 != numbers[0]) }
+  if words[0] == "ERASE" {
+    @read_back.retain((place, _) => place.0 != numbers[0])
+    if not @spares.has(numbers[0]) { @erased.add(numbers[0]) }
+  }
+
   if reply.starts_with("DATA") {
     @read_back[(numbers[0], numbers[1])] = @target.page(numbers[0], numbers[1])
   }
@@ -166,11 +173,12 @@ fn Bench.exchange(edit self, line: Str) -> Text {
     }
   }
 
-  if words[0] == "READ" and @spares.has(numbers[0]) {
+  // A spare's page has to be blank, and so does one that's read after an erase and not written.
+  if words[0] == "READ" and (@spares.has(numbers[0]) or @erased.has(numbers[0])) {
     if not @is_blank(numbers[0], numbers[1]) {
       expect @is_stuck(numbers[0], numbers[1])
       @known_bad.add(numbers[0])
-    } else if numbers[1] == @target.pages_per_block - 1 {
+    } else if @spares.has(numbers[0]) and numbers[1] == @target.pages_per_block - 1 {
       @passed.add(numbers[0])
     }
   }
@@ -234,6 +242,7 @@ fn Bench.forget_moved(edit self, earlier: Placement, later: Placement) {
     for at, block in blocks {
       if piece == before.size - 1 or after[piece][at] != block {
         @written.retain(place => place.0 != block)
+        @erased.swap_remove(block)
       }
     }
   }
@@ -551,6 +560,44 @@ test "whatever the pages hold, and whatever image was there before, the rules ho
 
   bench.add_faults(faults)
   _ = bench.run(deep_chip)
+}
+
+// With these, the first section has blocks 0 to 2, and a spare in 3.
+const sparse_pages: List<Page> = [
+  :ones,
+  :blank,
+  :zeros,
+  :blank,
+  :blank,
+  :blank,
+  :blank,
+  :blank,
+  :blank,
+  :blank_but_last,
+]
+
+fn sparse_bench() -> Bench {
+  var bench = bench_for(sections_of(sparse_pages), deep_chip)
+  for page in 0..24 * 4 { bench.damage(page / 4, page % 4, List.filled(32, 0)) }
+  bench
+}
+
+test "a stuck bit in a skipped page retires its block" {
+  page = each(1, 3, 4, 5, 6, 7, 8)
+  var bench = sparse_bench()
+  bench.target.stuck = [(page / 4, page % 4, each(0, 31))]
+  expect bench.run(deep_chip) and bench.target.retired == [page / 4]
+}
+
+test "with skipped pages, the power may be cut at any command" {
+  cut = each(Cut.unheard, :torn(1), :torn(31), :unanswered)
+  var steady = sparse_bench()
+  expect steady.run(deep_chip)
+  for number in 0..steady.lines.size {
+    var bench = sparse_bench()
+    bench.cuts[number] = cut
+    expect bench.run(deep_chip) and bench.target.retired == []
+  }
 }
 
 // ## Slots

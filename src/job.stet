@@ -2,6 +2,9 @@
 //
 // A job begins by reading the block, since an earlier connection may have filled some or all of it.
 // It goes on from there if it finds the right pages followed by blank ones, and else it erases.
+//
+// A page that's all ff is never written, since a page can be programmed only once between erases,
+// and the board may want to fill it later. It's read in its turn instead, as an erase can fail.
 import ./chip { Block, PageCount }
 import ./image { Pages }
 
@@ -108,7 +111,10 @@ pub fn Job.next_step(self) -> Step {
     :unknown => :read(@verified)
     :blank_until(page) | :checking(page) => :read(page)
     :dirty => :erase
-    :erased => :write(@verified, @pages.value[@verified])
+    :erased => {
+      bytes = @pages.value[@verified]
+      if is_blank(bytes) { :read(@verified) } else { :write(@verified, bytes) }
+    }
   }
 }
 
@@ -117,7 +123,7 @@ pub fn Job.record_erase(edit self) {
   @stage = if @pages.value.is_empty() { :checking(0) } else { :erased }
 }
 
-// Takes the bytes of the page that `next_step` asked to read.
+// Takes the bytes of the page that `next_step` asked to read, to see what the block holds already.
 pub fn Job.record_read(edit self, bytes: [u8]) {
   proved require @stage is :unknown | :blank_until(_)
 
@@ -148,8 +154,9 @@ fn is_blank(bytes: [u8]) -> Bool {
   bytes.all(byte => byte == chip.erased_byte)
 }
 
-// Takes what the board read back after a write. Returns false if that's not what was sent.
-pub fn Job.record_write(edit self, read_back: [u8]) -> Bool {
+// Takes what the board read back from a page that was written or skipped. Returns false if that's
+// not what belongs there.
+pub fn Job.record_read_back(edit self, read_back: [u8]) -> Bool {
   proved require @stage is :erased
 
   if read_back != @pages.value[@verified] { return false }

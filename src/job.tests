@@ -8,6 +8,8 @@ fn steps(wanted: [u8], take flash: List<u8>) -> Text {
         taken.push("read {page}")
         if wanted.is_empty() {
           expect job.record_check(page, [flash[page]])
+        } else if job.stage is :erased {
+          expect job.record_read_back([flash[page]])
         } else {
           job.record_read([flash[page]])
         }
@@ -19,8 +21,9 @@ fn steps(wanted: [u8], take flash: List<u8>) -> Text {
       }
       :write(page, bytes) => {
         taken.push("write {page}")
+        expect bytes != [0xff]
         flash[page] &= bytes[0]
-        expect job.record_write([flash[page]])
+        expect job.record_read_back([flash[page]])
       }
     }
   }
@@ -43,6 +46,22 @@ test "a wrong page after the right ones needs an erase, even behind a blank one"
     == "read 0, read 1, read 2, erase, write 0, write 1, write 2"
 }
 
+test "a page of ff is read where another would be written" {
+  expect steps([0xff, 2, 0xff, 4], [0, 0, 0, 0])
+    == "read 0, erase, read 0, write 1, read 2, write 3"
+}
+
+test "older content in a page of ff needs an erase, and nothing else does" {
+  expect steps([1, 0xff], [1, 7]) == "read 0, read 1, erase, write 0, read 1"
+  expect steps([0xff, 0xff], [0xff, 7]) == "read 0, read 1, erase, read 0, read 1"
+  expect steps([0xff, 0xff], [0xff, 0xff]) == "read 0, read 1"
+}
+
+test "a block with pages of ff that was partly filled is finished without an erase" {
+  expect steps([1, 0xff, 3, 0xff], [1, 0xff, 0xff, 0xff])
+    == "read 0, read 1, read 2, read 3, write 2, read 3"
+}
+
 test "whatever a block holds, it ends up right, and no page is written twice" {
   wanted = [each(u8(1), 0xff), each(u8(2), 0xff), each(u8(3), 0xff)]
   flash: List<u8> = [each(u8(0), 1, 0xff), each(u8(0), 2, 0xff), each(u8(0), 3, 0xff)]
@@ -50,8 +69,8 @@ test "whatever a block holds, it ends up right, and no page is written twice" {
 }
 
 test "a page that reads back wrong isn't counted" {
-  var job = Job(0, 1, Frozen.of([[1]]))
+  var job = Job(0, 1, Frozen.of([[each(u8(1), 0xff)]]))
   job.record_erase()
-  expect not job.record_write([0])
+  expect not job.record_read_back([0])
   expect job.verified == 0
 }
