@@ -782,8 +782,8 @@ fn demo_listing(fields: Str) -> List<u8> {
   bytes.replace(`"starts": [0]`, fields)
 }
 
-fn demo_files_with(text: [u8]) -> List<(Str, [u8])> {
-  demo_files.map(((name, bytes)) => (name, if name == "image.json" { text } else { bytes }))
+fn demo_files_with(changed: Str, content: [u8]) -> List<(Str, [u8])> {
+  demo_files.map(((name, bytes)) => (name, if name == changed { content } else { bytes }))
 }
 
 test "a mistake in a section's slots stops the server, which names the section" with scenarios {
@@ -798,7 +798,7 @@ test "a mistake in a section's slots stops the server, which names the section" 
       `"min_copies": 1`,
     )
   )
-  scenarios.run(main, autostart: false, files: demo_files_with(broken), () => {
+  scenarios.run(main, autostart: false, files: demo_files_with("image.json", broken), () => {
     outcome = run_command("--listen 127.0.0.1:8090 --image .")
     expect outcome.exit_code == 2 and outcome.stderr.contains("section boot ")
   })
@@ -807,11 +807,14 @@ test "a mistake in a section's slots stops the server, which names the section" 
 const three_slots = `"slots": [0, 2, 4], "min_copies": 1`
 
 fn with_slots(fields: Str, scene: fn()) {
-  text = demo_listing(fields)
+  with_demo_file("image.json", demo_listing(fields), scene)
+}
+
+fn with_demo_file(name: Str, content: [u8], scene: fn()) {
   scenarios.run(
     main,
     settings: ["--listen", "127.0.0.1:8090", "--image", "."],
-    files: demo_files_with(text),
+    files: demo_files_with(name, content),
     scene,
   )
 }
@@ -979,4 +982,139 @@ test "sections that are short of copies or slots come in the image's order" with
     expect send("c", "{hello}BAD\nRETIRED 5 6 7 8 9 0 1 10 11\n")
       == "REJECTED too-few-slots boot needs 1 of its 2 slots, and can use 0\n"
   })
+}
+
+// ## Pages that are all ff
+
+fn ff_bytes(size: Size) -> List<u8> { List.filled(size, 0xff) }
+
+// An x is a page of the letter A, and a dash is a page of ff.
+const sparse_file: List<u8> = "x--- x-x- ---- -xxx".replace(" ", "").bytes.flat_map(mark => {
+  if mark == 'x' { List<u8>.filled(64, 'A') } else { ff_bytes(64) }
+})
+
+const sparse_writes: List<Text> = [
+  "WRITE 8 0", "WRITE 9 0", "WRITE 9 2", "WRITE 11 1", "WRITE 11 2", "WRITE 11 3",
+]
+
+// Boot's two copies and the kernel come first with 21 writes, and the table comes last with 3.
+fn writes_for_files(lines: [Text]) -> List<Text> {
+  writes = writes_in(lines)
+  expect lines.last() == "DONE"
+  copy writes[21..writes.size - 3]
+}
+
+test "pages of ff get no write, and their blocks are erased and keep their place" with scenarios {
+  with_demo_file("files.txt", sparse_file, () => {
+    var target = used_board()
+    lines = connect("a", edit target)
+    expect writes_in(lines).size == 30 and writes_for_files(lines) == sparse_writes
+    expect lines_about(10, lines) == ["READ 10 0"] + check_of(10)
+    expect_files_in(target, [8, 9, 10, 11])
+    expect target.boot()[3].bytes == sparse_file and sparse_file.size == 1_024
+  })
+}
+
+test "a blank board gets the same writes, and none when it greets again" with scenarios {
+  with_demo_file("files.txt", sparse_file, () => {
+    var target = demo_board("A")
+    lines = connect("a", edit target)
+    expect writes_in(lines).size == 30 and writes_for_files(lines) == sparse_writes
+    expect_files_in(target, [8, 9, 10, 11])
+
+    again = connect("a", edit target)
+    expect again.last() == "DONE" and writes_in(again) == []
+    expect again.filter(line => line.starts_with("ERASE")) == ["ERASE 5", "ERASE 12", "ERASE 13"]
+  })
+}
+
+test "a block that takes a failed one's place skips the same pages" with scenarios {
+  with_demo_file("files.txt", sparse_file, () => {
+    var target = used_board()
+    before = connect_until("a", edit target, "WRITE 9 2")
+    lines = before + ["WRITE 9 2"] + carry_on("a", edit target, send("a", "FAIL 9\n"))
+    expect lines.last() == "DONE" and writes_in(lines).size == 32 and target.retired == [9]
+    expect writes_in(lines_about(15, lines)) == ["WRITE 15 0", "WRITE 15 2"]
+    expect_files_in(target, [8, 15, 10, 11])
+  })
+}
+
+test "a board that reconnects carries on after a skipped page" with scenarios {
+  with_demo_file("files.txt", sparse_file, () => {
+    var target = used_board()
+    _ = connect_until("a", edit target, "WRITE 9 2")
+    close("a")
+
+    lines = connect("a", edit target)
+    expect lines.last() == "DONE" and writes_in(lines).size == 7
+    expect writes_in(lines)[0] == "WRITE 9 2"
+    expect not lines.has("ERASE 8") and not lines.has("ERASE 9")
+    expect target.boot()[3].bytes == sparse_file
+  })
+}
+
+test "a page with one other byte is written, and a short one of ff isn't" with scenarios {
+  content = ff_bytes(63) + [0xfe] + ff_bytes(10)
+  with_demo_file("files.txt", content, () => {
+    var target = used_board()
+    lines = connect("a", edit target)
+    expect lines.last() == "DONE" and writes_in(lines).size == 24
+    expect writes_in(lines).last_items(3) == ["WRITE 8 0", "WRITE 11 0", "WRITE 11 1"]
+    expect target.boot()[3].bytes == content and content.size == 74
+  })
+}
+
+test "a section that's all ff has its blocks and its spares, and no write" with scenarios {
+  with_demo_file("files.txt", ff_bytes(300), () => {
+    var target = used_board()
+    lines = connect("a", edit target)
+    expect writes_in(lines).size == 24 and writes_for_files(lines) == []
+    expect target.table_block == 12 and target.boot()[3].bytes == ff_bytes(300)
+    expect places_of(target)[3] == ([8, 9], [10, 11])
+    for block in 8..12 {
+      for page in 0..4 { expect target.page(block, page) == ff_bytes(64) }
+    }
+  })
+}
+
+test "an image with no page of ff has every page written" with scenarios {
+  with_demo_image(() => {
+    var target = used_board()
+    lines = connect("a", edit target)
+    expect lines.last() == "DONE" and writes_in(lines).size == 38
+  })
+}
+
+test "a skipped page that isn't blank is a failure, and is remembered through a drop"
+    with scenarios {
+  with_demo_file("files.txt", sparse_file, () => {
+    var target = Board { ..used_board(), stuck: [(9, 3, 63)] }
+    expect connect_until("a", edit target, "RETIRE 9").last_items(2) == ["WRITE 9 2", "READ 9 3"]
+    close("a")
+    target.stuck = []
+
+    expect connect("a", edit target)[..2] == ["WITHDRAW", "RETIRE 9"]
+    expect_files_in(target, [8, 15, 10, 11])
+  })
+}
+
+// The checksum of four bytes of ff is four bytes of ff too. With this name, it fills page 6 of the
+// table.
+const tiny_pages = `{"chip": {"blocks": 4, "pages_per_block": 16, "page_size": 4},`
+  + `"sections": [{"name": "keys", "file": "files.txt"}]}`
+
+test "a page of the table that's all ff gets no write" with scenarios {
+  content = ff_bytes(4)
+  files: List<(Str, [u8])> = [("image.json", tiny_pages), ("files.txt", content)]
+  scenarios.run(
+    main,
+    settings: ["--listen", "127.0.0.1:8090", "--image", "."],
+    files: files,
+    () => {
+      var target = Board { blocks: 4, pages_per_block: 16, page_size: 4 }
+      lines = connect("a", edit target)
+      expect lines.join(", ").contains("WRITE 1 5, READ 1 6, WRITE 1 7, ")
+      expect lines.last() == "DONE" and target.boot()[0].bytes == content
+    },
+  )
 }
