@@ -93,6 +93,22 @@ fn the_largest_chip() {
   })
 }
 
+// A file system fills most of a 128 MiB chip. Each of its blocks has a header of two pages, and is
+// ff after that. The stuck bit is in the last page of a block, which gets no write.
+fn an_empty_file_system() {
+  listing = `{"chip": {"blocks": 1024, "pages_per_block": 64, "page_size": 2048}, "sections": [`
+    + `{"name": "files", "file": "a.bin", "spares": 4}]}`
+  block = noise(2 * 2048) + List.filled(62 * 2048, u8(0xff))
+  content = List.filled(1_000, block).join([])
+  with_server(listing, content, port => {
+    var target = Board { blocks: 1024, pages_per_block: 64, page_size: 2048, stuck: [(7, 63, 0)] }
+
+    // The block that fails has had its header by then, and the table has one page.
+    if flash(edit target, port, content) != 2 * 1_001 + 1 { panic("the wrong pages were sent") }
+    if target.retired != [7] { panic("a stuck bit in a skipped page wasn't noticed") }
+  })
+}
+
 // Nearly every block is a slot. The worn board has moved a copy at each step of its history.
 fn the_most_slots() {
   slots = List.filled_by(16_000, block => block)
@@ -157,6 +173,7 @@ fn the_largest_tables() {
 fn main() {
   a_line_of_boards()
   the_largest_chip()
+  an_empty_file_system()
   the_most_slots()
   the_largest_tables()
 }
