@@ -150,6 +150,9 @@ pub fn Download.command(self) -> Command? {
     not @placed.is_bad[block]
   }
 
+  // No write carries a page that's all ff.
+  claim if result is some(:write(_, _, bytes)) { not job.is_erased(bytes) }
+
   // The table is committed only when every page of every block has been verified.
   claim if result is some(:commit(block)) {
     block == @placed.layout.places[@placed.layout.places.size - 1][0] and every list in @jobs {
@@ -270,7 +273,7 @@ pub fn Download.answer(edit self, reply: Reply) {
     if bytes != sent { @command() == :retire(block) }
   }
 
-  claim if succeeds and (old self).shows_bad_spare(reply) is some(block) {
+  claim if succeeds and (old self).shows_failed_erase(reply) is some(block) {
     @command() == :retire(block)
   }
 
@@ -286,7 +289,7 @@ pub fn Download.answer(edit self, reply: Reply) {
       or ((old self).command() is some(:write(written, _, sent))
         and written == block
         and reply != :data(sent))
-      or (old self).shows_bad_spare(reply) == block
+      or (old self).shows_failed_erase(reply) == block
       or old @phase == :recalling(block)
   }
 
@@ -383,9 +386,12 @@ pub fn Download.answer(edit self, reply: Reply) {
     }
   }
 
-  // No two jobs share a block, so a spare that's being read is the current job.
-  prove if @shows_bad_spare(reply) is not none {
-    @current is some(position) and @jobs[position.piece][position.at].is_spare()
+  // No two jobs share a block, so the one whose page is being read is the current job.
+  prove if @shows_failed_erase(reply) is not none {
+    @current is some(position)
+      and @command() is some(:read(_, page))
+      and reply is :data(bytes)
+      and @jobs[position.piece][position.at].is_failed_erase(page, bytes)
   }
 
   match (@phase, reply) {
@@ -461,14 +467,11 @@ spec fn Download.is_right_about_block(self, block: Block, flash: [List<u8>]) -> 
   }
 }
 
-// Returns the spare that's being read, if the reply has a page of it that isn't blank.
-spec fn Download.shows_bad_spare(self, reply: Reply) -> Block? {
-  if @command() is some(:read(block, _))
-      and reply is :data(bytes)
-      and not job.is_erased(bytes)
-      and any list in @jobs {
-        any each in list { each.block == block and each.is_spare() }
-      } {
+// Returns the block that's being read, if the reply has a page that should be blank and isn't.
+spec fn Download.shows_failed_erase(self, reply: Reply) -> Block? {
+  if @command() is some(:read(block, page)) and reply is :data(bytes) and any list in @jobs {
+    any each in list { each.block == block and each.is_failed_erase(page, bytes) }
+  } {
     block
   } else {
     none

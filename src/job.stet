@@ -67,6 +67,16 @@ pub spec fn Job.was_begun_in(self, flash: [List<u8>], count: Int) -> Bool {
   }
 }
 
+// The bytes were read from a spare's page or a skipped one, and aren't blank. Until a job is ready
+// to write, a wrong page only means that its block needs an erase.
+pub spec fn Job.is_failed_erase(self, page: Size, bytes: [u8]) -> Bool {
+  if @is_spare() { return not is_erased(bytes) }
+  @stage is :erased
+    and @pages.value.get(page) is some(wanted)
+    and is_erased(wanted)
+    and bytes != wanted
+}
+
 // The job isn't about to erase its block, or to write one of the first `count` pages.
 pub spec fn Job.leaves_alone(self, count: Int) -> Bool {
   @stage is :unknown or (@stage is not :dirty and @verified >= count)
