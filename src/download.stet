@@ -394,6 +394,16 @@ pub fn Download.answer(edit self, reply: Reply) {
       and @jobs[position.piece][position.at].is_failed_erase(page, bytes)
   }
 
+  // Whether it's written or skipped, the page that's read back is the first that isn't verified.
+  prove if @phase is :filling and @current is some(position) {
+    current = @jobs[position.piece][position.at]
+    if current.stage is :erased {
+      @command() is some(:read(block, page) | :write(block, page, _))
+        and block == current.block
+        and page == current.verified
+    }
+  }
+
   match (@phase, reply) {
     (:withdrawing, :ok) => @phase = :filling
     (:recalling(block), :ok) => @phase = :retiring(block)
