@@ -22,10 +22,12 @@ The server then sends one command at a time, and waits for its reply. It drops a
 | `RETIRE block` | Adds the block to the end of its list of retired blocks | `OK` |
 | `COMMIT block` | Records, in one step, that its layout table begins at this block | `OK` |
 
+A block's pages are written in rising order, but a page that's all ff gets no `WRITE`. The server sends `READ` for it instead, to see that it's blank.
+
 ## Failures
 A board may answer `READ`, `ERASE`, `WRITE` or `COMMIT` with `FAIL block`. That can name any block that isn't known to be bad yet, and not just the command's own. The command must then have changed nothing outside the block that failed, so a `COMMIT` that's answered this way hasn't taken effect.
 
-A block has also failed if what a `WRITE` reads back isn't what was sent. After erasing a spare, the server reads every page of it in order, and it has failed if one isn't all ff. The first block of a slot with no copy is checked in the same way. In each case, the server retires the block, revises the layout and carries on.
+A block has also failed if what a `WRITE` reads back isn't what was sent, or if the `READ` that takes a `WRITE`'s place isn't all ff. After erasing a spare, the server reads every page of it in order, and it has failed if one isn't all ff. The first block of a slot with no copy is checked in the same way. In each case, the server retires the block, revises the layout and carries on.
 
 ## Resuming
 The server keeps no layout for a board. If the connection drops, the board connects and greets again. Its two lists lead the server to the same layout as before, and the server reads the flash to see which pages are there already. So the board has to keep its retired blocks, in order, through a loss of power.

@@ -74,16 +74,22 @@ A section with slots has to be unbroken, with no `starts` and at least as many s
 
 Nothing else goes in a slot, even an empty or damaged one. In a slot with no copy, the first block is erased and read back blank, and the others are left alone. **A first block that's bad isn't touched,** so it may still hold older firmware or an abandoned copy, which a ROM that can read it may start.
 
+### Pages that are all ff
+A page can be programmed only once between erases, and a file system such as UBI leaves pages as ff to fill later. So a page that's all ff, in any section or in the table, is never written. Its block is erased if it needs that, and the page is read back blank before the commit, so skipping it saves a write but not a round trip. The layout and the table are the same as if it had been written.
+
+**A read can't tell an erased page from one that an earlier server programmed with ff.** So a board that already holds the image is left as it is, with any such pages still programmed. The same goes for any block that has the first of its pages and reads as ff after them, which is finished without an erase. To be rid of such pages, erase the chip before it connects.
+
 ## What's proved, and what isn't
 The numbers are those of the rules in NOTES.md.
 
 **Proved,** for every image and every board:
 - **The image.** There's one piece for each copy of each section, or for each slot if it has slots, with the start, run, spares and numbers of copies that its decoded rules ask for, and with the bytes that were read from its file. Every layout of a download is for those pieces and their table.
-- **Bad blocks (1).** No copy, spare or table is put in one. Every block that a board lists, reports, reads back wrong after a write or shows not to be blank as a spare is counted as bad for the rest of the connection, and isn't erased, written or committed as the table.
+- **Bad blocks (1).** No copy, spare or table is put in one. Every block that a board lists, reports, reads back wrong after a write, or shows not to be blank as a spare or in a skipped page, is counted as bad for the rest of the connection, and isn't erased, written or committed as the table.
 - **The layout (2).** No block is used twice, and each copy has all its spares, its fixed start and its unbroken run. This is also checked on every layout as the server runs.
 - **Slots (9, 10).** A section's copies are in its first good slots, numbered in order. A board has as many as those allow, up to `copies` and never fewer than `min_copies`, and has every copy of the other sections. No other piece, nor the table, has a block of a slot. At the commit, each empty slot's first block is bad or has been read back blank, and below it counts as a spare. A copy leaves its slot only if that slot fails, and such a failure moves nothing outside the slots.
-- **The commit (3).** A download begins by withdrawing any older table. It commits only when every page has been read back correctly from its block, and every page of every spare has been read back blank. The blocks' pages are the sections' bytes, and the table that PROTOCOL.md gives for the layout that's being committed. The board is told `DONE` only once it has confirmed that.
+- **The commit (3).** A download begins by withdrawing any older table. It commits only when every page, written or skipped, has been read back correctly from its block, and every page of every spare has been read back blank. The blocks' pages are the sections' bytes, and the table that PROTOCOL.md gives for the layout that's being committed. The board is told `DONE` only once it has confirmed that.
 - **The flash (3).** Whatever the flash held before, only a blank page is written, and at the commit each block holds its pages. Each spare is then blank, whatever its erase did.
+- **Pages of ff (11).** No write carries a page that's all ff, counting a last page's padding. Any other page is written whole, and a write is always of its block's first page that isn't verified.
 - **Sending once (4).** Within a connection, a section's page that was sent and verified isn't sent again, nor its block erased, for as long as it stays in that block. A spare that has passed isn't erased or read again while its block stays a spare. A board that reconnects with the same bad blocks, and with those that it has retired in order, gets the layout that it had. A block that has the first of the pages that belong there, and is blank after them, then isn't erased, and those pages aren't sent.
 - **Rejections (5).** The planner gives up only if a section has too few good slots or no layout at all avoids the bad blocks and the slots, at the greeting or after any failure, and no block is retired unless it has failed. `too-few-slots` is for the first such section, and its count is right. So are the counts in `too-few-blocks`, before any slots are taken out of them, and the block in `fixed-block` is one that the piece has to have, and is bad if it's said to be.
 - **An ending (6).** Nothing that a board sends makes its connection panic, and the planner always finishes. A download takes just the replies that the protocol allows, and can take only finitely many before it's committed or rejected.
@@ -98,8 +104,9 @@ The numbers are those of the rules in NOTES.md.
 **Only tested:**
 - Decoding image.json, and which images are refused at the start.
 - The protocol's lines and the whole of a download. A simulated board that shares no code with the server boots from the results, with each block failing at each command, and the power cut at each command. Generated runs mix failures, cuts, torn writes and erases, stuck bits, an older image, slots and pages of all ff, and a brute-force search judges each rejection.
+- Just which writes, erases and layout a board gets for an image with pages of all ff, and that it resumes there after a cut at any command.
 - That a drop before a `RETIRE` changes no write, layout or verdict (8), which is compared with a board that stays connected. Also that a failure is forgotten once it's retired or listed, and that a late one on an old connection reaches the new one at every command.
 - The words of a rejection, the longest run that it gives, and which runs it blames. Also that `too-few-slots` comes before the other reasons, taking the slots out of the counts in `too-few-blocks`, and the log line of a board that's short of copies.
 - That the other sections and the table go just where they would if the slots' blocks were bad, and that a failure in an empty slot costs no other command.
 - That a failure moves no other section when there's room without that, which is compared with a search of every placement on small chips.
-- Restarts, slow boards, many boards at once, a full server, the largest chip and table, and the most slots.
+- Restarts, slow boards, many boards at once, a full server, the largest chip and table, the most slots, and an empty file system on a 128 MiB chip.
