@@ -77,7 +77,7 @@ Nothing else goes in a slot, even an empty or damaged one. In a slot with no cop
 ### Pages that are all ff
 A page can be programmed only once between erases, and a file system such as UBI leaves pages as ff to fill later. So a page that's all ff, in any section or in the table, is never written. Its block is erased if it needs that, and the page is read back blank before the commit, so skipping it saves a write but not a round trip. The layout and the table are the same as if it had been written.
 
-**A read can't tell an erased page from one that an earlier server programmed with ff.** So a board that already holds the image is left as it is, with any such pages still programmed. The same goes for any block that has the first of its pages and reads as ff after them, which is finished without an erase. To be rid of such pages, erase the chip before it connects.
+**A read can't tell an erased page from one that an earlier server programmed with ff.** So a board that already holds the image is left as it is, with any such pages still programmed. The same goes for any block that has the first of its pages and reads as ff after them, which is finished without an erase. To be rid of such pages, erase the board's good blocks before it connects.
 
 ## What's proved, and what isn't
 The numbers are those of the rules in NOTES.md.
