@@ -83,21 +83,23 @@ A page can be programmed only once between erases, and a file system such as UBI
 The numbers are those of the rules in NOTES.md.
 
 **Proved,** for every image and every board:
-- **The image.** There's one piece for each copy of each section, or for each slot if it has slots, with the start, run, spares and numbers of copies that its decoded rules ask for, and with the bytes that were read from its file. Every layout of a download is for those pieces and their table.
+- **The image.** Every layout is for the sections, copies, starts, runs, spares and slots that were decoded from image.json, and for the bytes that were read from the sections' files.
 - **Bad blocks (1).** No copy, spare or table is put in one. Every block that a board lists, reports, reads back wrong after a write, or shows not to be blank as a spare or in a skipped page, is counted as bad for the rest of the connection, and isn't erased, written or committed as the table.
 - **The layout (2).** No block is used twice, and each copy has all its spares, its fixed start and its unbroken run. This is also checked on every layout as the server runs.
-- **Slots (9, 10).** A section's copies are in its first good slots, numbered in order. A board has as many as those allow, up to `copies` and never fewer than `min_copies`, and has every copy of the other sections. No other piece, nor the table, has a block of a slot. At the commit, each empty slot's first block is bad or has been read back blank, and below it counts as a spare. A copy leaves its slot only if that slot fails, and such a failure moves nothing outside the slots.
-- **The commit (3).** A download begins by withdrawing any older table. It commits only when every page, written or skipped, has been read back correctly from its block, and every page of every spare has been read back blank. The blocks' pages are the sections' bytes, and the table that PROTOCOL.md gives for the layout that's being committed. The board is told `DONE` only once it has confirmed that.
-- **The flash (3).** Whatever the flash held before, only a blank page is written, and at the commit each block holds its pages. Each spare is then blank, whatever its erase did.
-- **Pages of ff (11).** No write carries a page that's all ff, counting a last page's padding. Any other page is written whole, and a write is always of its block's first page that isn't verified.
-- **Sending once (4).** Within a connection, a section's page that was sent and verified isn't sent again, nor its block erased, for as long as it stays in that block. A spare that has passed isn't erased or read again while its block stays a spare. A board that reconnects with the same bad blocks, and with those that it has retired in order, gets the layout that it had. A block that has the first of the pages that belong there, and is blank after them, then isn't erased, and those pages aren't sent.
-- **Rejections (5).** The planner gives up only if a section has too few good slots or no layout at all avoids the bad blocks and the slots, at the greeting or after any failure, and no block is retired unless it has failed. `too-few-slots` is for the first such section, and its count is right. So are the counts in `too-few-blocks`, before any slots are taken out of them, and the block in `fixed-block` is one that the piece has to have, and is bad if it's said to be.
+- **Slots (9, 10).** A section's copies are in its first good slots, numbered in order. A board has as many as those allow, up to `copies` and never fewer than `min_copies`, and has every copy of the other sections. Nothing else is put in a slot. At the commit, each empty slot's first block is bad or has been read back blank, and what's said below of spares goes for that block too. A copy leaves its slot only if that slot fails, and such a failure moves nothing outside the slots.
+- **The commit (3).** A download begins by withdrawing any older table. It commits only when every page of the sections and the table, written or skipped, has been read back correctly, and every page of every spare has been read back blank. The table is the one that PROTOCOL.md gives for that layout. The board is told `DONE` only once it has confirmed the commit.
+- **The flash (3).** Whatever the flash held before, a page is written only if it's all ff beforehand. At the commit, the sections and the table are on the flash, and each spare is blank.
+- **Pages of ff (11).** No write carries a page that's all ff, counting a last page's padding. Any other page is written whole, and only after those before it in its block have been verified.
+- **Sending once (4).** Within a connection, a section's page that was sent and verified isn't sent again, nor its block erased, for as long as it stays in that block. A spare that has passed isn't erased or read again while its block stays a spare. A board that reconnects with the same bad blocks, and with those that it has retired in order, gets the layout that it had. If a block then begins with the right pages and is blank after them, it isn't erased, and those pages aren't sent.
+- **Rejections (5).** The planner gives up only if a section has too few good slots, or if no layout at all fits the board. A block is retired only if a connection with that board's serial has seen it fail. `too-few-slots` names the first such section, with the right count. `too-few-blocks` has the right counts for an image with no slots. `fixed-block` names a block that the copy has to have, and calls it bad only if it is.
 - **An ending (6).** Nothing that a board sends makes its connection panic, and the planner always finishes. A download takes just the replies that the protocol allows, and can take only finitely many before it's committed or rejected.
-- **Remembered failures (7).** A connection enters each failure in the server's ledger before it sends anything more, and takes one out only when the board lists it or confirms its `RETIRE`. It asks the ledger after each reply, and reads, erases, writes, commits or says `DONE` only when every block in the answer counts as bad. The ledger keeps a failure, in order, for its serial and for each of that serial's open connections, and changes nothing for any other serial.
+- **Remembered failures (7).** A connection enters each failure in the server's ledger before it sends anything more, and takes one out only when the board lists it or confirms its `RETIRE`. It reads, erases, writes, commits or says `DONE` only when it counts as bad every block that the ledger has for it. The ledger keeps failures in order, passes each to all of that serial's open connections, and changes nothing for any other serial.
 
 **Where the proofs stop:**
-- What's said of the flash supposes that the board follows PROTOCOL.md: an erase that it confirms has worked unless it's a spare's, it reads back what's there, it takes commands from one connection at a time, and no page changes unless its block is reported.
-- They're about commands and replies as values. A connection is proved to start its download from the two lists that it parsed, and to pass on the download's commands and the parsed replies unchanged. All else that it sends before a verdict is `RETIRE` for failures that came after a fatal one. Turning those values into lines and back is proved only not to panic.
+- They say nothing of the pages after the end of a section or the table, in its last block. Those may keep older content, and an earlier page may then be written with no erase. So **the rising order of a block's writes isn't proved, and can be broken,** as REVIEWS.md shows.
+- They suppose that the board reads back what's there, that no page changes unless its block is reported, and that an erase that it confirms has worked, unless it's a spare's.
+- They also suppose that the board obeys one connection at a time, which PROTOCOL.md doesn't ask of it. One that carries out an older connection's `ERASE` can get `DONE` with that block blank.
+- They're about commands and replies as values. A connection is proved to start its download from the two lists that it parsed, and to pass on the download's commands and the parsed replies unchanged. All else that it sends before a verdict is `RETIRE` for failures that came after a fatal one. Turning those values into lines and back is proved only not to panic. That a connection doesn't reject a board or send `ERROR` without cause is only tested.
 - The ledger and the connection are proved separately. The few lines that join them, in `Watch`, are only tested.
 - They don't cover time or memory, and they trust Stet's libraries and the host's sockets. A connection is dropped with no verdict after a minute's silence, at a shutdown, or if it passes its limits on memory or processor time.
 
