@@ -91,7 +91,7 @@ The numbers are those of the rules in NOTES.md.
 - **The flash (3).** Whatever the flash held before, a page is written only if it's all ff beforehand. At the commit, the sections and the table are on the flash, and each spare is blank.
 - **Pages of ff (11).** No write carries a page that's all ff, counting a last page's padding. Any other page is written whole, and only after those before it in its block have been verified.
 - **Sending once (4).** Within a connection, a section's page that was sent and verified isn't sent again, nor its block erased, for as long as it stays in that block. A spare that has passed isn't erased or read again while its block stays a spare. A board that reconnects with the same bad blocks, and with those that it has retired in order, gets the layout that it had. If a block then begins with the right pages and is blank after them, it isn't erased, and those pages aren't sent.
-- **Rejections (5).** The planner gives up only if a section has too few good slots, or if no layout at all fits the board. A block is retired only if a connection with that board's serial has seen it fail. `too-few-slots` names the first such section, with the right count. `too-few-blocks` has the right counts for an image with no slots. `fixed-block` names a block that the copy has to have, and calls it bad only if it is.
+- **Rejections (5).** The planner gives up only if a section has too few good slots, or if no layout at all fits the board. A reply gets a block retired only if it shows that the block has failed. `too-few-slots` names the first such section, with the right count. `too-few-blocks` has the right counts for an image with no slots. `fixed-block` names a block that the copy has to have, and calls it bad only if it is.
 - **An ending (6).** Nothing that a board sends makes its connection panic, and the planner always finishes. A download takes just the replies that the protocol allows, and can take only finitely many before it's committed or rejected.
 - **Remembered failures (7).** A connection enters each failure in the server's ledger before it sends anything more, and takes one out only when the board lists it or confirms its `RETIRE`. It reads, erases, writes, commits or says `DONE` only when it counts as bad every block that the ledger has for it. The ledger keeps failures in order, passes each to all of that serial's open connections, and changes nothing for any other serial.
 
@@ -100,7 +100,7 @@ The numbers are those of the rules in NOTES.md.
 - They suppose that the board reads back what's there, that no page changes unless its block is reported, and that an erase that it confirms has worked, unless it's a spare's.
 - They also suppose that the board obeys one connection at a time, which PROTOCOL.md doesn't ask of it. One that carries out an older connection's `ERASE` can get `DONE` with that block blank.
 - They're about commands and replies as values. A connection is proved to start its download from the two lists that it parsed, and to pass on the download's commands and the parsed replies unchanged. All else that it sends before a verdict is `RETIRE` for failures that came after a fatal one. Turning those values into lines and back is proved only not to panic. That a connection doesn't reject a board or send `ERROR` without cause is only tested.
-- The ledger and the connection are proved separately. The few lines that join them, in `Watch`, are only tested.
+- The ledger and the connection are proved separately. The few lines that join them are only tested, including that they add no block to those that have failed.
 - They don't cover time or memory, and they trust Stet's libraries and the host's sockets. A connection is dropped with no verdict after a minute's silence, at a shutdown, or if it passes its limits on memory or processor time.
 
 **Only tested:**
