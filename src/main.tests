@@ -1,6 +1,8 @@
 // These tests run the real main on a simulated network, disk and clock.
 import tasks
-import server/scenarios { checkpoint, close, kill, run_command, send_sigterm, start, write_bytes }
+import server/scenarios {
+  checkpoint, close, kill, run_command, send_sigterm, start, wait, write_bytes,
+}
 import ../demo/board { Board }
 
 const listing = """
@@ -572,6 +574,42 @@ test "boards that fail and drop at once each retire only their own blocks" with 
         expect suffer("board-{block}", [mishap]).verdict == "DONE\n"
       })
     })
+  })
+}
+
+// ## Late greetings
+
+// The board reports `block` and confirms its RETIRE. Returns what the server says next.
+fn fail_and_retire(connection: Str, edit target: Board, block: Int) -> Text {
+  fail_first_write(connection, edit target, block)
+  send(connection, "OK\n")
+}
+
+test "a block is retired again for a greeting that crossed its RETIRE" with scenarios {
+  hangs_up = each(false, true)
+  with_demo_image(() => {
+    var target = demo_board("A")
+    _ = fail_and_retire("old", edit target, 9)
+    if hangs_up { close("old") }
+
+    lines = connect("new", edit target)
+    expect lines[..2] == ["WITHDRAW", "RETIRE 9"] and lines.last() == "DONE"
+    expect lines_about(9, lines) == ["RETIRE 9"]
+    expect_files_in(target, [8, 15, 10, 11])
+  })
+}
+
+test "a fatal failure rejects a late greeting, but not a new chip three minutes on" with scenarios {
+  verdict = "REJECTED fixed-block boot copy 1 needs block 1, which is bad"
+  with_demo_image(() => {
+    var target = demo_board("A"), new_chip = demo_board("A")
+    expect fail_and_retire("a", edit target, 1) == "{verdict}\n"
+    expect connect("b", edit target) == ["WITHDRAW", "RETIRE 1", verdict]
+
+    wait(3m)
+    lines = connect("c", edit new_chip)
+    expect not lines.any(line => line.starts_with("RETIRE"))
+    expect lines.last() == "DONE" and writes_in(lines).size == 38
   })
 }
 
