@@ -613,6 +613,62 @@ test "a fatal failure rejects a late greeting, but not a new chip three minutes 
   })
 }
 
+type Suspect = Int where 8 <= it <= 11
+type Suspects = List<Suspect> where it.size <= 2
+type Few = Int where 0 <= it <= 3
+
+// One connection, after some pauses of 45 seconds. Its greeting may be of any age, so it may list
+// anything. The board may report a block, and hangs up once it has confirmed enough RETIREs.
+data Visit { pauses: Few, listed: Suspects, reported: Suspect?, confirms: Few }
+type Visits = List<Visit> where it.size <= 6
+
+// Each failure that the server should remember, oldest first, with the seconds that it has left.
+type Memory = Map<Int, Int?>
+
+fn pay_visit(visit: Visit, edit memory: Memory) {
+  wait(45s * visit.pauses)
+  for _, edit left in memory { left = left.map(seconds => seconds - 45 * visit.pauses) }
+  memory.retain((_, left) => left is none | some(1..=120))
+
+  listed = visit.listed.map(block => Int(block))
+  expect send("a", Board { ..demo_board("A"), retired: listed }.greeting()) == "WITHDRAW\n"
+  for block in listed {
+    if memory.has(block) { memory[block] = 120 }
+  }
+
+  var line = send("a", "OK\n"), due = memory.keys().filter(block => not listed.has(block))
+  if visit.reported is some(block) and not listed.has(block) { due.push_unique(block) }
+  for at, block in due {
+    if not memory.has(block) {
+      expect line == "READ 0 0\n"
+      line = send("a", "FAIL {block}\n")
+      memory[block] = none
+    }
+
+    expect line == "RETIRE {block}\n"
+    if at == visit.confirms { return }
+    line = send("a", "OK\n")
+    memory[block] = 120
+  }
+
+  expect line == "READ 0 0\n"
+}
+
+test "whenever a greeting is read, just the failures that should be remembered are retired" (
+  visits: Visits,
+) with scenarios {
+  with_demo_image(() => {
+    var memory = Memory(), target = demo_board("A")
+    for visit in visits {
+      pay_visit(visit, edit memory)
+      close("a")
+    }
+
+    expect connect("a", edit target).last() == "DONE" and target.retired == memory.keys()
+    expect not target.boot().any(entry => entry.blocks.any(block => memory.has(block)))
+  })
+}
+
 // ## Two connections of one board
 
 // Takes a board's first connection up to a READ, whose reply is then held up.
