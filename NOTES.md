@@ -1,7 +1,7 @@
 # Notes
 
 ## Open questions
-None.
+- If a board confirms or lists a failure more than once, which time do its two minutes run from? The server takes the latest, since that never forgets too soon. So under one serial, each new chip that comes within two minutes of the last is told to retire the block too.
 
 ## Rules that must always hold
 1. Nothing is placed in a block that's known to be bad, and no such block is erased or written.
@@ -10,7 +10,7 @@ None.
 4. A verified page that hasn't moved isn't sent again.
 5. A board is rejected only if no layout fits it, and it's told why.
 6. A board that keeps answering always ends up bootable or rejected.
-7. While the server runs, a block that it has seen fail on a board is never in a layout that it commits on that board, however often the connection drops.
+7. A board is never committed with a block that the server still remembers as failed, however often the connection drops. While the server runs, it remembers a failure until two minutes after the board confirms its `RETIRE` or lists it.
 8. By itself, a drop between a failure and its `RETIRE` changes neither the board's final layout nor its verdict, and no verified page that hasn't moved is sent again.
 9. At a commit, every slot holds a verified copy of its section, or has a first block that's known to be bad or has been read back blank. Nothing else is in a slot.
 10. A bootable board has as many copies as its good slots allow, up to `copies`, and never fewer than `min_copies`. It has every copy of a section without slots.
@@ -23,11 +23,12 @@ None.
 - One wrong read-back retires a block, with no retry. That includes a skipped page that isn't blank after its block's erase.
 - A block whose pages are all ff is content, and not a spare. So it's erased only if one of them is wrong.
 - There's no cap on a board's retired blocks.
-- Remembered failures never expire.
+- A failure that the board hasn't confirmed or listed since it was last seen never expires. Listing a block that the server doesn't remember makes it remember nothing.
+- A connection retires every failure that was remembered when its `HELLO` was read, even one that's forgotten before its turn comes.
 - A failed block is replaced from the free blocks, and never from a section's spares. If there's no free block, the board is rejected.
 - A failure moves no other section if the one that it's in, and the table, fit in the blocks that the others leave. Failing that, a run goes where it pushes out the fewest blocks, counting spares and the table, unless that leaves no room for another run. Other runs move only if it wouldn't fit otherwise, and then the longest get the first chance to stay.
 - The table may go anywhere. It has one copy and no spares, and is unbroken.
-- A board that's rejected on its greeting is left untouched, so it may still boot older firmware. Its remembered failures stay, unless it has listed them.
+- A board that's rejected on its greeting is left untouched, so it may still boot older firmware. Its remembered failures stay, and only those that it has listed expire.
 - A board that's rejected after its download has begun has no committed table.
 - A new connection doesn't end an older one with the same serial. Each retires every failure that either sees, so a board that answers on both may be told to retire a block twice. A failure that arrives after `DONE` waits for the board's next download.
 - A rejection's reason counts every block that the board lists, even those retired after the one that was too many. But if a remembered failure is the one too many, the reason is as of that one, even if the later ones leave too few slots, and those are retired before it's given.

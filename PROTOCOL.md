@@ -32,7 +32,7 @@ A block has also failed if what a `WRITE` reads back isn't what was sent, or if 
 ## Resuming
 The server keeps no layout for a board. If the connection drops, the board connects and greets again. Its two lists lead the server to the same layout as before, and the server reads the flash to see which pages are there already. So the board has to keep its retired blocks, in order, through a loss of power.
 
-The server remembers a failure from the moment that it learns of it, until the board confirms its `RETIRE` or lists the block in `BAD` or `RETIRED`. When that serial next begins a download, `WITHDRAW` is followed at once by `RETIRE` for each remembered block, oldest first.
+The server remembers a failure from the moment that it learns of it, until two minutes after the board confirms its `RETIRE` or lists the block in `BAD` or `RETIRED`. When that serial next begins a download, `WITHDRAW` is followed at once by `RETIRE` for each remembered block that its greeting doesn't list, oldest first. So a board whose greeting crossed a `RETIRE` is told to retire that block twice.
 
 A failure may also arrive late, on a connection that the board has left. The board's other connections then retire the block too, as their next command. One whose `COMMIT` was already on its way sends `WITHDRAW` first, and carries on.
 

@@ -8,7 +8,7 @@ import ./client
 
 data Options {
   server: settings.Peer,  // where the server listens
-  serial: Text = "demo",  // Boards that run at the same time need different ones.
+  serial: Text? = none,   // Each run is a blank chip, so by default it has a new one.
   bad: List<Int> = [],    // a block that the board reports as bad
   weak: List<Int> = [],   // a block that seems good until a page is written to it
 }
@@ -21,7 +21,7 @@ Options is cli.Cli {
 fn main() -> u8 {
   Options { server, serial, bad, weak } = cli.read<Options>("board")
   var target = Board {
-    serial,
+    serial: serial else "demo-{Random.below(1 << 48).hex(12)}",
     blocks: 24,
     pages_per_block: 4,
     page_size: 64,

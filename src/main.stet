@@ -29,6 +29,7 @@ fn main() {
       port => Console.line("listening on {address.line_with_port(port)}"),
       connection => talk.handle_connection(edit connection, firmware),
       talk.send_goodbye,
+      background: ledger.keep_sweeping,
     )
     if not has_listened { tasks.quit(1) }
   }

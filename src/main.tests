@@ -453,8 +453,10 @@ test "a remembered failure that leaves no layout is retired, and then rejected" 
 
 type Forgetting = retired | listed(Text) | restarted
 
-test "a failure is forgotten once it's retired or listed, and at a restart" with scenarios {
+test "a failure is forgotten two minutes after it's retired or listed, and at a restart"
+    with scenarios {
   how = each(Forgetting.retired, :listed("BAD 9\nRETIRED"), :listed("BAD 0\nRETIRED 9"), :restarted)
+  pause = each(118s, 120s)
   with_demo_image(() => {
     var target = demo_board("A")
     fail_first_write("a", edit target, 9)
@@ -467,7 +469,10 @@ test "a failure is forgotten once it's retired or listed, and at a restart" with
       }
     }
 
-    expect connect("c", edit target, 2) == ["WITHDRAW", "READ 0 0"]
+    wait(pause)
+    is_forgotten = how is :restarted or pause == 120s
+    expect connect("c", edit target, 2)
+      == ["WITHDRAW", if is_forgotten { "READ 0 0" } else { "RETIRE 9" }]
   })
 }
 
@@ -785,6 +790,7 @@ test "every remembered failure is retired, even after one that's fatal" with sce
       "REJECTED fixed-block boot copy 1 needs block 0, which is bad",
     ]
     target.retired = []
+    wait(2m)
     expect connect("new", edit target, 2) == ["WITHDRAW", "READ 0 0"]
   })
 }
@@ -797,6 +803,7 @@ test "a failure that follows a fatal one is remembered until its RETIRE is confi
     _ = connect_until("a", edit target, "RETIRE 9")
     expect send("a", "FAIL 9\n") == "ERROR that isn't a reply to the last command\n"
     target.retired = []
+    wait(2m)
     expect connect("b", edit target, 2) == ["WITHDRAW", "RETIRE 9"]
   })
 }

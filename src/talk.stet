@@ -117,8 +117,8 @@ fn flash(edit connection: Connection, firmware: Image, serial: Str, reported: Ch
 
   claim before Watch.remember(_, block) { last Download.failed_block returned some(block) }
 
-  // It's forgotten only if the board lists it or confirms that it's retired.
-  claim before Watch.forget(_, blocks) {
+  // It begins to expire only if the board lists it or confirms that it's retired.
+  claim before Watch.settle(_, blocks) {
     if Connection.send called {
       last protocol.command_line(command) returned _
         and command is :retire(block)
@@ -145,7 +145,7 @@ fn flash(edit connection: Connection, firmware: Image, serial: Str, reported: Ch
   watch = Watch(serial)
   bad = protocol.read_blocks("BAD", connection.read_line(max_line_size), shape)
   retired = protocol.read_blocks("RETIRED", connection.read_line(max_line_size), shape)
-  watch.forget(bad + retired)
+  watch.settle(bad + retired)
   var progress = Download(firmware, latest_layout(firmware, bad, retired))
   while progress.command() is some(command) {
     invariant progress.firmware == firmware
@@ -155,7 +155,7 @@ fn flash(edit connection: Connection, firmware: Image, serial: Str, reported: Ch
 
     connection.send(protocol.command_line(command))
     reply = protocol.read_reply(connection.read_line(max_line_size), shape)
-    if command is :retire(block) and reply is :ok { watch.forget([block]) }
+    if command is :retire(block) and reply is :ok { watch.settle([block]) }
     progress.answer(reply) catch e {
       match e {
         WrongReply(_) => fail wrong_reply()
@@ -180,7 +180,7 @@ fn retire_the_rest(edit connection: Connection, watch: Watch, placed: Placement,
     connection.send(protocol.command_line(:retire(block)))
     reply = protocol.read_reply(connection.read_line(max_line_size), shape)
     if reply is not :ok { fail wrong_reply() }
-    watch.forget([block])
+    watch.settle([block])
   }
 }
 
