@@ -758,6 +758,53 @@ test "a failure that arrives late isn't retired again if the board has listed it
   })
 }
 
+const left_behind = "ERROR the board has connected again\n"
+
+fn expect_left_behind(connection: Str, reply: Str) {
+  last = write_bytes(connection, reply, 1s)
+  expect last.bytes() == left_behind and last.is_closed()
+}
+
+test "an old connection that wakes up can't commit a block that's now listed as bad"
+    with scenarios {
+  with_demo_image(() => {
+    var target = demo_board("A")
+    leave_open("old", edit target)
+    target.bad = [9]
+    expect connect("new", edit target).last() == "DONE"
+    expect target.boot()[3].blocks == [8, 10, 11, 12] and target.table_block == 15
+    expect_left_behind("old", "{target.answer("READ 0 0") else panic("no reply")}\n")
+  })
+}
+
+test "an old connection's OK for its COMMIT doesn't get the board called bootable" with scenarios {
+  with_demo_image(() => {
+    since = checkpoint()
+    var target = demo_board("A")
+    _ = connect_until("old", edit target, "COMMIT 14")
+    _ = target.answer("COMMIT 14")
+    leave_open("new", edit target)
+    close("new")
+
+    expect_left_behind("old", "OK\n")
+    expect not since.was_logged("bootable")
+  })
+}
+
+test "an old connection's failure counts, though it's answered with an error" with scenarios {
+  reply = each("FAIL 9\n", "DATA {"00".repeat(64)}\n")
+  with_demo_image(() => {
+    var target = demo_board("A")
+    _ = connect_until("old", edit target, "WRITE 9 0")
+    leave_open("new", edit target)
+    expect_left_behind("old", reply)
+
+    lines = carry_on("new", edit target, "READ 0 0")
+    expect lines[1] == "RETIRE 9" and lines.last() == "DONE"
+    expect_files_in(target, [8, 15, 10, 11])
+  })
+}
+
 // Each failure arrives on a connection of its own, which is then dropped.
 fn leave_failures(edit target: Board, blocks: [Int]) {
   for block in blocks { leave_open("old-{block}", edit target) }
