@@ -855,6 +855,116 @@ test "a failure that follows a fatal one is remembered until its RETIRE is confi
   })
 }
 
+type Commands = Int where 1 <= it <= 25
+
+// What a board does next. `back` picks a connection, counting from the last that it opened.
+type Move =
+  | open(bad: AnyBlock?, held_lines: Few)  // It may list one more block, and its greeting may lag.
+  | finish_greeting(back: Few)
+  | answer(back: Few, count: Commands)
+  | report(back: Few, block: AnyBlock)
+  | hang_up(back: Few)
+
+type Moves = List<Move> where it.size <= 12
+
+data Link {
+  listed: List<Int>,
+  held: Text? = none,     // the end of its greeting, which hasn't arrived
+  command: Text? = none,  // the one that's waiting for its reply
+  verdict: Text? = none,
+}
+
+// One board and all of its connections, oldest first.
+type Tangle {
+  target: Board = board_with([]),
+  links: List<Link> = [],
+  newest: Int = 0,  // the last of the links whose whole greeting has arrived
+  failed: List<Int> = [],
+}
+
+fn Tangle.play(edit self, move: Move) {
+  match move {
+    :open(bad, held_lines) => {
+      if bad is some(block) { @target.bad.push(block) }
+      lines = @target.greeting().lines().map(line => "{line}\n")
+      at = @links.size
+      @links.push(Link { listed: @target.bad + @target.retired, held: lines.join("") })
+      if held_lines == 0 { return @finish_greeting(at) }
+      expect write_bytes("{at}", lines[..3 - held_lines].join(""), 10ms).bytes() == ""
+      @links[at].held = lines[3 - held_lines..].join("")
+    }
+    :finish_greeting(back) => @finish_greeting(@pick(back))
+    :answer(back, count) => for _ in 0..count { @answer(@pick(back)) }
+    :report(back, block) => @report(@pick(back), block)
+    :hang_up(back) => {
+      at = @pick(back)
+      close("{at}")
+      @links[at] = Link { listed: [] }
+    }
+  }
+}
+
+fn Tangle.pick(self, back: Few) -> Int { @links.size - 1 - back % @links.size }
+
+fn Tangle.finish_greeting(edit self, at: Int) {
+  rest = @links[at].held.take() else return
+  @newest = max(@newest, at)
+  @say(at, rest)
+}
+
+// An older connection still gets its reply, but its command changes no page and no table.
+fn Tangle.answer(edit self, at: Int) {
+  command = @links[at].command.take() else return
+  before = copy @target
+  reply = @target.answer(command) else panic("the board doesn't know a command")
+  if at < @newest { @target = Board { ..before, retired: @target.retired } }
+  @say(at, "{reply}\n")
+}
+
+fn Tangle.report(edit self, at: Int, block: Int) {
+  if (@failed + @target.bad + @target.retired).has(block) { return }
+  if @links[at].command is some(command) and can_fail(command.cut(' ').0) {
+    @links[at].command = none
+    @failed.push(block)
+    @say(at, "FAIL {block}\n")
+  }
+}
+
+// Sends text, and judges the line that comes back.
+fn Tangle.say(edit self, at: Int, text: Str) {
+  if at < @newest { return expect_left_behind("{at}", text) }
+  line = send("{at}", text)
+  words = line.words().list()
+  unusable = @failed + @links[at].listed
+  expect words[0] != "ERROR"
+  if can_fail(words[0]) { expect not unusable.any(block => words[1] == "{block}") }
+  if words[0] == "DONE" { expect_boots_without(@target, unusable) }
+  if words[0] is "DONE" | "REJECTED" {
+    @links[at].verdict = line
+  } else {
+    @links[at].command = line
+  }
+}
+
+test "however its connections cross, a board hears only from its newest, and gets a verdict there" (
+  moves: Moves,
+) with scenarios {
+  with_server(() => {
+    var tangle = Tangle {}
+    for move in [Move.open(none, 0)] + moves + [Move.open(none, 0)] { tangle.play(move) }
+
+    // The older connections wake while the last is at work.
+    last = tangle.links.size - 1
+    for at in 0..last {
+      tangle.finish_greeting(at)
+      tangle.answer(at)
+      tangle.answer(last)
+    }
+
+    while tangle.links[last].verdict is none { tangle.answer(last) }
+  })
+}
+
 // ## Spares
 
 // After any erase, the last byte of the block's last page reads as fe.
