@@ -9,12 +9,13 @@
 3. The layout table is committed only after all the content that it points to, and the table itself, has been read back correctly, and every page of every spare has been read back blank.
 4. A verified page that hasn't moved isn't sent again.
 5. A board is rejected only if no layout fits it, and it's told why.
-6. A board that keeps answering always ends up bootable or rejected.
+6. A board that keeps answering on its newest connection always ends up bootable or rejected.
 7. A board is never committed with a block that the server still remembers as failed, however often the connection drops. While the server runs, it remembers a failure until two minutes after the board confirms its `RETIRE` or lists it.
 8. By itself, a drop between a failure and its `RETIRE` changes neither the board's final layout nor its verdict, and no verified page that hasn't moved is sent again.
 9. At a commit, every slot holds a verified copy of its section, or has a first block that's known to be bad or has been read back blank. Nothing else is in a slot.
 10. A bootable board has as many copies as its good slots allow, up to `copies`, and never fewer than `min_copies`. It has every copy of a section without slots.
 11. No `WRITE` ever carries a page that's all ff, counting a short last page's padding. Rule 3 covers such a page too, so it's read where it would have been written.
+12. Once the server has read a whole greeting for the right chip, that serial's older connections get no more commands and no verdict. So a board is never committed with a block that its newest greeting lists.
 
 ## Other rules
 - Rule 4 has two exceptions, since flash is erased a block at a time. A block of the table that has changed is written again, including its pages that are the same. And if a board reconnects with a wrong page in a block, as after a write that was cut short, that block's good pages are sent again too.
@@ -30,7 +31,9 @@
 - The table may go anywhere. It has one copy and no spares, and is unbroken.
 - A board that's rejected on its greeting is left untouched, so it may still boot older firmware. Its remembered failures stay, and only those that it has listed expire.
 - A board that's rejected after its download has begun has no committed table.
-- A new connection doesn't end an older one with the same serial. Each retires every failure that either sees, so a board that answers on both may be told to retire a block twice. A failure that arrives after `DONE` waits for the board's next download.
+- Connections are older or newer by when they opened, and not by when their greetings were read. So a late greeting on an older one gets `ERROR the board has connected again`, and its lists count for nothing on the newer.
+- An older connection stays open until its next line, or a minute's silence. Even a malformed reply there gets that `ERROR`, and the log says `unfinished` of it, whatever the newest connection has done.
+- A failure that arrives after `DONE` waits for the board's next download.
 - A rejection's reason counts every block that the board lists, even those retired after the one that was too many. But if a remembered failure is the one too many, the reason is as of that one, even if the later ones leave too few slots, and those are retired before it's given.
 - Each page is verified once in a connection, and isn't read a second time before the commit. Later damage to it is noticed only if the board reports it. The reads that decide whether a block needs an erase verify only the pages before its first missing one, so a skipped page after that is read again in its turn.
 - Within a connection, a spare that has passed isn't erased or read again for as long as its block stays a spare, even if the run around it shifts. Each new connection erases and reads every spare. The same goes for the first block of a slot with no copy.

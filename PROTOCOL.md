@@ -34,7 +34,12 @@ The server keeps no layout for a board. If the connection drops, the board conne
 
 The server remembers a failure from the moment that it learns of it, until two minutes after the board confirms its `RETIRE` or lists the block in `BAD` or `RETIRED`. When that serial next begins a download, `WITHDRAW` is followed at once by `RETIRE` for each remembered block that its greeting doesn't list, oldest first. So a board whose greeting crossed a `RETIRE` is told to retire that block twice.
 
-A failure may also arrive late, on a connection that the board has left. The board's other connections then retire the block too, as their next command. One whose `COMMIT` was already on its way sends `WITHDRAW` first, and carries on.
+## Older connections
+Once the server has read a whole greeting for the right chip, the connections that the serial opened earlier get no more commands and no verdict, even if the new one is rejected or has closed. A reply on one is still read, and is answered with `ERROR the board has connected again`.
+
+The server can't call back a command that it has already sent. So **a board that has greeted again must not carry out an older connection's `WITHDRAW`, `ERASE`, `WRITE` or `COMMIT`.** It leaves such a command unanswered. It had better leave a `READ` too, since a page that the newer connection has written can look like a failed erase.
+
+A failure that a late reply shows still counts. The newest connection retires the block as its next command. If its `COMMIT` was already on its way, it sends `WITHDRAW` first, and carries on.
 
 ## The last line
 The server sends one of these, and closes the connection.
@@ -43,7 +48,7 @@ The server sends one of these, and closes the connection.
 |-|-|
 | `DONE` | The board is bootable, though it may be short of copies of a section with slots |
 | `REJECTED code explanation` | The image can't go on this board |
-| `ERROR explanation` | The board broke the protocol, or the server is full. It says nothing about the chip |
+| `ERROR explanation` | The board broke the protocol or has connected again, or the server is full. It says nothing about the chip |
 
 | Code | Why |
 |-|-|

@@ -31,6 +31,8 @@ If a connection drops between a failure and its `RETIRE`, the server remembers t
 
 A failure is forgotten two minutes after the board last confirmed its `RETIRE` or listed it, since a greeting that was sent earlier may still be on its way. **A new chip that greets under an old serial within those two minutes is told to retire the old chip's failures,** and may be rejected for them. And a greeting that's held up for longer can get a retired block committed. The simulated board takes a new serial at each run, unless it's given `--serial`.
 
+When a board greets again, its older connections get no more commands and no verdict. **A command that's already on its way can't be called back,** so the board has to ignore it, as PROTOCOL.md says. One that carries out an older connection's `WITHDRAW`, `ERASE`, `WRITE` or `COMMIT` may get `DONE` and not boot, or boot from a bad block.
+
 The server takes as many boards at once as fit in half of its memory, and tells others that it's full. `STET_MEMORY=2G` sets that memory, which is otherwise the machine's.
 
 There's no cap on retired blocks, but the server plans once for each when a board greets. Thousands of them can make a greeting slow, and hold up other boards meanwhile.
@@ -96,13 +98,14 @@ The numbers are those of the rules in NOTES.md.
 - **Rejections (5).** The planner gives up only if a section has too few good slots, or if no layout at all fits the board. A reply gets a block retired only if it shows that the block has failed. `too-few-slots` names the first such section, with the right count. `too-few-blocks` has the right counts for an image with no slots. `fixed-block` names a block that the copy has to have, and calls it bad only if it is.
 - **An ending (6).** Nothing that a board sends makes its connection panic, and the planner always finishes. A download takes just the replies that the protocol allows, and can take only finitely many before it's committed or rejected.
 - **Remembered failures (7).** A connection enters each failure in the server's ledger before it sends anything more, and starts its two minutes only when the board lists it or confirms its `RETIRE`. It reads, erases, writes, commits or says `DONE` only when it counts as bad every block that the ledger has for it. The ledger keeps failures in order until those two minutes are over, passes each to all of that serial's open connections, and changes nothing for any other serial.
+- **Older connections (12).** Before each command or verdict, and after its last read, a connection finds that its serial hasn't greeted on a newer one. A whole greeting for the right chip is entered in the server's roster before it's planned for, and nothing less is. The roster then counts just that serial's older connections as replaced, for as long as they're open.
 
 **Where the proofs stop:**
 - They say nothing of the pages after the end of a section or the table, in its last block. Those may keep older content, and an earlier page may then be written with no erase. So **the rising order of a block's writes isn't proved, and can be broken,** as REVIEWS.md shows.
 - They suppose that the board reads back what's there, that no page changes unless its block is reported, and that an erase that it confirms has worked, unless it's a spare's.
-- They also suppose that the board obeys one connection at a time, which PROTOCOL.md doesn't ask of it. One that carries out an older connection's `ERASE` can get `DONE` with that block blank.
+- They also suppose that the board obeys only its newest connection, as PROTOCOL.md asks.
 - They're about commands and replies as values. A connection is proved to start its download from the two lists that it parsed, and to pass on the download's commands and the parsed replies unchanged. All else that it sends before a verdict is `RETIRE` for failures that came after a fatal one. Turning those values into lines and back is proved only not to panic. That a connection doesn't reject a board or send `ERROR` without cause is only tested.
-- The ledger and the connection are proved separately. The few lines that join them are only tested, including that they add no block to those that have failed.
+- The ledger, the roster and the connection are proved separately. The few lines that join them are only tested, including that they add no block to those that have failed, and that no greeting comes between a look at the roster and the send.
 - They don't cover time or memory, and they trust Stet's libraries and the host's sockets. A connection is dropped with no verdict after a minute's silence, at a shutdown, or if it passes its limits on memory or processor time.
 
 **Only tested:**
@@ -110,6 +113,7 @@ The numbers are those of the rules in NOTES.md.
 - The protocol's lines and the whole of a download. A simulated board that shares no code with the server boots from the results, with each block failing at each command, and the power cut at each command. Generated runs mix failures, cuts, torn writes and erases, stuck bits, an older image, slots and pages of all ff, and a brute-force search judges each rejection.
 - Just which writes, erases and layout a board gets for an image with pages of all ff, and that it resumes there after a cut at any command.
 - That a drop before a `RETIRE` changes no write, layout or verdict (8), which is compared with a board that stays connected. Also which failures a greeting of any age is told to retire, which is compared with a model, and that a late one on an old connection reaches the new one at every command.
+- What an older connection is told, and what the log says of it. Generated runs cross a board's greetings, replies and failures on many connections, and its newest has to get a verdict.
 - The words of a rejection, the longest run that it gives, and which runs it blames. Also that `too-few-slots` comes before the other reasons, taking the slots out of the counts in `too-few-blocks`, and the log line of a board that's short of copies.
 - That the other sections and the table go just where they would if the slots' blocks were bad, and that a failure in an empty slot costs no other command.
 - That a failure moves no other section when there's room without that, which is compared with a search of every placement on small chips.

@@ -1,5 +1,4 @@
-// The failures that the server remembers, by serial. It's all that connections share and can
-// change, and it lasts only as long as the server runs.
+// The failures that the server remembers, by serial. They last only as long as it runs.
 //
 // A board may have several connections, since one that it has left can still seem to be open, and
 // its last reply can still arrive there. So each connection has its own list of blocks to retire.

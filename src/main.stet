@@ -10,6 +10,7 @@ import server/listener
 import ./image { Image }
 import ./ledger { Failures, Ledger }
 import ./manifest
+import ./roster { Arrival, Arrivals, Roster }
 import ./talk
 
 data Options is cli.Cli {
@@ -21,13 +22,13 @@ data Options is cli.Cli {
 fn main() {
   Options { listen: address, image: folder } = cli.read<Options>("flasher")
   firmware = Image(manifest.load(folder.path())) catch e { fail config.exit_error(2, e.reason) }
-  with Failures = Ledger() {
+  with Failures = Ledger(), Arrivals = Roster() {
     has_listened = listener.serve(
       address.host,
       address.port,
       talk.options(firmware),
       port => Console.line("listening on {address.line_with_port(port)}"),
-      connection => talk.handle_connection(edit connection, firmware),
+      connection => talk.handle_connection(edit connection, firmware, Arrival()),
       talk.send_goodbye,
       background: ledger.keep_sweeping,
     )

@@ -703,7 +703,7 @@ test "a failure that arrives late on an old connection is retired on the new one
       line = send("new", "{target.answer(line) else panic("it has ended")}\n")
     }
 
-    expect send("old", "FAIL 4\n") == "RETIRE 4\n"
+    expect_left_behind("old", "FAIL 4\n")
 
     lines = carry_on("new", edit target, line)
     if number == commit {
@@ -722,7 +722,7 @@ test "a failure during the commit may still reject the board, with no table" wit
     var target = board_with([])
     leave_open("old", edit target)
     _ = connect_until("new", edit target, "COMMIT 5")
-    expect send("old", "FAIL 0\n") == "RETIRE 0\n"
+    expect_left_behind("old", "FAIL 0\n")
 
     expect carry_on("new", edit target, "COMMIT 5") == [
       "COMMIT 5",
@@ -741,8 +741,7 @@ test "an old connection that wakes up doesn't use a block that a newer one retir
     expect connect("new", edit target).last() == "DONE"
     target.weak = []
 
-    lines = carry_on("old", edit target, "READ 0 0")
-    expect lines[1] == "RETIRE 4" and lines.last() == "DONE"
+    expect carry_on("old", edit target, "READ 0 0") == ["READ 0 0", left_behind.trim()]
     expect_boots_without(target, [4])
   })
 }
@@ -753,7 +752,7 @@ test "a failure that arrives late isn't retired again if the board has listed it
     leave_open("old", edit target)
     target.bad = [4]
     leave_open("new", edit target)
-    expect send("old", "FAIL 4\n") == "RETIRE 4\n"
+    expect_left_behind("old", "FAIL 4\n")
     expect carry_on("new", edit target, "READ 0 0").last() == "DONE" and target.retired == []
   })
 }
@@ -805,13 +804,55 @@ test "an old connection's failure counts, though it's answered with an error" wi
   })
 }
 
-// Each failure arrives on a connection of its own, which is then dropped.
+test "only a whole greeting for the right chip ends older connections, even if it's rejected"
+    with scenarios {
+  (greeting, is_whole) = each(
+    ("HELLO A 24 4 64\nBAD 0\nRETIRED\n", true),
+    ("HELLO A 24 4 64\nBAD\n", false),
+    ("HELLO A 24 4 64\nBAD\nRETIRED x\n", false),
+    ("HELLO A 24 4 32\nBAD\nRETIRED\n", false),
+    ("HELLO B 24 4 64\nBAD\nRETIRED\n", false),
+  )
+  with_demo_image(() => {
+    var target = demo_board("A")
+    leave_open("old", edit target)
+    _ = send("new", greeting)
+    expect carry_on("old", edit target, "READ 0 0").last()
+      == if is_whole { left_behind.trim() } else { "DONE" }
+  })
+}
+
+test "an old connection isn't rejected, nor told to retire the failures after a fatal one"
+    with scenarios {
+  last = each(0, 9)
+  with_server(() => {
+    var target = board_with([])
+    leave_failures(edit target, [0, 9])
+    _ = connect_until("old", edit target, "RETIRE {last}")
+    _ = send("new", target.greeting())
+    expect_left_behind("old", each("OK\n", "FAIL 3\n", "NO\n"))
+  })
+}
+
+test "an older connection whose greeting is the last to arrive doesn't end the newer"
+    with scenarios {
+  greeting = demo_board("A").greeting()
+  early = each(0, 5, 16, 20)
+  with_demo_image(() => {
+    var target = Board { ..demo_board("A"), bad: [9] }
+    expect send("old", greeting[..early]) == ""
+    leave_open("new", edit target)
+    expect_left_behind("old", greeting[early..])
+    expect carry_on("new", edit target, "READ 0 0").last() == "DONE"
+  })
+}
+
+// Each failure arrives on a connection of its own, which the board has left.
 fn leave_failures(edit target: Board, blocks: [Int]) {
   for block in blocks { leave_open("old-{block}", edit target) }
-  for block in blocks {
-    expect send("old-{block}", "FAIL {block}\n") == "RETIRE {block}\n"
-    close("old-{block}")
-  }
+  leave_open("last", edit target)
+  close("last")
+  for block in blocks { expect_left_behind("old-{block}", "FAIL {block}\n") }
 }
 
 test "several remembered failures are retired oldest first, but for listed ones" with scenarios {
@@ -872,6 +913,7 @@ data Link {
   held: Text? = none,     // the end of its greeting, which hasn't arrived
   command: Text? = none,  // the one that's waiting for its reply
   verdict: Text? = none,
+  has_hung_up: Bool = false,
 }
 
 // One board and all of its connections, oldest first.
@@ -898,8 +940,8 @@ fn Tangle.play(edit self, move: Move) {
     :report(back, block) => @report(@pick(back), block)
     :hang_up(back) => {
       at = @pick(back)
-      close("{at}")
-      @links[at] = Link { listed: [] }
+      if not @links[at].has_hung_up { close("{at}") }
+      @links[at] = Link { listed: [], has_hung_up: true }
     }
   }
 }

@@ -1,14 +1,15 @@
-// Handles one board's connection. Connections share only the image and the ledger of failures.
+// Handles one board's connection. Connections share only the image, the ledger and the roster.
 import net
 import tasks
 import server/listener { Connection }
 import ./chip { Block, Chip }
-import ./download { Download, WrongReply }
+import ./download { Command, Download, Reply, WrongReply }
 import ./image { Image, Placement }
 import ./layout_table
 import ./ledger { Watch }
 import ./planner { Misfit }
 import ./protocol { Violation, max_line_size }
+import ./roster { Arrival }
 
 // What a page takes in memory besides its bytes, with a margin.
 const page_overhead = 48
@@ -22,40 +23,53 @@ pub fn options(firmware: Image) -> listener.Options {
     files_per_connection: 0,
     memory_per_connection: 2 * max_line_size + 256 * shape.blocks + table_memory,
     shutdown_timeout: 4s,
+    // A busy server would otherwise let connections begin out of order, and mislead the roster.
+    queues_new_callers: false,
     // This doesn't count pages, which are Frozen.
     limits: tasks.Limits { cpu: :per_slice(10s), memory: 256 << 20 },
   }
 }
 
-type Outcome = bootable(shortfalls: LogLine) | rejected(code: Text, explanation: Text)
+type Outcome =
+  | bootable(shortfalls: LogLine)
+  | rejected(code: Text, explanation: Text)
+  | unfinished(Violation)
 
-pub fn handle_connection(edit connection: Connection, firmware: Image) {
+pub fn handle_connection(edit connection: Connection, firmware: Image, arrival: Arrival) {
   claim never panics
 
-  serve_board(edit connection, firmware) catch Violation(violation) {
+  serve_board(edit connection, firmware, arrival) catch Violation(violation) {
     connection.send("ERROR {violation.reason}\n")
   }
 }
 
-fn serve_board(edit connection: Connection, firmware: Image) {
+fn serve_board(edit connection: Connection, firmware: Image, arrival: Arrival) {
   // A board is told that it's done only once its download has ended with a commit.
   claim before Connection.send(_, line) {
     if line == "DONE\n".bytes { last Download.command returned none }
   }
 
-  claim before flash(_, _, serial, _) {
+  claim before flash(_, _, _, serial, _) {
+    last protocol.read_hello returned hello and serial == hello.serial
+  }
+
+  // No command or verdict is sent unless, since the last read, the board is found not to have
+  // greeted on a newer connection.
+  claim before Connection.send {
+    last Arrival.is_replaced returned false
+      and after Connection.read_line returned _ { Arrival.is_replaced called }
+  }
+
+  claim before Arrival.is_replaced(_, serial) {
     last protocol.read_hello returned hello and serial == hello.serial
   }
 
   connection.mark_idle()  // A shutdown doesn't wait for a board that hasn't begun.
   hello = protocol.read_hello(connection.read_line(max_line_size))
-  outcome = flash(edit connection, firmware, hello.serial, hello.chip) catch e {
+  var outcome = flash(edit connection, firmware, arrival, hello.serial, hello.chip) catch e {
     match e {
       Misfit(misfit) => Outcome.rejected(protocol.misfit_code(misfit), firmware.explain(misfit))
-      Violation(violation) => {
-        Log.line("board {hello.serial} is unfinished: {violation.reason}")
-        fail violation
-      }
+      Violation(violation) => Outcome.unfinished(violation)
       listener.EndReason(reason) => {
         Log.line("board {hello.serial} is unfinished: {reason}")
         fail reason
@@ -63,6 +77,7 @@ fn serve_board(edit connection: Connection, firmware: Image) {
     }
   }
 
+  if arrival.is_replaced(hello.serial) { outcome = :unfinished(connected_again()) }
   match outcome {
     :bootable(shortfalls) => {
       Log.line("board {hello.serial} is bootable{shortfalls}")
@@ -72,14 +87,32 @@ fn serve_board(edit connection: Connection, firmware: Image) {
       Log.line("board {hello.serial} is rejected: {explanation}")
       connection.send("REJECTED {code} {explanation}\n")
     }
+    :unfinished(violation) => {
+      Log.line("board {hello.serial} is unfinished: {violation.reason}")
+      fail violation
+    }
   }
 }
 
-fn flash(edit connection: Connection, firmware: Image, serial: Str, reported: Chip?) -> Outcome {
+fn flash(
+  edit connection: Connection,
+  firmware: Image,
+  arrival: Arrival,
+  serial: Str,
+  reported: Chip?,
+) -> Outcome {
   claim never panics
   claim if fails Misfit(misfit) { firmware.can_explain(misfit) }
   claim if succeeds and result is :rejected(_, _) { reported != firmware.chip }
   claim if succeeds and result is :bootable(_) { last Download.command returned none }
+
+  // The board's older connections are replaced by a whole greeting for the right chip, and by
+  // nothing less. That comes before the planning, which may reject it.
+  claim before Arrival.greet(_, greeted) {
+    greeted == serial and reported == firmware.chip and protocol.read_blocks("RETIRED") returned _
+  }
+
+  claim before latest_layout { Arrival.greet called }
 
   // A download starts from both of the lists that the board sent, in their order.
   claim before Download.new(_, placed) {
@@ -145,6 +178,7 @@ fn flash(edit connection: Connection, firmware: Image, serial: Str, reported: Ch
   watch = Watch(serial)
   bad = protocol.read_blocks("BAD", connection.read_line(max_line_size), shape)
   retired = protocol.read_blocks("RETIRED", connection.read_line(max_line_size), shape)
+  arrival.greet(serial)
   watch.settle(bad + retired)
   var progress = Download(firmware, latest_layout(firmware, bad, retired))
   while progress.command() is some(command) {
@@ -153,14 +187,13 @@ fn flash(edit connection: Connection, firmware: Image, serial: Str, reported: Ch
     // A board that keeps answering gets to the end.
     decreases (progress.good_blocks(), progress.phases_left(), progress.steps_left())
 
-    connection.send(protocol.command_line(command))
-    reply = protocol.read_reply(connection.read_line(max_line_size), shape)
+    reply = ask(edit connection, arrival, serial, command, shape)
     if command is :retire(block) and reply is :ok { watch.settle([block]) }
     progress.answer(reply) catch e {
       match e {
         WrongReply(_) => fail wrong_reply()
         Misfit(misfit) => {
-          retire_the_rest(edit connection, watch, progress.placed, shape)
+          retire_the_rest(edit connection, arrival, serial, watch, progress.placed, shape)
           fail misfit
         }
       }
@@ -174,15 +207,35 @@ fn flash(edit connection: Connection, firmware: Image, serial: Str, reported: Ch
 }
 
 // A board that's about to be rejected still records its other failures.
-fn retire_the_rest(edit connection: Connection, watch: Watch, placed: Placement, shape: Chip) {
+fn retire_the_rest(
+  edit connection: Connection,
+  arrival: Arrival,
+  serial: Str,
+  watch: Watch,
+  placed: Placement,
+  shape: Chip,
+) {
   for block in watch.pending() {
     if placed.is_bad.get(block) != false { continue }
-    connection.send(protocol.command_line(:retire(block)))
-    reply = protocol.read_reply(connection.read_line(max_line_size), shape)
+    reply = ask(edit connection, arrival, serial, :retire(block), shape)
     if reply is not :ok { fail wrong_reply() }
     watch.settle([block])
   }
 }
+
+fn ask(
+  edit connection: Connection,
+  arrival: Arrival,
+  serial: Str,
+  command: Command,
+  shape: Chip,
+) -> Reply {
+  if arrival.is_replaced(serial) { fail connected_again() }
+  connection.send(protocol.command_line(command))
+  protocol.read_reply(connection.read_line(max_line_size), shape)
+}
+
+fn connected_again() -> Violation { Violation { reason: "the board has connected again" } }
 
 fn wrong_reply() -> Violation {
   Violation { reason: "that isn't a reply to the last command" }

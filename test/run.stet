@@ -64,6 +64,32 @@ fn a_line_of_boards() {
   })
 }
 
+// Each board opens two connections at once, and the first one's greeting is the last to arrive.
+// Planning for a large chip keeps the server busy, so that many connections are waiting for it.
+fn crossed_greetings() {
+  listing = `{"chip": {"blocks": 4096, "pages_per_block": 1, "page_size": 64}, "sections": [`
+    + `{"name": "files", "file": "a.bin", "spares": 2000}]}`
+  with_server(listing, [1], port => {
+    _ = tasks.map_index(2_000, max_tasks: 16, i => {
+      greeting =
+        Board { serial: "twice-{i}", blocks: 4096, pages_per_block: 1, page_size: 64 }.greeting()
+      older = net.connect("127.0.0.1", port)
+      newer = net.connect("127.0.0.1", port)
+      if exchange(newer, greeting) != "WITHDRAW"
+          or exchange(older, greeting) != "ERROR the board has connected again"
+          or exchange(newer, "OK\n") != "READ 64 0" {
+        panic("an older connection was taken for the newer")
+      }
+    })
+  })
+}
+
+fn exchange(socket: net.Conn, text: Str) -> Text {
+  var connection = listener.wrap_outgoing(socket.id(), 60s)
+  connection.send(text)
+  connection.read_line(99).utf8_lossy()
+}
+
 // The most blocks, the largest pages and the most runs. The second board has the longest lines, and
 // the third makes the runs move at every step of its history.
 fn the_largest_chip() {
@@ -172,6 +198,7 @@ fn the_largest_tables() {
 
 fn main() {
   a_line_of_boards()
+  crossed_greetings()
   the_largest_chip()
   an_empty_file_system()
   the_most_slots()
