@@ -1418,3 +1418,64 @@ test "a page of the table that's all ff gets no write" with scenarios {
     },
   )
 }
+
+// ## The rest of a last block
+
+// A letter is a page of 64 of that letter, and a dash is a page of ff.
+fn pages_like(pattern: Str) -> List<u8> {
+  pattern.bytes.flat_map(mark => List.filled(64, if mark == '-' { 0xff } else { mark }))
+}
+
+fn expect_holds(target: Board, block: Int, pattern: Str) {
+  expect List.filled_by(4, page => target.page(block, page)).join([]) == pages_like(pattern)
+}
+
+const root_and_data = `{"chip": {"blocks": 24, "pages_per_block": 4, "page_size": 64},`
+  + `"sections": [{"name": "root", "file": "root.bin", "unbroken": true},`
+  + `{"name": "data", "file": "data.bin"}]}`
+
+test "a block is erased before a page is written below one that's programmed" with scenarios {
+  root = pages_like("A--DAAAA")
+  data = pages_like("AB")
+  files: List<(Str, [u8])> = [("image.json", root_and_data), ("root.bin", root), ("data.bin", data)]
+  scenarios.run(
+    main,
+    settings: ["--listen", "127.0.0.1:8090", "--image", "."],
+    files: files,
+    () => {
+      var target = Board { ..demo_board("A"), weak: [(1, 0), (2, 0)] }
+      lines = connect("a", edit target)
+      expect lines_about(0, lines).filter(line => not line.starts_with("READ"))
+        == ["ERASE 0", "WRITE 0 0", "WRITE 0 3", "ERASE 0", "WRITE 0 0", "WRITE 0 1"]
+      expect lines.last() == "DONE" and writes_in(lines).size == 13
+      expect places_of(target) == [([4, 5], []), ([0], [])] and target.table_block == 3
+      expect_holds(target, 0, "AB--")
+    },
+  )
+}
+
+test "an update to a shorter file leaves none of the longer one in its block" with scenarios {
+  (older, newer, writes) = each(("A--D", "AB", 4), ("ABCD", "A", 3), ("-BCD", "-", 2))
+  var target = demo_board("A")
+  with_demo_file("files.txt", pages_like(older), () => {
+    expect connect("a", edit target).last() == "DONE"
+  })
+
+  with_demo_file("files.txt", pages_like(newer), () => {
+    lines = connect("a", edit target)
+    expect_holds(target, 8, newer.pad_end(4, '-'))
+    expect lines.last() == "DONE" and writes_in(lines).size == writes
+    expect lines.count(line => line == "ERASE 8") == 1 and target.boot()[3].blocks == [8]
+
+    again = connect("a", edit target)
+    expect again.last() == "DONE" and writes_in(again) == []
+  })
+}
+
+test "a page after a section's end that isn't blank retires its block" with scenarios {
+  with_demo_image(() => {
+    var target = board_stuck_in(4)
+    expect connect("a", edit target).last() == "DONE" and target.retired == [4]
+    expect places_of(target)[2] == ([15, 16, 17], [18])
+  })
+}
