@@ -192,13 +192,14 @@ pub fn Download.command(self) -> Command? {
     }
   }
 
-  // So on the real flash, only a blank page is written, and the commit finds every block filled.
+  // So on the real flash, a page is written only if it and all after it in its block are blank. The
+  // commit finds each block with its pages and nothing else.
   claim every list in @jobs {
     every each in list {
       every flash: List<List<u8>> {
         if @is_right_about(each, flash) {
-          (if result is some(:write(block, page, _)) and block == each.block and page < flash.size {
-            job.is_erased(flash[page])
+          (if result is some(:write(block, page, _)) and block == each.block {
+            each.is_blank_from(flash, page)
           }) and (if result is some(:commit(_)) { each.is_held_by(flash) })
         }
       }

@@ -145,7 +145,9 @@ fn Bench.exchange(edit self, line: Str) -> Text {
   if words[0] == "WRITE" {
     expect words[3] != "ff".repeat(@target.page_size)
     expect not @written.any(place => place.0 == numbers[0] and place.1 >= numbers[1])
-    expect @is_blank(numbers[0], numbers[1]) or @is_stuck(numbers[0], numbers[1])
+    for page in numbers[1]..@target.pages_per_block {
+      expect @is_blank(numbers[0], page) or @is_stuck(numbers[0], page)
+    }
   }
 
   if report is some(failed) and @known_bad.add(failed) {
@@ -259,6 +261,7 @@ fn Bench.table_blocks(self) -> Set<Int> {
     blocks.add(place.0)
   }
 
+  @expect_blank_after(blocks.keys(), size)
   blocks
 }
 
@@ -293,6 +296,8 @@ fn Bench.expect_bootable(self) {
         place = (entry.blocks[page / @target.pages_per_block], page % @target.pages_per_block)
         expect @read_back.get(place) == @target.page(place.0, place.1)
       }
+
+      @expect_blank_after(entry.blocks, entry.bytes.size)
     }
   }
 
@@ -306,8 +311,12 @@ fn Bench.expect_bootable(self) {
   expect Set.of(@target.retired + @target.bad) == @known_bad
 }
 
-fn Bench.expect_read_blank(self, block: Int) {
-  for page in 0..@target.pages_per_block {
+fn Bench.expect_read_blank(self, block: Int) { @expect_blank_after([block], 0) }
+
+// Each page of these blocks that comes after `size` bytes is blank, and has been read back so.
+fn Bench.expect_blank_after(self, blocks: [Int], size: Int) {
+  for at in size.ceil_div(@target.page_size)..blocks.size * @target.pages_per_block {
+    (block, page) = (blocks[at / @target.pages_per_block], at % @target.pages_per_block)
     expect @is_blank(block, page) and @read_back.get((block, page)) == @target.page(block, page)
   }
 }

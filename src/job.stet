@@ -51,11 +51,18 @@ pub spec fn Job.is_true_of(self, flash: [List<u8>]) -> Bool {
   }
 }
 
-// The block has the job's pages, or is blank if it's a spare.
+// The block has the job's pages, and is blank after them.
 pub spec fn Job.is_held_by(self, flash: [List<u8>]) -> Bool {
   every page, bytes in flash {
     (if page < @pages.value.size { bytes == @pages.value[page] })
-      and (if @is_spare() and page < @block_size { is_erased(bytes) })
+      and (if @pages.value.size <= page < @block_size { is_erased(bytes) })
+  }
+}
+
+// Neither this page of the block nor any later one has been programmed.
+pub spec fn Job.is_blank_from(self, flash: [List<u8>], first: Int) -> Bool {
+  every page, bytes in flash {
+    if first <= page < @block_size { is_erased(bytes) }
   }
 }
 
