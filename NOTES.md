@@ -16,12 +16,15 @@
 10. A bootable board has as many copies as its good slots allow, up to `copies`, and never fewer than `min_copies`. It has every copy of a section without slots.
 11. No `WRITE` ever carries a page that's all ff, counting a short last page's padding. Rule 3 covers such a page too, so it's read where it would have been written.
 12. Once the server has read a whole greeting for the right chip, that serial's older connections get no more commands and no verdict. So a board is never committed with a block that its newest greeting lists.
+13. Between erases, a block's pages are written in rising order.
+14. At a commit, the rest of each section's last block, and of the table's, has been read back blank.
 
 ## Other rules
-- Rule 4 has two exceptions, since flash is erased a block at a time. A block of the table that has changed is written again, including its pages that are the same. And if a board reconnects with a wrong page in a block, as after a write that was cut short, that block's good pages are sent again too.
+- Rule 4 has two exceptions, since flash is erased a block at a time. A block of the table that has changed is written again, including its pages that are the same. And if a block turns out to have a wrong page, as after a write that was cut short, or older content after its section's end, that block's good pages are sent again too.
 - A section that isn't unbroken may have its blocks in any order, and a fixed start binds only its first block.
 - Each copy of a section has its own spares. An unbroken section's follow its content in the same run, so a spare that fails moves the whole section, or rejects the board if the section's start is fixed too.
 - One wrong read-back retires a block, with no retry. That includes a skipped page that isn't blank after its block's erase.
+- The pages after the end of a section or the table, in its last block, count as skipped pages in every rule here.
 - A block whose pages are all ff is content, and not a spare. So it's erased only if one of them is wrong.
 - There's no cap on a board's retired blocks.
 - A failure that the board hasn't confirmed or listed since it was last seen never expires. Listing a block that the server doesn't remember makes it remember nothing.

@@ -22,7 +22,7 @@ The server then sends one command at a time, and waits for its reply. It drops a
 | `RETIRE block` | Adds the block to the end of its list of retired blocks | `OK` |
 | `COMMIT block` | Records, in one step, that its layout table begins at this block | `OK` |
 
-A block's pages are written in rising order, but a page that's all ff gets no `WRITE`. The server sends `READ` for it instead, to see that it's blank.
+Between erases, a block's pages are written in rising order, but a page that's all ff gets no `WRITE`. The server sends `READ` for it instead, to see that it's blank. It does the same for each page after the end of a section or the table, in its last block, though no length or checksum covers those.
 
 ## Failures
 A board may answer `READ`, `ERASE`, `WRITE` or `COMMIT` with `FAIL block`. That can name any block that isn't known to be bad yet, and not just the command's own. The command must then have changed nothing outside the block that failed, so a `COMMIT` that's answered this way hasn't taken effect.

@@ -81,6 +81,8 @@ Nothing else goes in a slot, even an empty or damaged one. In a slot with no cop
 ### Pages that are all ff
 A page can be programmed only once between erases, and a file system such as UBI leaves pages as ff to fill later. So a page that's all ff, in any section or in the table, is never written. Its block is erased if it needs that, and the page is read back blank before the commit, so skipping it saves a write but not a round trip. The layout and the table are the same as if it had been written.
 
+The pages after the end of a section or the table, in its last block, are treated in the same way. So older content there gets the block erased and its good pages sent again, and a file system finds the rest of its block blank.
+
 **A read can't tell an erased page from one that an earlier server programmed with ff.** So a board that already holds the image is left as it is, with any such pages still programmed. The same goes for any block that has the first of its pages and reads as ff after them, which is finished without an erase. To be rid of such pages, erase the board's good blocks before it connects.
 
 ## What's proved, and what isn't
@@ -91,8 +93,8 @@ The numbers are those of the rules in NOTES.md.
 - **Bad blocks (1).** No copy, spare or table is put in one. Every block that a board lists, reports, reads back wrong after a write, or shows not to be blank as a spare or in a skipped page, is counted as bad for the rest of the connection, and isn't erased, written or committed as the table.
 - **The layout (2).** No block is used twice, and each copy has all its spares, its fixed start and its unbroken run. This is also checked on every layout as the server runs.
 - **Slots (9, 10).** A section's copies are in its first good slots, numbered in order. A board has as many as those allow, up to `copies` and never fewer than `min_copies`, and has every copy of the other sections. Nothing else is put in a slot. At the commit, each empty slot's first block is bad or has been read back blank, and what's said below of spares goes for that block too. A copy leaves its slot only if that slot fails, and such a failure moves nothing outside the slots.
-- **The commit (3).** A download begins by withdrawing any older table. It commits only when every page of the sections and the table, written or skipped, has been read back correctly, and every page of every spare has been read back blank. The table is the one that PROTOCOL.md gives for that layout. The board is told `DONE` only once it has confirmed the commit.
-- **The flash (3).** Whatever the flash held before, a page is written only if it's all ff beforehand. At the commit, the sections and the table are on the flash, and each spare is blank.
+- **The commit (3, 14).** A download begins by withdrawing any older table. It commits only when every page of the sections and the table, written or skipped, has been read back correctly, and the rest of their last blocks and every page of every spare have been read back blank. The table is the one that PROTOCOL.md gives for that layout. The board is told `DONE` only once it has confirmed the commit.
+- **The flash (3, 13, 14).** Whatever the flash held before, a page is written only if it and every later page of its block are all ff beforehand. At the commit, the sections and the table are on the flash, and the rest of their last blocks and each spare are blank.
 - **Pages of ff (11).** No write carries a page that's all ff, counting a last page's padding. Any other page is written whole, and only after those before it in its block have been verified.
 - **Sending once (4).** Within a connection, a section's page that was sent and verified isn't sent again, nor its block erased, for as long as it stays in that block. A spare that has passed isn't erased or read again while its block stays a spare. A board that reconnects with the same bad blocks, and with those that it has retired in order, gets the layout that it had. If a block then begins with the right pages and is blank after them, it isn't erased, and those pages aren't sent.
 - **Rejections (5).** The planner gives up only if a section has too few good slots, or if no layout at all fits the board. A reply gets a block retired only if it shows that the block has failed. `too-few-slots` names the first such section, with the right count. `too-few-blocks` has the right counts for an image with no slots. `fixed-block` names a block that the copy has to have, and calls it bad only if it is.
@@ -101,7 +103,6 @@ The numbers are those of the rules in NOTES.md.
 - **Older connections (12).** Before each command or verdict, and after its last read, a connection finds that its serial hasn't greeted on a newer one. A whole greeting for the right chip is entered in the server's roster before it's planned for, and nothing less is. The roster then counts just that serial's older connections as replaced, for as long as they're open.
 
 **Where the proofs stop:**
-- They say nothing of the pages after the end of a section or the table, in its last block. Those may keep older content, and an earlier page may then be written with no erase. So **the rising order of a block's writes isn't proved, and can be broken,** as REVIEWS.md shows.
 - They suppose that the board reads back what's there, that no page changes unless its block is reported, and that an erase that it confirms has worked, unless it's a spare's.
 - They also suppose that the board obeys only its newest connection, as PROTOCOL.md asks.
 - They're about commands and replies as values. A connection is proved to start its download from the two lists that it parsed, and to pass on the download's commands and the parsed replies unchanged. All else that it sends before a verdict is `RETIRE` for failures that came after a fatal one. Turning those values into lines and back is proved only not to panic. That a connection doesn't reject a board or send `ERROR` without cause is only tested.

@@ -120,12 +120,19 @@ fn jobs_for(firmware: Image, placed: Placement) -> List<List<Job>> {
   }
 
   contents = firmware.contents(placed)
-  List.filled_by(placed.layout.places.size, piece => {
+  jobs = List.filled_by(placed.layout.places.size, piece => {
     blocks = placed.layout.places[piece]
     List.filled_by(contents[piece].size, at => {
       Job(blocks[at], firmware.chip.pages_per_block, contents[piece][at])
     })
   })
+
+  prove every list in jobs {
+    every each in list { each.block_size == firmware.chip.pages_per_block }
+  }
+
+  prove every piece, list in jobs { list.map(each => each.pages) == contents[piece] }
+  jobs
 }
 
 fn first_unfinished(jobs: [List<Job>], from_piece: Size, from_at: Size) -> Position? {
@@ -156,7 +163,7 @@ pub fn Download.command(self) -> Command? {
   // The table is committed only when every page of every block has been verified.
   claim if result is some(:commit(block)) {
     block == @placed.layout.places[@placed.layout.places.size - 1][0] and every list in @jobs {
-      every each in list { each.verified == each.pages.value.size }
+      every each in list { each.verified == each.block_size }
     }
   }
 
@@ -343,6 +350,7 @@ pub fn Download.answer(edit self, reply: Reply) {
   claim every piece, list in @jobs {
     every at, after in list {
       is_earned((old @jobs)[piece].get(at), after, (old self).command(), reply)
+        or is_passed_spare(after, old @jobs)
     }
   }
 
@@ -532,7 +540,7 @@ spec fn is_earned(earlier: Job?, after: Job, sent: Command?, reply: Reply) -> Bo
       and block == before.block
       and page == before.verified
       and reply is :data(bytes)
-      and bytes == before.pages.value[page])
+      and before.belongs(page, bytes))
 }
 
 // Once a block is being written or is done, it loses nothing for as long as its content stays.
@@ -573,9 +581,6 @@ fn Download.record(edit self, reply: Reply) fails WrongReply {
   match (current.stage, reply) {
     (:unknown | :blank_until(_), :data(bytes)) => current.record_read(bytes)
     (:dirty, :ok) => current.record_erase()
-    (:checking(page), :data(bytes)) => if not current.record_check(page, bytes) {
-      @phase = :retiring(current.block)
-    }
     (:erased, :data(bytes)) => if not current.record_read_back(bytes) {
       @phase = :retiring(current.block)
     }

@@ -345,7 +345,7 @@ test "a failure at the commit moves one block, and then the table is written aga
   expect bench.run()
   expect bench.lines[commit..] == [
     "COMMIT 9", "RETIRE 5",
-    "READ 10 0", "ERASE 10", "WRITE 10 0", "WRITE 10 1", "WRITE 10 2",
+    "READ 10 0", "ERASE 10", "WRITE 10 0", "WRITE 10 1", "WRITE 10 2", "READ 10 3",
     "READ 9 0", "READ 9 1", "ERASE 9", "WRITE 9 0", "WRITE 9 1", "WRITE 9 2", "WRITE 9 3",
     "COMMIT 9",
   ]
@@ -414,7 +414,7 @@ test "a stuck bit anywhere in a spare retires it" {
 test "a spare that has passed is left alone when its run shifts around it" {
   shape = chip.Chip { ..small_chip, blocks: 6 }
   var bench = bench_for([section(Rules { ..rules("a"), unbroken: true, spares: 2 }, 256)], shape)
-  commit = 27
+  commit = 29
   bench.reports[commit] = 0
   expect bench.run(shape)
   expect bench.lines[commit] == "COMMIT 4" and bench.target.boot()[0].spares == [3, 4]

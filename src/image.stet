@@ -32,6 +32,7 @@ pub type Image {
   pub readonly quotas: List<Quota>,  // one for each section with slots
 }
   claim every piece in @pieces { piece.blocks.size == piece.need.content }
+  claim every piece in @pieces { fit(piece.blocks, @chip) }
   claim @pieces.count(piece => planner.is_movable_run(piece.need)) <= max_movable_runs
   claim 1 <= table_blocks(@pieces, @quotas, @chip) <= @chip.blocks and @pieces.size < 1 << 40
   claim slots.are_slots_sound(@pieces, @quotas, @chip.blocks)
@@ -100,10 +101,15 @@ spec fn are_pieces(pieces: [Piece], quotas: [Quota], sections: [Section], shape:
 pub spec fn holds(blocks: [Pages], bytes: [u8], shape: Chip) -> Bool {
   block_size = shape.pages_per_block * shape.page_size
   (blocks.size - 1) * block_size < bytes.size <= blocks.size * block_size
+    and fit(blocks, shape)
     and every at, pages in blocks {
       end = min((at + 1) * block_size, bytes.size)
       is_paged(pages.value, bytes[at * block_size..end], shape.page_size)
     }
+}
+
+pub spec fn fit(blocks: [Pages], shape: Chip) -> Bool {
+  every pages in blocks { pages.value.size <= shape.pages_per_block }
 }
 
 spec fn is_paged(pages: [List<u8>], bytes: [u8], page_size: Int) -> Bool {
@@ -320,12 +326,12 @@ pub spec fn Image.is_table(self, blocks: [Pages], placed: Placement) -> Bool {
     )
 }
 
-// Returns the pages that belong in each piece's blocks, from its first. A block with no pages has
-// to be blank, and the blocks past the end of a piece's list are left alone.
+// Returns the pages that belong in each piece's blocks, from its first. A block has to be blank
+// after its pages, and the blocks past the end of a piece's list are left alone.
 pub fn Image.contents(self, placed: Placement) -> List<List<Pages>> {
   proved require @is_placed_by(placed)
   claim never panics
-  claim result.size == @pieces.size + 1
+  claim result.size == @pieces.size + 1 and every blocks in result { fit(blocks, @chip) }
   claim @is_table(result[@pieces.size], placed)
   claim every at, piece in @pieces {
     piece.is_filled_by(result[at], placed.copy_numbers[at], placed.is_bad)

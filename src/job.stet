@@ -4,7 +4,8 @@
 // It goes on from there if it finds the right pages followed by blank ones, and else it erases.
 //
 // A page that's all ff is never written, since a page can be programmed only once between erases,
-// and the board may want to fill it later. It's read in its turn instead, as an erase can fail.
+// and the board may want to fill it later. It's read in its turn instead, as an erase can fail. The
+// same goes for the block's pages after the job's own.
 import ./chip { Block, PageCount }
 import ./image { Pages }
 
@@ -12,8 +13,7 @@ pub type Stage =
   | unknown            // The page after the verified ones has to be read.
   | blank_until(Size)  // The pages from the verified ones up to this one are blank.
   | dirty              // The block has to be erased.
-  | checking(Size)     // A spare has been erased, and its pages before this one were read as blank.
-  | erased             // The pages after the verified ones can be written, or a spare has passed.
+  | erased             // The pages after the verified ones are written or read, each in its turn.
 
 pub type Step = read(page: Size) | erase | write(page: Size, bytes: List<u8>)
 
@@ -23,13 +23,12 @@ pub type Job {
   pub readonly block: Block,
   pub readonly block_size: PageCount,
   pub readonly pages: Pages,
-  pub readonly verified: Size = 0,  // how many pages, from the first
+  pub readonly verified: Size = 0,  // how many of the block's pages, from the first
   pub readonly stage: Stage,
 }
-  claim @verified <= @pages.value.size
-  claim if @is_spare() { @stage is :dirty | :checking(_) | :erased }
-  claim if @stage is :checking(page) { @is_spare() and page < @block_size }
-  claim if @stage is :blank_until(page) { 0 < @verified < page < @pages.value.size }
+  claim @verified <= @block_size and @pages.value.size <= @block_size
+  claim if @is_spare() { @stage is :dirty | :erased }
+  claim if @stage is :blank_until(page) { 0 < @verified < page < @block_size }
 
 // In these, `flash` is what the job's block really holds, page by page.
 
@@ -37,16 +36,21 @@ pub spec fn is_erased(bytes: [u8]) -> Bool {
   every byte in bytes { byte == 0xff }
 }
 
+// The bytes are the job's page, or are blank if it has none there.
+pub spec fn Job.belongs(self, page: Size, bytes: [u8]) -> Bool {
+  if page < @pages.value.size { bytes == @pages.value[page] } else { is_erased(bytes) }
+}
+
 // The pages that the job counts as verified are right, and those that it takes as blank are blank.
 pub spec fn Job.is_true_of(self, flash: [List<u8>]) -> Bool {
   blank_end = match @stage {
     :unknown | :dirty => 0
-    :blank_until(page) | :checking(page) => page
-    :erased => if @is_spare() { @block_size } else { @pages.value.size }
+    :blank_until(page) => page
+    :erased => if @is_spare() { 0 } else { @block_size }
   }
 
   every page, bytes in flash {
-    (if page < @verified { bytes == @pages.value[page] })
+    (if page < @verified { @belongs(page, bytes) })
       and (if @verified <= page < blank_end { is_erased(bytes) })
   }
 }
@@ -70,18 +74,14 @@ pub spec fn Job.is_blank_from(self, flash: [List<u8>], first: Int) -> Bool {
 pub spec fn Job.was_begun_in(self, flash: [List<u8>], count: Int) -> Bool {
   0 < count <= @pages.value.size and every page, bytes in flash {
     (if page < count { bytes == @pages.value[page] })
-      and (if count <= page < @pages.value.size { is_erased(bytes) })
+      and (if count <= page < @block_size { is_erased(bytes) })
   }
 }
 
 // The bytes were read from a spare's page or a skipped one, and aren't blank. Until a job is ready
 // to write, a wrong page only means that its block needs an erase.
 pub spec fn Job.is_failed_erase(self, page: Size, bytes: [u8]) -> Bool {
-  if @is_spare() { return not is_erased(bytes) }
-  @stage is :erased
-    and @pages.value.get(page) is some(wanted)
-    and is_erased(wanted)
-    and bytes != wanted
+  @stage is :erased and is_erased(@pages.value.get(page) else []) and not @belongs(page, bytes)
 }
 
 // The job isn't about to erase its block, or to write one of the first `count` pages.
@@ -90,6 +90,7 @@ pub spec fn Job.leaves_alone(self, count: Int) -> Bool {
 }
 
 pub fn Job.new(block: Block, block_size: PageCount, take pages: Pages) -> Job {
+  proved require pages.value.size <= block_size
   claim result.block == block and result.block_size == block_size and result.pages == pages
   claim result.is_new()
 
@@ -107,29 +108,25 @@ pub spec fn Job.is_new(self) -> Bool {
 pub spec fn Job.steps_left(self) -> Int {
   claim result >= 0
 
-  size = @pages.value.size
   match @stage {
-    :unknown => (size - @verified) + 1 + size
-    :blank_until(page) => (size - page) + 1 + size
-    :dirty => 1 + if @is_spare() { @block_size } else { size }
-    :checking(page) => @block_size - page
-    :erased => size - @verified
+    :unknown => (@block_size - @verified) + 1 + @block_size
+    :blank_until(page) => (@block_size - page) + 1 + @block_size
+    :dirty => 1 + @block_size
+    :erased => @block_size - @verified
   }
 }
 
-pub fn Job.is_done(self) -> Bool {
-  @stage is not :dirty | :checking(_) and @verified == @pages.value.size
-}
+pub fn Job.is_done(self) -> Bool { @stage is not :dirty and @verified == @block_size }
 
 pub fn Job.next_step(self) -> Step {
   require not @is_done()
 
   match @stage {
     :unknown => :read(@verified)
-    :blank_until(page) | :checking(page) => :read(page)
+    :blank_until(page) => :read(page)
     :dirty => :erase
     :erased => {
-      bytes = @pages.value[@verified]
+      bytes = @pages.value.get(@verified) else return :read(@verified)
       if is_blank(bytes) { :read(@verified) } else { :write(@verified, bytes) }
     }
   }
@@ -137,32 +134,28 @@ pub fn Job.next_step(self) -> Step {
 
 pub fn Job.record_erase(edit self) {
   @verified = 0
-  @stage = if @pages.value.is_empty() { :checking(0) } else { :erased }
+  @stage = :erased
 }
 
 // Takes the bytes of the page that `next_step` asked to read, to see what the block holds already.
 pub fn Job.record_read(edit self, bytes: [u8]) {
-  proved require @stage is :unknown | :blank_until(_)
+  proved require @stage is :unknown | :blank_until(_) and not @is_done()
 
-  if @stage is :unknown and bytes == @pages.value[@verified] {
+  if @stage is :unknown and @is_next_page(bytes) {
     @verified += 1
   } else if @verified == 0 or not is_blank(bytes) {
     // With no page to keep, an erase is quicker and surer than reading the rest.
     @stage = :dirty
   } else {
     next = (if @stage is :blank_until(page) { page } else { @verified }) + 1
-    @stage = if next == @pages.value.size { :erased } else { :blank_until(next) }
+    @stage = if next == @block_size { :erased } else { :blank_until(next) }
   }
 }
 
-// Takes the bytes of the spare's page that `next_step` asked to read. Returns false if it isn't
-// blank.
-pub fn Job.record_check(edit self, page: Size, bytes: [u8]) -> Bool {
-  proved require @stage == :checking(page)
+fn Job.is_next_page(self, bytes: [u8]) -> Bool {
+  claim result == @belongs(@verified, bytes)
 
-  if not is_blank(bytes) { return false }
-  @stage = if page + 1 == @block_size { :erased } else { :checking(page + 1) }
-  true
+  if @pages.value.get(@verified) is some(wanted) { bytes == wanted } else { is_blank(bytes) }
 }
 
 fn is_blank(bytes: [u8]) -> Bool {
@@ -174,9 +167,9 @@ fn is_blank(bytes: [u8]) -> Bool {
 // Takes what the board read back from a page that was written or skipped. Returns false if that's
 // not what belongs there.
 pub fn Job.record_read_back(edit self, read_back: [u8]) -> Bool {
-  proved require @stage is :erased
+  proved require @stage is :erased and not @is_done()
 
-  if read_back != @pages.value[@verified] { return false }
+  if not @is_next_page(read_back) { return false }
   @verified += 1
   true
 }

@@ -6,9 +6,7 @@ fn steps(wanted: [u8], take flash: List<u8>) -> Text {
     match job.next_step() {
       :read(page) => {
         taken.push("read {page}")
-        if wanted.is_empty() {
-          expect job.record_check(page, [flash[page]])
-        } else if job.stage is :erased {
+        if job.stage is :erased {
           expect job.record_read_back([flash[page]])
         } else {
           job.record_read([flash[page]])
@@ -28,7 +26,7 @@ fn steps(wanted: [u8], take flash: List<u8>) -> Text {
     }
   }
 
-  expect flash.starts_with(wanted)
+  expect flash == wanted + List.filled(flash.size - wanted.size, u8(0xff))
   taken.join(", ")
 }
 
@@ -60,6 +58,12 @@ test "older content in a page of ff needs an erase, and nothing else does" {
 test "a block with pages of ff that was partly filled is finished without an erase" {
   expect steps([1, 0xff, 3, 0xff], [1, 0xff, 0xff, 0xff])
     == "read 0, read 1, read 2, read 3, write 2, read 3"
+}
+
+test "the pages after the job's own are treated just as pages of ff" {
+  flash: List<u8> = [each(u8(0), 1, 0xff), each(u8(0), 2, 0xff), each(u8(0), 0xff)]
+  expect steps([1, 2], flash) == steps([1, 2, 0xff], flash)
+  expect steps([1], flash) == steps([1, 0xff, 0xff], flash)
 }
 
 test "whatever a block holds, it ends up right, and no page is written twice" {
