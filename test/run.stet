@@ -12,19 +12,37 @@ import ../demo/client
 
 // Serves an image whose sections all hold `content`, in 512 MiB of memory, while `boards` runs.
 fn with_server<E>(listing: Str, content: [u8], boards: fn(net.Port) fails E) {
+  if not try_server(listing, content, "512M", boards) { panic("an image that fits was refused") }
+}
+
+// Returns false if the server won't start, because the image is too large for that limit on memory.
+fn try_server<E>(
+  listing: Str,
+  content: [u8],
+  limit: Setting,
+  boards: fn(net.Port) fails E,
+) -> Bool {
   program = Env.get("PROGRAM") else panic("PROGRAM isn't set")
   port = settings.port("PORT") else panic("PORT isn't set")
   io.make_folders("image")
   io.save("image/image.json", listing)
   io.save("image/a.bin", content)
   command = exec.any_program(program, ["--listen", "127.0.0.1:{port}", "--image", "image"])
-  memory = exec.EnvVar { name: "STET_MEMORY", value: "512M" }
+  memory = exec.EnvVar { name: "STET_MEMORY", value: limit }
   start = exec.Start { output: :pipe, error: :inherit, settings: [memory] }
   :started(server) = exec.start(command, start) else panic("the server didn't start")
-  if Exec.stream(server, :output)?.next() is none { panic("the server didn't start") }
+  if Exec.stream(server, :output)?.next() is none {
+    refusal = exec.run(command, exec.Start { settings: [memory] }, 60s)
+    if refusal.status is :exited(2) and refusal.error.contains("too large for the memory") {
+      return false
+    }
+
+    panic("the server didn't start")
+  }
 
   boards(port)
   if exec.stop(server, :term, 10s) is not :exited(0) { panic("the server didn't stop cleanly") }
+  true
 }
 
 fn noise(size: Size) -> List<u8> {
@@ -156,14 +174,14 @@ fn the_most_slots() {
 
 // Connects boards until the server says that it's full, and then fails a block on each of them.
 // Sending all the pages would take too long, so this stops once the downloads have carried on.
-fn fill_server(port: net.Port, shape: Str, failed: Int) {
+fn fill_server(port: net.Port, shape: Str, failed: Int, at_least: Int = 4) {
   var sockets = List<net.Conn>(), boards = List<listener.Connection>()
   loop {
     socket = net.connect("127.0.0.1", port)
     var connection = listener.wrap_outgoing(socket.id(), 60s)
     connection.send("HELLO big-{boards.size} {shape}\nBAD\nRETIRED\n")
     line = connection.read_line(99) catch _ { panic("a board was dropped without a word") }
-    if line == "ERROR the server is full" and boards.size >= 4 { break }
+    if line == "ERROR the server is full" and boards.size >= at_least { break }
     if line != "WITHDRAW" { panic("a download didn't begin") }
     sockets.push(socket)
     boards.push(connection)
@@ -196,6 +214,25 @@ fn the_largest_tables() {
   }
 }
 
+// Returns false if the image is refused. If it isn't, the server has to serve each board that it
+// takes.
+fn fill_beside(size: Size, limit: Setting, shape: (Int, Int, Int), others: Str = "") -> Bool {
+  (blocks, pages, page_size) = shape
+  listing = "\{\"chip\": \{\"blocks\": {blocks}, \"pages_per_block\": {pages}, \"page_size\": {page_size}\}, "
+    + `"sections": [{"name": "a", "file": "a.bin"}`
+    + others
+    + "]\}"
+  try_server(listing, List.filled(size, 'A'), limit, port => {
+    fill_server(port, "{blocks} {pages} {page_size}", 0, at_least: 1)
+  })
+}
+
+fn large_images() {
+  shape = (4096, 64, 2048)
+  if not fill_beside(300 << 20, "512M", shape) { panic("an image of 300 MiB was refused") }
+  for size in [380, 430, 460] { _ = fill_beside(size << 20, "512M", shape) }
+}
+
 fn main() {
   a_line_of_boards()
   crossed_greetings()
@@ -203,4 +240,5 @@ fn main() {
   an_empty_file_system()
   the_most_slots()
   the_largest_tables()
+  large_images()
 }
