@@ -27,6 +27,7 @@ fn try_server<E>(
   io.make_folders("image")
   io.save("image/image.json", listing)
   io.save("image/a.bin", content)
+  io.save("image/byte.bin", [1])
   command = exec.any_program(program, ["--listen", "127.0.0.1:{port}", "--image", "image"])
   memory = exec.EnvVar { name: "STET_MEMORY", value: limit }
   start = exec.Start { output: :pipe, error: :inherit, settings: [memory] }
@@ -195,15 +196,19 @@ fn fill_server(port: net.Port, shape: Str, failed: Int, at_least: Int = 4) {
   }
 }
 
+fn most_pieces(file: Str) -> Text {
+  sections = List.filled_by(60, i => {
+    `{"name": "` + i.zero_pad(32) + `", "file": "` + file + `", "copies": 255}`
+  })
+
+  sections.join(", ")
+}
+
 // The most pieces, whose table has 800 KB, and the most spares. The smaller the pages, the more
 // memory a table takes. Block 0 is the table's if it has several, and block 16,000 is a section's.
 fn the_largest_tables() {
-  most_pieces = List.filled_by(60, i => {
-    `{"name": "` + i.zero_pad(32) + `", "file": "a.bin", "copies": 255}`
-  })
-
   most_spares = `{"name": "a", "file": "a.bin", "spares": 16200}`
-  for sections in [most_pieces.join(", "), most_spares] {
+  for sections in [most_pieces("a.bin"), most_spares] {
     for page_size in [1, 3, 17, 16_384] {
       listing = `{"chip": {"blocks": 16384, "pages_per_block": 1024, "page_size": `
         + "{page_size}\}, \"sections\": [{sections}]\}"
@@ -233,6 +238,28 @@ fn large_images() {
   for size in [380, 430, 460] { _ = fill_beside(size << 20, "512M", shape) }
 }
 
+// Closes in on the largest image that the server takes, and fills the server beside each that it
+// does. Small pages make an image larger than its file, many pieces make a board take the most
+// memory, and many runs make a revision take the most.
+fn images_at_the_limit() {
+  runs = `, {"name": "runs", "file": "byte.bin", "copies": 16, "unbroken": true, "spares": 900}`
+  kinds: List<((Int, Int, Int), Text)> = [
+    ((128, 1024, 2049), ""),
+    ((16_384, 1024, 17), ""),
+    ((16_384, 64, 4096), ", {most_pieces("byte.bin")}"),
+    ((16_384, 64, 4096), runs),
+  ]
+  for (shape, others) in kinds {
+    var taken = 0, refused = 128 << 20
+    while refused - taken > 256 << 10 {
+      size = (taken + refused) / 2
+      if fill_beside(size, "64M", shape, others) { taken = size } else { refused = size }
+    }
+
+    if taken < 8 << 20 { panic("an image that leaves plenty of room was refused") }
+  }
+}
+
 fn main() {
   a_line_of_boards()
   crossed_greetings()
@@ -241,4 +268,5 @@ fn main() {
   the_most_slots()
   the_largest_tables()
   large_images()
+  images_at_the_limit()
 }
