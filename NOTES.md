@@ -18,6 +18,7 @@
 12. Once the server has read a whole greeting for the right chip, that serial's older connections get no more commands and no verdict. So a board is never committed with a block that its newest greeting lists.
 13. Between erases, a block's pages are written in rising order.
 14. At a commit, the rest of each section's last block, and of the table's, has been read back blank.
+15. A server that listens has the memory to serve every board that it takes, and tells the others that it's full.
 
 ## Other rules
 - Rule 4 has two exceptions, since flash is erased a block at a time. A block of the table that has changed is written again, including its pages that are the same. And if a block turns out to have a wrong page, as after a write that was cut short, or older content after its section's end, that block's good pages are sent again too.

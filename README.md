@@ -33,7 +33,7 @@ A failure is forgotten two minutes after the board last confirmed its `RETIRE` o
 
 When a board greets again, its older connections get no more commands and no verdict. **A command that's already on its way can't be called back,** so the board has to ignore it, as PROTOCOL.md says. One that carries out an older connection's `WITHDRAW`, `ERASE`, `WRITE` or `COMMIT` may get `DONE` and not boot, or boot from a bad block.
 
-The server takes as many boards at once as fit in half of its memory, and tells others that it's full. `STET_MEMORY=2G` sets that memory, which is otherwise the machine's.
+The server takes as many boards at once as fit in half of its memory, and in 70% of it together with the image, and tells others that it's full. `STET_MEMORY=2G` sets that memory, which is otherwise the machine's. **If the image leaves no room for one board, the server exits with 2 before it listens.** So an image can be about two thirds of the memory, or less if its pages are tiny. In 512 MiB, with 4,096 blocks of 64 pages of 2,048 bytes, a small image leaves room for about 200 boards, one of 300 MiB for about 30, and one of over 335 MiB is refused. While it's loaded, an image briefly takes twice its size whatever `STET_MEMORY` says, so the machine needs that much.
 
 There's no cap on retired blocks, but the server plans once for each when a board greets. Thousands of them can make a greeting slow, and hold up other boards meanwhile.
 
@@ -63,7 +63,7 @@ An image is a folder with the sections' files and an image.json, such as:
 | `slots` | The blocks where the boot ROM looks for a copy, in the order that it tries them | none |
 | `min_copies` | With `slots`, the fewest copies that a board may ship with, from 1 to `copies` | `copies` |
 
-A chip may have up to 16,384 blocks, of up to 1,024 pages of up to 16 KiB. A section may have up to 255 copies, and at most 16 copies in an image may be unbroken over several blocks with no fixed start or slots. The server reads the image into memory when it starts, and exits with 2 if it's invalid or wouldn't fit a perfect chip.
+A chip may have up to 16,384 blocks, of up to 1,024 pages of up to 16 KiB. A section may have up to 255 copies, and at most 16 copies in an image may be unbroken over several blocks with no fixed start or slots. The server reads the image into memory when it starts, and exits with 2 if it's invalid, too large for the memory, or wouldn't fit a perfect chip.
 
 ### Slots
 One bad block at a fixed start rejects a board. With slots, the copies go wherever the ROM can still find them:
@@ -118,4 +118,4 @@ The numbers are those of the rules in NOTES.md.
 - The words of a rejection, the longest run that it gives, and which runs it blames. Also that `too-few-slots` comes before the other reasons, taking the slots out of the counts in `too-few-blocks`, and the log line of a board that's short of copies.
 - That the other sections and the table go just where they would if the slots' blocks were bad, and that a failure in an empty slot costs no other command.
 - That a failure moves no other section when there's room without that, which is compared with a search of every placement on small chips.
-- Restarts, slow boards, many boards at once, a full server, the largest chip and table, the most slots, and an empty file system on a 128 MiB chip.
+- Restarts, slow boards, many boards at once, a full server, images at the limit of the memory, the largest chip and table, the most slots, and an empty file system on a 128 MiB chip.

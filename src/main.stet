@@ -22,11 +22,12 @@ data Options is cli.Cli {
 fn main() {
   Options { listen: address, image: folder } = cli.read<Options>("flasher")
   firmware = Image(manifest.load(folder.path())) catch e { fail config.exit_error(2, e.reason) }
+  options = talk.options(firmware) else fail config.exit_error(2, manifest.too_large().reason)
   with Failures = Ledger(), Arrivals = Roster() {
     has_listened = listener.serve(
       address.host,
       address.port,
-      talk.options(firmware),
+      options,
       port => Console.line("listening on {address.line_with_port(port)}"),
       connection => talk.handle_connection(edit connection, firmware, Arrival()),
       talk.send_goodbye,

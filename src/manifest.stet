@@ -1,6 +1,7 @@
 // Reads an image's folder: image.json, and the file that each of its sections names.
 import io
 import json { Json }
+import server/config
 import ./chip { Block, BlockCount, Chip }
 
 pub type Name = Text where is_name(it), "must be 1 to 32 letters, digits, '_', '-' or '.'"
@@ -38,6 +39,10 @@ pub InvalidImage is Shown {
   fn text(self) -> LogLine { @reason }
 }
 
+pub fn too_large() -> InvalidImage {
+  InvalidImage { reason: "the image is too large for the memory, which STET_MEMORY sets" }
+}
+
 pub fn load(folder: Path) -> Manifest {
   // The rules are those that were decoded, and each section has the bytes of the file that it
   // names.
@@ -68,6 +73,9 @@ pub fn load(folder: Path) -> Manifest {
       }
     }
 
+    // Nothing else would stop a file from taking all of the machine's memory.
+    stat = io.stat(path) catch e { fail InvalidImage { reason: "{e}" } }
+    if stat is some(file) and not config.has_memory_for_growth(file.size) { fail too_large() }
     content = io.read(path) catch e { fail InvalidImage { reason: "{e}" } }
     sections.push(Section { rules, content })
   }
