@@ -28,7 +28,7 @@
 - The pages after the end of a section or the table, in its last block, count as skipped pages in every rule here.
 - A block whose pages are all ff is content, and not a spare. So it's erased only if one of them is wrong.
 - There's no cap on a board's retired blocks.
-- A failure that the board hasn't confirmed or listed since it was last seen never expires. Listing a block that the server doesn't remember makes it remember nothing.
+- A failure that the board hasn't confirmed or listed since the server learned of it never expires, even if an earlier greeting listed the block. Listing a block that the server doesn't remember makes it remember nothing.
 - A connection retires every failure that was remembered when its `HELLO` was read, even one that's forgotten before its turn comes.
 - A failed block is replaced from the free blocks, and never from a section's spares. If there's no free block, the board is rejected.
 - A failure moves no other section if the one that it's in, and the table, fit in the blocks that the others leave. Failing that, a run goes where it pushes out the fewest blocks, counting spares and the table, unless that leaves no room for another run. Other runs move only if it wouldn't fit otherwise, and then the longest get the first chance to stay.

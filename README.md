@@ -99,7 +99,7 @@ The numbers are those of the rules in NOTES.md.
 - **Sending once (4).** Within a connection, a section's page that was sent and verified isn't sent again, nor its block erased, for as long as it stays in that block. A spare that has passed isn't erased or read again while its block stays a spare. A board that reconnects with the same bad blocks, and with those that it has retired in order, gets the layout that it had. If a block then begins with the right pages and is blank after them, it isn't erased, and those pages aren't sent.
 - **Rejections (5).** The planner gives up only if a section has too few good slots, or if no layout at all fits the board. A reply gets a block retired only if it shows that the block has failed. `too-few-slots` names the first such section, with the right count. `too-few-blocks` has the right counts for an image with no slots. `fixed-block` names a block that the copy has to have, and calls it bad only if it is.
 - **An ending (6).** Nothing that a board sends makes its connection panic, and the planner always finishes. A download takes just the replies that the protocol allows, and can take only finitely many before it's committed or rejected.
-- **Remembered failures (7).** A connection enters each failure in the server's ledger before it sends anything more, and starts its two minutes only when the board lists it or confirms its `RETIRE`. It reads, erases, writes, commits or says `DONE` only when it counts as bad every block that the ledger has for it. The ledger keeps failures in order until those two minutes are over, passes each to all of that serial's open connections, and changes nothing for any other serial.
+- **Remembered failures (7).** A connection enters each failure in the server's ledger before it sends anything more, and starts its two minutes only when the board lists it or confirms its `RETIRE`. It reads, erases, writes, commits or says `DONE` only when it counts as bad every block that the ledger has for it. The ledger keeps each failure until those two minutes are over, passes each to all of that serial's open connections, and changes nothing for any other serial.
 - **Older connections (12).** Before each command or verdict, and after its last read, a connection finds that its serial hasn't greeted on a newer one. A whole greeting for the right chip is entered in the server's roster before it's planned for, and nothing less is. The roster then counts just that serial's older connections as replaced, for as long as they're open.
 
 **Where the proofs stop:**
@@ -113,7 +113,7 @@ The numbers are those of the rules in NOTES.md.
 - Decoding image.json, and which images are refused at the start.
 - The protocol's lines and the whole of a download. A simulated board that shares no code with the server boots from the results, with each block failing at each command, and the power cut at each command. Generated runs mix failures, cuts, torn writes and erases, stuck bits, an older image, slots and pages of all ff, and a brute-force search judges each rejection.
 - Just which writes, erases and layout a board gets for an image with pages of all ff, and that it resumes there after a cut at any command.
-- That a drop before a `RETIRE` changes no write, layout or verdict (8), which is compared with a board that stays connected. Also which failures a greeting of any age is told to retire, which is compared with a model, and that a late one on an old connection reaches the new one at every command.
+- That a drop before a `RETIRE` changes no write, layout or verdict (8), which is compared with a board that stays connected. Also which failures a greeting of any age is told to retire, and in what order, which is compared with a model, and that a late one on an old connection reaches the new one at every command.
 - What an older connection is told, and what the log says of it. Generated runs cross a board's greetings, replies and failures on many connections, and its newest has to get a verdict.
 - The words of a rejection, the longest run that it gives, and which runs it blames. Also that `too-few-slots` comes before the other reasons, taking the slots out of the counts in `too-few-blocks`, and the log line of a board that's short of copies.
 - That the other sections and the table go just where they would if the slots' blocks were bad, and that a failure in an empty slot costs no other command.

@@ -33,6 +33,11 @@ fn Failure.is_remembered(self, now: MonotonicTime) -> Bool {
 }
 
 fn Ledger.remembered(self, serial: Str, now: MonotonicTime) -> List<Failure> {
+  // Nothing is forgotten until two minutes after it's settled.
+  claim every failure in @failures.get(serial) else [] {
+    result.has(failure) == not (failure.settled_at is some(time) and now - time >= 2m)
+  }
+
   (@failures.get(serial) else []).filter(failure => failure.is_remembered(now))
 }
 

@@ -734,6 +734,21 @@ test "a failure during the commit may still reject the board, with no table" wit
   })
 }
 
+test "a late OK for a WITHDRAW doesn't keep a retired failure from expiring" with scenarios {
+  with_server(() => {
+    var target = board_with([]), new_chip = board_with([])
+    leave_open("first", edit target)
+    _ = connect_until("second", edit target, "COMMIT 5")
+    expect_left_behind("first", "FAIL 4\n")
+    expect send("second", "OK\n") == "WITHDRAW\n"
+    expect connect("third", edit target).last() == "DONE" and target.retired == [4]
+    expect_left_behind("second", "OK\n")
+
+    wait(2m)
+    expect connect("fourth", edit new_chip, 2) == ["WITHDRAW", "READ 0 0"]
+  })
+}
+
 test "an old connection that wakes up doesn't use a block that a newer one retired" with scenarios {
   with_server(() => {
     var target = Board { ..board_with([]), weak: [(4, 0)] }

@@ -160,7 +160,10 @@ fn flash(
   claim before Connection.send {
     after Download.answer(download, _) returned _ {
       Watch.pending called
-        and if download.failed_block() is some(block) { Watch.remember(_, block) called }
+        and if download.failed_block() is some(block) {
+          Watch.remember(_, block) called
+            or any Watch.pending returned failures { failures.has(block) }
+        }
     }
   }
 
@@ -215,7 +218,11 @@ fn flash(
       }
     }
 
-    if progress.failed_block() is some(block) { watch.remember(block) }
+    // One that the ledger has passed on isn't news, and the board may have settled it since.
+    if progress.failed_block() is some(block) and not watch.pending().has(block) {
+      watch.remember(block)
+    }
+
     progress.heed(watch.pending())
   }
 
