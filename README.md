@@ -2,7 +2,7 @@
 
 A TCP server that fits a firmware image around each board's bad flash blocks. It sends the pages, checks what the board reads back, checks that the spares are blank, and commits a layout table last. If another block fails on the way, it moves what was there and writes the table again. Each board ends up bootable, or is told why it's rejected. A board that loses its connection carries on where it stopped.
 
-PROTOCOL.md has what a board has to do, and NOTES.md has the open questions and the finer rules.
+PROTOCOL.md has what a board has to do, and NOTES.md has the rules that must always hold and the finer ones.
 
 ## Try it
 Build the server and a simulated board, and start the server:
@@ -92,15 +92,15 @@ The numbers are those of the rules in NOTES.md.
 - **The image.** Every layout is for the sections, copies, starts, runs, spares and slots that were decoded from image.json, and for the bytes that were read from the sections' files.
 - **Bad blocks (1).** No copy, spare or table is put in one. Every block that a board lists, reports, reads back wrong after a write, or shows not to be blank as a spare or in a skipped page, is counted as bad for the rest of the connection, and isn't erased, written or committed as the table.
 - **The layout (2).** No block is used twice, and each copy has all its spares, its fixed start and its unbroken run. This is also checked on every layout as the server runs.
-- **Slots (9, 10).** A section's copies are in its first good slots, numbered in order. A board has as many as those allow, up to `copies` and never fewer than `min_copies`, and has every copy of the other sections. Nothing else is put in a slot. At the commit, each empty slot's first block is bad or has been read back blank, and what's said below of spares goes for that block too. A copy leaves its slot only if that slot fails, and such a failure moves nothing outside the slots.
-- **The commit (3, 14).** A download begins by withdrawing any older table. It commits only when every page of the sections and the table, written or skipped, has been read back correctly, and the rest of their last blocks and every page of every spare have been read back blank. The table is the one that PROTOCOL.md gives for that layout. The board is told `DONE` only once it has confirmed the commit.
-- **The flash (3, 13, 14).** Whatever the flash held before, a page is written only if it and every later page of its block are all ff beforehand. At the commit, the sections and the table are on the flash, and the rest of their last blocks and each spare are blank.
-- **Pages of ff (11).** No write carries a page that's all ff, counting a last page's padding. Any other page is written whole, and only after those before it in its block have been verified.
-- **Sending once (4).** Within a connection, a section's page that was sent and verified isn't sent again, nor its block erased, for as long as it stays in that block. A spare that has passed isn't erased or read again while its block stays a spare. A board that reconnects with the same bad blocks, and with those that it has retired in order, gets the layout that it had. If a block then begins with the right pages and is blank after them, it isn't erased, and those pages aren't sent.
-- **Rejections (5).** The planner gives up only if a section has too few good slots, or if no layout at all fits the board. A reply gets a block retired only if it shows that the block has failed. `too-few-slots` names the first such section, with the right count. `too-few-blocks` has the right counts for an image with no slots. `fixed-block` names a block that the copy has to have, and calls it bad only if it is.
+- **Slots (2, 3).** A section's copies are in its first good slots, numbered in order. A board has as many as those allow, up to `copies` and never fewer than `min_copies`, and has every copy of the other sections. Nothing else is put in a slot. At the commit, each empty slot's first block is bad or has been read back blank, and what's said below of spares goes for that block too. A copy leaves its slot only if that slot fails, and such a failure moves nothing outside the slots.
+- **The commit (3).** A download begins by withdrawing any older table. It commits only when every page of the sections and the table, written or skipped, has been read back correctly, and the rest of their last blocks and every page of every spare have been read back blank. The table is the one that PROTOCOL.md gives for that layout. The board is told `DONE` only once it has confirmed the commit.
+- **The flash (3, 4).** Whatever the flash held before, a page is written only if it and every later page of its block are all ff beforehand. At the commit, the sections and the table are on the flash, and the rest of their last blocks and each spare are blank.
+- **Pages of ff (4).** No write carries a page that's all ff, counting a last page's padding. Any other page is written whole, and only after those before it in its block have been verified.
+- **Sending once (5).** Within a connection, a section's page that was sent and verified isn't sent again, nor its block erased, for as long as it stays in that block. A spare that has passed isn't erased or read again while its block stays a spare. A board that reconnects with the same bad blocks, and with those that it has retired in order, gets the layout that it had. If a block then begins with the right pages and is blank after them, it isn't erased, and those pages aren't sent.
+- **Rejections (6).** The planner gives up only if a section has too few good slots, or if no layout at all fits the board. A reply gets a block retired only if it shows that the block has failed. `too-few-slots` names the first such section, with the right count. `too-few-blocks` has the right counts for an image with no slots. `fixed-block` names a block that the copy has to have, and calls it bad only if it is.
 - **An ending (6).** Nothing that a board sends makes its connection panic, and the planner always finishes. A download takes just the replies that the protocol allows, and can take only finitely many before it's committed or rejected.
 - **Remembered failures (7).** A connection enters each failure in the server's ledger before it sends anything more, and starts its two minutes only when the board lists it or confirms its `RETIRE`. It reads, erases, writes, commits or says `DONE` only when it counts as bad every block that the ledger has for it. The ledger keeps each failure until those two minutes are over, passes each to all of that serial's open connections, and changes nothing for any other serial.
-- **Older connections (12).** Before each command or verdict, and after its last read, a connection finds that its serial hasn't greeted on a newer one. A whole greeting for the right chip is entered in the server's roster before it's planned for, and nothing less is. The roster then counts just that serial's older connections as replaced, for as long as they're open.
+- **Older connections (8).** Before each command or verdict, and after its last read, a connection finds that its serial hasn't greeted on a newer one. A whole greeting for the right chip is entered in the server's roster before it's planned for, and nothing less is. The roster then counts just that serial's older connections as replaced, for as long as they're open.
 
 **Where the proofs stop:**
 - They suppose that the board reads back what's there, that no page changes unless its block is reported, and that an erase that it confirms has worked, unless it's a spare's.
@@ -113,7 +113,7 @@ The numbers are those of the rules in NOTES.md.
 - Decoding image.json, and which images are refused at the start.
 - The protocol's lines and the whole of a download. A simulated board that shares no code with the server boots from the results, with each block failing at each command, and the power cut at each command. Generated runs mix failures, cuts, torn writes and erases, stuck bits, an older image, slots and pages of all ff, and a brute-force search judges each rejection.
 - Just which writes, erases and layout a board gets for an image with pages of all ff, and that it resumes there after a cut at any command.
-- That a drop before a `RETIRE` changes no write, layout or verdict (8), which is compared with a board that stays connected. Also which failures a greeting of any age is told to retire, and in what order, which is compared with a model, and that a late one on an old connection reaches the new one at every command.
+- That a drop before a `RETIRE` changes no write, layout or verdict (7), which is compared with a board that stays connected. Also which failures a greeting of any age is told to retire, and in what order, which is compared with a model, and that a late one on an old connection reaches the new one at every command.
 - What an older connection is told, and what the log says of it. Generated runs cross a board's greetings, replies and failures on many connections, and its newest has to get a verdict.
 - The words of a rejection, the longest run that it gives, and which runs it blames. Also that `too-few-slots` comes before the other reasons, taking the slots out of the counts in `too-few-blocks`, and the log line of a board that's short of copies.
 - That the other sections and the table go just where they would if the slots' blocks were bad, and that a failure in an empty slot costs no other command.
