@@ -19,16 +19,43 @@ const boot: List<u8> = List.filled_by(70, i => u8(i))
 const app: List<u8> = List.filled_by(200, i => u8(250 - i))
 const hello = "HELLO b1 12 2 64\n"
 
-fn with_server(scene: fn()) { with_listing(listing, scene) }
+// The files of an image's folder, by name.
+type Folder = Map<Text, List<u8>>
 
-fn with_listing(text: Str, scene: fn()) {
-  scenarios.run(
-    main,
-    settings: ["--listen", "127.0.0.1:8090", "--image", "image"],
-    files: [("image/image.json", text), ("image/boot.bin", boot), ("image/app.bin", app)],
-    scene,
-  )
+// Runs the scene on a machine that has the folder at `path`. The server hasn't been started.
+fn with_folder(path: Str, folder: Folder, scene: fn()) {
+  placed: List<(Text, List<u8>)> = folder.map((name, bytes) => ("{path}/{name}", bytes))
+  files: List<(Str, [u8])> = placed.map(file => (file.0[..], file.1[..]))
+  scenarios.run(main, autostart: false, files: files, scene)
 }
+
+fn start_server(path: Str = "image") { start(["--listen", "127.0.0.1:8090", "--image", path]) }
+
+fn with_image(folder: Folder, scene: fn()) {
+  with_folder("image", folder, () => {
+    start_server()
+    scene()
+  })
+}
+
+// Expects that the server won't start with this image, and that it says `reason`.
+fn expect_refused(broken: Folder, reason: Str) {
+  with_folder("image", broken, () => {
+    outcome = run_command("--listen 127.0.0.1:8090 --image image")
+    expect outcome.exit_code == 2
+    expect outcome.stderr.contains(reason)
+  })
+}
+
+fn folder_of(files: [(Str, [u8])]) -> Folder {
+  Map.of(files, ((name, bytes)) => (copy name, copy bytes))
+}
+
+fn small_image(text: Str = listing) -> Folder {
+  folder_of([("image.json", text), ("boot.bin", boot), ("app.bin", app)])
+}
+
+fn with_server(scene: fn()) { with_image(small_image(), scene) }
 
 // Sends text on the named connection, which stays open, and returns what arrives within a second.
 fn send(connection: Str, text: Str) -> Text {
@@ -61,20 +88,6 @@ fn writes_in(lines: [Text]) -> List<Text> { lines.filter(line => line.starts_wit
 
 fn expect_boots(target: Board) {
   expect target.boot().map(entry => entry.bytes) == [boot, boot, app]
-}
-
-// Expects that the server won't start with this image.json, and that it says `reason`.
-fn expect_refused(broken: Str, reason: Str) {
-  files: List<(Str, [u8])> = [
-    ("image/image.json", broken),
-    ("image/boot.bin", boot),
-    ("image/app.bin", app),
-  ]
-  scenarios.run(main, autostart: false, files: files, () => {
-    outcome = run_command("--listen 127.0.0.1:8090 --image image")
-    expect outcome.exit_code == 2
-    expect outcome.stderr.contains(reason)
-  })
 }
 
 test "a board is flashed around its bad blocks, and the table goes last" with scenarios {
@@ -134,7 +147,7 @@ test "a download resumes with its revised layout, even after a restart" with sce
     first = connect("a", edit target, 29)
     expect first.has("RETIRE 2") and first.last() == "READ 5 0"
     kill()
-    start(["--listen", "127.0.0.1:8090", "--image", "image"])
+    start_server()
 
     expect writes_in(connect("a", edit target)) == ["WRITE 5 0", "WRITE 5 1"]
     expect_boots(target)
@@ -328,11 +341,20 @@ test "a mistake in the image stops the server from starting" with scenarios {
     ("app.bin", "missing.bin", "missing.bin"),
     ("app.bin", "../app.bin", "isn't in the image's folder"),
   )
-  expect_refused(listing.replace(right, wrong), reason)
+  expect_refused(small_image(listing.replace(right, wrong)), reason)
 }
 
 test "a section's file may have a path that begins with a dot" with scenarios {
-  with_listing(listing.replace("app.bin", each("./app.bin", ".//app.bin")), () => {
+  with_image(small_image(listing.replace("app.bin", each("./app.bin", ".//app.bin"))), () => {
+    var target = board_with([])
+    _ = connect("a", edit target)
+    expect_boots(target)
+  })
+}
+
+test "the image's folder may be the current one" with scenarios {
+  with_folder(".", small_image(), () => {
+    start_server(".")
     var target = board_with([])
     _ = connect("a", edit target)
     expect_boots(target)
@@ -354,13 +376,13 @@ test "a shutdown doesn't wait for a board that hasn't begun" with scenarios {
 
 const demo_files = embed "../demo/image/"
 
-fn with_demo_image(scene: fn()) {
-  scenarios.run(
-    main,
-    settings: ["--listen", "127.0.0.1:8090", "--image", "."],
-    files: demo_files,
-    scene,
-  )
+fn with_demo_image(scene: fn()) { with_image(folder_of(demo_files), scene) }
+
+// Returns the demo's image, with other content in one of its files.
+fn demo_with(name: Str, content: [u8]) -> Folder {
+  var folder = folder_of(demo_files)
+  folder[name] = content
+  folder
 }
 
 fn demo_board(serial: Str) -> Board {
@@ -465,7 +487,7 @@ test "a failure is forgotten two minutes after it's retired or listed, and at a 
       :listed(lists) => _ = send("b", "HELLO A 24 4 64\n{lists}\n")
       :restarted => {
         kill()
-        start(["--listen", "127.0.0.1:8090", "--image", "."])
+        start_server()
       }
     }
 
@@ -1091,18 +1113,13 @@ test "a spare's failure is remembered through a drop too" with scenarios {
 
 // ## Slots
 
-// Returns the demo's image.json, with these fields in place of boot's `starts`.
-fn demo_listing(fields: Str) -> List<u8> {
-  (_, bytes) = demo_files.first_where(file => file.0 == "image.json") else panic("no image.json")
-  bytes.replace(`"starts": [0]`, fields)
-}
-
-fn demo_files_with(changed: Str, content: [u8]) -> List<(Str, [u8])> {
-  demo_files.map(((name, bytes)) => (name, if name == changed { content } else { bytes }))
+// Returns the demo's image, with these fields in place of boot's `starts`.
+fn demo_with_slots(fields: Str) -> Folder {
+  demo_with("image.json", folder_of(demo_files)["image.json"].replace(`"starts": [0]`, fields))
 }
 
 test "a mistake in a section's slots stops the server, which names the section" with scenarios {
-  broken = demo_listing(
+  broken = demo_with_slots(
     each(
       `"slots": [0, 1, 4]`,
       `"slots": [0, 2, 23]`,
@@ -1113,26 +1130,12 @@ test "a mistake in a section's slots stops the server, which names the section" 
       `"min_copies": 1`,
     )
   )
-  scenarios.run(main, autostart: false, files: demo_files_with("image.json", broken), () => {
-    outcome = run_command("--listen 127.0.0.1:8090 --image .")
-    expect outcome.exit_code == 2 and outcome.stderr.contains("section boot ")
-  })
+  expect_refused(broken, "section boot ")
 }
 
 const three_slots = `"slots": [0, 2, 4], "min_copies": 1`
 
-fn with_slots(fields: Str, scene: fn()) {
-  with_demo_file("image.json", demo_listing(fields), scene)
-}
-
-fn with_demo_file(name: Str, content: [u8], scene: fn()) {
-  scenarios.run(
-    main,
-    settings: ["--listen", "127.0.0.1:8090", "--image", "."],
-    files: demo_files_with(name, content),
-    scene,
-  )
-}
+fn with_slots(fields: Str, scene: fn()) { with_image(demo_with_slots(fields), scene) }
 
 // Every byte of this board's flash is 00.
 fn used_board(bad: [Int] = []) -> Board {
@@ -1287,7 +1290,7 @@ const three_with_slots = `{"chip": {"blocks": 12, "pages_per_block": 2, "page_si
   + `"copies": 3, "min_copies": 2, "slots": [0, 1, 2]}]}`
 
 test "sections that are short of copies or slots come in the image's order" with scenarios {
-  with_listing(three_with_slots, () => {
+  with_image(small_image(three_with_slots), () => {
     since = checkpoint()
     var target = board_with([1, 3, 10])
     expect connect("a", edit target).last() == "DONE"
@@ -1320,7 +1323,7 @@ fn writes_for_files(lines: [Text]) -> List<Text> {
 }
 
 test "pages of ff get no write, and their blocks are erased and keep their place" with scenarios {
-  with_demo_file("files.txt", sparse_file, () => {
+  with_image(demo_with("files.txt", sparse_file), () => {
     var target = used_board()
     lines = connect("a", edit target)
     expect writes_in(lines).size == 30 and writes_for_files(lines) == sparse_writes
@@ -1331,7 +1334,7 @@ test "pages of ff get no write, and their blocks are erased and keep their place
 }
 
 test "a blank board gets the same writes, and none when it greets again" with scenarios {
-  with_demo_file("files.txt", sparse_file, () => {
+  with_image(demo_with("files.txt", sparse_file), () => {
     var target = demo_board("A")
     lines = connect("a", edit target)
     expect writes_in(lines).size == 30 and writes_for_files(lines) == sparse_writes
@@ -1344,7 +1347,7 @@ test "a blank board gets the same writes, and none when it greets again" with sc
 }
 
 test "a block that takes a failed one's place skips the same pages" with scenarios {
-  with_demo_file("files.txt", sparse_file, () => {
+  with_image(demo_with("files.txt", sparse_file), () => {
     var target = used_board()
     before = connect_until("a", edit target, "WRITE 9 2")
     lines = before + ["WRITE 9 2"] + carry_on("a", edit target, send("a", "FAIL 9\n"))
@@ -1355,7 +1358,7 @@ test "a block that takes a failed one's place skips the same pages" with scenari
 }
 
 test "a board that reconnects carries on after a skipped page" with scenarios {
-  with_demo_file("files.txt", sparse_file, () => {
+  with_image(demo_with("files.txt", sparse_file), () => {
     var target = used_board()
     _ = connect_until("a", edit target, "WRITE 9 2")
     close("a")
@@ -1370,7 +1373,7 @@ test "a board that reconnects carries on after a skipped page" with scenarios {
 
 test "a page with one other byte is written, and a short one of ff isn't" with scenarios {
   content = ff_bytes(63) + [0xfe] + ff_bytes(10)
-  with_demo_file("files.txt", content, () => {
+  with_image(demo_with("files.txt", content), () => {
     var target = used_board()
     lines = connect("a", edit target)
     expect lines.last() == "DONE" and writes_in(lines).size == 24
@@ -1380,7 +1383,7 @@ test "a page with one other byte is written, and a short one of ff isn't" with s
 }
 
 test "a section that's all ff has its blocks and its spares, and no write" with scenarios {
-  with_demo_file("files.txt", ff_bytes(300), () => {
+  with_image(demo_with("files.txt", ff_bytes(300)), () => {
     var target = used_board()
     lines = connect("a", edit target)
     expect writes_in(lines).size == 24 and writes_for_files(lines) == []
@@ -1402,7 +1405,7 @@ test "an image with no page of ff has every page written" with scenarios {
 
 test "a skipped page that isn't blank is a failure, and is remembered through a drop"
     with scenarios {
-  with_demo_file("files.txt", sparse_file, () => {
+  with_image(demo_with("files.txt", sparse_file), () => {
     var target = Board { ..used_board(), stuck: [(9, 3, 63)] }
     expect connect_until("a", edit target, "RETIRE 9").last_items(2) == ["WRITE 9 2", "READ 9 3"]
     close("a")
@@ -1420,18 +1423,12 @@ const tiny_pages = `{"chip": {"blocks": 4, "pages_per_block": 16, "page_size": 4
 
 test "a page of the table that's all ff gets no write" with scenarios {
   content = ff_bytes(4)
-  files: List<(Str, [u8])> = [("image.json", tiny_pages), ("files.txt", content)]
-  scenarios.run(
-    main,
-    settings: ["--listen", "127.0.0.1:8090", "--image", "."],
-    files: files,
-    () => {
-      var target = Board { blocks: 4, pages_per_block: 16, page_size: 4 }
-      lines = connect("a", edit target)
-      expect lines.join(", ").contains("WRITE 1 5, READ 1 6, WRITE 1 7, ")
-      expect lines.last() == "DONE" and target.boot()[0].bytes == content
-    },
-  )
+  with_image(folder_of([("image.json", tiny_pages), ("files.txt", content)]), () => {
+    var target = Board { blocks: 4, pages_per_block: 16, page_size: 4 }
+    lines = connect("a", edit target)
+    expect lines.join(", ").contains("WRITE 1 5, READ 1 6, WRITE 1 7, ")
+    expect lines.last() == "DONE" and target.boot()[0].bytes == content
+  })
 }
 
 // ## The rest of a last block
@@ -1452,11 +1449,8 @@ const root_and_data = `{"chip": {"blocks": 24, "pages_per_block": 4, "page_size"
 test "a block is erased before a page is written below one that's programmed" with scenarios {
   root = pages_like("A--DAAAA")
   data = pages_like("AB")
-  files: List<(Str, [u8])> = [("image.json", root_and_data), ("root.bin", root), ("data.bin", data)]
-  scenarios.run(
-    main,
-    settings: ["--listen", "127.0.0.1:8090", "--image", "."],
-    files: files,
+  with_image(
+    folder_of([("image.json", root_and_data), ("root.bin", root), ("data.bin", data)]),
     () => {
       var target = Board { ..demo_board("A"), weak: [(1, 0), (2, 0)] }
       lines = connect("a", edit target)
@@ -1472,11 +1466,11 @@ test "a block is erased before a page is written below one that's programmed" wi
 test "an update to a shorter file leaves none of the longer one in its block" with scenarios {
   (older, newer, writes) = each(("A--D", "AB", 4), ("ABCD", "A", 3), ("-BCD", "-", 2))
   var target = demo_board("A")
-  with_demo_file("files.txt", pages_like(older), () => {
+  with_image(demo_with("files.txt", pages_like(older)), () => {
     expect connect("a", edit target).last() == "DONE"
   })
 
-  with_demo_file("files.txt", pages_like(newer), () => {
+  with_image(demo_with("files.txt", pages_like(newer)), () => {
     lines = connect("a", edit target)
     expect_holds(target, 8, newer.pad_end(4, '-'))
     expect lines.last() == "DONE" and writes_in(lines).size == writes
