@@ -70,18 +70,43 @@ fn without_bytes(line: Str) -> Str {
   if line.starts_with("WRITE") { line.cut_last(' ').0 } else { line.trim() }
 }
 
-// Plays the board's part, and returns each line that the server sent, without the pages' bytes.
-// If the server has more than `max_lines` to send, the connection drops before the last reply.
-fn connect(connection: Str, edit target: Board, max_lines: Int = 200) -> List<Text> {
-  var lines = List<Text>(), reply = target.greeting()
-  while lines.size < max_lines {
-    line = send(connection, reply)
+// Where a board stops playing its part.
+type Stop =
+  | at_verdict
+  | before(command: Text)  // It doesn't carry this one out.
+  | after(commands: Int)   // It carries out the last of these, but doesn't reply.
+
+// Plays the board's part from `first`, a line that the server has sent. Returns each line that the
+// board took, without the pages' bytes. The connection stays open.
+fn carry_on(
+  connection: Str,
+  edit target: Board,
+  first: Str,
+  stop: Stop = :at_verdict,
+) -> List<Text> {
+  var line = copy first, lines = List<Text>()
+  loop {
+    if stop is :before(command) and without_bytes(line) == command { return lines }
     lines.push(without_bytes(line))
-    reply = "{target.answer(line) else break}\n"
+    reply = target.answer(line) else break
+    if stop == :after(lines.size) { return lines }
+    line = send(connection, "{reply}\n")
   }
 
+  expect stop is not :before(_)
+  lines
+}
+
+// Greets, carries on to the verdict or for `max_lines` commands, and hangs up.
+fn connect(connection: Str, edit target: Board, max_lines: Int = 200) -> List<Text> {
+  lines = carry_on(connection, edit target, send(connection, target.greeting()), :after(max_lines))
   close(connection)
   lines
+}
+
+// Greets, and carries on until the server sends `command`, which is left waiting for its reply.
+fn connect_until(connection: Str, edit target: Board, command: Str) -> List<Text> {
+  carry_on(connection, edit target, send(connection, target.greeting()), :before(command))
 }
 
 fn writes_in(lines: [Text]) -> List<Text> { lines.filter(line => line.starts_with("WRITE")) }
@@ -399,18 +424,6 @@ fn expect_files_in(target: Board, blocks: [Int], spares: [Int] = [12, 13]) {
   expect target.table_block == 14
 }
 
-// Greets, and plays the board's part until the server sends `last`. The board doesn't carry that
-// out, and the connection stays open. Returns the lines before it.
-fn connect_until(connection: Str, edit target: Board, last: Str) -> List<Text> {
-  var lines = List<Text>(), line = send(connection, target.greeting())
-  while without_bytes(line) != last {
-    lines.push(without_bytes(line))
-    line = send(connection, "{target.answer(line) else panic("the download has ended")}\n")
-  }
-
-  lines
-}
-
 // The board says that `block` has failed at its first write, and doesn't take the RETIRE.
 fn fail_first_write(connection: Str, edit target: Board, block: Int) {
   _ = connect_until(connection, edit target, "WRITE {block} 0")
@@ -701,17 +714,6 @@ test "whenever a greeting is read, just the failures that should be remembered a
 // Takes a board's first connection up to a READ, whose reply is then held up.
 fn leave_open(connection: Str, edit target: Board) {
   _ = connect_until(connection, edit target, "READ 0 0")
-}
-
-// Plays the board's part from `first`, a line that the server has sent, to the verdict.
-fn carry_on(connection: Str, edit target: Board, first: Str) -> List<Text> {
-  var line = copy first, lines: List<Text> = [without_bytes(first)]
-  while target.answer(line) is some(reply) {
-    line = send(connection, "{reply}\n")
-    lines.push(without_bytes(line))
-  }
-
-  lines
 }
 
 test "a failure that arrives late on an old connection is retired on the new one" with scenarios {
@@ -1306,10 +1308,13 @@ test "sections that are short of copies or slots come in the image's order" with
 
 fn ff_bytes(size: Size) -> List<u8> { List.filled(size, 0xff) }
 
-// An x is a page of the letter A, and a dash is a page of ff.
-const sparse_file: List<u8> = "x--- x-x- ---- -xxx".replace(" ", "").bytes.flat_map(mark => {
-  if mark == 'x' { List<u8>.filled(64, 'A') } else { ff_bytes(64) }
-})
+// A letter is a page of 64 of that letter, and a dash is a page of ff. Spaces may part the blocks.
+fn pages_like(pattern: Str) -> List<u8> {
+  marks = pattern.replace(" ", "")
+  marks.bytes.flat_map(mark => List.filled(64, if mark == '-' { 0xff } else { mark }))
+}
+
+const sparse_file = pages_like("A--- A-A- ---- -AAA")
 
 const sparse_writes: List<Text> = [
   "WRITE 8 0", "WRITE 9 0", "WRITE 9 2", "WRITE 11 1", "WRITE 11 2", "WRITE 11 3",
@@ -1433,11 +1438,6 @@ test "a page of the table that's all ff gets no write" with scenarios {
 
 // ## The rest of a last block
 
-// A letter is a page of 64 of that letter, and a dash is a page of ff.
-fn pages_like(pattern: Str) -> List<u8> {
-  pattern.bytes.flat_map(mark => List.filled(64, if mark == '-' { 0xff } else { mark }))
-}
-
 fn expect_holds(target: Board, block: Int, pattern: Str) {
   expect List.filled_by(4, page => target.page(block, page)).join([]) == pages_like(pattern)
 }
@@ -1447,7 +1447,7 @@ const root_and_data = `{"chip": {"blocks": 24, "pages_per_block": 4, "page_size"
   + `{"name": "data", "file": "data.bin"}]}`
 
 test "a block is erased before a page is written below one that's programmed" with scenarios {
-  root = pages_like("A--DAAAA")
+  root = pages_like("A--D AAAA")
   data = pages_like("AB")
   with_image(
     folder_of([("image.json", root_and_data), ("root.bin", root), ("data.bin", data)]),
