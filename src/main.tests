@@ -4,23 +4,15 @@ import server/scenarios {
   checkpoint, close, kill, run_command, send_sigterm, start, wait, write_bytes,
 }
 import ../demo/board { Board }
-
-const listing = """
-  \{
-    "chip": \{"blocks": 12, "pages_per_block": 2, "page_size": 64},
-    "sections": [
-      \{"name": "boot", "file": "boot.bin", "copies": 2, "starts": [0]},
-      \{"name": "app", "file": "app.bin", "unbroken": true, "spares": 1}
-    ]
-  }
-  """
-
-const boot: List<u8> = List.filled_by(70, i => u8(i))
-const app: List<u8> = List.filled_by(200, i => u8(250 - i))
-const hello = "HELLO b1 12 2 64\n"
+import ./scenes/demo
+import ./scenes/playing {
+  can_fail, carry_on, connect, connect_until, expect_left_behind, fail_first_write, leave_failures,
+  leave_open, left_behind, lines_about, send, writes_in,
+}
+import ./scenes/small
 
 // The files of an image's folder, by name.
-type Folder = Map<Text, List<u8>>
+pub type Folder = Map<Text, List<u8>>
 
 // Runs the scene on a machine that has the folder at `path`. The server hasn't been started.
 fn with_folder(path: Str, folder: Folder, scene: fn()) {
@@ -31,7 +23,7 @@ fn with_folder(path: Str, folder: Folder, scene: fn()) {
 
 fn start_server(path: Str = "image") { start(["--listen", "127.0.0.1:8090", "--image", path]) }
 
-fn with_image(folder: Folder, scene: fn()) {
+pub fn with_image(folder: Folder, scene: fn()) {
   with_folder("image", folder, () => {
     start_server()
     scene()
@@ -47,77 +39,13 @@ fn expect_refused(broken: Folder, reason: Str) {
   })
 }
 
-fn folder_of(files: [(Str, [u8])]) -> Folder {
+pub fn folder_of(files: [(Str, [u8])]) -> Folder {
   Map.of(files, ((name, bytes)) => (copy name, copy bytes))
 }
 
-fn small_image(text: Str = listing) -> Folder {
-  folder_of([("image.json", text), ("boot.bin", boot), ("app.bin", app)])
-}
-
-fn with_server(scene: fn()) { with_image(small_image(), scene) }
-
-// Sends text on the named connection, which stays open, and returns what arrives within a second.
-fn send(connection: Str, text: Str) -> Text {
-  write_bytes(connection, text, 1s).bytes().utf8_lossy()
-}
-
-fn board_with(bad: [Int]) -> Board {
-  Board { blocks: 12, pages_per_block: 2, page_size: 64, bad: copy bad }
-}
-
-fn without_bytes(line: Str) -> Str {
-  if line.starts_with("WRITE") { line.cut_last(' ').0 } else { line.trim() }
-}
-
-// Where a board stops playing its part.
-type Stop =
-  | at_verdict
-  | before(command: Text)  // It doesn't carry this one out.
-  | after(commands: Int)   // It carries out the last of these, but doesn't reply.
-
-// Plays the board's part from `first`, a line that the server has sent. Returns each line that the
-// board took, without the pages' bytes. The connection stays open.
-fn carry_on(
-  connection: Str,
-  edit target: Board,
-  first: Str,
-  stop: Stop = :at_verdict,
-) -> List<Text> {
-  var line = copy first, lines = List<Text>()
-  loop {
-    if stop is :before(command) and without_bytes(line) == command { return lines }
-    lines.push(without_bytes(line))
-    reply = target.answer(line) else break
-    if stop == :after(lines.size) { return lines }
-    line = send(connection, "{reply}\n")
-  }
-
-  expect stop is not :before(_)
-  lines
-}
-
-// Greets, carries on to the verdict or for `max_lines` commands, and hangs up.
-fn connect(connection: Str, edit target: Board, max_lines: Int = 200) -> List<Text> {
-  lines = carry_on(connection, edit target, send(connection, target.greeting()), :after(max_lines))
-  close(connection)
-  lines
-}
-
-// Greets, and carries on until the server sends `command`, which is left waiting for its reply.
-fn connect_until(connection: Str, edit target: Board, command: Str) -> List<Text> {
-  carry_on(connection, edit target, send(connection, target.greeting()), :before(command))
-}
-
-fn writes_in(lines: [Text]) -> List<Text> { lines.filter(line => line.starts_with("WRITE")) }
-
-fn expect_boots(target: Board) {
-  expect target.boot().map(entry => entry.bytes) == [boot, boot, app]
-}
-
 test "a board is flashed around its bad blocks, and the table goes last" with scenarios {
-  with_server(() => {
-    var target = board_with([1, 3])
+  small.serve(() => {
+    var target = small.new_board([1, 3])
     expect connect("a", edit target) == [
       "WITHDRAW",
       "READ 0 0", "ERASE 0", "WRITE 0 0", "WRITE 0 1",
@@ -129,26 +57,26 @@ test "a board is flashed around its bad blocks, and the table goes last" with sc
       "COMMIT 7",
       "DONE",
     ]
-    expect_boots(target)
+    small.expect_boots(target)
   })
 }
 
 test "a page that reads back wrong moves its block, and nothing else" with scenarios {
-  with_server(() => {
-    var target = Board { ..board_with([1, 3]), weak: [(2, 1)] }
+  small.serve(() => {
+    var target = Board { ..small.new_board([1, 3]), weak: [(2, 1)] }
     expect connect("a", edit target)[5..15] == [
       "READ 2 0", "ERASE 2", "WRITE 2 0", "WRITE 2 1",
       "RETIRE 2",
       "READ 8 0", "ERASE 8", "WRITE 8 0", "WRITE 8 1",
       "READ 4 0",
     ]
-    expect_boots(target)
+    small.expect_boots(target)
   })
 }
 
 test "a failure that leaves no layout ends in a rejection, and no table" with scenarios {
-  with_server(() => {
-    var target = Board { ..board_with([1, 3, 9]), weak: [(5, 0), (7, 1)] }
+  small.serve(() => {
+    var target = Board { ..small.new_board([1, 3, 9]), weak: [(5, 0), (7, 1)] }
     expect connect("a", edit target).last_items(2)
       == ["RETIRE 7", "REJECTED no-run app needs 3 blocks in a row, and the longest free run has 2"]
     expect target.boot() fails :no_table
@@ -156,26 +84,26 @@ test "a failure that leaves no layout ends in a rejection, and no table" with sc
 }
 
 test "a board that reconnects isn't sent the pages that it has" with scenarios {
-  with_server(() => {
-    var target = board_with([1, 3])
+  small.serve(() => {
+    var target = small.new_board([1, 3])
     lines = connect("a", edit target, each(1..=25)) + connect("a", edit target)
     writes = writes_in(lines)
     expect writes.size == 10 and Set.of(writes).size == 10
-    expect_boots(target)
+    small.expect_boots(target)
   })
 }
 
 // The app moves from 1-3 to 6-8, where a layout that began with block 2 bad wouldn't put it.
 test "a download resumes with its revised layout, even after a restart" with scenarios {
-  with_server(() => {
-    var target = Board { ..board_with([]), weak: [(2, 0)] }
+  small.serve(() => {
+    var target = Board { ..small.new_board(), weak: [(2, 0)] }
     first = connect("a", edit target, 29)
     expect first.has("RETIRE 2") and first.last() == "READ 5 0"
     kill()
     start_server()
 
     expect writes_in(connect("a", edit target)) == ["WRITE 5 0", "WRITE 5 1"]
-    expect_boots(target)
+    small.expect_boots(target)
     expect target.boot()[2].blocks == [6, 7]
   })
 }
@@ -183,8 +111,8 @@ test "a download resumes with its revised layout, even after a restart" with sce
 // The second copy of boot goes from block 4 to 6, and then the app from 1-3 to 7-9. In the order of
 // the blocks, the app would have moved first.
 test "a download resumes after two failures that were out of block order" with scenarios {
-  with_server(() => {
-    var target = Board { ..board_with([]), weak: [(4, 0), (2, 0)] }
+  small.serve(() => {
+    var target = Board { ..small.new_board(), weak: [(4, 0), (2, 0)] }
     _ = connect("a", edit target)
     expect target.retired == [4, 2]
     expect writes_in(connect("a", edit target)) == []
@@ -193,8 +121,8 @@ test "a download resumes after two failures that were out of block order" with s
 }
 
 test "a board may take nearly a minute over every reply" with scenarios {
-  with_server(() => {
-    var target = board_with([]), line = send("a", target.greeting())
+  small.serve(() => {
+    var target = small.new_board(), line = send("a", target.greeting())
     while target.answer(line) is some(reply) {
       expect write_bytes("a", "", 58s).bytes() == ""
       line = send("a", "{reply}\n")
@@ -205,16 +133,16 @@ test "a board may take nearly a minute over every reply" with scenarios {
 }
 
 test "a reply may take over a minute, as long as it keeps arriving" with scenarios {
-  with_server(() => {
-    expect send("a", "{hello}BAD\nRETIRED\n") == "WITHDRAW\n"
+  small.serve(() => {
+    expect send("a", "{small.hello}BAD\nRETIRED\n") == "WITHDRAW\n"
     for part in ["O", "K"] { expect write_bytes("a", part, 50s).bytes() == "" }
     expect send("a", "\n") == "READ 0 0\n"
   })
 }
 
 test "a rejected board is rejected again, and a block may be listed twice" with scenarios {
-  with_server(() => {
-    expect send("a", "{hello}BAD 3\nRETIRED 3 6 6 9\n")
+  small.serve(() => {
+    expect send("a", "{small.hello}BAD 3\nRETIRED 3 6 6 9\n")
       == "REJECTED no-run app needs 3 blocks in a row, and the longest free run has 2\n"
   })
 }
@@ -224,14 +152,14 @@ test "a rejection's reason counts every block that the board has retired" with s
     ("BAD\nRETIRED 11 10 9 8 7 6 5 4 3", "the image needs 6 good blocks, and the chip has 3"),
     ("BAD 5 6 7 8 9 10 11\nRETIRED 4", "the image needs 6 good blocks, and the chip has 4"),
   )
-  with_server(() => {
-    expect send("a", "{hello}{lists}\n") == "REJECTED too-few-blocks {verdict}\n"
+  small.serve(() => {
+    expect send("a", "{small.hello}{lists}\n") == "REJECTED too-few-blocks {verdict}\n"
   })
 }
 
 test "a board that goes silent is dropped, with no table" with scenarios {
-  with_server(() => {
-    expect send("a", "{hello}BAD\nRETIRED\n") == "WITHDRAW\n"
+  small.serve(() => {
+    expect send("a", "{small.hello}BAD\nRETIRED\n") == "WITHDRAW\n"
     expect send("a", "OK\n") == "READ 0 0\n"
     reply = write_bytes("a", "", 70s)
     expect reply.bytes() == "" and reply.is_closed()
@@ -239,26 +167,26 @@ test "a board that goes silent is dropped, with no table" with scenarios {
 }
 
 test "a board that had another layout doesn't boot until the new one is committed" with scenarios {
-  with_server(() => {
-    var target = board_with([])
+  small.serve(() => {
+    var target = small.new_board()
     _ = connect("a", edit target)
     target.bad = [1]
     expect connect("a", edit target, 1) == ["WITHDRAW"]
     expect target.boot() fails :no_table
     _ = connect("a", edit target)
-    expect_boots(target)
+    small.expect_boots(target)
   })
 }
 
 test "boards that connect at once each get their own layout" with scenarios {
-  with_server(() => {
-    var boards: List<Board> = [board_with([]), board_with([1]), board_with([2, 3])]
+  small.serve(() => {
+    var boards: List<Board> = [small.new_board(), small.new_board([1]), small.new_board([2, 3])]
     for i, edit target in boards { target.serial = "board-{i}" }
     simulate(only: [], () => {
       tasks.each(edit boards, (i, target) => { _ = connect("board-{i}", edit target) })
     })
 
-    for target in boards { expect_boots(target) }
+    for target in boards { small.expect_boots(target) }
     expect boards.map(target => target.boot()[2].blocks) == [[1, 2], [2, 3], [4, 5]]
   })
 }
@@ -269,8 +197,8 @@ test "a board that the image doesn't fit is told why, and is left as it was" wit
     ("3 6 9", "no-run app needs 3 blocks in a row, and the longest free run has 2"),
     ("1 2 3 4 5 6 7 7", "too-few-blocks the image needs 6 good blocks, and the chip has 5"),
   )
-  with_server(() => {
-    expect send("a", "{hello}BAD {bad}\nRETIRED\n") == "REJECTED {verdict}\n"
+  small.serve(() => {
+    expect send("a", "{small.hello}BAD {bad}\nRETIRED\n") == "REJECTED {verdict}\n"
   })
 }
 
@@ -287,29 +215,29 @@ test "a line that the protocol doesn't allow ends the download" with scenarios {
     ("BAD\nRETIRED\nFAIL 5\n", "that isn't a reply to the last command"),
     ("BAD\nRETIRED\nOK\nOK\n", "that isn't a reply to the last command"),
   )
-  with_server(() => {
-    reply = write_bytes("a", hello + lines, 1s)
+  small.serve(() => {
+    reply = write_bytes("a", small.hello + lines, 1s)
     expect reply.bytes().ends_with("ERROR {error}\n")
     expect reply.is_closed()
   })
 }
 
 test "a line that's too long closes the connection" with scenarios {
-  with_server(() => {
-    reply = write_bytes("a", "{hello}BAD{" 1".repeat(66_000)}\n", 1s)
+  small.serve(() => {
+    reply = write_bytes("a", "{small.hello}BAD{" 1".repeat(66_000)}\n", 1s)
     expect reply.bytes() == "ERROR the line is too long\n"
     expect reply.is_closed()
   })
 }
 
 test "the log says how each board's connection ended" with scenarios {
-  with_server(() => {
+  small.serve(() => {
     since = checkpoint()
-    var target = board_with([])
+    var target = small.new_board()
     _ = connect("a", edit target, 3)
     _ = connect("a", edit target)
-    _ = send("b", "{hello}BAD 0\nRETIRED\n")
-    _ = send("c", "{hello}BAD x\n")
+    _ = send("b", "{small.hello}BAD 0\nRETIRED\n")
+    _ = send("c", "{small.hello}BAD x\n")
     for line in ["demo is unfinished", "demo is bootable", "b1 is rejected", "b1 is unfinished"] {
       expect since.was_logged(line)
     }
@@ -317,7 +245,7 @@ test "the log says how each board's connection ended" with scenarios {
 }
 
 test "a board with another chip is rejected" with scenarios {
-  with_server(() => {
+  small.serve(() => {
     reply = write_bytes("a", "HELLO b1 12 4 64\n", 1s)
     expect reply.bytes()
       == "REJECTED wrong-chip the image is for 12 blocks of 2 pages of 64 bytes\n"
@@ -327,7 +255,7 @@ test "a board with another chip is rejected" with scenarios {
 
 test "a chip that's larger than any image can be for is the wrong chip too" with scenarios {
   shape = each("32768 2 64", "12 2048 64", "12 2 32768")
-  with_server(() => {
+  small.serve(() => {
     expect send("a", "HELLO b1 {shape}\nBAD\nRETIRED\n")
       == "REJECTED wrong-chip the image is for 12 blocks of 2 pages of 64 bytes\n"
   })
@@ -341,14 +269,14 @@ test "whatever its chip, a board gets a download or a verdict" (
   page_size: Positive?,
 ) with scenarios {
   shape = "{blocks else 12} {pages else 2} {page_size else 64}"
-  with_server(() => {
+  small.serve(() => {
     expect send("a", "HELLO b1 {shape}\nBAD\nRETIRED\n")
       .starts_with(if shape == "12 2 64" { "WITHDRAW" } else { "REJECTED wrong-chip" })
   })
 }
 
 test "a malformed greeting closes the connection" with scenarios {
-  with_server(() => {
+  small.serve(() => {
     line =
       each("\n", "hello b1 12 2 64\n", "HELLO b1 12 2\n", "HELLO b/1 12 2 64\n", "HELLO b 0 2 64\n")
     reply = write_bytes("a", line, 1s)
@@ -366,28 +294,28 @@ test "a mistake in the image stops the server from starting" with scenarios {
     ("app.bin", "missing.bin", "missing.bin"),
     ("app.bin", "../app.bin", "isn't in the image's folder"),
   )
-  expect_refused(small_image(listing.replace(right, wrong)), reason)
+  expect_refused(small.image(small.listing.replace(right, wrong)), reason)
 }
 
 test "a section's file may have a path that begins with a dot" with scenarios {
-  with_image(small_image(listing.replace("app.bin", each("./app.bin", ".//app.bin"))), () => {
-    var target = board_with([])
+  with_image(small.image(small.listing.replace("app.bin", each("./app.bin", ".//app.bin"))), () => {
+    var target = small.new_board()
     _ = connect("a", edit target)
-    expect_boots(target)
+    small.expect_boots(target)
   })
 }
 
 test "the image's folder may be the current one" with scenarios {
-  with_folder(".", small_image(), () => {
+  with_folder(".", small.image(), () => {
     start_server(".")
-    var target = board_with([])
+    var target = small.new_board()
     _ = connect("a", edit target)
-    expect_boots(target)
+    small.expect_boots(target)
   })
 }
 
 test "a shutdown doesn't wait for a board that hasn't begun" with scenarios {
-  with_server(() => {
+  small.serve(() => {
     expect send("a", "") == ""
     since = checkpoint()
     send_sigterm()
@@ -399,46 +327,15 @@ test "a shutdown doesn't wait for a board that hasn't begun" with scenarios {
 
 // ## Failures that outlast a connection
 
-const demo_files = embed "../demo/image/"
-
-fn with_demo_image(scene: fn()) { with_image(folder_of(demo_files), scene) }
-
-// Returns the demo's image, with other content in one of its files.
-fn demo_with(name: Str, content: [u8]) -> Folder {
-  var folder = folder_of(demo_files)
-  folder[name] = content
-  folder
-}
-
-fn demo_board(serial: Str) -> Board {
-  Board { serial, blocks: 24, pages_per_block: 4, page_size: 64 }
-}
-
-fn places_of(target: Board) -> List<(List<Int>, List<Int>)> {
-  target.boot().map(entry => (entry.blocks, entry.spares))
-}
-
-// Expects the layout that the demo image has on a perfect chip, but for the files' blocks.
-fn expect_files_in(target: Board, blocks: [Int], spares: [Int] = [12, 13]) {
-  expect places_of(target) == [([0, 1], []), ([6, 7], []), ([2, 3, 4], [5]), (blocks, spares)]
-  expect target.table_block == 14
-}
-
-// The board says that `block` has failed at its first write, and doesn't take the RETIRE.
-fn fail_first_write(connection: Str, edit target: Board, block: Int) {
-  _ = connect_until(connection, edit target, "WRITE {block} 0")
-  expect send(connection, "FAIL {block}\n") == "RETIRE {block}\n"
-}
-
 test "a wrong read-back is remembered until it's retired, and only for its board" with scenarios {
-  with_demo_image(() => {
-    var a = Board { ..demo_board("A"), weak: [(9, 0)] }, b = demo_board("B")
+  demo.serve(() => {
+    var a = Board { ..demo.new_board("A"), weak: [(9, 0)] }, b = demo.new_board("B")
     expect connect_until("a", edit a, "RETIRE 9").last() == "WRITE 9 0"
     close("a")
     a.weak = []
 
     expect not connect("b", edit b).any(line => line.starts_with("RETIRE"))
-    expect_files_in(b, [8, 9, 10, 11])
+    demo.expect_files_in(b, [8, 9, 10, 11])
 
     expect connect_until("a", edit a, "RETIRE 9") == ["WITHDRAW"]
     close("a")
@@ -446,24 +343,24 @@ test "a wrong read-back is remembered until it's retired, and only for its board
     lines = connect("a", edit a)
     expect lines[..2] == ["WITHDRAW", "RETIRE 9"] and lines.last() == "DONE"
     expect writes_in(lines).size == 13
-    expect_files_in(a, [8, 15, 10, 11])
+    demo.expect_files_in(a, [8, 15, 10, 11])
   })
 }
 
 test "a failure is remembered while its connection still seems to be open" with scenarios {
-  with_demo_image(() => {
-    var target = demo_board("A")
+  demo.serve(() => {
+    var target = demo.new_board("A")
     fail_first_write("a", edit target, 9)
 
     lines = connect("b", edit target)
     expect lines[..2] == ["WITHDRAW", "RETIRE 9"] and lines.last() == "DONE"
-    expect_files_in(target, [8, 15, 10, 11])
+    demo.expect_files_in(target, [8, 15, 10, 11])
   })
 }
 
 test "a block that the board retired without saying so isn't retired again" with scenarios {
-  with_demo_image(() => {
-    var target = demo_board("A")
+  demo.serve(() => {
+    var target = demo.new_board("A")
     fail_first_write("a", edit target, 9)
     _ = target.answer("RETIRE 9")
     close("a")
@@ -471,13 +368,13 @@ test "a block that the board retired without saying so isn't retired again" with
     lines = connect("a", edit target)
     expect not lines.any(line => line.starts_with("RETIRE")) and lines.last() == "DONE"
     expect writes_in(lines).size == 13
-    expect_files_in(target, [8, 15, 10, 11])
+    demo.expect_files_in(target, [8, 15, 10, 11])
   })
 }
 
 test "a remembered failure that leaves no layout is retired, and then rejected" with scenarios {
-  with_demo_image(() => {
-    var target = demo_board("A")
+  demo.serve(() => {
+    var target = demo.new_board("A")
     fail_first_write("a", edit target, 1)
     close("a")
 
@@ -492,8 +389,8 @@ test "a failure is forgotten two minutes after it's retired or listed, and at a 
     with scenarios {
   how = each(Forgetting.retired, :listed("BAD 9\nRETIRED"), :listed("BAD 0\nRETIRED 9"), :restarted)
   pause = each(118s, 120s)
-  with_demo_image(() => {
-    var target = demo_board("A")
+  demo.serve(() => {
+    var target = demo.new_board("A")
     fail_first_write("a", edit target, 9)
     match how {
       :retired => _ = send("a", "OK\n")
@@ -512,8 +409,8 @@ test "a failure is forgotten two minutes after it's retired or listed, and at a 
 }
 
 test "a failure is remembered through an error, a timeout and a rejected greeting" with scenarios {
-  with_demo_image(() => {
-    var target = demo_board("A")
+  demo.serve(() => {
+    var target = demo.new_board("A")
     fail_first_write("a", edit target, 9)
     expect write_bytes("a", each("", "FAIL 9\n", "NO\n"), 70s).is_closed()
     expect send("b", "HELLO A 24 4 64\nBAD 0\nRETIRED\n").starts_with("REJECTED fixed-block")
@@ -536,7 +433,7 @@ type Mishaps = List<Mishap> where it.size <= 4
 data Ending { verdict: Text, writes: List<Text>, target: Board }
 
 fn suffer(serial: Str, mishaps: [Mishap]) -> Ending {
-  var target = Board { ..board_with([]), serial }, attempt = 0, drops = List<Drop>()
+  var target = Board { ..small.new_board(), serial }, attempt = 0, drops = List<Drop>()
   var next = 0, writes = List<Text>(), writes_before = 0, failed = Set<Int>()
   var line = send("{serial}-{attempt}", target.greeting())
   loop {
@@ -572,22 +469,12 @@ fn suffer(serial: Str, mishaps: [Mishap]) -> Ending {
   }
 
   expect Set.of(target.retired) == failed and target.retired.size == failed.size
-  if line == "DONE\n" { expect_boots_without(target, failed.keys()) }
+  if line == "DONE\n" { small.expect_boots_without(target, failed.keys()) }
   Ending { verdict: line, writes, target: Board { ..target, serial: "any" } }
 }
 
-fn can_fail(command: Str) -> Bool { command is "READ" | "ERASE" | "WRITE" | "COMMIT" }
-
-fn expect_boots_without(target: Board, failed: [Int]) {
-  expect_boots(target)
-  for block in failed {
-    expect target.table_block != block
-    expect not target.boot().any(entry => (entry.blocks + entry.spares).has(block))
-  }
-}
-
 fn expect_drops_change_nothing(mishaps: [Mishap]) {
-  with_server(() => {
+  small.serve(() => {
     expect suffer("dropped", mishaps)
       == suffer("steady", mishaps.map(mishap => Mishap { ..mishap, drops: [] }))
   })
@@ -607,7 +494,7 @@ test "a drop changes nothing when a block is drawn to fail twice" with scenarios
 }
 
 test "boards that fail and drop at once each retire only their own blocks" with scenarios {
-  with_server(() => {
+  small.serve(() => {
     simulate(only: [], () => {
       _ = tasks.map([1, 4, 5], block => {
         mishap = Mishap { after: 1, reported: block, drops: [:hang_up, :go_silent] }
@@ -627,22 +514,22 @@ fn fail_and_retire(connection: Str, edit target: Board, block: Int) -> Text {
 
 test "a block is retired again for a greeting that crossed its RETIRE" with scenarios {
   hangs_up = each(false, true)
-  with_demo_image(() => {
-    var target = demo_board("A")
+  demo.serve(() => {
+    var target = demo.new_board("A")
     _ = fail_and_retire("old", edit target, 9)
     if hangs_up { close("old") }
 
     lines = connect("new", edit target)
     expect lines[..2] == ["WITHDRAW", "RETIRE 9"] and lines.last() == "DONE"
     expect lines_about(9, lines) == ["RETIRE 9"]
-    expect_files_in(target, [8, 15, 10, 11])
+    demo.expect_files_in(target, [8, 15, 10, 11])
   })
 }
 
 test "a fatal failure rejects a late greeting, but not a new chip three minutes on" with scenarios {
   verdict = "REJECTED fixed-block boot copy 1 needs block 1, which is bad"
-  with_demo_image(() => {
-    var target = demo_board("A"), new_chip = demo_board("A")
+  demo.serve(() => {
+    var target = demo.new_board("A"), new_chip = demo.new_board("A")
     expect fail_and_retire("a", edit target, 1) == "{verdict}\n"
     expect connect("b", edit target) == ["WITHDRAW", "RETIRE 1", verdict]
 
@@ -671,7 +558,7 @@ fn pay_visit(visit: Visit, edit memory: Memory) {
   memory.retain((_, left) => left is none | some(1..=120))
 
   listed = visit.listed.map(block => Int(block))
-  expect send("a", Board { ..demo_board("A"), retired: listed }.greeting()) == "WITHDRAW\n"
+  expect send("a", Board { ..demo.new_board("A"), retired: listed }.greeting()) == "WITHDRAW\n"
   for block in listed {
     if memory.has(block) { memory[block] = 120 }
   }
@@ -697,8 +584,8 @@ fn pay_visit(visit: Visit, edit memory: Memory) {
 test "whenever a greeting is read, just the failures that should be remembered are retired" (
   visits: Visits,
 ) with scenarios {
-  with_demo_image(() => {
-    var memory = Memory(), target = demo_board("A")
+  demo.serve(() => {
+    var memory = Memory(), target = demo.new_board("A")
     for visit in visits {
       pay_visit(visit, edit memory)
       close("a")
@@ -711,16 +598,11 @@ test "whenever a greeting is read, just the failures that should be remembered a
 
 // ## Two connections of one board
 
-// Takes a board's first connection up to a READ, whose reply is then held up.
-fn leave_open(connection: Str, edit target: Board) {
-  _ = connect_until(connection, edit target, "READ 0 0")
-}
-
 test "a failure that arrives late on an old connection is retired on the new one" with scenarios {
   commit = 24
   number = each(0..=commit)
-  with_server(() => {
-    var target = board_with([])
+  small.serve(() => {
+    var target = small.new_board()
     leave_open("old", edit target)
     var line = send("new", target.greeting())
     for _ in 0..number {
@@ -737,13 +619,13 @@ test "a failure that arrives late on an old connection is retired on the new one
     }
 
     expect lines.last() == "DONE"
-    expect_boots_without(target, [4])
+    small.expect_boots_without(target, [4])
   })
 }
 
 test "a failure during the commit may still reject the board, with no table" with scenarios {
-  with_server(() => {
-    var target = board_with([])
+  small.serve(() => {
+    var target = small.new_board()
     leave_open("old", edit target)
     _ = connect_until("new", edit target, "COMMIT 5")
     expect_left_behind("old", "FAIL 0\n")
@@ -759,8 +641,8 @@ test "a failure during the commit may still reject the board, with no table" wit
 }
 
 test "a late OK for a WITHDRAW doesn't keep a retired failure from expiring" with scenarios {
-  with_server(() => {
-    var target = board_with([]), new_chip = board_with([])
+  small.serve(() => {
+    var target = small.new_board(), new_chip = small.new_board()
     leave_open("first", edit target)
     _ = connect_until("second", edit target, "COMMIT 5")
     expect_left_behind("first", "FAIL 4\n")
@@ -774,20 +656,20 @@ test "a late OK for a WITHDRAW doesn't keep a retired failure from expiring" wit
 }
 
 test "an old connection that wakes up doesn't use a block that a newer one retired" with scenarios {
-  with_server(() => {
-    var target = Board { ..board_with([]), weak: [(4, 0)] }
+  small.serve(() => {
+    var target = Board { ..small.new_board(), weak: [(4, 0)] }
     leave_open("old", edit target)
     expect connect("new", edit target).last() == "DONE"
     target.weak = []
 
     expect carry_on("old", edit target, "READ 0 0") == ["READ 0 0", left_behind.trim()]
-    expect_boots_without(target, [4])
+    small.expect_boots_without(target, [4])
   })
 }
 
 test "a failure that arrives late isn't retired again if the board has listed it" with scenarios {
-  with_server(() => {
-    var target = board_with([])
+  small.serve(() => {
+    var target = small.new_board()
     leave_open("old", edit target)
     target.bad = [4]
     leave_open("new", edit target)
@@ -796,17 +678,10 @@ test "a failure that arrives late isn't retired again if the board has listed it
   })
 }
 
-const left_behind = "ERROR the board has connected again\n"
-
-fn expect_left_behind(connection: Str, reply: Str) {
-  last = write_bytes(connection, reply, 1s)
-  expect last.bytes() == left_behind and last.is_closed()
-}
-
 test "an old connection that wakes up can't commit a block that's now listed as bad"
     with scenarios {
-  with_demo_image(() => {
-    var target = demo_board("A")
+  demo.serve(() => {
+    var target = demo.new_board("A")
     leave_open("old", edit target)
     target.bad = [9]
     expect connect("new", edit target).last() == "DONE"
@@ -816,9 +691,9 @@ test "an old connection that wakes up can't commit a block that's now listed as 
 }
 
 test "an old connection's OK for its COMMIT doesn't get the board called bootable" with scenarios {
-  with_demo_image(() => {
+  demo.serve(() => {
     since = checkpoint()
-    var target = demo_board("A")
+    var target = demo.new_board("A")
     _ = connect_until("old", edit target, "COMMIT 14")
     _ = target.answer("COMMIT 14")
     leave_open("new", edit target)
@@ -831,15 +706,15 @@ test "an old connection's OK for its COMMIT doesn't get the board called bootabl
 
 test "an old connection's failure counts, though it's answered with an error" with scenarios {
   reply = each("FAIL 9\n", "DATA {"00".repeat(64)}\n")
-  with_demo_image(() => {
-    var target = demo_board("A")
+  demo.serve(() => {
+    var target = demo.new_board("A")
     _ = connect_until("old", edit target, "WRITE 9 0")
     leave_open("new", edit target)
     expect_left_behind("old", reply)
 
     lines = carry_on("new", edit target, "READ 0 0")
     expect lines[1] == "RETIRE 9" and lines.last() == "DONE"
-    expect_files_in(target, [8, 15, 10, 11])
+    demo.expect_files_in(target, [8, 15, 10, 11])
   })
 }
 
@@ -852,8 +727,8 @@ test "only a whole greeting for the right chip ends older connections, even if i
     ("HELLO A 24 4 32\nBAD\nRETIRED\n", false),
     ("HELLO B 24 4 64\nBAD\nRETIRED\n", false),
   )
-  with_demo_image(() => {
-    var target = demo_board("A")
+  demo.serve(() => {
+    var target = demo.new_board("A")
     leave_open("old", edit target)
     _ = send("new", greeting)
     expect carry_on("old", edit target, "READ 0 0").last()
@@ -864,8 +739,8 @@ test "only a whole greeting for the right chip ends older connections, even if i
 test "an old connection isn't rejected, nor told to retire the failures after a fatal one"
     with scenarios {
   last = each(0, 9)
-  with_server(() => {
-    var target = board_with([])
+  small.serve(() => {
+    var target = small.new_board()
     leave_failures(edit target, [0, 9])
     _ = connect_until("old", edit target, "RETIRE {last}")
     _ = send("new", target.greeting())
@@ -875,10 +750,10 @@ test "an old connection isn't rejected, nor told to retire the failures after a 
 
 test "an older connection whose greeting is the last to arrive doesn't end the newer"
     with scenarios {
-  greeting = demo_board("A").greeting()
+  greeting = demo.new_board("A").greeting()
   early = each(0, 5, 16, 20)
-  with_demo_image(() => {
-    var target = Board { ..demo_board("A"), bad: [9] }
+  demo.serve(() => {
+    var target = Board { ..demo.new_board("A"), bad: [9] }
     expect send("old", greeting[..early]) == ""
     leave_open("new", edit target)
     expect_left_behind("old", greeting[early..])
@@ -886,17 +761,9 @@ test "an older connection whose greeting is the last to arrive doesn't end the n
   })
 }
 
-// Each failure arrives on a connection of its own, which the board has left.
-fn leave_failures(edit target: Board, blocks: [Int]) {
-  for block in blocks { leave_open("old-{block}", edit target) }
-  leave_open("last", edit target)
-  close("last")
-  for block in blocks { expect_left_behind("old-{block}", "FAIL {block}\n") }
-}
-
 test "several remembered failures are retired oldest first, but for listed ones" with scenarios {
-  with_server(() => {
-    var target = board_with([])
+  small.serve(() => {
+    var target = small.new_board()
     leave_failures(edit target, [4, 11, 2])
     target.bad = [11]
     expect connect("new", edit target)[..4] == ["WITHDRAW", "RETIRE 4", "RETIRE 2", "READ 0 0"]
@@ -905,8 +772,8 @@ test "several remembered failures are retired oldest first, but for listed ones"
 }
 
 test "every remembered failure is retired, even after one that's fatal" with scenarios {
-  with_server(() => {
-    var target = board_with([])
+  small.serve(() => {
+    var target = small.new_board()
     leave_failures(edit target, [4, 0, 9, 2])
     expect connect("new", edit target) == [
       "WITHDRAW",
@@ -924,8 +791,8 @@ test "every remembered failure is retired, even after one that's fatal" with sce
 
 test "a failure that follows a fatal one is remembered until its RETIRE is confirmed"
     with scenarios {
-  with_server(() => {
-    var target = board_with([])
+  small.serve(() => {
+    var target = small.new_board()
     leave_failures(edit target, [0, 9])
     _ = connect_until("a", edit target, "RETIRE 9")
     expect send("a", "FAIL 9\n") == "ERROR that isn't a reply to the last command\n"
@@ -957,7 +824,7 @@ data Link {
 
 // One board and all of its connections, oldest first.
 type Tangle {
-  target: Board = board_with([]),
+  target: Board = small.new_board(),
   links: List<Link> = [],
   newest: Int = 0,  // the last of the links whose whole greeting has arrived
   failed: List<Int> = [],
@@ -1019,7 +886,7 @@ fn Tangle.say(edit self, at: Int, text: Str) {
   unusable = @failed + @links[at].listed
   expect words[0] != "ERROR"
   if can_fail(words[0]) { expect not unusable.any(block => words[1] == "{block}") }
-  if words[0] == "DONE" { expect_boots_without(@target, unusable) }
+  if words[0] == "DONE" { small.expect_boots_without(@target, unusable) }
   if words[0] is "DONE" | "REJECTED" {
     @links[at].verdict = line
   } else {
@@ -1030,7 +897,7 @@ fn Tangle.say(edit self, at: Int, text: Str) {
 test "however its connections cross, a board hears only from its newest, and gets a verdict there" (
   moves: Moves,
 ) with scenarios {
-  with_server(() => {
+  small.serve(() => {
     var tangle = Tangle {}
     for move in [Move.open(none, 0)] + moves + [Move.open(none, 0)] { tangle.play(move) }
 
@@ -1048,52 +915,41 @@ test "however its connections cross, a board hears only from its newest, and get
 
 // ## Spares
 
-// After any erase, the last byte of the block's last page reads as fe.
-fn board_stuck_in(block: Int) -> Board { Board { ..demo_board("A"), stuck: [(block, 3, 63)] } }
-
-fn lines_about(block: Int, lines: [Text]) -> List<Text> {
-  lines.filter(line => line.words().get(1) == "{block}")
-}
-
-fn check_of(spare: Int) -> List<Text> {
-  ["ERASE {spare}"] + List.filled_by(4, page => "READ {spare} {page}")
-}
-
 test "each page of each spare is read once, between its erase and the commit" with scenarios {
-  with_demo_image(() => {
-    var target = demo_board("A")
+  demo.serve(() => {
+    var target = demo.new_board("A")
     lines = connect("a", edit target)
     expect lines.last_items(2) == ["COMMIT 14", "DONE"] and writes_in(lines).size == 38
-    expect_files_in(target, [8, 9, 10, 11])
-    for spare in [5, 12, 13] { expect lines_about(spare, lines) == check_of(spare) }
+    demo.expect_files_in(target, [8, 9, 10, 11])
+    for spare in [5, 12, 13] { expect lines_about(spare, lines) == demo.blanking_of(spare) }
   })
 }
 
 test "a spare with a stuck bit is replaced, and the other isn't checked again" with scenarios {
-  with_demo_image(() => {
-    var target = board_stuck_in(13)
+  demo.serve(() => {
+    var target = demo.board_stuck_in(13)
     lines = connect("a", edit target)
     expect lines.join(", ").contains("READ 13 3, RETIRE 13, ")
     expect lines.last() == "DONE" and writes_in(lines).size == 38
-    expect_files_in(target, [8, 9, 10, 11], [12, 15])
-    for spare in [12, 15] { expect lines_about(spare, lines) == check_of(spare) }
+    demo.expect_files_in(target, [8, 9, 10, 11], [12, 15])
+    for spare in [12, 15] { expect lines_about(spare, lines) == demo.blanking_of(spare) }
   })
 }
 
 test "an unbroken section's spare with a stuck bit moves the section" with scenarios {
-  with_demo_image(() => {
-    var target = board_stuck_in(5)
+  demo.serve(() => {
+    var target = demo.board_stuck_in(5)
     lines = connect("a", edit target)
     expect lines.last() == "DONE" and target.retired == [5] and writes_in(lines).size <= 49
-    expect places_of(target)
+    expect demo.places_of(target)
       == [([0, 1], []), ([6, 7], []), ([15, 16, 17], [18]), ([8, 9, 10, 11], [12, 13])]
     expect target.table_block == 14
   })
 }
 
 test "a spare with a stuck bit rejects a board that has no block left" with scenarios {
-  with_demo_image(() => {
-    var target = Board { ..board_stuck_in(12), bad: List.filled_by(9, at => 15 + at) }
+  demo.serve(() => {
+    var target = Board { ..demo.board_stuck_in(12), bad: List.filled_by(9, at => 15 + at) }
     lines = connect("a", edit target)
     expect target.retired == [12] and not lines.any(line => line.starts_with("COMMIT"))
     expect lines.last()
@@ -1102,14 +958,14 @@ test "a spare with a stuck bit rejects a board that has no block left" with scen
 }
 
 test "a spare's failure is remembered through a drop too" with scenarios {
-  with_demo_image(() => {
-    var target = board_stuck_in(13)
+  demo.serve(() => {
+    var target = demo.board_stuck_in(13)
     expect connect_until("a", edit target, "RETIRE 13").last() == "READ 13 3"
     close("a")
     target.stuck = []
 
     expect connect("a", edit target)[..2] == ["WITHDRAW", "RETIRE 13"]
-    expect_files_in(target, [8, 9, 10, 11], [12, 15])
+    demo.expect_files_in(target, [8, 9, 10, 11], [12, 15])
   })
 }
 
@@ -1117,7 +973,7 @@ test "a spare's failure is remembered through a drop too" with scenarios {
 
 // Returns the demo's image, with these fields in place of boot's `starts`.
 fn demo_with_slots(fields: Str) -> Folder {
-  demo_with("image.json", folder_of(demo_files)["image.json"].replace(`"starts": [0]`, fields))
+  demo.image_with("image.json", demo.image()["image.json"].replace(`"starts": [0]`, fields))
 }
 
 test "a mistake in a section's slots stops the server, which names the section" with scenarios {
@@ -1139,36 +995,30 @@ const three_slots = `"slots": [0, 2, 4], "min_copies": 1`
 
 fn with_slots(fields: Str, scene: fn()) { with_image(demo_with_slots(fields), scene) }
 
-// Every byte of this board's flash is 00.
-fn used_board(bad: [Int] = []) -> Board {
-  var target = Board { ..demo_board("b7"), bad: copy bad }
-  for page in 0..24 * 4 { target.flash[(page / 4, page % 4)] = List.filled(64, 0) }
-  target
-}
-
 // Expects boot's copies in these slots, in order, and all the rest where a perfect chip has it.
 fn expect_boot_in(target: Board, starts: [Int]) {
   copies: List<(List<Int>, List<Int>)> = starts.map(first => ([first, first + 1], []))
-  expect places_of(target) == copies + [([6, 7, 8], [9]), ([10, 11, 12, 13], [14, 15])]
+  expect demo.places_of(target) == copies + [([6, 7, 8], [9]), ([10, 11, 12, 13], [14, 15])]
   expect target.boot().map(entry => entry.copy_number)
     == List.filled_by(starts.size, at => at + 1) + [1, 1]
   expect target.table_block == 16
 }
 
-fn expect_done(lines: [Text], writes: Int) {
+// With three slots of two blocks at the start of the chip, the table is in block 16.
+fn expect_done_with_slots(lines: [Text], writes: Int) {
   expect lines.last_items(2) == ["COMMIT 16", "DONE"] and writes_in(lines).size == writes
 }
 
 fn expect_blanked(target: Board, block: Int, lines: [Text]) {
-  expect lines_about(block, lines) == check_of(block)
+  expect lines_about(block, lines) == demo.blanking_of(block)
   for page in 0..4 { expect target.page(block, page).all(byte => byte == 0xff) }
 }
 
 test "copies go in the first slots, and only the first block of another is erased" with scenarios {
   with_slots(three_slots, () => {
-    var target = used_board()
+    var target = demo.used_board()
     lines = connect("a", edit target)
-    expect_done(lines, 38)
+    expect_done_with_slots(lines, 38)
     expect_boot_in(target, [0, 2])
     expect_blanked(target, 4, lines)
     expect lines_about(5, lines) == []
@@ -1177,9 +1027,9 @@ test "copies go in the first slots, and only the first block of another is erase
 
 test "a slot with a bad block is passed over" with scenarios {
   with_slots(three_slots, () => {
-    var target = used_board([1])
+    var target = demo.used_board([1])
     lines = connect("a", edit target)
-    expect_done(lines, 38)
+    expect_done_with_slots(lines, 38)
     expect_boot_in(target, [2, 4])
     expect_blanked(target, 0, lines)
   })
@@ -1188,7 +1038,7 @@ test "a slot with a bad block is passed over" with scenarios {
 test "a copy that stays in its slot is left alone, though its number changes" with scenarios {
   hangs_up = each(false, true)
   with_slots(three_slots, () => {
-    var target = used_board()
+    var target = demo.used_board()
     _ = connect_until("a", edit target, "COMMIT 16")
     expect send("a", "FAIL 1\n") == "RETIRE 1\n"
     if hangs_up {
@@ -1197,7 +1047,7 @@ test "a copy that stays in its slot is left alone, though its number changes" wi
     }
 
     lines = carry_on("a", edit target, "RETIRE 1")
-    expect_done(lines, 8)
+    expect_done_with_slots(lines, 8)
     expect_boot_in(target, [2, 4])
     expect_blanked(target, 0, lines)
     if not hangs_up { expect lines_about(2, lines) + lines_about(3, lines) == [] }
@@ -1206,9 +1056,9 @@ test "a copy that stays in its slot is left alone, though its number changes" wi
 
 test "a board may be short of copies, and its table lists those that it has" with scenarios {
   with_slots(three_slots, () => {
-    var target = used_board([0, 3])
+    var target = demo.used_board([0, 3])
     lines = connect("a", edit target)
-    expect_done(lines, 32)
+    expect_done_with_slots(lines, 32)
     expect_boot_in(target, [4])
     expect target.page(16, 0).be32(4) == 107
     expect_blanked(target, 2, lines)
@@ -1219,12 +1069,12 @@ test "a board may be short of copies, and its table lists those that it has" wit
 test "a board with too few good slots is rejected, and for that before all else" with scenarios {
   verdict = "REJECTED too-few-slots boot needs 1 of its 3 slots, and can use 0"
   with_slots(three_slots, () => {
-    var target = used_board([0, 3])
+    var target = demo.used_board([0, 3])
     fail_first_write("a", edit target, 5)
     expect carry_on("a", edit target, "RETIRE 5") == ["RETIRE 5", verdict]
     expect target.boot() fails :no_table
 
-    var dead = used_board([0, 3, 5] + List.filled_by(14, at => 10 + at))
+    var dead = demo.used_board([0, 3, 5] + List.filled_by(14, at => 10 + at))
     expect connect("b", edit dead) == [verdict]
   })
 }
@@ -1232,7 +1082,7 @@ test "a board with too few good slots is rejected, and for that before all else"
 test "too-few-blocks leaves the slots out of both counts" with scenarios {
   in_slots: List<Int> = each([], [1, 2])
   with_slots(three_slots, () => {
-    var target = used_board(in_slots + List.filled_by(8, at => 16 + at))
+    var target = demo.used_board(in_slots + List.filled_by(8, at => 16 + at))
     expect connect("a", edit target) == [
       "REJECTED too-few-blocks the image needs 11 good blocks outside its slots, "
         + "and the chip has 10",
@@ -1242,9 +1092,9 @@ test "too-few-blocks leaves the slots out of both counts" with scenarios {
 
 test "slots are tried in their list's order, and min_copies is copies by default" with scenarios {
   with_slots(`"slots": [4, 0, 2]`, () => {
-    var target = used_board(), short = used_board([0, 3])
+    var target = demo.used_board(), short = demo.used_board([0, 3])
     lines = connect("a", edit target)
-    expect_done(lines, 38)
+    expect_done_with_slots(lines, 38)
     expect_boot_in(target, [4, 0])
     expect_blanked(target, 2, lines)
     expect connect("b", edit short)
@@ -1254,11 +1104,11 @@ test "slots are tried in their list's order, and min_copies is copies by default
 
 test "an empty slot's first block fails as a spare does" with scenarios {
   with_slots(three_slots, () => {
-    var target = Board { ..used_board(), stuck: [(4, 3, 63)] }
+    var target = Board { ..demo.used_board(), stuck: [(4, 3, 63)] }
     lines = connect("a", edit target)
     expect lines.join(", ").contains("READ 4 3, RETIRE 4, ")
-    expect lines_about(4, lines) == check_of(4) + ["RETIRE 4"]
-    expect_done(lines, 38)
+    expect lines_about(4, lines) == demo.blanking_of(4) + ["RETIRE 4"]
+    expect_done_with_slots(lines, 38)
     expect_boot_in(target, [0, 2])
   })
 }
@@ -1266,7 +1116,7 @@ test "an empty slot's first block fails as a spare does" with scenarios {
 test "a failure in an empty slot costs no other command" with scenarios {
   failed = each(4, 5)
   with_slots(three_slots, () => {
-    var target = used_board()
+    var target = demo.used_board()
     _ = connect_until("a", edit target, "COMMIT 16")
     expect carry_on("a", edit target, send("a", "FAIL {failed}\n"))
       == ["RETIRE {failed}", "COMMIT 16", "DONE"]
@@ -1276,7 +1126,7 @@ test "a failure in an empty slot costs no other command" with scenarios {
 test "the log says if a bootable board is short of copies" with scenarios {
   with_slots(three_slots, () => {
     since = checkpoint()
-    var whole = used_board(), short = used_board([0, 3])
+    var whole = demo.used_board(), short = demo.used_board([0, 3])
     _ = connect("a", edit whole)
     expect since.was_logged("board b7 is bootable") and not since.was_logged("is bootable,")
     _ = connect("b", edit short)
@@ -1292,14 +1142,14 @@ const three_with_slots = `{"chip": {"blocks": 12, "pages_per_block": 2, "page_si
   + `"copies": 3, "min_copies": 2, "slots": [0, 1, 2]}]}`
 
 test "sections that are short of copies or slots come in the image's order" with scenarios {
-  with_image(small_image(three_with_slots), () => {
+  with_image(small.image(three_with_slots), () => {
     since = checkpoint()
-    var target = board_with([1, 3, 10])
+    var target = small.new_board([1, 3, 10])
     expect connect("a", edit target).last() == "DONE"
     expect since.was_logged("is bootable, with 1 of 2 copies of boot, 2 of 3 copies of loader")
-    expect send("b", "{hello}BAD 0 1\nRETIRED\n")
+    expect send("b", "{small.hello}BAD 0 1\nRETIRED\n")
       == "REJECTED too-few-slots loader needs 2 of its 3 slots, and can use 1\n"
-    expect send("c", "{hello}BAD\nRETIRED 5 6 7 8 9 0 1 10 11\n")
+    expect send("c", "{small.hello}BAD\nRETIRED 5 6 7 8 9 0 1 10 11\n")
       == "REJECTED too-few-slots boot needs 1 of its 2 slots, and can use 0\n"
   })
 }
@@ -1328,22 +1178,22 @@ fn writes_for_files(lines: [Text]) -> List<Text> {
 }
 
 test "pages of ff get no write, and their blocks are erased and keep their place" with scenarios {
-  with_image(demo_with("files.txt", sparse_file), () => {
-    var target = used_board()
+  with_image(demo.image_with("files.txt", sparse_file), () => {
+    var target = demo.used_board()
     lines = connect("a", edit target)
     expect writes_in(lines).size == 30 and writes_for_files(lines) == sparse_writes
-    expect lines_about(10, lines) == ["READ 10 0"] + check_of(10)
-    expect_files_in(target, [8, 9, 10, 11])
+    expect lines_about(10, lines) == ["READ 10 0"] + demo.blanking_of(10)
+    demo.expect_files_in(target, [8, 9, 10, 11])
     expect target.boot()[3].bytes == sparse_file and sparse_file.size == 1_024
   })
 }
 
 test "a blank board gets the same writes, and none when it greets again" with scenarios {
-  with_image(demo_with("files.txt", sparse_file), () => {
-    var target = demo_board("A")
+  with_image(demo.image_with("files.txt", sparse_file), () => {
+    var target = demo.new_board("A")
     lines = connect("a", edit target)
     expect writes_in(lines).size == 30 and writes_for_files(lines) == sparse_writes
-    expect_files_in(target, [8, 9, 10, 11])
+    demo.expect_files_in(target, [8, 9, 10, 11])
 
     again = connect("a", edit target)
     expect again.last() == "DONE" and writes_in(again) == []
@@ -1352,19 +1202,19 @@ test "a blank board gets the same writes, and none when it greets again" with sc
 }
 
 test "a block that takes a failed one's place skips the same pages" with scenarios {
-  with_image(demo_with("files.txt", sparse_file), () => {
-    var target = used_board()
+  with_image(demo.image_with("files.txt", sparse_file), () => {
+    var target = demo.used_board()
     before = connect_until("a", edit target, "WRITE 9 2")
     lines = before + ["WRITE 9 2"] + carry_on("a", edit target, send("a", "FAIL 9\n"))
     expect lines.last() == "DONE" and writes_in(lines).size == 32 and target.retired == [9]
     expect writes_in(lines_about(15, lines)) == ["WRITE 15 0", "WRITE 15 2"]
-    expect_files_in(target, [8, 15, 10, 11])
+    demo.expect_files_in(target, [8, 15, 10, 11])
   })
 }
 
 test "a board that reconnects carries on after a skipped page" with scenarios {
-  with_image(demo_with("files.txt", sparse_file), () => {
-    var target = used_board()
+  with_image(demo.image_with("files.txt", sparse_file), () => {
+    var target = demo.used_board()
     _ = connect_until("a", edit target, "WRITE 9 2")
     close("a")
 
@@ -1378,8 +1228,8 @@ test "a board that reconnects carries on after a skipped page" with scenarios {
 
 test "a page with one other byte is written, and a short one of ff isn't" with scenarios {
   content = ff_bytes(63) + [0xfe] + ff_bytes(10)
-  with_image(demo_with("files.txt", content), () => {
-    var target = used_board()
+  with_image(demo.image_with("files.txt", content), () => {
+    var target = demo.used_board()
     lines = connect("a", edit target)
     expect lines.last() == "DONE" and writes_in(lines).size == 24
     expect writes_in(lines).last_items(3) == ["WRITE 8 0", "WRITE 11 0", "WRITE 11 1"]
@@ -1388,12 +1238,12 @@ test "a page with one other byte is written, and a short one of ff isn't" with s
 }
 
 test "a section that's all ff has its blocks and its spares, and no write" with scenarios {
-  with_image(demo_with("files.txt", ff_bytes(300)), () => {
-    var target = used_board()
+  with_image(demo.image_with("files.txt", ff_bytes(300)), () => {
+    var target = demo.used_board()
     lines = connect("a", edit target)
     expect writes_in(lines).size == 24 and writes_for_files(lines) == []
     expect target.table_block == 12 and target.boot()[3].bytes == ff_bytes(300)
-    expect places_of(target)[3] == ([8, 9], [10, 11])
+    expect demo.places_of(target)[3] == ([8, 9], [10, 11])
     for block in 8..12 {
       for page in 0..4 { expect target.page(block, page) == ff_bytes(64) }
     }
@@ -1401,8 +1251,8 @@ test "a section that's all ff has its blocks and its spares, and no write" with 
 }
 
 test "an image with no page of ff has every page written" with scenarios {
-  with_demo_image(() => {
-    var target = used_board()
+  demo.serve(() => {
+    var target = demo.used_board()
     lines = connect("a", edit target)
     expect lines.last() == "DONE" and writes_in(lines).size == 38
   })
@@ -1410,14 +1260,14 @@ test "an image with no page of ff has every page written" with scenarios {
 
 test "a skipped page that isn't blank is a failure, and is remembered through a drop"
     with scenarios {
-  with_image(demo_with("files.txt", sparse_file), () => {
-    var target = Board { ..used_board(), stuck: [(9, 3, 63)] }
+  with_image(demo.image_with("files.txt", sparse_file), () => {
+    var target = Board { ..demo.used_board(), stuck: [(9, 3, 63)] }
     expect connect_until("a", edit target, "RETIRE 9").last_items(2) == ["WRITE 9 2", "READ 9 3"]
     close("a")
     target.stuck = []
 
     expect connect("a", edit target)[..2] == ["WITHDRAW", "RETIRE 9"]
-    expect_files_in(target, [8, 15, 10, 11])
+    demo.expect_files_in(target, [8, 15, 10, 11])
   })
 }
 
@@ -1452,12 +1302,12 @@ test "a block is erased before a page is written below one that's programmed" wi
   with_image(
     folder_of([("image.json", root_and_data), ("root.bin", root), ("data.bin", data)]),
     () => {
-      var target = Board { ..demo_board("A"), weak: [(1, 0), (2, 0)] }
+      var target = Board { ..demo.new_board("A"), weak: [(1, 0), (2, 0)] }
       lines = connect("a", edit target)
       expect lines_about(0, lines).filter(line => not line.starts_with("READ"))
         == ["ERASE 0", "WRITE 0 0", "WRITE 0 3", "ERASE 0", "WRITE 0 0", "WRITE 0 1"]
       expect lines.last() == "DONE" and writes_in(lines).size == 13
-      expect places_of(target) == [([4, 5], []), ([0], [])] and target.table_block == 3
+      expect demo.places_of(target) == [([4, 5], []), ([0], [])] and target.table_block == 3
       expect_holds(target, 0, "AB--")
     },
   )
@@ -1465,12 +1315,12 @@ test "a block is erased before a page is written below one that's programmed" wi
 
 test "an update to a shorter file leaves none of the longer one in its block" with scenarios {
   (older, newer, writes) = each(("A--D", "AB", 4), ("ABCD", "A", 3), ("-BCD", "-", 2))
-  var target = demo_board("A")
-  with_image(demo_with("files.txt", pages_like(older)), () => {
+  var target = demo.new_board("A")
+  with_image(demo.image_with("files.txt", pages_like(older)), () => {
     expect connect("a", edit target).last() == "DONE"
   })
 
-  with_image(demo_with("files.txt", pages_like(newer)), () => {
+  with_image(demo.image_with("files.txt", pages_like(newer)), () => {
     lines = connect("a", edit target)
     expect_holds(target, 8, newer.pad_end(4, '-'))
     expect lines.last() == "DONE" and writes_in(lines).size == writes
@@ -1482,9 +1332,9 @@ test "an update to a shorter file leaves none of the longer one in its block" wi
 }
 
 test "a page after a section's end that isn't blank retires its block" with scenarios {
-  with_demo_image(() => {
-    var target = board_stuck_in(4)
+  demo.serve(() => {
+    var target = demo.board_stuck_in(4)
     expect connect("a", edit target).last() == "DONE" and target.retired == [4]
-    expect places_of(target)[2] == ([15, 16, 17], [18])
+    expect demo.places_of(target)[2] == ([15, 16, 17], [18])
   })
 }
