@@ -21,7 +21,7 @@ fn with_folder(path: Str, folder: Folder, scene: fn()) {
   scenarios.run(main, autostart: false, files: files, scene)
 }
 
-fn start_server(path: Str = "image") { start(["--listen", "127.0.0.1:8090", "--image", path]) }
+pub fn start_server(path: Str = "image") { start(["--listen", "127.0.0.1:8090", "--image", path]) }
 
 pub fn with_image(folder: Folder, scene: fn()) {
   with_folder("image", folder, () => {
@@ -41,248 +41,6 @@ fn expect_refused(broken: Folder, reason: Str) {
 
 pub fn folder_of(files: [(Str, [u8])]) -> Folder {
   Map.of(files, ((name, bytes)) => (copy name, copy bytes))
-}
-
-test "a board is flashed around its bad blocks, and the table goes last" with scenarios {
-  small.serve(() => {
-    var target = small.new_board([1, 3])
-    expect connect("a", edit target) == [
-      "WITHDRAW",
-      "READ 0 0", "ERASE 0", "WRITE 0 0", "WRITE 0 1",
-      "READ 2 0", "ERASE 2", "WRITE 2 0", "WRITE 2 1",
-      "READ 4 0", "ERASE 4", "WRITE 4 0", "WRITE 4 1",
-      "READ 5 0", "ERASE 5", "WRITE 5 0", "WRITE 5 1",
-      "ERASE 6", "READ 6 0", "READ 6 1",
-      "READ 7 0", "ERASE 7", "WRITE 7 0", "WRITE 7 1",
-      "COMMIT 7",
-      "DONE",
-    ]
-    small.expect_boots(target)
-  })
-}
-
-test "a page that reads back wrong moves its block, and nothing else" with scenarios {
-  small.serve(() => {
-    var target = Board { ..small.new_board([1, 3]), weak: [(2, 1)] }
-    expect connect("a", edit target)[5..15] == [
-      "READ 2 0", "ERASE 2", "WRITE 2 0", "WRITE 2 1",
-      "RETIRE 2",
-      "READ 8 0", "ERASE 8", "WRITE 8 0", "WRITE 8 1",
-      "READ 4 0",
-    ]
-    small.expect_boots(target)
-  })
-}
-
-test "a failure that leaves no layout ends in a rejection, and no table" with scenarios {
-  small.serve(() => {
-    var target = Board { ..small.new_board([1, 3, 9]), weak: [(5, 0), (7, 1)] }
-    expect connect("a", edit target).last_items(2)
-      == ["RETIRE 7", "REJECTED no-run app needs 3 blocks in a row, and the longest free run has 2"]
-    expect target.boot() fails :no_table
-  })
-}
-
-test "a board that reconnects isn't sent the pages that it has" with scenarios {
-  small.serve(() => {
-    var target = small.new_board([1, 3])
-    lines = connect("a", edit target, each(1..=25)) + connect("a", edit target)
-    writes = writes_in(lines)
-    expect writes.size == 10 and Set.of(writes).size == 10
-    small.expect_boots(target)
-  })
-}
-
-// The app moves from 1-3 to 6-8, where a layout that began with block 2 bad wouldn't put it.
-test "a download resumes with its revised layout, even after a restart" with scenarios {
-  small.serve(() => {
-    var target = Board { ..small.new_board(), weak: [(2, 0)] }
-    first = connect("a", edit target, 29)
-    expect first.has("RETIRE 2") and first.last() == "READ 5 0"
-    kill()
-    start_server()
-
-    expect writes_in(connect("a", edit target)) == ["WRITE 5 0", "WRITE 5 1"]
-    small.expect_boots(target)
-    expect target.boot()[2].blocks == [6, 7]
-  })
-}
-
-// The second copy of boot goes from block 4 to 6, and then the app from 1-3 to 7-9. In the order of
-// the blocks, the app would have moved first.
-test "a download resumes after two failures that were out of block order" with scenarios {
-  small.serve(() => {
-    var target = Board { ..small.new_board(), weak: [(4, 0), (2, 0)] }
-    _ = connect("a", edit target)
-    expect target.retired == [4, 2]
-    expect writes_in(connect("a", edit target)) == []
-    expect target.boot().map(entry => entry.blocks) == [[0], [6], [7, 8]]
-  })
-}
-
-test "a board may take nearly a minute over every reply" with scenarios {
-  small.serve(() => {
-    var target = small.new_board(), line = send("a", target.greeting())
-    while target.answer(line) is some(reply) {
-      expect write_bytes("a", "", 58s).bytes() == ""
-      line = send("a", "{reply}\n")
-    }
-
-    expect line == "DONE\n"
-  })
-}
-
-test "a reply may take over a minute, as long as it keeps arriving" with scenarios {
-  small.serve(() => {
-    expect send("a", "{small.hello}BAD\nRETIRED\n") == "WITHDRAW\n"
-    for part in ["O", "K"] { expect write_bytes("a", part, 50s).bytes() == "" }
-    expect send("a", "\n") == "READ 0 0\n"
-  })
-}
-
-test "a rejected board is rejected again, and a block may be listed twice" with scenarios {
-  small.serve(() => {
-    expect send("a", "{small.hello}BAD 3\nRETIRED 3 6 6 9\n")
-      == "REJECTED no-run app needs 3 blocks in a row, and the longest free run has 2\n"
-  })
-}
-
-test "a rejection's reason counts every block that the board has retired" with scenarios {
-  (lists, verdict) = each(
-    ("BAD\nRETIRED 11 10 9 8 7 6 5 4 3", "the image needs 6 good blocks, and the chip has 3"),
-    ("BAD 5 6 7 8 9 10 11\nRETIRED 4", "the image needs 6 good blocks, and the chip has 4"),
-  )
-  small.serve(() => {
-    expect send("a", "{small.hello}{lists}\n") == "REJECTED too-few-blocks {verdict}\n"
-  })
-}
-
-test "a board that goes silent is dropped, with no table" with scenarios {
-  small.serve(() => {
-    expect send("a", "{small.hello}BAD\nRETIRED\n") == "WITHDRAW\n"
-    expect send("a", "OK\n") == "READ 0 0\n"
-    reply = write_bytes("a", "", 70s)
-    expect reply.bytes() == "" and reply.is_closed()
-  })
-}
-
-test "a board that had another layout doesn't boot until the new one is committed" with scenarios {
-  small.serve(() => {
-    var target = small.new_board()
-    _ = connect("a", edit target)
-    target.bad = [1]
-    expect connect("a", edit target, 1) == ["WITHDRAW"]
-    expect target.boot() fails :no_table
-    _ = connect("a", edit target)
-    small.expect_boots(target)
-  })
-}
-
-test "boards that connect at once each get their own layout" with scenarios {
-  small.serve(() => {
-    var boards: List<Board> = [small.new_board(), small.new_board([1]), small.new_board([2, 3])]
-    for i, edit target in boards { target.serial = "board-{i}" }
-    simulate(only: [], () => {
-      tasks.each(edit boards, (i, target) => { _ = connect("board-{i}", edit target) })
-    })
-
-    for target in boards { small.expect_boots(target) }
-    expect boards.map(target => target.boot()[2].blocks) == [[1, 2], [2, 3], [4, 5]]
-  })
-}
-
-test "a board that the image doesn't fit is told why, and is left as it was" with scenarios {
-  (bad, verdict) = each(
-    ("0", "fixed-block boot copy 1 needs block 0, which is bad"),
-    ("3 6 9", "no-run app needs 3 blocks in a row, and the longest free run has 2"),
-    ("1 2 3 4 5 6 7 7", "too-few-blocks the image needs 6 good blocks, and the chip has 5"),
-  )
-  small.serve(() => {
-    expect send("a", "{small.hello}BAD {bad}\nRETIRED\n") == "REJECTED {verdict}\n"
-  })
-}
-
-test "a line that the protocol doesn't allow ends the download" with scenarios {
-  (lines, error) = each(
-    ("OK\n", "expected BAD and a list of blocks"),
-    ("BAD\nOK\n", "expected RETIRED and a list of blocks"),
-    ("BAD 12\n", "a block is a number from 0 to 11"),
-    ("BAD -1\n", "a block is a number from 0 to 11"),
-    ("BAD\nRETIRED\nYES\n", "expected OK, DATA page or FAIL block"),
-    ("BAD\nRETIRED\nDATA ff\n", "a page is 64 bytes in hex"),
-    ("BAD\nRETIRED\nOK\nFAIL 12\n", "a block is a number from 0 to 11"),
-    ("BAD 5\nRETIRED\nOK\nFAIL 5\n", "that isn't a reply to the last command"),
-    ("BAD\nRETIRED\nFAIL 5\n", "that isn't a reply to the last command"),
-    ("BAD\nRETIRED\nOK\nOK\n", "that isn't a reply to the last command"),
-  )
-  small.serve(() => {
-    reply = write_bytes("a", small.hello + lines, 1s)
-    expect reply.bytes().ends_with("ERROR {error}\n")
-    expect reply.is_closed()
-  })
-}
-
-test "a line that's too long closes the connection" with scenarios {
-  small.serve(() => {
-    reply = write_bytes("a", "{small.hello}BAD{" 1".repeat(66_000)}\n", 1s)
-    expect reply.bytes() == "ERROR the line is too long\n"
-    expect reply.is_closed()
-  })
-}
-
-test "the log says how each board's connection ended" with scenarios {
-  small.serve(() => {
-    since = checkpoint()
-    var target = small.new_board()
-    _ = connect("a", edit target, 3)
-    _ = connect("a", edit target)
-    _ = send("b", "{small.hello}BAD 0\nRETIRED\n")
-    _ = send("c", "{small.hello}BAD x\n")
-    for line in ["demo is unfinished", "demo is bootable", "b1 is rejected", "b1 is unfinished"] {
-      expect since.was_logged(line)
-    }
-  })
-}
-
-test "a board with another chip is rejected" with scenarios {
-  small.serve(() => {
-    reply = write_bytes("a", "HELLO b1 12 4 64\n", 1s)
-    expect reply.bytes()
-      == "REJECTED wrong-chip the image is for 12 blocks of 2 pages of 64 bytes\n"
-    expect reply.is_closed()
-  })
-}
-
-test "a chip that's larger than any image can be for is the wrong chip too" with scenarios {
-  shape = each("32768 2 64", "12 2048 64", "12 2 32768")
-  small.serve(() => {
-    expect send("a", "HELLO b1 {shape}\nBAD\nRETIRED\n")
-      == "REJECTED wrong-chip the image is for 12 blocks of 2 pages of 64 bytes\n"
-  })
-}
-
-type Positive = Int where it > 0
-
-test "whatever its chip, a board gets a download or a verdict" (
-  blocks: Positive?,
-  pages: Positive?,
-  page_size: Positive?,
-) with scenarios {
-  shape = "{blocks else 12} {pages else 2} {page_size else 64}"
-  small.serve(() => {
-    expect send("a", "HELLO b1 {shape}\nBAD\nRETIRED\n")
-      .starts_with(if shape == "12 2 64" { "WITHDRAW" } else { "REJECTED wrong-chip" })
-  })
-}
-
-test "a malformed greeting closes the connection" with scenarios {
-  small.serve(() => {
-    line =
-      each("\n", "hello b1 12 2 64\n", "HELLO b1 12 2\n", "HELLO b/1 12 2 64\n", "HELLO b 0 2 64\n")
-    reply = write_bytes("a", line, 1s)
-    expect reply.bytes() == "ERROR expected HELLO serial blocks pages-per-block page-size\n"
-    expect reply.is_closed()
-  })
 }
 
 test "a mistake in the image stops the server from starting" with scenarios {
