@@ -187,3 +187,16 @@ test "a page after a section's end that isn't blank retires its block" with scen
     expect demo.places_of(target)[2] == ([15, 16, 17], [18])
   })
 }
+
+test "a page after the table's end that isn't blank moves the table, and no section"
+    with scenarios {
+  demo.serve(() => {
+    var target = demo.board_stuck_in(14), perfect = demo.new_board("B")
+    target.flash[(14, 3)] = ff_bytes(63) + [0xfe]
+    lines = connect("a", edit target)
+    expect lines.last() == "DONE" and writes_in(lines).size == 41 and target.retired == [14]
+
+    _ = connect("b", edit perfect)
+    expect target.table_block == 15 and demo.places_of(target) == demo.places_of(perfect)
+  })
+}

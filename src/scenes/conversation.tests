@@ -1,6 +1,7 @@
 // What a board may say, and how slowly, and what the log says of it.
 import server/scenarios { checkpoint, write_bytes }
-import ./playing { connect, send }
+import ./demo
+import ./playing { connect, send, without_bytes, writes_in }
 import ./small
 
 // ## The greeting
@@ -12,6 +13,14 @@ test "a malformed greeting closes the connection" with scenarios {
     reply = write_bytes("a", line, 1s)
     expect reply.bytes() == "ERROR expected HELLO serial blocks pages-per-block page-size\n"
     expect reply.is_closed()
+  })
+}
+
+test "a serial may have 32 letters, and not 33" with scenarios {
+  demo.serve(() => {
+    expect send("a", demo.new_board("s".repeat(32)).greeting()) == "WITHDRAW\n"
+    expect send("b", demo.new_board("s".repeat(33)).greeting())
+      == "ERROR expected HELLO serial blocks pages-per-block page-size\n"
   })
 }
 
@@ -47,6 +56,20 @@ test "whatever its chip, a board gets a download or a verdict" (
 }
 
 // ## Other lines
+
+test "CR LF, hex in upper case and the longest serial change no command" with scenarios {
+  demo.serve(() => {
+    var plain = demo.new_board("A"), odd = demo.new_board("s".repeat(32))
+    var line = send("odd", odd.greeting().replace("\n", "\r\n")), commands = List<Text>()
+    while odd.answer(line) is some(reply) {
+      commands.push(without_bytes(line))
+      line = send("odd", "{reply.upper_ascii()}\r\n")
+    }
+
+    expect line == "DONE\n" and commands.size == 89 and writes_in(commands).size == 38
+    expect connect("plain", edit plain) == commands + ["DONE"] and odd.flash == plain.flash
+  })
+}
 
 test "a line that the protocol doesn't allow ends the download" with scenarios {
   (lines, error) = each(

@@ -2,8 +2,9 @@
 import tasks
 import server/scenarios { kill }
 import /demo/board { Board }
-import ../main { start_server }
-import ./playing { connect, send, writes_in }
+import ../main { folder_of, start_server, with_image }
+import ./demo
+import ./playing { carry_on, connect, connect_until, send, writes_in }
 import ./small
 
 test "a board is flashed around its bad blocks, and the table goes last" with scenarios {
@@ -137,5 +138,38 @@ test "a rejection's reason counts every block that the board has retired" with s
   )
   small.serve(() => {
     expect send("a", "{small.hello}{lists}\n") == "REJECTED too-few-blocks {verdict}\n"
+  })
+}
+
+test "a bootable board loses its table to a fatal failure, but not to a fatal greeting"
+    with scenarios {
+  verdict = "REJECTED fixed-block boot copy 1 needs block 1, which is bad"
+  demo.serve(() => {
+    var failing = demo.new_board("A"), listing = demo.new_board("B")
+    expect connect("a", edit failing).last() == "DONE"
+    expect connect("b", edit listing).last() == "DONE"
+
+    _ = connect_until("a", edit failing, "READ 1 0")
+    expect carry_on("a", edit failing, send("a", "FAIL 1\n")) == ["RETIRE 1", verdict]
+    expect failing.retired == [1] and failing.table_block is none
+
+    listing.bad = [1]
+    expect connect("b", edit listing) == [verdict] and listing.table_block == 14
+  })
+}
+
+const two_runs = `{"chip": {"blocks": 24, "pages_per_block": 4, "page_size": 64},`
+  + `"sections": [{"name": "a", "file": "a.bin", "unbroken": true},`
+  + `{"name": "b", "file": "a.bin", "unbroken": true}]}`
+
+test "two runs that would each fit are rejected unless they fit together" with scenarios {
+  with_image(folder_of([("image.json", two_runs), ("a.bin", "A".repeat(1_536))]), () => {
+    var crowded = Board { ..demo.new_board("A"), bad: [5, 11, 23] }
+    expect connect("a", edit crowded)
+      == ["REJECTED crowded-runs the free runs can't hold all of these unbroken: a, b"]
+
+    var roomy = Board { ..demo.new_board("B"), bad: [5, 12] }
+    expect connect("b", edit roomy).last() == "DONE" and roomy.table_block == 0
+    expect demo.places_of(roomy) == [([6, 7, 8, 9, 10, 11], []), ([13, 14, 15, 16, 17, 18], [])]
   })
 }

@@ -4,7 +4,7 @@ import /demo/board { Board }
 import ./demo
 import ./playing {
   can_fail, carry_on, connect, connect_until, expect_left_behind, leave_failures, leave_open,
-  left_behind, send,
+  left_behind, send, writes_in,
 }
 import ./small
 
@@ -125,6 +125,19 @@ test "an old connection's failure counts, though it's answered with an error" wi
     lines = carry_on("new", edit target, "READ 0 0")
     expect lines[1] == "RETIRE 9" and lines.last() == "DONE"
     demo.expect_files_in(target, [8, 15, 10, 11])
+  })
+}
+
+test "a failure that arrives after DONE is retired at the board's next greeting" with scenarios {
+  demo.serve(() => {
+    var target = demo.new_board("A")
+    _ = connect_until("old", edit target, "WRITE 3 1")
+    expect connect("new", edit target).last() == "DONE" and target.boot()[2].blocks == [2, 3, 4]
+    expect_left_behind("old", "FAIL 3\n")
+
+    lines = connect("next", edit target)
+    expect lines[..2] == ["WITHDRAW", "RETIRE 3"] and lines.last() == "DONE"
+    expect writes_in(lines).size == 14 and demo.places_of(target)[2] == ([15, 16, 17], [18])
   })
 }
 

@@ -7,7 +7,7 @@ pub fn send(connection: Str, text: Str) -> Text {
   write_bytes(connection, text, 1s).bytes().utf8_lossy()
 }
 
-fn without_bytes(line: Str) -> Str {
+pub fn without_bytes(line: Str) -> Str {
   if line.starts_with("WRITE") { line.cut_last(' ').0 } else { line.trim() }
 }
 
