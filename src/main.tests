@@ -1,7 +1,11 @@
 // A scene runs the real main on a simulated network, disk and clock. This file sets one up, and has
 // the scenes on starting and stopping. The others are in scenes/, by subject.
-import server/scenarios { checkpoint, run_command, send_sigterm, start }
-import ./scenes/playing { connect, send }
+import tasks
+import server/scenarios {
+  checkpoint, close, run_command, send_sigterm, start, start_command, wait, write_bytes,
+}
+import ./scenes/demo
+import ./scenes/playing { carry_on, connect, connect_until, send, writes_in }
 import ./scenes/small
 
 // The files of an image's folder, by name.
@@ -67,6 +71,24 @@ test "the image's folder may be the current one" with scenarios {
   })
 }
 
+test "a server whose port is in use exits with 1, and doesn't say that it's listening"
+    with scenarios {
+  with_folder("image", demo.image(), () => {
+    first = start_command("--listen 127.0.0.1:8090 --image image")
+    wait(1s)
+    expect first.stdout() == "listening on 127.0.0.1:8090\n"
+
+    second = run_command("--listen 127.0.0.1:8090 --image image")
+    expect second.exit_code == 1 and second.stdout == "" and not second.stderr.contains("listening")
+  })
+}
+
+test "a server that's given no image exits with 2" with scenarios {
+  with_folder("image", demo.image(), () => {
+    expect run_command("--listen 127.0.0.1:8090").exit_code == 2
+  })
+}
+
 // ## Stopping
 
 test "a shutdown doesn't wait for a board that hasn't begun" with scenarios {
@@ -77,5 +99,32 @@ test "a shutdown doesn't wait for a board that hasn't begun" with scenarios {
     expect since.exit_codes() == [0]
     elapsed_ms = checkpoint().at - since.at
     expect elapsed_ms < 1000
+  })
+}
+
+test "a shutdown waits a few seconds for downloads, and one that it drops can resume"
+    with scenarios {
+  demo.serve(() => {
+    var finishing = demo.new_board("A"), silent = demo.new_board("B")
+    _ = connect_until("a", edit finishing, "COMMIT 14")
+    _ = connect_until("b", edit silent, "WRITE 9 0")
+
+    since = checkpoint()
+    _ = tasks.all(
+      () => {
+        wait(2.5s)
+        expect carry_on("a", edit finishing, "COMMIT 14") == ["COMMIT 14", "DONE"]
+      },
+      () => send_sigterm(),
+    )
+    elapsed_ms = checkpoint().at - since.at
+    expect since.exit_codes() == [0] and elapsed_ms <= 4000
+    last = write_bytes("b", "", 1s)
+    expect last.bytes() == "" and last.is_closed()
+
+    close("b")
+    start_server()
+    lines = connect("b", edit silent)
+    expect lines.last() == "DONE" and writes_in(lines).size == 13
   })
 }
