@@ -40,11 +40,11 @@ fn bench_for(sections: [Section], shape: chip.Chip = small_chip) -> Bench {
 
 // Connects as often as it takes, and returns whether the board ended up bootable. It may be
 // rejected only if no layout is left.
-fn Bench.run(edit self, shape: chip.Chip = small_chip) -> Bool {
-  firmware = image_of(@sections, shape)
+fn Bench.run(edit self) -> Bool {
+  firmware = image_of(@sections, @shape())
   loop {
     is_finished = @connect(firmware) catch Misfit(_) {
-      expect not has_layout(@sections, shape, @known_bad)
+      expect not has_layout(@sections, @shape(), @known_bad)
       return false
     }
 
@@ -250,25 +250,26 @@ fn Bench.forget_moved(edit self, earlier: Placement, later: Placement) {
   }
 }
 
-// Returns the committed table's blocks, and checks that each of its pages was read back.
-fn Bench.table_blocks(self) -> Set<Int> {
-  first = @target.table_block else panic("no table")
-  size = Int(@target.page(first, 0).be32(4) else panic("a page is too short"))
-  var blocks = Set<Int>()
-  for page in 0..size.ceil_div(@target.page_size) {
-    place = (first + page / @target.pages_per_block, page % @target.pages_per_block)
-    expect @read_back.get(place) == @target.page(place.0, place.1)
-    blocks.add(place.0)
-  }
+// ## The rules on a committed board
 
-  @expect_blank_after(blocks.keys(), size)
-  blocks
+fn Bench.table_size(self) -> Int {
+  first = @target.table_block else panic("no table")
+  Int(@target.page(first, 0).be32(4) else panic("a page is too short"))
+}
+
+// Returns the blocks that the committed table reaches.
+fn Bench.table_blocks(self) -> List<Int> {
+  first = @target.table_block else panic("no table")
+  count = @table_size().ceil_div(@target.pages_per_block * @target.page_size)
+  List.filled_by(count, at => first + at)
 }
 
 // Checks the board's own view of the flash against the sections' rules.
 fn Bench.expect_bootable(self) {
   entries = @target.boot()
-  var used = @table_blocks(), names = List<Text>()
+  @expect_read_back(@table_blocks(), @table_size())
+
+  var used = Set.of(@table_blocks()), names = List<Text>()
   for wanted in @sections {
     copies = entries.filter(entry => entry.name == wanted.rules.name)
     names.grow_by(copies.size, wanted.rules.name)
@@ -290,20 +291,14 @@ fn Bench.expect_bootable(self) {
       }
 
       for block in blocks { expect used.add(block) }
-      for spare in entry.spares { @expect_read_blank(spare) }
-
-      for page in 0..entry.bytes.size.ceil_div(@target.page_size) {
-        place = (entry.blocks[page / @target.pages_per_block], page % @target.pages_per_block)
-        expect @read_back.get(place) == @target.page(place.0, place.1)
-      }
-
-      @expect_blank_after(entry.blocks, entry.bytes.size)
+      @expect_read_back(entry.blocks, entry.bytes.size)
+      @expect_read_back(entry.spares, 0)
     }
   }
 
   for slot in @empty_slots() {
     expect not slot.any(block => used.has(block))
-    if not @known_bad.has(slot[0]) { @expect_read_blank(slot[0]) }
+    if not @known_bad.has(slot[0]) { @expect_read_back([slot[0]], 0) }
   }
 
   expect entries.map(entry => entry.name) == names
@@ -311,15 +306,17 @@ fn Bench.expect_bootable(self) {
   expect Set.of(@target.retired + @target.bad) == @known_bad
 }
 
-fn Bench.expect_read_blank(self, block: Int) { @expect_blank_after([block], 0) }
-
-// Each page of these blocks that comes after `size` bytes is blank, and has been read back so.
-fn Bench.expect_blank_after(self, blocks: [Int], size: Int) {
-  for at in size.ceil_div(@target.page_size)..blocks.size * @target.pages_per_block {
+// This connection has read back every page of these blocks as it is now, and the pages after the
+// first `size` bytes are blank.
+fn Bench.expect_read_back(self, blocks: [Int], size: Int) {
+  for at in 0..blocks.size * @target.pages_per_block {
     (block, page) = (blocks[at / @target.pages_per_block], at % @target.pages_per_block)
-    expect @is_blank(block, page) and @read_back.get((block, page)) == @target.page(block, page)
+    expect @read_back.get((block, page)) == @target.page(block, page)
+    if at * @target.page_size >= size { expect @is_blank(block, page) }
   }
 }
+
+// ## Failures
 
 // With no bad blocks, the sample has boot in 0 and 5, the kernel in 1 to 4, the files in 6 to 8 and
 // the table in 9.
@@ -398,7 +395,7 @@ test "on a crowded chip, any two failures move no section needlessly" {
     for second in 0..shape.blocks {
       var bench = bench_for(sections, shape)
       bench.reports = Map.of_pairs([(10, first), (25, second)])
-      _ = bench.run(shape)
+      _ = bench.run()
     }
   }
 }
@@ -416,7 +413,7 @@ test "a spare that has passed is left alone when its run shifts around it" {
   var bench = bench_for([section(Rules { ..rules("a"), unbroken: true, spares: 2 }, 256)], shape)
   commit = 29
   bench.reports[commit] = 0
-  expect bench.run(shape)
+  expect bench.run()
   expect bench.lines[commit] == "COMMIT 4" and bench.target.boot()[0].spares == [3, 4]
   expect bench.lines.count(line => line == "ERASE 3") == 1
 }
@@ -505,7 +502,7 @@ test "whatever fails, the rules hold" (faults: Faults) {
     wide_chip,
   )
   bench.add_faults(faults)
-  _ = bench.run(wide_chip)
+  _ = bench.run()
 }
 
 type Few = Int where 0 <= it <= 2
@@ -534,7 +531,7 @@ test "whatever the image, it's refused only if it can't fit, and else the rules 
 
   var bench = bench_for(sections, wide_chip)
   bench.add_faults(faults)
-  _ = bench.run(wide_chip)
+  _ = bench.run()
 }
 
 // Pages that are all ff can't be told from erased ones, and equal pages can't be told apart.
@@ -563,12 +560,12 @@ test "whatever the pages hold, and whatever image was there before, the rules ho
   var bench = bench_for(sections_of(pages), deep_chip)
   if older is some(old_pages) {
     var earlier = bench_for(sections_of(old_pages), deep_chip)
-    expect earlier.run(deep_chip)
+    expect earlier.run()
     bench.target = earlier.target
   }
 
   bench.add_faults(faults)
-  _ = bench.run(deep_chip)
+  _ = bench.run()
 }
 
 // With these, the first section has blocks 0 to 2, and a spare in 3.
@@ -595,17 +592,17 @@ test "a stuck bit in a skipped page retires its block" {
   page = each(1, 3, 4, 5, 6, 7, 8)
   var bench = sparse_bench()
   bench.target.stuck = [(page / 4, page % 4, each(0, 31))]
-  expect bench.run(deep_chip) and bench.target.retired == [page / 4]
+  expect bench.run() and bench.target.retired == [page / 4]
 }
 
 test "with skipped pages, the power may be cut at any command" {
   cut = each(Cut.unheard, :torn(1), :torn(31), :unanswered)
   var steady = sparse_bench()
-  expect steady.run(deep_chip)
+  expect steady.run()
   for number in 0..steady.lines.size {
     var bench = sparse_bench()
     bench.cuts[number] = cut
-    expect bench.run(deep_chip) and bench.target.retired == []
+    expect bench.run() and bench.target.retired == []
   }
 }
 
@@ -626,21 +623,21 @@ fn slotted_sections() -> List<Section> {
 test "with slots, any block may fail at any command, and the power may be cut soon after" {
   failed = each(0..24)
   var steady = bench_for(slotted_sections(), wide_chip)
-  expect steady.run(wide_chip)
+  expect steady.run()
   for number in 1..steady.lines.size {
     var bench = bench_for(slotted_sections(), wide_chip)
     bench.reports[number] = failed
     bench.cuts[number + number % 7] = :unanswered
-    expect bench.run(wide_chip)
+    expect bench.run()
   }
 }
 
 test "a table that's short of a copy doesn't move, and its last block is left alone" {
   var whole = bench_for(slotted_sections(), wide_chip), short = copy whole
   short.target.bad = [7]
-  expect whole.run(wide_chip) and short.run(wide_chip)
-  expect whole.table_blocks().keys() == [8, 9, 10, 11]
-  expect short.table_blocks().keys() == [8, 9, 10]
+  expect whole.run() and short.run()
+  expect whole.table_blocks() == [8, 9, 10, 11]
+  expect short.table_blocks() == [8, 9, 10]
   expect not short.lines.any(line => line.words().get(1) == "11")
 }
 
@@ -653,12 +650,12 @@ test "with slots, whatever fails and whatever was there before, the rules hold" 
     // This leaves a sound copy of boot in its last slot.
     var earlier = copy bench
     earlier.target.bad = [4]
-    expect earlier.run(wide_chip)
+    expect earlier.run()
     bench.target.flash = earlier.target.flash
   }
 
   bench.add_faults(faults)
-  _ = bench.run(wide_chip)
+  _ = bench.run()
 }
 
 // Each slot is in a fifth of the chip, so two overlap only if they're drawn the same.
@@ -688,5 +685,5 @@ test "whatever the slots, an image is refused only if it can't fit, and else the
 
   var bench = bench_for(sections, wide_chip)
   bench.add_faults(faults)
-  _ = bench.run(wide_chip)
+  _ = bench.run()
 }
