@@ -131,62 +131,50 @@ fn spares_of(placed: Layout) -> Set<Int> {
   spares
 }
 
+// A command as the bench reads it from its line, with none of the server's code.
+type Sent =
+  | withdraw
+  | read(block: Int, page: Int)
+  | erase(block: Int)
+  | write(block: Int, page: Int, hex: Text)
+  | retire(block: Int)
+  | commit(block: Int)
+
+fn parse_sent(line: Str) -> Sent? {
+  match line.words().list() {
+    ["WITHDRAW"] => :withdraw
+    ["READ", block, page] => :read(try block.to_int(), try page.to_int())
+    ["ERASE", block] => :erase(try block.to_int())
+    ["WRITE", block, page, hex] => :write(try block.to_int(), try page.to_int(), hex)
+    ["RETIRE", block] => :retire(try block.to_int())
+    ["COMMIT", block] => :commit(try block.to_int())
+    else => none
+  }
+}
+
+// Judges a command, has the board carry it out or report a failure, and returns the reply.
 fn Bench.exchange(edit self, line: Str) -> Text {
-  words = line.words().list()
-  numbers = words.first_items(3).filter_map(word => word.to_int())
-  report = if words[0] is "WITHDRAW" | "RETIRE" { none } else { @reports.get(@lines.size) }
-  @lines.push(words.first_items(3).join(" "))
-  if words[0] != "RETIRE" and numbers.first() is some(block) {
-    expect not @known_bad.has(block) and not @passed.has(block)
-    expect not @empty_slots().any(slot => slot[1..].has(block))
-  }
-
-  if words[0] is "ERASE" | "WRITE" { expect @target.table_block is none }
-  if words[0] == "WRITE" {
-    expect words[3] != "ff".repeat(@target.page_size)
-    expect not @written.any(place => place.0 == numbers[0] and place.1 >= numbers[1])
-    for page in numbers[1]..@target.pages_per_block {
-      expect @is_blank(numbers[0], page) or @is_stuck(numbers[0], page)
-    }
-  }
-
-  if report is some(failed) and @known_bad.add(failed) {
-    @damage(failed, 0, List.filled(@target.page_size, 0))
-    return "FAIL {failed}"
-  }
+  sent = parse_sent(line) else panic("the bench doesn't know a command")
+  @expect_allowed(sent)
+  failed = @report_failure(sent)
+  @lines.push(line.words().list().first_items(3).join(" "))
+  if failed is some(block) { return "FAIL {block}" }
 
   reply = @target.answer(line) else panic("the board doesn't know a command")
-  if words[0] == "ERASE" {
-    @read_back.retain((place, _) => place.0 != numbers[0])
-    if not @spares.has(numbers[0]) { @erased.add(numbers[0]) }
-  }
-
-  if reply.starts_with("DATA") {
-    @read_back[(numbers[0], numbers[1])] = @target.page(numbers[0], numbers[1])
-  }
-
-  if words[0] == "WRITE" {
-    @written.add((numbers[0], numbers[1]))
-    if reply != "DATA {words[3]}" {
-      // No good block is lost.
-      expect @target.weak.has((numbers[0], numbers[1])) or @is_stuck(numbers[0], numbers[1])
-      @known_bad.add(numbers[0])
-      @written.retain(place => place.0 != numbers[0])
-    }
-  }
-
-  // A spare's page has to be blank, and so does one that's read after an erase and not written.
-  if words[0] == "READ" and (@spares.has(numbers[0]) or @erased.has(numbers[0])) {
-    if not @is_blank(numbers[0], numbers[1]) {
-      expect @is_stuck(numbers[0], numbers[1])
-      @known_bad.add(numbers[0])
-    } else if @spares.has(numbers[0]) and numbers[1] == @target.pages_per_block - 1 {
-      @passed.add(numbers[0])
-    }
-  }
-
-  if words[0] == "COMMIT" { @expect_bootable() }
+  @record(sent, reply)
+  if sent is :commit(_) { @expect_bootable() }
   reply
+}
+
+// ## The board's faults
+
+// Returns the block that the board reports in place of carrying out the next command, if any.
+fn Bench.report_failure(edit self, sent: Sent) -> Int? {
+  if sent is :withdraw | :retire(_) { return none }
+  failed = try @reports.get(@lines.size)
+  if not @known_bad.add(failed) { return none }
+  @damage(failed, 0, List.filled(@target.page_size, 0))
+  failed
 }
 
 fn Bench.is_blank(self, block: Int, page: Int) -> Bool {
@@ -220,19 +208,40 @@ fn Bench.tear(edit self, command: Command, kept: Kept) {
   }
 }
 
-// The sections that didn't have the failed block stay where they are, if any layout allows that.
-fn expect_sections_stay(before: Layout, after: Layout, failed: Block) {
-  var is_used = copy after.is_bad, movable = List<layout.Need>(), have_stayed = true
-  for piece, blocks in before.places {
-    if blocks.has(failed) or piece == before.places.size - 1 {
-      movable.push(before.needs[piece])
-    } else {
-      for block in blocks { is_used[block] = true }
-      if after.places[piece] != blocks { have_stayed = false }
-    }
-  }
+// ## The bench's records
 
-  expect have_stayed or not can_fit(movable, is_used)
+// Takes a command that the board has carried out.
+fn Bench.record(edit self, sent: Sent, reply: Str) {
+  match sent {
+    :erase(block) => {
+      @read_back.retain((place, _) => place.0 != block)
+      if not @spares.has(block) { @erased.add(block) }
+    }
+    :write(block, page, hex) => {
+      @read_back[(block, page)] = @target.page(block, page)
+      @written.add((block, page))
+      if reply != "DATA {hex}" {
+        @lose_block(block, is_faulty: @target.weak.has((block, page)) or @is_stuck(block, page))
+      }
+    }
+    :read(block, page) => {
+      @read_back[(block, page)] = @target.page(block, page)
+
+      // A spare's page has to be blank, and so does one that's read after an erase and not written.
+      if (@spares.has(block) or @erased.has(block)) and not @is_blank(block, page) {
+        @lose_block(block, is_faulty: @is_stuck(block, page))
+      } else if @spares.has(block) and page == @target.pages_per_block - 1 {
+        @passed.add(block)
+      }
+    }
+    :withdraw | :retire(_) | :commit(_) => {}
+  }
+}
+
+// A page has read back wrong. That has to be the chip's fault, or the server has lost a good block.
+fn Bench.lose_block(edit self, block: Int, is_faulty: Bool) {
+  expect is_faulty
+  @known_bad.add(block)
 }
 
 // A block that has been given other content may be written again, and so may a changed table.
@@ -248,6 +257,59 @@ fn Bench.forget_moved(edit self, earlier: Placement, later: Placement) {
       }
     }
   }
+}
+
+// ## The rules on each command
+
+fn Bench.expect_allowed(self, sent: Sent) {
+  if sent is :read(block, _) | :erase(block) | :write(block, _, _) | :commit(block) {
+    @expect_usable(block)
+  }
+
+  if sent is :erase(_) | :write(_, _, _) { @expect_withdrawn() }
+  if sent is :write(block, page, hex) {
+    @expect_writable(block, page, hex)
+    @expect_not_sent_yet(block, page)
+  }
+}
+
+// A bad block is left alone (rule 1). So are a spare that has passed, and an empty slot's blocks
+// after its first.
+fn Bench.expect_usable(self, block: Int) {
+  expect not @known_bad.has(block)
+  expect not @passed.has(block)
+  expect not @empty_slots().any(slot => slot[1..].has(block))
+}
+
+// The board can't boot from a table while the flash is changing under it (rule 3).
+fn Bench.expect_withdrawn(self) { expect @target.table_block is none }
+
+// The page isn't all ff, and neither it nor a later one in its block is programmed (rule 4).
+fn Bench.expect_writable(self, block: Int, page: Int, hex: Str) {
+  expect hex != "ff".repeat(@target.page_size)
+  for later in page..@target.pages_per_block {
+    expect @is_blank(block, later) or @is_stuck(block, later)
+  }
+}
+
+// Neither this page nor a later one has been sent for the block's present content (rule 5).
+fn Bench.expect_not_sent_yet(self, block: Int, page: Int) {
+  expect not @written.any(place => place.0 == block and place.1 >= page)
+}
+
+// The sections that didn't have the failed block stay where they are, if any layout allows that.
+fn expect_sections_stay(before: Layout, after: Layout, failed: Block) {
+  var is_used = copy after.is_bad, movable = List<layout.Need>(), have_stayed = true
+  for piece, blocks in before.places {
+    if blocks.has(failed) or piece == before.places.size - 1 {
+      movable.push(before.needs[piece])
+    } else {
+      for block in blocks { is_used[block] = true }
+      if after.places[piece] != blocks { have_stayed = false }
+    }
+  }
+
+  expect have_stayed or not can_fit(movable, is_used)
 }
 
 // ## The rules on a committed board
