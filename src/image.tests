@@ -1,10 +1,5 @@
 import ./manifest { Rules }
-import ./samples { image_of, rules, sample_sections, section, small_chip }
-
-fn refusal(sections: [Section], shape: Chip = small_chip) -> Text {
-  _ = image_of(sections, shape) catch e { return e.reason.unquoted() }
-  "accepted"
-}
+import ./samples { image_of, refusal, rules, sample_sections, section, small_chip }
 
 fn explanation(sections: [Section], bad: [Int]) -> Text {
   image = image_of(sections)

@@ -27,3 +27,9 @@ pub fn sample_sections() -> List<Section> {
 pub fn image_of(sections: [Section], shape: Chip = small_chip) -> Image {
   Image(Manifest { chip: shape, sections: copy sections })
 }
+
+// Returns why an image of these sections is refused, or "accepted".
+pub fn refusal(sections: [Section], shape: Chip = small_chip) -> Text {
+  _ = image_of(sections, shape) catch e { return e.reason.unquoted() }
+  "accepted"
+}

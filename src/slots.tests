@@ -1,52 +1,53 @@
 import ./manifest { Rules }
-import ./samples { image_of, rules, section, small_chip }
+import ./samples { image_of, refusal, rules, section, small_chip }
 
 // Each slot has a block of content and a spare.
 const boot = Rules { ..rules("boot"), copies: 2, unbroken: true, spares: 1, slots: [0, 2, 4] }
 
-fn refusal(all_rules: [Rules]) -> Text {
-  _ = image_of(all_rules.map(each => section(each, 1))) catch e { return e.reason.unquoted() }
-  "accepted"
-}
+// Returns a section of one byte for each of these.
+fn tiny(all_rules: [Rules]) -> List<Section> { all_rules.map(each => section(each, 1)) }
 
 test "a section with slots is unbroken, has no starts, and has a slot for each copy" {
-  expect refusal([boot]) == "accepted"
-  expect refusal([Rules { ..boot, copies: 3 }]) == "accepted"
-  expect refusal([Rules { ..boot, unbroken: false }]) == "section boot has slots but isn't unbroken"
-  expect refusal([Rules { ..boot, starts: [8] }]) == "section boot has both slots and starts"
-  expect refusal([Rules { ..boot, copies: 4 }]) == "section boot has fewer slots than copies"
-  expect refusal([Rules { ..boot, slots: some([]) }]) == "section boot has fewer slots than copies"
+  expect refusal(tiny([boot])) == "accepted"
+  expect refusal(tiny([Rules { ..boot, copies: 3 }])) == "accepted"
+  expect refusal(tiny([Rules { ..boot, unbroken: false }]))
+    == "section boot has slots but isn't unbroken"
+  expect refusal(tiny([Rules { ..boot, starts: [8] }])) == "section boot has both slots and starts"
+  expect refusal(tiny([Rules { ..boot, copies: 4 }])) == "section boot has fewer slots than copies"
+  expect refusal(tiny([Rules { ..boot, slots: some([]) }]))
+    == "section boot has fewer slots than copies"
 }
 
 test "min_copies is from 1 to copies, and needs slots" {
-  expect refusal([Rules { ..boot, min_copies: each(1, 2) }]) == "accepted"
-  expect refusal([Rules { ..boot, min_copies: each(-1, 0, 3, 256) }])
+  expect refusal(tiny([Rules { ..boot, min_copies: each(1, 2) }])) == "accepted"
+  expect refusal(tiny([Rules { ..boot, min_copies: each(-1, 0, 3, 256) }]))
     == "section boot needs a min_copies from 1 to 2"
-  expect refusal([Rules { ..rules("a"), min_copies: 1 }]) == "section a has min_copies but no slots"
+  expect refusal(tiny([Rules { ..rules("a"), min_copies: 1 }]))
+    == "section a has min_copies but no slots"
 }
 
 test "a slot and its spares are within the chip" {
-  expect refusal([Rules { ..boot, slots: [0, 14] }]) == "accepted"
+  expect refusal(tiny([Rules { ..boot, slots: [0, 14] }])) == "accepted"
   start = each(-1, 15, 16, 16_384, Int.max_value())
-  expect refusal([Rules { ..boot, slots: [0, start] }])
+  expect refusal(tiny([Rules { ..boot, slots: [0, start] }]))
     == "section boot has a slot at {start} that isn't within the chip"
 }
 
 test "a slot overlaps no other slot" {
   start = each(3, 4, 5)
-  expect refusal([Rules { ..boot, slots: [4, start] }])
+  expect refusal(tiny([Rules { ..boot, slots: [4, start] }]))
     == "section boot has a slot at {start} that overlaps a slot of boot"
-  expect refusal([boot, Rules { ..boot, name: "loader", slots: [8, start] }])
+  expect refusal(tiny([boot, Rules { ..boot, name: "loader", slots: [8, start] }]))
     == "section loader has a slot at {start} that overlaps a slot of boot"
 }
 
 test "a slot overlaps no block that a fixed start binds" {
   late = Rules { ..boot, slots: [4, 8] }
   fixed = Rules { ..rules("a"), starts: [7], spares: 1 }
-  expect refusal([late, fixed]) == "accepted"
+  expect refusal(tiny([late, fixed])) == "accepted"
 
   clash = each(Rules { ..fixed, unbroken: true }, Rules { ..fixed, starts: [9] })
-  expect refusal(each([late, clash], [clash, late]))
+  expect refusal(tiny(each([late, clash], [clash, late])))
     == "section boot has a slot at 8 that overlaps a fixed start of a"
 }
 
