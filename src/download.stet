@@ -61,7 +61,7 @@ spec fn carry_image(jobs: [List<Job>], firmware: Image, placed: Placement) -> Bo
   jobs.size == firmware.pieces.size + 1
     and placed.copy_numbers.size == firmware.pieces.size
     and (every list in jobs {
-      every each in list { each.block_size == firmware.chip.pages_per_block }
+      every each in list { each.page_count == firmware.chip.pages_per_block }
     })
     and (every number, piece in firmware.pieces {
       piece.is_filled_by(
@@ -128,7 +128,7 @@ fn jobs_for(firmware: Image, placed: Placement) -> List<List<Job>> {
   })
 
   prove every list in jobs {
-    every each in list { each.block_size == firmware.chip.pages_per_block }
+    every each in list { each.page_count == firmware.chip.pages_per_block }
   }
 
   prove every piece, list in jobs { list.map(each => each.pages) == contents[piece] }
@@ -163,7 +163,7 @@ pub fn Download.command(self) -> Command? {
   // The table is committed only when every page of every block has been verified.
   claim if result is some(:commit(block)) {
     block == @placed.layout.places[@placed.layout.places.size - 1][0] and every list in @jobs {
-      every each in list { each.verified == each.block_size }
+      every each in list { each.verified == each.page_count }
     }
   }
 
@@ -171,7 +171,7 @@ pub fn Download.command(self) -> Command? {
   claim if result is some(:commit(_)) {
     every at, piece in @firmware.pieces {
       if @placed.copy_numbers[at] is none and piece.need.start is some(first) {
-        @placed.is_bad.get(first) != false or has_passed(first, @jobs)
+        @placed.is_bad.get(first) != false or is_blanked(first, @jobs)
       }
     }
   }
@@ -181,7 +181,7 @@ pub fn Download.command(self) -> Command? {
   claim every list in @jobs {
     every each in list {
       if result is some(:write(block, page, bytes)) and block == each.block {
-        page == each.verified and bytes == each.pages.value[page] and each.stage is :erased
+        page == each.verified and bytes == each.pages.value[page] and each.stage is :verifying
       }
     }
   }
@@ -350,7 +350,7 @@ pub fn Download.answer(edit self, reply: Reply) {
   claim every piece, list in @jobs {
     every at, after in list {
       is_earned((old @jobs)[piece].get(at), after, (old self).command(), reply)
-        or is_passed_spare(after, old @jobs)
+        or is_finished_blanking(after, old @jobs)
     }
   }
 
@@ -360,7 +360,7 @@ pub fn Download.answer(edit self, reply: Reply) {
     }
   }
 
-  claim keeps_spares(old @jobs, @jobs)
+  claim keeps_blanked_blocks(old @jobs, @jobs)
 
   // If the board follows the protocol, the download stays right about what each block holds.
   claim every list in @jobs {
@@ -384,7 +384,7 @@ pub fn Download.answer(edit self, reply: Reply) {
       every flash: List<List<u8>> {
         every count: Size {
           if (old @jobs)[piece].get(at) is some(before)
-              and not after.is_spare()
+              and not after.has_no_pages()
               and before.was_begun_in(flash, count)
               and before.leaves_alone(count)
               and is_read_from((old self).command(), reply, before.block, flash) {
@@ -406,7 +406,7 @@ pub fn Download.answer(edit self, reply: Reply) {
   // Whether it's written or skipped, the page that's read back is the first that isn't verified.
   prove if @phase is :filling and @current is some(position) {
     current = @jobs[position.piece][position.at]
-    if current.stage is :erased {
+    if current.stage is :verifying {
       @command() is some(:read(block, page) | :write(block, page, _))
         and block == current.block
         and page == current.verified
@@ -498,7 +498,7 @@ spec fn Download.shows_failed_erase(self, reply: Reply) -> Block? {
 }
 
 // What PROTOCOL.md lets a command do to the pages of a job's block, which go from `flash` to
-// `next`. A spare's erase isn't trusted, so it may leave anything.
+// `next`. A blanking job's erase isn't trusted, so it may leave anything.
 spec fn is_obeyed(
   sent: Command?,
   reply: Reply,
@@ -510,7 +510,7 @@ spec fn is_obeyed(
   if reply is :failed(failed) { return failed == block or next == flash }
   match sent {
     some(:erase(erased)) if erased == block => {
-      each.is_spare() or every bytes in next { job.is_erased(bytes) }
+      each.has_no_pages() or every bytes in next { job.is_erased(bytes) }
     }
     some(:write(written, page, _)) if written == block => {
       page < flash.size and reply is :data(bytes) and next == flash.with_item_at(page, bytes)
@@ -545,22 +545,22 @@ spec fn is_earned(earlier: Job?, after: Job, sent: Command?, reply: Reply) -> Bo
 
 // Once a block is being written or is done, it loses nothing for as long as its content stays.
 spec fn is_kept(before: Job, after: Job) -> Bool {
-  if after.block != before.block or after.is_spare() != before.is_spare() { return true }
+  if after.block != before.block or after.has_no_pages() != before.has_no_pages() { return true }
   (if before.is_done() { after == before })
-    and (if before.stage is :erased {
-      after.stage is :erased and after.verified >= before.verified
+    and (if before.stage is :verifying {
+      after.stage is :verifying and after.verified >= before.verified
     })
 }
 
-// A spare that has passed is left as it is for as long as its block is a spare.
-spec fn keeps_spares(earlier: [List<Job>], later: [List<Job>]) -> Bool {
+// A block that has been blanked is left as it is for as long as it has to be blank.
+spec fn keeps_blanked_blocks(earlier: [List<Job>], later: [List<Job>]) -> Bool {
   every earlier_list in earlier {
     every before in earlier_list {
       every list in later {
         every after in list {
-          if before.is_spare()
+          if before.has_no_pages()
               and before.is_done()
-              and after.is_spare()
+              and after.has_no_pages()
               and after.block == before.block {
             after == before
           }
@@ -581,7 +581,7 @@ fn Download.record(edit self, reply: Reply) fails WrongReply {
   match (current.stage, reply) {
     (:unknown | :blank_until(_), :data(bytes)) => current.record_read(bytes)
     (:dirty, :ok) => current.record_erase()
-    (:erased, :data(bytes)) => if not current.record_read_back(bytes) {
+    (:verifying, :data(bytes)) => if not current.record_read_back(bytes) {
       @phase = :retiring(current.block)
     }
     else => fail WrongReply {}
@@ -609,17 +609,17 @@ fn Download.follow(edit self, take revised: Placement) {
       if (old @jobs)[piece].get(at) is some(before) and is_same_work(before, after) {
         after == before or (after.is_new() and piece == @jobs.size - 1)
       } else {
-        after.is_new() or is_passed_spare(after, old @jobs)
+        after.is_new() or is_finished_blanking(after, old @jobs)
       }
     }
   }
 
-  claim keeps_spares(old @jobs, @jobs)
+  claim keeps_blanked_blocks(old @jobs, @jobs)
 
   if not revised.has_same_table(@placed) {
     fresh = jobs_for(@firmware, revised)
-    prove every each in fresh[fresh.size - 1] { not each.is_spare() }
-    prove every each in @jobs[@jobs.size - 1] { not each.is_spare() }
+    prove every each in fresh[fresh.size - 1] { not each.has_no_pages() }
+    prove every each in @jobs[@jobs.size - 1] { not each.has_no_pages() }
     @jobs = with_progress(fresh, @jobs)
   } else {
     // Nothing has moved, but the block that failed may be an empty slot's first.
@@ -662,8 +662,8 @@ fn with_progress(fresh: [List<Job>], earlier: [List<Job>]) -> List<List<Job>> {
     every at, after in result[piece] {
       next = fresh[piece][at]
       after.block == next.block
-        and if next.is_spare() and has_passed(next.block, earlier) {
-          is_passed_spare(after, earlier)
+        and if next.has_no_pages() and is_blanked(next.block, earlier) {
+          is_finished_blanking(after, earlier)
         } else if earlier[piece].get(at) is some(before) and is_same_work(before, next) {
           after == before
         } else {
@@ -672,12 +672,12 @@ fn with_progress(fresh: [List<Job>], earlier: [List<Job>]) -> List<List<Job>> {
     }
   }
 
-  passed = passed_spares(earlier)
+  finished = finished_blankings(earlier)
   List.filled_by(fresh.size, piece => {
     if piece == fresh.size - 1 { return fresh[piece] }
     List.filled_by(fresh[piece].size, at => {
       next = fresh[piece][at]
-      if next.pages.value.is_empty() and passed.get(next.block) is some(spare) { return spare }
+      if next.is_blanking() and finished.get(next.block) is some(blanking) { return blanking }
       if earlier[piece].get(at) is some(before) and is_same_work(before, next) {
         before
       } else {
@@ -690,36 +690,42 @@ fn with_progress(fresh: [List<Job>], earlier: [List<Job>]) -> List<List<Job>> {
 // Takes two jobs for the same position in a piece. A slot's first block gains and loses its pages
 // as a copy comes and goes.
 fn is_same_work(before: Job, after: Job) -> Bool {
-  before.block == after.block and before.pages.value.is_empty() == after.pages.value.is_empty()
+  before.block == after.block and before.is_blanking() == after.is_blanking()
 }
 
-spec fn has_passed(block: Block, jobs: [List<Job>]) -> Bool {
+spec fn is_blanked(block: Block, jobs: [List<Job>]) -> Bool {
   any list in jobs {
-    any each in list { each.block == block and each.is_spare() and each.is_done() }
+    any each in list {
+      each.block == block and each.has_no_pages() and each.is_done()
+    }
   }
 }
 
-spec fn is_passed_spare(spare: Job, jobs: [List<Job>]) -> Bool {
-  spare.is_spare() and spare.is_done() and any list in jobs {
-    any each in list { each == spare }
+spec fn is_finished_blanking(blanking: Job, jobs: [List<Job>]) -> Bool {
+  blanking.has_no_pages() and blanking.is_done() and any list in jobs {
+    any each in list { each == blanking }
   }
 }
 
-// One spare is as good as another, so these are found by their blocks and not by their positions.
-fn passed_spares(jobs: [List<Job>]) -> Map<Block, Job> {
-  claim every block, spare in result { spare.block == block and is_passed_spare(spare, jobs) }
+// One blank block is as good as another, so these are found by their blocks and not by their
+// positions.
+fn finished_blankings(jobs: [List<Job>]) -> Map<Block, Job> {
+  claim every block, blanking in result {
+    blanking.block == block and is_finished_blanking(blanking, jobs)
+  }
+
   claim every list in jobs {
     every each in list {
-      if each.is_spare() and each.is_done() { result.has(each.block) }
+      if each.has_no_pages() and each.is_done() { result.has(each.block) }
     }
   }
 
-  var passed = Map<Block, Job>()
+  var finished = Map<Block, Job>()
   for list in jobs {
     for each in list {
-      if each.pages.value.is_empty() and each.is_done() { passed[each.block] = each }
+      if each.is_blanking() and each.is_done() { finished[each.block] = each }
     }
   }
 
-  passed
+  finished
 }

@@ -6,6 +6,9 @@
 // A page that's all ff is never written, since a page can be programmed only once between erases,
 // and the board may want to fill it later. It's read in its turn instead, as an erase can fail. The
 // same goes for the block's pages after the job's own.
+//
+// A blanking job has no pages. It's for a spare or an empty slot's first block. It always begins
+// with an erase, and takes no page as blank until it has read it.
 import ./chip { Block, PageCount }
 import ./image { Pages }
 
@@ -13,22 +16,20 @@ pub type Stage =
   | unknown            // The page after the verified ones has to be read.
   | blank_until(Size)  // The pages from the verified ones up to this one are blank.
   | dirty              // The block has to be erased.
-  | erased             // The pages after the verified ones are written or read, each in its turn.
+  | verifying          // Each other page is written or read in turn, and a wrong one is a failure.
 
 pub type Step = read(page: Size) | erase | write(page: Size, bytes: List<u8>)
 
-// A spare is a job with no pages. It's erased, and then every page of its block is read. An empty
-// slot's first block counts as a spare here.
 pub type Job {
   pub readonly block: Block,
-  pub readonly block_size: PageCount,
+  pub readonly page_count: PageCount,  // the whole block's
   pub readonly pages: Pages,
   pub readonly verified: Size = 0,  // how many of the block's pages, from the first
   pub readonly stage: Stage,
 }
-  claim @verified <= @block_size and @pages.value.size <= @block_size
-  claim if @is_spare() { @stage is :dirty | :erased }
-  claim if @stage is :blank_until(page) { 0 < @verified < page < @block_size }
+  claim @verified <= @page_count and @pages.value.size <= @page_count
+  claim if @has_no_pages() { @stage is :dirty | :verifying }
+  claim if @stage is :blank_until(page) { 0 < @verified < page < @page_count }
 
 // In these, `flash` is what the job's block really holds, page by page.
 
@@ -46,7 +47,7 @@ pub spec fn Job.is_true_of(self, flash: [List<u8>]) -> Bool {
   blank_end = match @stage {
     :unknown | :dirty => 0
     :blank_until(page) => page
-    :erased => if @is_spare() { 0 } else { @block_size }
+    :verifying => if @has_no_pages() { 0 } else { @page_count }
   }
 
   every page, bytes in flash {
@@ -59,14 +60,14 @@ pub spec fn Job.is_true_of(self, flash: [List<u8>]) -> Bool {
 pub spec fn Job.is_held_by(self, flash: [List<u8>]) -> Bool {
   every page, bytes in flash {
     (if page < @pages.value.size { bytes == @pages.value[page] })
-      and (if @pages.value.size <= page < @block_size { is_erased(bytes) })
+      and (if @pages.value.size <= page < @page_count { is_erased(bytes) })
   }
 }
 
 // Neither this page of the block nor any later one has been programmed.
 pub spec fn Job.is_blank_from(self, flash: [List<u8>], first: Int) -> Bool {
   every page, bytes in flash {
-    if first <= page < @block_size { is_erased(bytes) }
+    if first <= page < @page_count { is_erased(bytes) }
   }
 }
 
@@ -74,14 +75,14 @@ pub spec fn Job.is_blank_from(self, flash: [List<u8>], first: Int) -> Bool {
 pub spec fn Job.was_begun_in(self, flash: [List<u8>], count: Int) -> Bool {
   0 < count <= @pages.value.size and every page, bytes in flash {
     (if page < count { bytes == @pages.value[page] })
-      and (if count <= page < @block_size { is_erased(bytes) })
+      and (if count <= page < @page_count { is_erased(bytes) })
   }
 }
 
-// The bytes were read from a spare's page or a skipped one, and aren't blank. Until a job is ready
-// to write, a wrong page only means that its block needs an erase.
+// The bytes were read from a page that gets no write, and aren't blank. Until a job is
+// verifying, a wrong page only means that its block needs an erase.
 pub spec fn Job.is_failed_erase(self, page: Size, bytes: [u8]) -> Bool {
-  @stage is :erased and is_erased(@pages.value.get(page) else []) and not @belongs(page, bytes)
+  @stage is :verifying and is_erased(@pages.value.get(page) else []) and not @belongs(page, bytes)
 }
 
 // The job isn't about to erase its block, or to write one of the first `count` pages.
@@ -89,19 +90,27 @@ pub spec fn Job.leaves_alone(self, count: Int) -> Bool {
   @stage is :unknown or (@stage is not :dirty and @verified >= count)
 }
 
-pub fn Job.new(block: Block, block_size: PageCount, take pages: Pages) -> Job {
-  proved require pages.value.size <= block_size
-  claim result.block == block and result.block_size == block_size and result.pages == pages
+pub fn Job.new(block: Block, page_count: PageCount, take pages: Pages) -> Job {
+  proved require pages.value.size <= page_count
+  claim result.block == block and result.page_count == page_count and result.pages == pages
   claim result.is_new()
 
-  Job { block, block_size, stage: if pages.value.is_empty() { :dirty } else { :unknown }, pages }
+  var job = Job { block, page_count, pages, stage: :dirty }
+  if not job.is_blanking() { job.stage = :unknown }
+  job
 }
 
-pub spec fn Job.is_spare(self) -> Bool { @pages.value.size == 0 }
+pub spec fn Job.has_no_pages(self) -> Bool { @pages.value.size == 0 }
+
+pub fn Job.is_blanking(self) -> Bool {
+  claim result == @has_no_pages()
+
+  @pages.value.is_empty()
+}
 
 // The job takes nothing for granted about its block.
 pub spec fn Job.is_new(self) -> Bool {
-  @verified == 0 and @stage == if @is_spare() { Stage.dirty } else { :unknown }
+  @verified == 0 and @stage == if @has_no_pages() { Stage.dirty } else { :unknown }
 }
 
 // The most steps that the job may still take.
@@ -109,14 +118,14 @@ pub spec fn Job.steps_left(self) -> Int {
   claim result >= 0
 
   match @stage {
-    :unknown => (@block_size - @verified) + 1 + @block_size
-    :blank_until(page) => (@block_size - page) + 1 + @block_size
-    :dirty => 1 + @block_size
-    :erased => @block_size - @verified
+    :unknown => (@page_count - @verified) + 1 + @page_count
+    :blank_until(page) => (@page_count - page) + 1 + @page_count
+    :dirty => 1 + @page_count
+    :verifying => @page_count - @verified
   }
 }
 
-pub fn Job.is_done(self) -> Bool { @stage is not :dirty and @verified == @block_size }
+pub fn Job.is_done(self) -> Bool { @stage is not :dirty and @verified == @page_count }
 
 pub fn Job.next_step(self) -> Step {
   require not @is_done()
@@ -125,7 +134,7 @@ pub fn Job.next_step(self) -> Step {
     :unknown => :read(@verified)
     :blank_until(page) => :read(page)
     :dirty => :erase
-    :erased => {
+    :verifying => {
       bytes = @pages.value.get(@verified) else return :read(@verified)
       if is_blank(bytes) { :read(@verified) } else { :write(@verified, bytes) }
     }
@@ -134,7 +143,7 @@ pub fn Job.next_step(self) -> Step {
 
 pub fn Job.record_erase(edit self) {
   @verified = 0
-  @stage = :erased
+  @stage = :verifying
 }
 
 // Takes the bytes of the page that `next_step` asked to read, to see what the block holds already.
@@ -148,7 +157,7 @@ pub fn Job.record_read(edit self, bytes: [u8]) {
     @stage = :dirty
   } else {
     next = (if @stage is :blank_until(page) { page } else { @verified }) + 1
-    @stage = if next == @block_size { :erased } else { :blank_until(next) }
+    @stage = if next == @page_count { :verifying } else { :blank_until(next) }
   }
 }
 
@@ -167,7 +176,7 @@ fn is_blank(bytes: [u8]) -> Bool {
 // Takes what the board read back from a page that was written or skipped. Returns false if that's
 // not what belongs there.
 pub fn Job.record_read_back(edit self, read_back: [u8]) -> Bool {
-  proved require @stage is :erased and not @is_done()
+  proved require @stage is :verifying and not @is_done()
 
   if not @is_next_page(read_back) { return false }
   @verified += 1

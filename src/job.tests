@@ -6,7 +6,7 @@ fn steps(wanted: [u8], take flash: List<u8>) -> Text {
     match job.next_step() {
       :read(page) => {
         taken.push("read {page}")
-        if job.stage is :erased {
+        if job.stage is :verifying {
           expect job.record_read_back([flash[page]])
         } else {
           job.record_read([flash[page]])
