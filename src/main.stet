@@ -7,6 +7,7 @@ import net
 import tasks
 import server/config
 import server/listener
+import ./capacity
 import ./image { Image }
 import ./ledger { Failures, Ledger }
 import ./manifest
@@ -22,7 +23,8 @@ data Options is cli.Cli {
 fn main() {
   Options { listen: address, image: folder } = cli.read<Options>("flasher")
   firmware = Image(manifest.load(folder.path())) catch e { fail config.exit_error(2, e.reason) }
-  options = talk.options(firmware) else fail config.exit_error(2, manifest.too_large().reason)
+  options =
+    capacity.listener_options(firmware) else fail config.exit_error(2, manifest.too_large().reason)
   with Failures = Ledger(), Arrivals = Roster() {
     has_listened = listener.serve(
       address.host,

@@ -1,50 +1,14 @@
 // Handles one board's connection. Connections share only the image, the ledger and the roster.
 import net
 import tasks
-import server/config
 import server/listener { Connection }
 import ./chip { Block, Chip }
 import ./download { Command, Download, Reply, WrongReply }
 import ./image { Image, Placement }
-import ./layout_table
 import ./ledger { Watch }
 import ./planner { Misfit }
 import ./protocol { Violation, max_line_size }
 import ./roster { Arrival }
-
-// What a page takes in memory besides its bytes, with a margin.
-const page_overhead = 48
-
-// What the planner takes while it packs the most runs on the largest chip.
-const planner_memory = 4 << 20
-
-// Returns none if the image, which is in memory by now, leaves no room for a board.
-pub fn options(firmware: Image) -> listener.Options? {
-  // Each board has a table of its own. A revision briefly doubles it, but only one runs at a time.
-  shape = firmware.chip
-  table_pages = layout_table.full_size(firmware.pieces, firmware.quotas).ceil_div(shape.page_size)
-  table_memory = table_pages * (shape.page_size + page_overhead)
-  board_memory = 2 * max_line_size + 256 * shape.blocks + table_memory
-  wanted = listener.Options {
-    files_per_connection: 0,
-    memory_per_connection: board_memory,
-    shutdown_timeout: 4s,
-    // A busy server would otherwise let connections begin out of order, and mislead the roster.
-    queues_new_callers: false,
-    // This doesn't count pages, which are Frozen.
-    limits: tasks.Limits { cpu: :per_slice(10s), memory: 256 << 20 },
-  }
-
-  // The listener gives its connections half of the memory, whatever the image has taken. So take
-  // only as many as fit beside it, with room left for one of them to be revised.
-  for boards in reverse 1..=wanted.effective_max_connections() {
-    if config.has_memory_for_growth((boards + 1) * board_memory + planner_memory) {
-      return listener.Options { ..wanted, max_connections: boards }
-    }
-  }
-
-  none
-}
 
 type Outcome =
   | bootable(shortfalls: LogLine)
