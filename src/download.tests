@@ -2,12 +2,12 @@
 // that are sent.
 import ../demo/board { Board }
 import ./brute_force { can_fit, filled_slots, has_layout, slots_of }
+import ./history
 import ./layout { Layout }
 import ./manifest { Rules, Section }
 import ./planner { Misfit }
 import ./protocol
 import ./samples { image_of, rules, sample_sections, section, small_chip }
-import ./talk
 
 type Kept = Int where 0 <= it < 32
 
@@ -66,7 +66,7 @@ fn Bench.connect(edit self, firmware: Image) -> Bool {
   for (block, _, _) in @target.stuck { @written.retain(place => place.0 != block) }
   bad = @target.bad.map(block => Block(block))
   retired = @target.retired.map(block => Block(block))
-  var download = Download(firmware, talk.latest_layout(firmware, bad, retired))
+  var download = Download(firmware, history.latest_layout(firmware, bad, retired))
   if @places is some(earlier) { expect download.placed.layout.places == earlier }
   @places = download.placed.layout.places
 

@@ -1,9 +1,9 @@
 // Handles one board's connection. Connections share only the image, the ledger and the roster.
 import net
-import tasks
 import server/listener { Connection }
-import ./chip { Block, Chip }
+import ./chip { Chip }
 import ./download { Command, Download, Reply, WrongReply }
+import ./history
 import ./image { Image, Placement }
 import ./ledger { Watch }
 import ./planner { Misfit }
@@ -92,7 +92,7 @@ fn flash(
     greeted == serial and reported == firmware.chip and protocol.read_blocks("RETIRED") returned _
   }
 
-  claim before latest_layout { Arrival.greet called }
+  claim before history.latest_layout { Arrival.greet called }
 
   // A download starts from both of the lists that the board sent, in their order.
   claim before Download.new(_, placed) {
@@ -100,8 +100,10 @@ fn flash(
       any protocol.read_blocks(second, _, _) returned retired {
         first == "BAD"
           and second == "RETIRED"
-          and placed.is_bad == marks(bad + retired, firmware.chip)
-          and (if layout_after(firmware, bad, retired) is some(earlier) { placed == earlier })
+          and placed.is_bad == history.marks(bad + retired, firmware.chip)
+          and (if history.layout_after(firmware, bad, retired) is some(earlier) {
+            placed == earlier
+          })
       }
     }
   }
@@ -163,7 +165,7 @@ fn flash(
   retired = protocol.read_blocks("RETIRED", connection.read_line(max_line_size), shape)
   arrival.greet(serial)
   watch.settle(bad + retired)
-  var progress = Download(firmware, latest_layout(firmware, bad, retired))
+  var progress = Download(firmware, history.latest_layout(firmware, bad, retired))
   while progress.command() is some(command) {
     invariant progress.firmware == firmware
 
@@ -226,70 +228,6 @@ fn connected_again() -> Violation { Violation { reason: "the board has connected
 
 fn wrong_reply() -> Violation {
   Violation { reason: "that isn't a reply to the last command" }
-}
-
-// Returns the layout that the board's last connection had.
-pub fn latest_layout(firmware: Image, bad: [Block], retired: [Block]) -> Placement {
-  proved require every block in bad + retired { block < firmware.chip.blocks }
-  spec is_bad = marks(bad + retired, firmware.chip)
-  claim if succeeds { firmware.is_placed_by(result) and result.is_bad == is_bad }
-  claim if fails Misfit(misfit) { firmware.is_ruled_out(misfit, is_bad) }
-  claim if succeeds and layout_after(firmware, bad, retired) is some(earlier) { result == earlier }
-
-  // A replay stops at the first failure that's one too many, so its reason may be out of date.
-  replay(firmware, bad, retired) catch Misfit(_) {
-    firmware.lay_out(marked(bad + retired, firmware.chip))
-  }
-}
-
-// The layout that one unbroken download has after retiring these blocks.
-spec fn layout_after(firmware: Image, bad: [Block], retired: [Block]) -> Placement? {
-  block = retired.last() else {
-    return if firmware.lay_out(marks(bad, firmware.chip)) returns first { first } else { none }
-  }
-
-  before = try layout_after(firmware, bad, retired[..retired.size - 1])
-  if before.is_bad.get(block) != false { return before }
-  if not firmware.is_placed_by(before) { return none }
-  if firmware.revise(before, block) returns revised { revised } else { none }
-}
-
-spec fn marks(blocks: [Block], shape: Chip) -> [Bool] {
-  range_list(0, shape.blocks).map(block => any each in blocks { each == block })
-}
-
-fn marked(blocks: [Block], shape: Chip) -> List<Bool> {
-  proved require every block in blocks { block < shape.blocks }
-  claim result == marks(blocks, shape)
-
-  var is_marked = List.filled(shape.blocks, false)
-  for block in blocks { is_marked[block] = true }
-
-  is_marked
-}
-
-// Going through the board's failures in their order gives the same layouts as it did before. So a
-// download can be resumed with no layout kept here, even after a restart.
-fn replay(firmware: Image, bad: [Block], retired: [Block]) -> Placement {
-  proved require every block in bad + retired { block < firmware.chip.blocks }
-  claim if succeeds {
-    firmware.is_placed_by(result) and result.is_bad == marks(bad + retired, firmware.chip)
-  }
-
-  claim if succeeds { result == layout_after(firmware, bad, retired) }
-  claim if fails Misfit(_) { layout_after(firmware, bad, retired) is none }
-
-  var placed = firmware.lay_out(marked(bad, firmware.chip))
-  for at, block in retired {
-    invariant firmware.is_placed_by(placed) and placed == layout_after(firmware, bad, retired[..at])
-    invariant placed.is_bad == marks(bad + retired[..at], firmware.chip)
-
-    if placed.is_bad[block] { continue }
-    if not tasks.yield_now() { fail listener.EndReason.aborted }
-    placed = firmware.revise(placed, block)
-  }
-
-  placed
 }
 
 // The listener calls this whenever a connection ends, unless handle_connection returned normally.
