@@ -9,6 +9,7 @@ import ./manifest { InvalidImage, Manifest, Name, Section }
 import ./packing
 import ./planner { Misfit }
 import ./slots { Quota }
+import ./verdict
 
 // The pages of one block. The last block of a piece may have fewer than would fit.
 pub type Pages = Frozen<List<List<u8>>>
@@ -163,7 +164,9 @@ pub fn Image.new(manifest: Manifest) -> Image fails InvalidImage {
 
   image = Image { chip: manifest.chip, pieces, quotas }
   _ = image.lay_out(List.filled(image.chip.blocks, false)) catch misfit {
-    fail InvalidImage { reason: "the image doesn't fit a perfect chip: {image.explain(misfit)}" }
+    fail InvalidImage {
+      reason: "the image doesn't fit a perfect chip: {verdict.explain(image, misfit)}",
+    }
   }
 
   image
@@ -237,7 +240,7 @@ pub spec fn Image.all_needs(self) -> [Need] {
     + [Need { content: table_blocks(@pieces, @quotas, @chip), is_unbroken: true, is_table: true }]
 }
 
-fn Image.needs(self) -> List<Need> {
+pub fn Image.needs(self) -> List<Need> {
   claim result == @all_needs()
 
   content = @chip.blocks_for(layout_table.full_size(@pieces, @quotas))
@@ -425,29 +428,6 @@ pub fn Image.revise(self, before: Placement, failed: Block) -> Placement fails M
   }
 }
 
-// Returns the end of a bootable board's log line, which is empty if it has every copy.
-pub fn Image.describe_shortfalls(self, placed: Placement) -> LogLine {
-  proved require @is_placed_by(placed)
-  claim never panics
-
-  // A section's last copy has the highest number.
-  var counts = List<u8>.filled(@quotas.size, 0)
-  for at, piece in @pieces {
-    if piece.role is :slot(quota) and placed.copy_numbers[at] is some(number) {
-      counts[quota] = number
-    }
-  }
-
-  var line: LogLine = "", lead: LogLine = ", with"
-  for at, quota in @quotas {
-    if counts[at] == quota.copies { continue }
-    line.add("{lead} {counts[at]} of {quota.copies} copies of {quota.name}")
-    lead = ","
-  }
-
-  line
-}
-
 // The misfit names only this image's pieces and its table.
 pub spec fn Image.can_explain(self, misfit: Misfit) -> Bool {
   match misfit {
@@ -455,51 +435,5 @@ pub spec fn Image.can_explain(self, misfit: Misfit) -> Bool {
     :too_few_blocks(needed, good) => needed > good >= 0
     :fixed_block(piece, _, _) | :no_run(piece, _) => piece <= @pieces.size
     :crowded_runs(pieces) => every piece in pieces { piece <= @pieces.size }
-  }
-}
-
-pub fn Image.explain(self, misfit: Misfit) -> Text {
-  proved require @can_explain(misfit)
-  claim never panics
-
-  match misfit {
-    :too_few_slots(at, good) => {
-      quota = @quotas[at]
-      "{quota.name} needs {quota.min_copies} of its {quota.slots} slots, and can use {good}"
-    }
-    :too_few_blocks(needed, good) => {
-      // The planner counts every block of a slot as both needed and good.
-      in_slots = @pieces.sum(piece => if piece.role is :slot(_) { piece.need.size() } else { 0 })
-      which = if @quotas.is_empty() { "good blocks" } else { "good blocks outside its slots" }
-      "the image needs {needed - in_slots} {which}, and the chip has {good - in_slots}"
-    }
-    :fixed_block(piece, block, obstacle) => {
-      why = match obstacle {
-        :bad => "is bad"
-        :taken => "another fixed section needs too"
-        :missing => "is past the end of the chip"
-      }
-
-      "{@title(piece)} needs block {block}, which {why}"
-    }
-    :no_run(piece, longest) => {
-      length = @needs()[piece].size()
-      "{@title(piece)} needs {length} blocks in a row, and the longest free run has {longest}"
-    }
-    :crowded_runs(pieces) => {
-      titles = pieces.map(piece => @title(piece)).join(", ")
-      "the free runs can't hold all of these unbroken: {titles}"
-    }
-  }
-}
-
-fn Image.title(self, at: Size) -> Text {
-  if at == @pieces.size { return "the layout table" }
-  piece = @pieces[at]
-  has_twin = @pieces.count(other => other.name == piece.name) > 1
-  if has_twin and piece.role is :numbered(number) {
-    "{piece.name} copy {number}"
-  } else {
-    piece.name
   }
 }

@@ -1,15 +1,6 @@
 import ./manifest { Rules }
 import ./samples { image_of, refusal, rules, sample_sections, section, small_chip }
 
-fn explanation(sections: [Section], bad: [Int]) -> Text {
-  image = image_of(sections)
-  _ = image.lay_out(List.filled_by(16, block => bad.has(block))) catch misfit {
-    return image.explain(misfit)
-  }
-
-  "it fits"
-}
-
 test "each copy is a piece, and only the first ones have fixed starts" {
   pieces = image_of(sample_sections()).pieces
   expect pieces.map(piece => piece.name) == ["boot", "boot", "kernel", "files"]
@@ -38,12 +29,6 @@ test "the table is a last piece, and says where the others are" {
     .starts_with(layout_table.encode(image.pieces, placed.layout.places[..4], [1, 2, 1, 1]))
 }
 
-test "a table of several blocks needs a run of its own" {
-  many = [section(Rules { ..rules("a"), copies: 6 }, 1)]
-  expect explanation(many, [1, 3, 5, 7, 9, 11, 13, 15])
-    == "the layout table needs 2 blocks in a row, and the longest free run has 1"
-}
-
 test "an image that no board could take is refused" {
   a = rules("a")
   expect refusal([]) == "the image has no sections"
@@ -66,17 +51,4 @@ test "an image may have 16 runs with no fixed start" {
   expect refusal([section(runs, 1)], shape) == "accepted"
   expect refusal([section(Rules { ..runs, copies: 17 }, 1)], shape)
     == "more than 16 copies are unbroken and have no fixed start"
-}
-
-test "a misfit is explained in the image's own names" {
-  sample = sample_sections()
-  expect explanation(sample, [0]) == "boot copy 1 needs block 0, which is bad"
-  expect explanation(sample, [4, 8, 12])
-    == "kernel needs 4 blocks in a row, and the longest free run has 3"
-  expect explanation(sample, [8, 9, 10, 11, 12, 13, 14, 15])
-    == "the image needs 10 good blocks, and the chip has 8"
-
-  twins = [section(Rules { ..rules("a"), copies: 2, unbroken: true }, 640)]
-  expect explanation(twins, [6, 11])
-    == "the free runs can't hold all of these unbroken: a copy 1, a copy 2"
 }

@@ -3,7 +3,6 @@ import codec
 import ./chip { Block, BlockCount, Chip, PageCount, PageSize }
 import ./download { Command, Reply }
 import ./manifest { Name }
-import ./planner { Misfit }
 
 // This is room for a list of every block, and for the largest page.
 pub const max_line_size = 128 << 10
@@ -83,12 +82,4 @@ pub fn command_line(command: Command) -> Text {
     :retire(block) => "RETIRE {block}\n"
     :commit(block) => "COMMIT {block}\n"
   }
-}
-
-pub table misfit_code(misfit: Misfit) -> Str {
-  :too_few_slots(_, _)  => "too-few-slots"
-  :too_few_blocks(_, _) => "too-few-blocks"
-  :fixed_block(_, _, _) => "fixed-block"
-  :no_run(_, _)         => "no-run"
-  :crowded_runs(_)      => "crowded-runs"
 }

@@ -9,6 +9,7 @@ import ./ledger { Watch }
 import ./planner { Misfit }
 import ./protocol { Violation, max_line_size }
 import ./roster { Arrival }
+import ./verdict
 
 type Outcome =
   | bootable(shortfalls: LogLine)
@@ -48,7 +49,8 @@ fn serve_board(edit connection: Connection, firmware: Image, arrival: Arrival) {
   hello = protocol.read_hello(connection.read_line(max_line_size))
   var outcome = flash(edit connection, firmware, arrival, hello.serial, hello.chip) catch e {
     match e {
-      Misfit(misfit) => Outcome.rejected(protocol.misfit_code(misfit), firmware.explain(misfit))
+      Misfit(misfit) =>
+        Outcome.rejected(verdict.misfit_code(misfit), verdict.explain(firmware, misfit))
       Violation(violation) => Outcome.unfinished(violation)
       listener.EndReason(reason) => {
         Log.line("board {hello.serial} is unfinished: {reason}")
@@ -192,7 +194,7 @@ fn flash(
     progress.heed(watch.pending())
   }
 
-  :bootable(firmware.describe_shortfalls(progress.placed))
+  :bootable(verdict.describe_shortfalls(firmware, progress.placed))
 }
 
 // A board that's about to be rejected still records its other failures.

@@ -1,0 +1,86 @@
+// The words of a board's verdict, for its last line and for the log.
+import ./image { Image, Placement }
+import ./planner { Misfit }
+
+// Returns the end of a bootable board's log line, which is empty if it has every copy.
+pub fn describe_shortfalls(firmware: Image, placed: Placement) -> LogLine {
+  proved require firmware.is_placed_by(placed)
+  claim never panics
+
+  // A section's last copy has the highest number.
+  var counts = List<u8>.filled(firmware.quotas.size, 0)
+  for at, piece in firmware.pieces {
+    if piece.role is :slot(quota) and placed.copy_numbers[at] is some(number) {
+      counts[quota] = number
+    }
+  }
+
+  var line: LogLine = "", lead: LogLine = ", with"
+  for at, quota in firmware.quotas {
+    if counts[at] == quota.copies { continue }
+    line.add("{lead} {counts[at]} of {quota.copies} copies of {quota.name}")
+    lead = ","
+  }
+
+  line
+}
+
+pub table misfit_code(misfit: Misfit) -> Str {
+  :too_few_slots(_, _)  => "too-few-slots"
+  :too_few_blocks(_, _) => "too-few-blocks"
+  :fixed_block(_, _, _) => "fixed-block"
+  :no_run(_, _)         => "no-run"
+  :crowded_runs(_)      => "crowded-runs"
+}
+
+pub fn explain(firmware: Image, misfit: Misfit) -> Text {
+  proved require firmware.can_explain(misfit)
+  claim never panics
+
+  match misfit {
+    :too_few_slots(at, good) => {
+      quota = firmware.quotas[at]
+      "{quota.name} needs {quota.min_copies} of its {quota.slots} slots, and can use {good}"
+    }
+    :too_few_blocks(needed, good) => {
+      // The planner counts every block of a slot as both needed and good.
+      in_slots =
+        firmware.pieces.sum(piece => if piece.role is :slot(_) { piece.need.size() } else { 0 })
+      which = if firmware.quotas.is_empty() {
+        "good blocks"
+      } else {
+        "good blocks outside its slots"
+      }
+
+      "the image needs {needed - in_slots} {which}, and the chip has {good - in_slots}"
+    }
+    :fixed_block(piece, block, obstacle) => {
+      why = match obstacle {
+        :bad => "is bad"
+        :taken => "another fixed section needs too"
+        :missing => "is past the end of the chip"
+      }
+
+      "{title(firmware, piece)} needs block {block}, which {why}"
+    }
+    :no_run(piece, longest) => {
+      length = firmware.needs()[piece].size()
+      "{title(firmware, piece)} needs {length} blocks in a row, and the longest free run has {longest}"
+    }
+    :crowded_runs(pieces) => {
+      titles = pieces.map(piece => title(firmware, piece)).join(", ")
+      "the free runs can't hold all of these unbroken: {titles}"
+    }
+  }
+}
+
+fn title(firmware: Image, at: Size) -> Text {
+  if at == firmware.pieces.size { return "the layout table" }
+  piece = firmware.pieces[at]
+  has_twin = firmware.pieces.count(other => other.name == piece.name) > 1
+  if has_twin and piece.role is :numbered(number) {
+    "{piece.name} copy {number}"
+  } else {
+    piece.name
+  }
+}
