@@ -165,7 +165,7 @@ pub fn Image.new(manifest: Manifest) -> Image fails InvalidImage {
   image = Image { chip: manifest.chip, pieces, quotas }
   _ = image.lay_out(List.filled(image.chip.blocks, false)) catch misfit {
     fail InvalidImage {
-      reason: "the image doesn't fit a perfect chip: {verdict.explain(image, misfit)}",
+      reason: "the image doesn't fit a perfect chip: {verdict.explain_misfit(image, misfit)}",
     }
   }
 

@@ -9,12 +9,9 @@ import ./ledger { Watch }
 import ./planner { Misfit }
 import ./protocol { Violation, max_line_size }
 import ./roster { Arrival }
-import ./verdict
+import ./verdict { Rejection }
 
-type Outcome =
-  | bootable(shortfalls: LogLine)
-  | rejected(code: Text, explanation: Text)
-  | unfinished(Violation)
+type Outcome = bootable(shortfalls: LogLine) | rejected(Rejection) | unfinished(Violation)
 
 pub fn handle_connection(edit connection: Connection, firmware: Image, arrival: Arrival) {
   claim never panics
@@ -47,10 +44,11 @@ fn serve_board(edit connection: Connection, firmware: Image, arrival: Arrival) {
 
   connection.mark_idle()  // A shutdown doesn't wait for a board that hasn't begun.
   hello = protocol.read_hello(connection.read_line(max_line_size))
-  var outcome = flash(edit connection, firmware, arrival, hello.serial, hello.chip) catch e {
+  var outcome = {
+    Outcome.bootable(flash(edit connection, firmware, arrival, hello.serial, hello.chip))
+  } catch e {
     match e {
-      Misfit(misfit) =>
-        Outcome.rejected(verdict.misfit_code(misfit), verdict.explain(firmware, misfit))
+      Rejection(rejection) => Outcome.rejected(rejection)
       Violation(violation) => Outcome.unfinished(violation)
       listener.EndReason(reason) => {
         Log.line("board {hello.serial} is unfinished: {reason}")
@@ -65,9 +63,10 @@ fn serve_board(edit connection: Connection, firmware: Image, arrival: Arrival) {
       Log.line("board {hello.serial} is bootable{shortfalls}")
       connection.send("DONE\n")
     }
-    :rejected(code, explanation) => {
+    :rejected(rejection) => {
+      explanation = verdict.explain(firmware, rejection)
       Log.line("board {hello.serial} is rejected: {explanation}")
-      connection.send("REJECTED {code} {explanation}\n")
+      connection.send("REJECTED {verdict.code(rejection)} {explanation}\n")
     }
     :unfinished(violation) => {
       Log.line("board {hello.serial} is unfinished: {violation.reason}")
@@ -76,17 +75,20 @@ fn serve_board(edit connection: Connection, firmware: Image, arrival: Arrival) {
   }
 }
 
+// Reads the rest of the greeting and runs the download. Once the board is bootable, this returns
+// what the log should say of any copies that it lacks.
 fn flash(
   edit connection: Connection,
   firmware: Image,
   arrival: Arrival,
   serial: Str,
   reported: Chip?,
-) -> Outcome {
+) -> LogLine {
   claim never panics
-  claim if fails Misfit(misfit) { firmware.can_explain(misfit) }
-  claim if succeeds and result is :rejected(_, _) { reported != firmware.chip }
-  claim if succeeds and result is :bootable(_) { last Download.command returned none }
+  claim if succeeds { last Download.command returned none }
+
+  claim if fails Rejection(:wrong_chip) { reported != firmware.chip }
+  claim if fails Rejection(:no_layout(misfit)) { firmware.can_explain(misfit) }
 
   // The board's older connections are replaced by a whole greeting for the right chip, and by
   // nothing less. That comes before the planning, which may reject it.
@@ -158,16 +160,18 @@ fn flash(
   }
 
   shape = firmware.chip
-  if reported != shape {
-    return :rejected("wrong-chip", "the image is for {shape.describe()}")
-  }
+  if reported != shape { fail Rejection.wrong_chip }
 
   watch = Watch(serial)
   bad = protocol.read_blocks("BAD", connection.read_line(max_line_size), shape)
   retired = protocol.read_blocks("RETIRED", connection.read_line(max_line_size), shape)
   arrival.greet(serial)
   watch.settle(bad + retired)
-  var progress = Download(firmware, history.latest_layout(firmware, bad, retired))
+  latest = history.latest_layout(firmware, bad, retired) catch Misfit(misfit) {
+    fail Rejection.no_layout(misfit)
+  }
+
+  var progress = Download(firmware, latest)
   while progress.command() is some(command) {
     invariant progress.firmware == firmware
 
@@ -181,7 +185,7 @@ fn flash(
         WrongReply(_) => fail wrong_reply()
         Misfit(misfit) => {
           retire_the_rest(edit connection, arrival, serial, watch, progress.placed, shape)
-          fail misfit
+          fail Rejection.no_layout(misfit)
         }
       }
     }
@@ -194,7 +198,7 @@ fn flash(
     progress.heed(watch.pending())
   }
 
-  :bootable(verdict.describe_shortfalls(firmware, progress.placed))
+  verdict.describe_shortfalls(firmware, progress.placed)
 }
 
 // A board that's about to be rejected still records its other failures.

@@ -25,15 +25,29 @@ pub fn describe_shortfalls(firmware: Image, placed: Placement) -> LogLine {
   line
 }
 
-pub table misfit_code(misfit: Misfit) -> Str {
-  :too_few_slots(_, _)  => "too-few-slots"
-  :too_few_blocks(_, _) => "too-few-blocks"
-  :fixed_block(_, _, _) => "fixed-block"
-  :no_run(_, _)         => "no-run"
-  :crowded_runs(_)      => "crowded-runs"
+// Why the image can't go on a board.
+pub type Rejection = wrong_chip | no_layout(Misfit)
+
+pub table code(rejection: Rejection) -> Str {
+  :wrong_chip                       => "wrong-chip"
+  :no_layout(:too_few_slots(_, _))  => "too-few-slots"
+  :no_layout(:too_few_blocks(_, _)) => "too-few-blocks"
+  :no_layout(:fixed_block(_, _, _)) => "fixed-block"
+  :no_layout(:no_run(_, _))         => "no-run"
+  :no_layout(:crowded_runs(_))      => "crowded-runs"
 }
 
-pub fn explain(firmware: Image, misfit: Misfit) -> Text {
+pub fn explain(firmware: Image, rejection: Rejection) -> Text {
+  proved require if rejection is :no_layout(misfit) { firmware.can_explain(misfit) }
+  claim never panics
+
+  match rejection {
+    :wrong_chip => "the image is for {firmware.chip.describe()}"
+    :no_layout(misfit) => explain_misfit(firmware, misfit)
+  }
+}
+
+pub fn explain_misfit(firmware: Image, misfit: Misfit) -> Text {
   proved require firmware.can_explain(misfit)
   claim never panics
 
