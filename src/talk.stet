@@ -87,6 +87,7 @@ fn flash(
   claim never panics
   claim if succeeds { last Download.command returned none }
 
+  // A rejection is for the wrong chip only if it is, and names only pieces of this image.
   claim if fails Rejection(:wrong_chip) { reported != firmware.chip }
   claim if fails Rejection(:no_layout(misfit)) { firmware.can_explain(misfit) }
 
@@ -171,6 +172,7 @@ fn flash(
     fail Rejection.no_layout(misfit)
   }
 
+  caller = Caller { serial, chip: shape, arrival, watch }
   var progress = Download(firmware, latest)
   while progress.command() is some(command) {
     invariant progress.firmware == firmware
@@ -178,13 +180,12 @@ fn flash(
     // A board that keeps answering gets to the end.
     decreases (progress.good_blocks(), progress.phases_left(), progress.steps_left())
 
-    reply = ask(edit connection, arrival, serial, command, shape)
-    if command is :retire(block) and reply is :ok { watch.settle([block]) }
+    reply = caller.ask(edit connection, command)
     progress.answer(reply) catch e {
       match e {
         WrongReply(_) => fail wrong_reply()
         Misfit(misfit) => {
-          retire_the_rest(edit connection, arrival, serial, watch, progress.placed, shape)
+          caller.retire_the_rest(edit connection, progress.placed)
           fail Rejection.no_layout(misfit)
         }
       }
@@ -201,33 +202,24 @@ fn flash(
   verdict.describe_shortfalls(firmware, progress.placed)
 }
 
-// A board that's about to be rejected still records its other failures.
-fn retire_the_rest(
-  edit connection: Connection,
-  arrival: Arrival,
-  serial: Str,
-  watch: Watch,
-  placed: Placement,
-  shape: Chip,
-) {
-  for block in watch.pending() {
-    if placed.is_bad.get(block) != false { continue }
-    reply = ask(edit connection, arrival, serial, :retire(block), shape)
-    if reply is not :ok { fail wrong_reply() }
-    watch.settle([block])
-  }
+// The board at the other end of a connection, once it has greeted.
+type Caller { serial: Str, chip: Chip, arrival: read Arrival, watch: read Watch }
+
+// Sends a command and returns the reply. The ledger is told of a RETIRE that the board confirms.
+fn Caller.ask(self, edit connection: Connection, command: Command) -> Reply {
+  if @arrival.is_replaced(@serial) { fail connected_again() }
+  connection.send(protocol.command_line(command))
+  reply = protocol.read_reply(connection.read_line(max_line_size), @chip)
+  if command is :retire(block) and reply is :ok { @watch.settle([block]) }
+  reply
 }
 
-fn ask(
-  edit connection: Connection,
-  arrival: Arrival,
-  serial: Str,
-  command: Command,
-  shape: Chip,
-) -> Reply {
-  if arrival.is_replaced(serial) { fail connected_again() }
-  connection.send(protocol.command_line(command))
-  protocol.read_reply(connection.read_line(max_line_size), shape)
+// A board that's about to be rejected still records its other failures.
+fn Caller.retire_the_rest(self, edit connection: Connection, placed: Placement) {
+  for block in @watch.pending() {
+    if placed.is_bad.get(block) != false { continue }
+    if @ask(edit connection, :retire(block)) is not :ok { fail wrong_reply() }
+  }
 }
 
 fn connected_again() -> Violation { Violation { reason: "the board has connected again" } }
