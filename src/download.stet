@@ -37,7 +37,7 @@ pub type Download {
   claim @jobs.size > 0 and covers(@jobs, @placed.layout.places)
   claim is_first_unfinished(@jobs, @current) and are_good(@jobs, @placed.is_bad)
   claim @firmware.is_placed_by(@placed) and carry_image(@jobs, @firmware, @placed)
-  claim planner.is_plannable(@placed.layout.needs, @placed.layout.is_bad)
+  claim planner.is_plannable(@placed.layout.needs, @placed.layout.is_avoided)
   claim if @phase is :retiring(block) | :recalling(block) { @placed.is_bad.get(block) == false }
 
 // Each piece's jobs are for its blocks, from the first.

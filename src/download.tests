@@ -299,7 +299,7 @@ fn Bench.expect_not_sent_yet(self, block: Int, page: Int) {
 
 // The sections that didn't have the failed block stay where they are, if any layout allows that.
 fn expect_sections_stay(before: Layout, after: Layout, failed: Block) {
-  var is_used = copy after.is_bad, movable = List<layout.Need>(), have_stayed = true
+  var is_used = copy after.is_avoided, movable = List<layout.Need>(), have_stayed = true
   for piece, blocks in before.places {
     if blocks.has(failed) or piece == before.places.size - 1 {
       movable.push(before.needs[piece])

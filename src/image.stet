@@ -33,15 +33,15 @@ pub type Image {
   pub readonly quotas: List<Quota>,  // one for each section with slots
 }
   claim every piece in @pieces { piece.blocks.size == piece.need.content }
-  claim every piece in @pieces { fit(piece.blocks, @chip) }
+  claim every piece in @pieces { pages_fit_in_blocks(piece.blocks, @chip) }
   claim @pieces.count(piece => planner.is_movable_run(piece.need)) <= max_movable_runs
   claim 1 <= table_blocks(@pieces, @quotas, @chip) <= @chip.blocks and @pieces.size < 1 << 40
   claim slots.are_slots_sound(@pieces, @quotas, @chip.blocks)
 
 // How an image lies on one board.
 pub data Placement {
-  is_bad: List<Bool>,
-  layout: Layout,  // It gives each slot its blocks, and takes them as good even if they aren't.
+  is_bad: List<Bool>,  // all of the board's bad blocks
+  layout: Layout,  // It avoids those outside the slots, and gives each slot its blocks regardless.
   copy_numbers: List<u8?>,  // which copy each piece holds, if any
 }
 
@@ -102,14 +102,14 @@ spec fn are_pieces(pieces: [Piece], quotas: [Quota], sections: [Section], shape:
 pub spec fn holds(blocks: [Pages], bytes: [u8], shape: Chip) -> Bool {
   block_size = shape.pages_per_block * shape.page_size
   (blocks.size - 1) * block_size < bytes.size <= blocks.size * block_size
-    and fit(blocks, shape)
+    and pages_fit_in_blocks(blocks, shape)
     and every at, pages in blocks {
       end = min((at + 1) * block_size, bytes.size)
       is_paged(pages.value, bytes[at * block_size..end], shape.page_size)
     }
 }
 
-pub spec fn fit(blocks: [Pages], shape: Chip) -> Bool {
+pub spec fn pages_fit_in_blocks(blocks: [Pages], shape: Chip) -> Bool {
   every pages in blocks { pages.value.size <= shape.pages_per_block }
 }
 
@@ -250,7 +250,7 @@ pub fn Image.needs(self) -> List<Need> {
 pub spec fn Image.is_placed_by(self, placed: Placement) -> Bool {
   placed.layout.needs == @all_needs()
     and placed.is_bad.size == @chip.blocks
-    and placed.layout.is_bad == slots.outside_slots(@pieces, placed.is_bad)
+    and placed.layout.is_avoided == slots.outside_slots(@pieces, placed.is_bad)
     and placed.copy_numbers.size == @pieces.size
     and slots.are_numbered(@pieces, @quotas, placed.is_bad, placed.copy_numbers)
     and slots.has_enough_slots(@pieces, @quotas, placed.is_bad)
@@ -334,7 +334,8 @@ pub spec fn Image.is_table(self, blocks: [Pages], placed: Placement) -> Bool {
 pub fn Image.contents(self, placed: Placement) -> List<List<Pages>> {
   proved require @is_placed_by(placed)
   claim never panics
-  claim result.size == @pieces.size + 1 and every blocks in result { fit(blocks, @chip) }
+  claim result.size == @pieces.size + 1
+    and every blocks in result { pages_fit_in_blocks(blocks, @chip) }
   claim @is_table(result[@pieces.size], placed)
   claim every at, piece in @pieces {
     piece.is_filled_by(result[at], placed.copy_numbers[at], placed.is_bad)
@@ -346,7 +347,7 @@ pub fn Image.contents(self, placed: Placement) -> List<List<Pages>> {
   }
 
   places = placed.layout.places
-  proof planner.layout_has_room(placed.layout.needs, placed.layout.is_bad, places)
+  proof planner.layout_has_room(placed.layout.needs, placed.layout.is_avoided, places)
   proof slots.table_fits(@pieces, @quotas, placed.is_bad, placed.copy_numbers)
   proof copies_avoid_bad_blocks(self, placed)
   proof no_copy_is_missing(self, placed)

@@ -14,15 +14,16 @@ pub data Need {
 pub fn Need.size(self) -> Size { @content + @spares }
 
 // `places` has the blocks of each piece: those for its content, in order, and then its spares.
-// `is_bad` has an item for each block of the chip.
+// `is_avoided` has an item for each block of the chip, and marks those that the planner was given
+// as bad. A board's bad blocks inside slots aren't among them, since a slot keeps its place.
 pub type Layout {
   pub readonly needs: List<Need>,
-  pub readonly is_bad: List<Bool>,
+  pub readonly is_avoided: List<Bool>,
   pub readonly places: List<List<Block>>,
 }
   claim @places.size == @needs.size
   claim every piece, blocks in @places { meets(@needs[piece], blocks) }
-  claim every blocks in @places { avoids(@is_bad, blocks) }
+  claim every blocks in @places { avoids(@is_avoided, blocks) }
   claim shares_no_block(@places)
 
 pub spec fn meets(need: Need, blocks: [Block]) -> Bool {
@@ -66,7 +67,7 @@ pub fn Layout.checked(
   claim never panics
   claim (result is not none) == is_layout(needs, is_bad, places)
   claim if result is some(layout) {
-    layout.needs == needs and layout.is_bad == is_bad and layout.places == places
+    layout.needs == needs and layout.is_avoided == is_bad and layout.places == places
   }
 
   if places.size != needs.size { return none }
@@ -76,7 +77,7 @@ pub fn Layout.checked(
   }
 
   if not are_apart(places, is_bad.size) { return none }
-  Layout { needs, is_bad, places }
+  Layout { needs, is_avoided: is_bad, places }
 }
 
 fn is_met(need: Need, blocks: [Block]) -> Bool {

@@ -80,7 +80,7 @@ pub fn lay_out(needs: [Need], is_bad: [Bool]) -> Layout fails Misfit {
   proved require is_plannable(needs, is_bad)
   claim never panics
   claim terminates
-  claim if succeeds { result.needs == needs and result.is_bad == is_bad }
+  claim if succeeds { result.needs == needs and result.is_avoided == is_bad }
   claim if fails misfit {
     has_no_layout(needs, is_bad) and is_true(misfit, needs, is_bad)
   }
@@ -90,16 +90,19 @@ pub fn lay_out(needs: [Need], is_bad: [Bool]) -> Layout fails Misfit {
 
 // Returns a layout without the block that failed. Other pieces move only to make room for a run.
 pub fn revise(before: Layout, failed: Block) -> Layout fails Misfit {
-  proved require is_plannable(before.needs, before.is_bad) and failed < before.is_bad.size
+  proved require is_plannable(before.needs, before.is_avoided) and failed < before.is_avoided.size
   claim never panics
   claim terminates
-  spec now_bad = before.is_bad.with_item_at(failed, true)
-  claim if succeeds { result.needs == before.needs and result.is_bad == now_bad }
+  spec now_bad = before.is_avoided.with_item_at(failed, true)
+  claim if succeeds {
+    result.needs == before.needs and result.is_avoided == now_bad
+  }
+
   claim if fails misfit {
     has_no_layout(before.needs, now_bad) and is_true(misfit, before.needs, now_bad)
   }
 
-  var is_bad = copy before.is_bad
+  var is_bad = copy before.is_avoided
   is_bad[failed] = true
   after = plan(before.needs, is_bad, before.places)
 
@@ -123,11 +126,11 @@ fn moves_only(before: Layout, after: Layout, first: Size, second: Size) -> Bool 
 // Lays two pieces out afresh, and leaves the others where they are. Returns none if they don't fit.
 fn move_pair(before: Layout, is_bad: [Bool], first: Size, second: Size) -> Layout? {
   proved require first < before.needs.size and second < before.needs.size and first != second
-  proved require is_bad.size == before.is_bad.size <= chip.max_blocks
+  proved require is_bad.size == before.is_avoided.size <= chip.max_blocks
   proved require every piece, blocks in before.places { piece == first or avoids(is_bad, blocks) }
   claim never panics
   claim terminates
-  claim if result is some(after) { after.needs == before.needs and after.is_bad == is_bad }
+  claim if result is some(after) { after.needs == before.needs and after.is_avoided == is_bad }
 
   var is_taken = copy is_bad
   for piece, blocks in before.places {
@@ -149,7 +152,7 @@ fn plan(needs: [Need], is_bad: [Bool], previous: [List<Block>]) -> Layout fails 
   proved require is_plannable(needs, is_bad) and is_previous(previous, needs, is_bad.size)
   claim never panics
   claim terminates
-  claim if succeeds { result.needs == needs and result.is_bad == is_bad }
+  claim if succeeds { result.needs == needs and result.is_avoided == is_bad }
   claim if fails misfit {
     has_no_layout(needs, is_bad) and is_true(misfit, needs, is_bad)
   }

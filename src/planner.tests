@@ -97,7 +97,7 @@ test "a board is rejected only if nothing fits" (drawn: SmallNeeds, bad: FewBloc
 
 // Whether the failed block's piece could be placed again with all the others where they are.
 fn can_move_alone(before: Layout, piece: Size, failed: Block) -> Bool {
-  var is_used = copy before.is_bad
+  var is_used = copy before.is_avoided
   is_used[failed] = true
   for other, blocks in before.places {
     if other == piece { continue }
@@ -133,7 +133,7 @@ test "a revision is found whenever there is one, and moves no bystander needless
       return
     }
 
-    expect after.is_bad == is_bad
+    expect after.is_avoided == is_bad
     expect_few_moves(placed, after, failed)
     placed = after
   }
