@@ -1,8 +1,9 @@
 // One board's download, as a machine that never waits. `command` is what to send next, and `answer`
 // takes the board's reply to it.
 import ./chip { Block }
-import ./image { Image, Placement }
+import ./image { Image }
 import ./job { Job }
+import ./placement { Placement }
 import ./planner
 
 pub type Command =
@@ -36,7 +37,7 @@ pub type Download {
 }
   claim @jobs.size > 0 and covers(@jobs, @placed.layout.places)
   claim is_first_unfinished(@jobs, @current) and are_good(@jobs, @placed.is_bad)
-  claim @firmware.is_placed_by(@placed) and carry_image(@jobs, @firmware, @placed)
+  claim @placed.is_of(@firmware) and carry_image(@jobs, @firmware, @placed)
   claim planner.is_plannable(@placed.layout.needs, @placed.layout.is_avoided)
   claim if @phase is :retiring(block) | :recalling(block) { @placed.is_bad.get(block) == false }
 
@@ -64,13 +65,14 @@ spec fn carry_image(jobs: [List<Job>], firmware: Image, placed: Placement) -> Bo
       every each in list { each.page_count == firmware.chip.pages_per_block }
     })
     and (every number, piece in firmware.pieces {
-      piece.is_filled_by(
+      placement.is_filled(
+        piece,
         jobs[number].map(each => each.pages),
         placed.copy_numbers[number],
         placed.is_bad,
       )
     })
-    and firmware.is_table(jobs[firmware.pieces.size].map(each => each.pages), placed)
+    and placement.is_table(firmware, jobs[firmware.pieces.size].map(each => each.pages), placed)
 }
 
 spec fn is_done_before(jobs: [List<Job>], end_piece: Int, end_at: Int) -> Bool {
@@ -91,7 +93,7 @@ spec fn is_first_unfinished(jobs: [List<Job>], position: Position?) -> Bool {
 
 pub fn Download.new(firmware: Image, take placed: Placement) -> Download {
   require placed.layout.places.size == firmware.pieces.size + 1
-  proved require firmware.is_placed_by(placed)
+  proved require placed.is_of(firmware)
   claim never panics
   claim result.placed == placed and result.firmware == firmware
   claim result.command() == :withdraw
@@ -111,7 +113,7 @@ pub fn Download.new(firmware: Image, take placed: Placement) -> Download {
 }
 
 fn jobs_for(firmware: Image, placed: Placement) -> List<List<Job>> {
-  proved require firmware.is_placed_by(placed)
+  proved require placed.is_of(firmware)
   claim never panics
   claim covers(result, placed.layout.places) and carry_image(result, firmware, placed)
   claim are_good(result, placed.is_bad)
@@ -119,7 +121,7 @@ fn jobs_for(firmware: Image, placed: Placement) -> List<List<Job>> {
     every each in list { each.is_new() }
   }
 
-  contents = firmware.contents(placed)
+  contents = placement.contents(firmware, placed)
   jobs = List.filled_by(placed.layout.places.size, piece => {
     blocks = placed.layout.places[piece]
     List.filled_by(contents[piece].size, at => {
@@ -321,13 +323,13 @@ pub fn Download.answer(edit self, reply: Reply) {
   // A board is rejected only when it has retired a block, and no layout fits what's left.
   claim if fails planner.Misfit(misfit) {
     (old self).command() is some(:retire(block))
-      and @firmware.is_ruled_out(misfit, (old @placed.is_bad).with_item_at(block, true))
+      and placement.is_ruled_out(@firmware, misfit, (old @placed.is_bad).with_item_at(block, true))
   }
 
   // The layout changes only as a block is retired, so the list of those is enough to resume.
   claim if succeeds {
     if (old self).command() is some(:retire(block)) {
-      @firmware.revise(old @placed, block) returns revised and @placed == revised
+      placement.revise(@firmware, old @placed, block) returns revised and @placed == revised
     } else {
       @placed == old @placed
     }
@@ -423,7 +425,7 @@ pub fn Download.answer(edit self, reply: Reply) {
     }
     (:filling, _) => @record(reply)
     (:retiring(block), :ok) => {
-      revised = @firmware.revise(@placed, block)
+      revised = placement.revise(@firmware, @placed, block)
       @phase = :filling
       @follow(revised)
     }
@@ -593,7 +595,7 @@ fn Download.record(edit self, reply: Reply) fails WrongReply {
 // Changes to a revised layout, and keeps the progress of each block whose content is the same.
 fn Download.follow(edit self, take revised: Placement) {
   proved require @phase is :filling
-  proved require @firmware.is_placed_by(revised)
+  proved require revised.is_of(@firmware)
   proved require every block, was_bad in @placed.is_bad {
     if was_bad { revised.is_bad[block] }
   }
@@ -623,7 +625,7 @@ fn Download.follow(edit self, take revised: Placement) {
     @jobs = with_progress(fresh, @jobs)
   } else {
     // Nothing has moved, but the block that failed may be an empty slot's first.
-    proof image.copies_avoid_bad_blocks(@firmware, revised)
+    proof placement.copies_avoid_bad_blocks(@firmware, revised)
     drop_failed_slots(edit @jobs, revised.is_bad)
   }
 

@@ -3,33 +3,38 @@
 import tasks
 import server/listener
 import ./chip { Block, Chip }
-import ./image { Image, Placement }
+import ./image { Image }
+import ./placement { Placement }
 import ./planner { Misfit }
 
 // Returns the layout that the board's last connection had.
 pub fn latest_layout(firmware: Image, bad: [Block], retired: [Block]) -> Placement {
   proved require every block in bad + retired { block < firmware.chip.blocks }
   spec is_bad = marks(bad + retired, firmware.chip)
-  claim if succeeds { firmware.is_placed_by(result) and result.is_bad == is_bad }
-  claim if fails Misfit(misfit) { firmware.is_ruled_out(misfit, is_bad) }
+  claim if succeeds { result.is_of(firmware) and result.is_bad == is_bad }
+  claim if fails Misfit(misfit) { placement.is_ruled_out(firmware, misfit, is_bad) }
   claim if succeeds and layout_after(firmware, bad, retired) is some(earlier) { result == earlier }
 
   // A replay stops at the first failure that's one too many, so its reason may be out of date.
   replay(firmware, bad, retired) catch Misfit(_) {
-    firmware.lay_out(marked(bad + retired, firmware.chip))
+    placement.lay_out(firmware, marked(bad + retired, firmware.chip))
   }
 }
 
 // The layout that one unbroken download has after retiring these blocks.
 pub spec fn layout_after(firmware: Image, bad: [Block], retired: [Block]) -> Placement? {
   block = retired.last() else {
-    return if firmware.lay_out(marks(bad, firmware.chip)) returns first { first } else { none }
+    return if placement.lay_out(firmware, marks(bad, firmware.chip)) returns first {
+      first
+    } else {
+      none
+    }
   }
 
   before = try layout_after(firmware, bad, retired[..retired.size - 1])
   if before.is_bad.get(block) != false { return before }
-  if not firmware.is_placed_by(before) { return none }
-  if firmware.revise(before, block) returns revised { revised } else { none }
+  if not before.is_of(firmware) { return none }
+  if placement.revise(firmware, before, block) returns revised { revised } else { none }
 }
 
 pub spec fn marks(blocks: [Block], shape: Chip) -> [Bool] {
@@ -50,20 +55,20 @@ fn marked(blocks: [Block], shape: Chip) -> List<Bool> {
 fn replay(firmware: Image, bad: [Block], retired: [Block]) -> Placement {
   proved require every block in bad + retired { block < firmware.chip.blocks }
   claim if succeeds {
-    firmware.is_placed_by(result) and result.is_bad == marks(bad + retired, firmware.chip)
+    result.is_of(firmware) and result.is_bad == marks(bad + retired, firmware.chip)
   }
 
   claim if succeeds { result == layout_after(firmware, bad, retired) }
   claim if fails Misfit(_) { layout_after(firmware, bad, retired) is none }
 
-  var placed = firmware.lay_out(marked(bad, firmware.chip))
+  var placed = placement.lay_out(firmware, marked(bad, firmware.chip))
   for at, block in retired {
-    invariant firmware.is_placed_by(placed) and placed == layout_after(firmware, bad, retired[..at])
+    invariant placed.is_of(firmware) and placed == layout_after(firmware, bad, retired[..at])
     invariant placed.is_bad == marks(bad + retired[..at], firmware.chip)
 
     if placed.is_bad[block] { continue }
     if not tasks.yield_now() { fail listener.EndReason.aborted }
-    placed = firmware.revise(placed, block)
+    placed = placement.revise(firmware, placed, block)
   }
 
   placed

@@ -3,11 +3,12 @@
 // one more piece, after the others.
 import crc
 import ./chip { Block, Chip, PageSize }
-import ./layout { Layout, Need }
+import ./layout { Need }
 import ./layout_table
 import ./manifest { InvalidImage, Manifest, Name, Section }
 import ./packing
-import ./planner { Misfit }
+import ./placement
+import ./planner
 import ./slots { Quota }
 import ./verdict
 
@@ -37,17 +38,6 @@ pub type Image {
   claim @pieces.count(piece => planner.is_movable_run(piece.need)) <= max_movable_runs
   claim 1 <= table_blocks(@pieces, @quotas, @chip) <= @chip.blocks and @pieces.size < 1 << 40
   claim slots.are_slots_sound(@pieces, @quotas, @chip.blocks)
-
-// How an image lies on one board.
-pub data Placement {
-  is_bad: List<Bool>,  // all of the board's bad blocks
-  layout: Layout,  // It avoids those outside the slots, and gives each slot its blocks regardless.
-  copy_numbers: List<u8?>,  // which copy each piece holds, if any
-}
-
-pub fn Placement.has_same_table(self, other: Placement) -> Bool {
-  @layout.places == other.layout.places and @copy_numbers == other.copy_numbers
-}
 
 spec fn table_blocks(pieces: [Piece], quotas: [Quota], shape: Chip) -> Int {
   layout_table.full_table_size(pieces, quotas).ceil_div(shape.pages_per_block * shape.page_size)
@@ -163,7 +153,7 @@ pub fn Image.new(manifest: Manifest) -> Image fails InvalidImage {
   proof layout_table.entries_take_room(pieces, quotas)
 
   image = Image { chip: manifest.chip, pieces, quotas }
-  _ = image.lay_out(List.filled(image.chip.blocks, false)) catch misfit {
+  _ = placement.lay_out(image, List.filled(image.chip.blocks, false)) catch misfit {
     fail InvalidImage {
       reason: "the image doesn't fit a perfect chip: {verdict.explain_misfit(image, misfit)}",
     }
@@ -214,7 +204,7 @@ fn pieces_of(section: Section, quota: Size, shape: Chip) -> List<Piece> fails In
 }
 
 // Cuts bytes into blocks of whole pages. The last page is filled up as erased flash is.
-fn cut(bytes: [u8], shape: Chip) -> List<Pages> {
+pub fn cut(bytes: [u8], shape: Chip) -> List<Pages> {
   claim holds(result, bytes, shape)
 
   bytes.chunks(shape.pages_per_block * shape.page_size)
@@ -245,196 +235,4 @@ pub fn Image.needs(self) -> List<Need> {
 
   content = @chip.blocks_for(layout_table.full_size(@pieces, @quotas))
   @pieces.map(piece => piece.need) + [Need { content, is_unbroken: true, is_table: true }]
-}
-
-pub spec fn Image.is_placed_by(self, placed: Placement) -> Bool {
-  placed.layout.needs == @all_needs()
-    and placed.is_bad.size == @chip.blocks
-    and placed.layout.is_avoided == slots.outside_slots(@pieces, placed.is_bad)
-    and placed.copy_numbers.size == @pieces.size
-    and slots.are_numbered(@pieces, @quotas, placed.is_bad, placed.copy_numbers)
-    and slots.has_enough_slots(@pieces, @quotas, placed.is_bad)
-}
-
-// No piece has a block of a slot but that slot itself, and nor does the table.
-pub proof fn nothing_else_is_in_a_slot(firmware: Image, placed: Placement) {
-  require firmware.is_placed_by(placed)
-  claim every slot, piece in firmware.pieces {
-    every other, blocks in placed.layout.places {
-      every block in blocks {
-        if slots.has_block(piece, block) { other == slot }
-      }
-    }
-  }
-
-  prove every slot, piece in firmware.pieces {
-    every block: Block {
-      if slots.has_block(piece, block) and piece.need.start is some(start) {
-        placed.layout.places[slot][block - start] == block
-      }
-    }
-  }
-}
-
-// Only an empty slot may have a bad block.
-pub proof fn copies_avoid_bad_blocks(firmware: Image, placed: Placement) {
-  require firmware.is_placed_by(placed)
-  claim every piece, blocks in placed.layout.places {
-    placed.copy_numbers.get(piece) is some(none) or layout.avoids(placed.is_bad, blocks)
-  }
-
-  nothing_else_is_in_a_slot(firmware, placed)
-}
-
-// A board has every copy of a section without slots. Of one with slots, it has as many as its good
-// slots allow, up to `copies`, and never fewer than `min_copies`.
-pub proof fn no_copy_is_missing(firmware: Image, placed: Placement) {
-  require firmware.is_placed_by(placed)
-  claim every at, piece in firmware.pieces {
-    if piece.role is :numbered(number) { placed.copy_numbers[at] == number }
-  }
-
-  claim every at, quota in firmware.quotas {
-    quota.min_copies
-      <= slots.copies_held(firmware.pieces, placed.copy_numbers, at)
-      == min(slots.good_slots(firmware.pieces, at, placed.is_bad), quota.copies)
-  } by {
-    slots.good_slots_are_filled(
-      firmware.pieces, firmware.quotas, placed.is_bad, placed.copy_numbers, at,
-      firmware.pieces.size,
-    )
-  }
-}
-
-// No layout of this image avoids these bad blocks, and the misfit gives a true reason.
-pub spec fn Image.is_ruled_out(self, misfit: Misfit, is_bad: [Bool]) -> Bool {
-  claim if result { @can_explain(misfit) }
-
-  if misfit is :too_few_slots(quota, good) {
-    return slots.is_first_short(@pieces, @quotas, is_bad, quota, good)
-  }
-
-  outside = slots.outside_slots(@pieces, is_bad)
-  planner.has_no_layout(@all_needs(), outside) and planner.is_true(misfit, @all_needs(), outside)
-}
-
-// These blocks hold the table that says where `placed` has each copy.
-pub spec fn Image.is_table(self, blocks: [Pages], placed: Placement) -> Bool {
-  places = placed.layout.places
-  places.size == @pieces.size + 1
-    and holds(
-      blocks,
-      layout_table.table_bytes(@pieces, places[..@pieces.size], placed.copy_numbers),
-      @chip,
-    )
-}
-
-// Returns the pages that belong in each piece's blocks, from its first. A block has to be blank
-// after its pages, and the blocks past the end of a piece's list are left alone.
-pub fn Image.contents(self, placed: Placement) -> List<List<Pages>> {
-  proved require @is_placed_by(placed)
-  claim never panics
-  claim result.size == @pieces.size + 1
-    and every blocks in result { pages_fit_in_blocks(blocks, @chip) }
-  claim @is_table(result[@pieces.size], placed)
-  claim every at, piece in @pieces {
-    piece.is_filled_by(result[at], placed.copy_numbers[at], placed.is_bad)
-  }
-
-  claim every piece, blocks in placed.layout.places {
-    result[piece].size <= blocks.size
-      and every at in 0..result[piece].size { placed.is_bad.get(blocks[at]) == false }
-  }
-
-  places = placed.layout.places
-  proof planner.layout_has_room(placed.layout.needs, placed.layout.is_avoided, places)
-  proof slots.table_fits(@pieces, @quotas, placed.is_bad, placed.copy_numbers)
-  proof copies_avoid_bad_blocks(self, placed)
-  proof no_copy_is_missing(self, placed)
-  encoded = layout_table.encode(@pieces, places[..@pieces.size], placed.copy_numbers)
-  List.filled_by(@pieces.size, at => @pieces[at].contents(placed.copy_numbers[at], placed.is_bad))
-    + [cut(encoded, @chip)]
-}
-
-// A copy has its section's pages, and then blank spares. An empty slot has just a blank first
-// block, unless that's bad.
-pub spec fn Piece.is_filled_by(self, blocks: [Pages], copy_number: u8?, is_bad: [Bool]) -> Bool {
-  is_first_good = @need.start is some(first) and is_bad.get(first) == false
-  blocks.size == (if copy_number is none { Int(is_first_good) } else { @need.size() })
-    and every at, pages in blocks {
-      if copy_number is not none and at < @blocks.size {
-        pages == @blocks[at]
-      } else {
-        pages.value.size == 0
-      }
-    }
-}
-
-fn Piece.contents(self, copy_number: u8?, is_bad: [Bool]) -> List<Pages> {
-  proved require @blocks.size == @need.content
-  proved require if copy_number is none and @need.start is some(start) { start < is_bad.size }
-  claim never panics
-  claim @is_filled_by(result, copy_number, is_bad)
-
-  blank: Pages = Frozen.of([])
-  if copy_number is not none { return @blocks + List.filled(@need.spares, blank) }
-
-  // The ROM mustn't find older firmware, or an abandoned copy, in an empty slot.
-  if @need.start is some(first) and not is_bad[first] { [blank] } else { [] }
-}
-
-pub fn Image.lay_out(self, is_bad: [Bool]) -> Placement fails Misfit {
-  proved require is_bad.size == @chip.blocks
-  claim if succeeds { @is_placed_by(result) and result.is_bad == is_bad }
-  claim if fails misfit { @is_ruled_out(misfit, is_bad) }
-
-  copy_numbers = slots.number_copies(@pieces, @quotas, is_bad)
-  planned = planner.lay_out(@needs(), slots.bad_outside(@pieces, is_bad))
-  Placement { is_bad, copy_numbers, layout: planned }
-}
-
-// Returns a placement without the block that failed.
-pub fn Image.revise(self, before: Placement, failed: Block) -> Placement fails Misfit {
-  proved require @is_placed_by(before) and failed < @chip.blocks
-  claim never panics
-  claim terminates
-  spec now_bad = before.is_bad.with_item_at(failed, true)
-  claim if succeeds { @is_placed_by(result) and result.is_bad == now_bad }
-  claim if fails misfit { @is_ruled_out(misfit, now_bad) }
-
-  // A failure in a slot moves nothing outside the slots, and a copy leaves only a slot that fails.
-  claim if succeeds and slots.is_in_slot(@pieces, failed) { result.layout == before.layout }
-  claim if succeeds {
-    every at, piece in @pieces {
-      if before.copy_numbers[at] is not none and not slots.has_block(piece, failed) {
-        result.copy_numbers[at] is not none
-      }
-    }
-  }
-
-  var is_bad = copy before.is_bad
-  is_bad[failed] = true
-  if not @quotas.is_empty() and @pieces.any(piece => slots.has_block(piece, failed)) {
-    copy_numbers = slots.number_copies(@pieces, @quotas, is_bad)
-    return Placement { is_bad, copy_numbers, layout: copy before.layout }
-  }
-
-  proof slots.other_failures_change_nothing(
-    @pieces, @quotas, before.is_bad, before.copy_numbers, failed,
-  )
-  Placement {
-    is_bad,
-    copy_numbers: copy before.copy_numbers,
-    layout: planner.revise(before.layout, failed),
-  }
-}
-
-// The misfit names only this image's pieces and its table.
-pub spec fn Image.can_explain(self, misfit: Misfit) -> Bool {
-  match misfit {
-    :too_few_slots(quota, _) => quota < @quotas.size
-    :too_few_blocks(needed, good) => needed > good >= 0
-    :fixed_block(piece, _, _) | :no_run(piece, _) => piece <= @pieces.size
-    :crowded_runs(pieces) => every piece in pieces { piece <= @pieces.size }
-  }
 }

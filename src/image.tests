@@ -18,17 +18,6 @@ test "bytes are cut into blocks, and the last page is filled up" {
   expect blocks.map(pages => copy pages.value) == [[[1, 2], [3, 4]], [[5, 255]]]
 }
 
-test "the table is a last piece, and says where the others are" {
-  image = image_of(sample_sections())
-  placed = image.lay_out(List.filled(16, false))
-  expect placed.layout.places == [[0], [5], [1, 2, 3, 4], [6, 7, 8], [9]]
-
-  contents = image.contents(placed)
-  expect contents.map(blocks => blocks.size) == [1, 1, 4, 3, 1]
-  expect contents[4][0].value.join([])
-    .starts_with(layout_table.encode(image.pieces, placed.layout.places[..4], [1, 2, 1, 1]))
-}
-
 test "an image that no board could take is refused" {
   a = rules("a")
   expect refusal([]) == "the image has no sections"

@@ -1,4 +1,5 @@
 import ./manifest { Rules }
+import ./placement
 import ./samples { image_of, refusal, rules, section, small_chip }
 
 // Each slot has a block of content and a spare.
@@ -74,11 +75,11 @@ test "the other pieces go where they would if the slots' blocks were bad" (
     Chip { ..small_chip, blocks: 24 },
   )
   is_in_slot = List.filled_by(24, block => block is 3..=6 | 14 | 15)
-  var placed = firmware.lay_out(List.filled(24, false))
+  var placed = placement.lay_out(firmware, List.filled(24, false))
   var twin = planner.lay_out(placed.layout.needs[3..], is_in_slot)
   expect placed.layout.places[3..] == twin.places
   for failed in failures {
-    placed = firmware.revise(placed, failed) catch misfit {
+    placed = placement.revise(firmware, placed, failed) catch misfit {
       expect (misfit is :too_few_slots(_, _)) == is_in_slot[failed]
       if not is_in_slot[failed] { expect planner.revise(twin, failed) fails _ }
       return

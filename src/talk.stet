@@ -4,8 +4,9 @@ import server/listener { Connection }
 import ./chip { Chip }
 import ./download { Command, Download, Reply, WrongReply }
 import ./history
-import ./image { Image, Placement }
+import ./image { Image }
 import ./ledger { Watch }
+import ./placement { Placement }
 import ./planner { Misfit }
 import ./protocol { Violation, max_line_size }
 import ./roster { Arrival }
@@ -89,7 +90,7 @@ fn flash(
 
   // A rejection is for the wrong chip only if it is, and names only pieces of this image.
   claim if fails Rejection(:wrong_chip) { reported != firmware.chip }
-  claim if fails Rejection(:no_layout(misfit)) { firmware.can_explain(misfit) }
+  claim if fails Rejection(:no_layout(misfit)) { verdict.can_explain(firmware, misfit) }
 
   // The board's older connections are replaced by a whole greeting for the right chip, and by
   // nothing less. That comes before the planning, which may reject it.

@@ -1,10 +1,11 @@
 // The words of a board's verdict, for its last line and for the log.
-import ./image { Image, Placement }
+import ./image { Image }
+import ./placement { Placement }
 import ./planner { Misfit }
 
 // Returns the end of a bootable board's log line, which is empty if it has every copy.
 pub fn describe_shortfalls(firmware: Image, placed: Placement) -> LogLine {
-  proved require firmware.is_placed_by(placed)
+  proved require placed.is_of(firmware)
   claim never panics
 
   // A section's last copy has the highest number.
@@ -38,7 +39,7 @@ pub table code(rejection: Rejection) -> Str {
 }
 
 pub fn explain(firmware: Image, rejection: Rejection) -> Text {
-  proved require if rejection is :no_layout(misfit) { firmware.can_explain(misfit) }
+  proved require if rejection is :no_layout(misfit) { can_explain(firmware, misfit) }
   claim never panics
 
   match rejection {
@@ -47,8 +48,18 @@ pub fn explain(firmware: Image, rejection: Rejection) -> Text {
   }
 }
 
+// The misfit names only this image's pieces and its table.
+pub spec fn can_explain(firmware: Image, misfit: Misfit) -> Bool {
+  match misfit {
+    :too_few_slots(quota, _) => quota < firmware.quotas.size
+    :too_few_blocks(needed, good) => needed > good >= 0
+    :fixed_block(piece, _, _) | :no_run(piece, _) => piece <= firmware.pieces.size
+    :crowded_runs(pieces) => every piece in pieces { piece <= firmware.pieces.size }
+  }
+}
+
 pub fn explain_misfit(firmware: Image, misfit: Misfit) -> Text {
-  proved require firmware.can_explain(misfit)
+  proved require can_explain(firmware, misfit)
   claim never panics
 
   match misfit {

@@ -3,7 +3,7 @@ import ./samples { image_of, rules, sample_sections, section }
 
 fn explanation(sections: [Section], bad: [Int]) -> Text {
   firmware = image_of(sections)
-  _ = firmware.lay_out(List.filled_by(16, block => bad.has(block))) catch misfit {
+  _ = placement.lay_out(firmware, List.filled_by(16, block => bad.has(block))) catch misfit {
     return explain_misfit(firmware, misfit)
   }
 
