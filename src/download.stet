@@ -5,6 +5,9 @@ import ./image { Image }
 import ./job { Job }
 import ./placement { Placement }
 import ./planner
+import ./worklist {
+  Position, are_good, carry_image, covers, first_unfinished, is_first_unfinished, jobs_for,
+}
 
 pub type Command =
   | withdraw  // The board mustn't boot from an older table while its content is overwritten.
@@ -26,8 +29,6 @@ type Phase =
   | bootable
   | recalling(Block)  // It failed during the commit, so the table is withdrawn before it's retired.
 
-data Position { piece: Size, at: Size }
-
 pub type Download {
   pub readonly firmware: read Image,
   pub readonly placed: Placement,
@@ -40,56 +41,6 @@ pub type Download {
   claim @placed.is_of(@firmware) and carry_image(@jobs, @firmware, @placed)
   claim planner.is_plannable(@placed.layout.needs, @placed.layout.is_avoided)
   claim if @phase is :retiring(block) | :recalling(block) { @placed.is_bad.get(block) == false }
-
-// Each piece's jobs are for its blocks, from the first.
-spec fn covers(jobs: [List<Job>], places: [List<Block>]) -> Bool {
-  jobs.size == places.size
-    and (every piece, list in jobs { list.size <= places[piece].size })
-    and (every piece, list in jobs {
-      every at, each in list { each.block == places[piece][at] }
-    })
-}
-
-spec fn are_good(jobs: [List<Job>], is_bad: [Bool]) -> Bool {
-  every list in jobs {
-    every each in list { is_bad.get(each.block) == false }
-  }
-}
-
-// A piece's jobs have the pages that belong in its blocks, in order. The last jobs have the pages
-// of the table that describes `placed`.
-spec fn carry_image(jobs: [List<Job>], firmware: Image, placed: Placement) -> Bool {
-  jobs.size == firmware.pieces.size + 1
-    and placed.copy_numbers.size == firmware.pieces.size
-    and (every list in jobs {
-      every each in list { each.page_count == firmware.chip.pages_per_block }
-    })
-    and (every number, piece in firmware.pieces {
-      placement.is_filled(
-        piece,
-        jobs[number].map(each => each.pages),
-        placed.copy_numbers[number],
-        placed.is_bad,
-      )
-    })
-    and placement.is_table(firmware, jobs[firmware.pieces.size].map(each => each.pages), placed)
-}
-
-spec fn is_done_before(jobs: [List<Job>], end_piece: Int, end_at: Int) -> Bool {
-  every piece, list in jobs {
-    every at, each in list {
-      if piece < end_piece or (piece == end_piece and at < end_at) { each.is_done() }
-    }
-  }
-}
-
-spec fn is_first_unfinished(jobs: [List<Job>], position: Position?) -> Bool {
-  first = position else return is_done_before(jobs, jobs.size, 0)
-  first.piece < jobs.size
-    and first.at < jobs[first.piece].size
-    and not jobs[first.piece][first.at].is_done()
-    and is_done_before(jobs, first.piece, first.at)
-}
 
 pub fn Download.new(firmware: Image, take placed: Placement) -> Download {
   require placed.layout.places.size == firmware.pieces.size + 1
@@ -110,44 +61,6 @@ pub fn Download.new(firmware: Image, take placed: Placement) -> Download {
 
   jobs = jobs_for(firmware, placed)
   Download { firmware, placed, current: first_unfinished(jobs, 0, 0), jobs }
-}
-
-fn jobs_for(firmware: Image, placed: Placement) -> List<List<Job>> {
-  proved require placed.is_of(firmware)
-  claim never panics
-  claim covers(result, placed.layout.places) and carry_image(result, firmware, placed)
-  claim are_good(result, placed.is_bad)
-  claim every list in result {
-    every each in list { each.is_new() }
-  }
-
-  contents = placement.contents(firmware, placed)
-  jobs = List.filled_by(placed.layout.places.size, piece => {
-    blocks = placed.layout.places[piece]
-    List.filled_by(contents[piece].size, at => {
-      Job(blocks[at], firmware.chip.pages_per_block, contents[piece][at])
-    })
-  })
-
-  prove every list in jobs {
-    every each in list { each.page_count == firmware.chip.pages_per_block }
-  }
-
-  prove every piece, list in jobs { list.map(each => each.pages) == contents[piece] }
-  jobs
-}
-
-fn first_unfinished(jobs: [List<Job>], from_piece: Size, from_at: Size) -> Position? {
-  proved require is_done_before(jobs, from_piece, from_at)
-  claim is_first_unfinished(jobs, result)
-
-  for piece in from_piece..jobs.size {
-    for at in (if piece == from_piece { from_at } else { 0 })..jobs[piece].size {
-      if not jobs[piece][at].is_done() { return Position { piece, at } }
-    }
-  }
-
-  none
 }
 
 // Returns none once the board is bootable.
