@@ -1,13 +1,12 @@
 // One board's download, as a machine that never waits. `command` is what to send next, and `answer`
 // takes the board's reply to it.
+import ./carry_over
 import ./chip { Block }
 import ./image { Image }
 import ./job { Job }
 import ./placement { Placement }
 import ./planner
-import ./worklist {
-  Position, are_good, carry_image, covers, first_unfinished, is_first_unfinished, jobs_for,
-}
+import ./worklist { Position, are_jobs_for, first_unfinished, is_first_unfinished, jobs_for }
 
 pub type Command =
   | withdraw  // The board mustn't boot from an older table while its content is overwritten.
@@ -36,9 +35,8 @@ pub type Download {
   jobs: List<List<Job>>,  // They're done in order, so the table is last.
   current: Position?,     // none when every job is done
 }
-  claim @jobs.size > 0 and covers(@jobs, @placed.layout.places)
-  claim is_first_unfinished(@jobs, @current) and are_good(@jobs, @placed.is_bad)
-  claim @placed.is_of(@firmware) and carry_image(@jobs, @firmware, @placed)
+  claim @placed.is_of(@firmware) and are_jobs_for(@jobs, @firmware, @placed)
+  claim @jobs.size > 0 and is_first_unfinished(@jobs, @current)
   claim planner.is_plannable(@placed.layout.needs, @placed.layout.is_avoided)
   claim if @phase is :retiring(block) | :recalling(block) { @placed.is_bad.get(block) == false }
 
@@ -86,7 +84,7 @@ pub fn Download.command(self) -> Command? {
   claim if result is some(:commit(_)) {
     every at, piece in @firmware.pieces {
       if @placed.copy_numbers[at] is none and piece.need.start is some(first) {
-        @placed.is_bad.get(first) != false or is_blanked(first, @jobs)
+        @placed.is_bad.get(first) != false or carry_over.is_blanked(first, @jobs)
       }
     }
   }
@@ -265,7 +263,7 @@ pub fn Download.answer(edit self, reply: Reply) {
   claim every piece, list in @jobs {
     every at, after in list {
       is_earned((old @jobs)[piece].get(at), after, (old self).command(), reply)
-        or is_finished_blanking(after, old @jobs)
+        or carry_over.is_finished_blanking(after, old @jobs)
     }
   }
 
@@ -275,7 +273,7 @@ pub fn Download.answer(edit self, reply: Reply) {
     }
   }
 
-  claim keeps_blanked_blocks(old @jobs, @jobs)
+  claim carry_over.keeps_blanked_blocks(old @jobs, @jobs)
 
   // If the board follows the protocol, the download stays right about what each block holds.
   claim every list in @jobs {
@@ -339,8 +337,10 @@ pub fn Download.answer(edit self, reply: Reply) {
     (:filling, _) => @record(reply)
     (:retiring(block), :ok) => {
       revised = placement.revise(@firmware, @placed, block)
+      carry_over.revise_jobs(edit @jobs, @firmware, @placed, revised)
+      @placed = revised
+      @current = first_unfinished(@jobs, 0, 0)
       @phase = :filling
-      @follow(revised)
     }
     else => fail WrongReply {}
   }
@@ -467,24 +467,6 @@ spec fn is_kept(before: Job, after: Job) -> Bool {
     })
 }
 
-// A block that has been blanked is left as it is for as long as it has to be blank.
-spec fn keeps_blanked_blocks(earlier: [List<Job>], later: [List<Job>]) -> Bool {
-  every earlier_list in earlier {
-    every before in earlier_list {
-      every list in later {
-        every after in list {
-          if before.has_no_pages()
-              and before.is_done()
-              and after.has_no_pages()
-              and after.block == before.block {
-            after == before
-          }
-        }
-      }
-    }
-  }
-}
-
 fn Download.record(edit self, reply: Reply) fails WrongReply {
   Position { piece, at } = @current else {
     if reply is not :ok { fail WrongReply {} }
@@ -503,144 +485,4 @@ fn Download.record(edit self, reply: Reply) fails WrongReply {
   }
 
   @current = first_unfinished(@jobs, piece, at)
-}
-
-// Changes to a revised layout, and keeps the progress of each block whose content is the same.
-fn Download.follow(edit self, take revised: Placement) {
-  proved require @phase is :filling
-  proved require revised.is_of(@firmware)
-  proved require every block, was_bad in @placed.is_bad {
-    if was_bad { revised.is_bad[block] }
-  }
-
-  claim never panics
-  claim @placed == revised and @phase == old @phase
-  claim if not revised.has_same_table(old @placed) {
-    every each in @jobs[@jobs.size - 1] { each.is_new() }
-  }
-
-  claim every piece, list in @jobs {
-    every at, after in list {
-      if (old @jobs)[piece].get(at) is some(before) and is_same_work(before, after) {
-        after == before or (after.is_new() and piece == @jobs.size - 1)
-      } else {
-        after.is_new() or is_finished_blanking(after, old @jobs)
-      }
-    }
-  }
-
-  claim keeps_blanked_blocks(old @jobs, @jobs)
-
-  if not revised.has_same_table(@placed) {
-    fresh = jobs_for(@firmware, revised)
-    prove every each in fresh[fresh.size - 1] { not each.has_no_pages() }
-    prove every each in @jobs[@jobs.size - 1] { not each.has_no_pages() }
-    @jobs = with_progress(fresh, @jobs)
-  } else {
-    // Nothing has moved, but the block that failed may be an empty slot's first.
-    proof placement.copies_avoid_bad_blocks(@firmware, revised)
-    drop_failed_slots(edit @jobs, revised.is_bad)
-  }
-
-  @current = first_unfinished(@jobs, 0, 0)
-  @placed = revised
-}
-
-fn drop_failed_slots(edit jobs: List<List<Job>>, is_bad: [Bool]) {
-  proved require every list in jobs {
-    every each in list { each.block < is_bad.size }
-  }
-
-  claim never panics
-  claim jobs.size == (old jobs).size
-  claim every piece, list in old jobs {
-    if list.size > 0 and is_bad[list[0].block] {
-      jobs[piece].size == 0
-    } else {
-      jobs[piece] == list
-    }
-  }
-
-  for edit list in jobs {
-    if list.first() is some(first) and is_bad[first.block] { list.clear() }
-  }
-}
-
-// Puts an earlier job in place of each fresh one that's for the same block and content. The table
-// has changed, so it starts again.
-fn with_progress(fresh: [List<Job>], earlier: [List<Job>]) -> List<List<Job>> {
-  proved require fresh.size == earlier.size > 0
-  claim never panics
-  claim result.size == fresh.size and result[fresh.size - 1] == fresh[fresh.size - 1]
-  claim every piece, list in result { list.size == fresh[piece].size }
-  claim every piece in 0..fresh.size - 1 {
-    every at, after in result[piece] {
-      next = fresh[piece][at]
-      after.block == next.block
-        and if next.has_no_pages() and is_blanked(next.block, earlier) {
-          is_finished_blanking(after, earlier)
-        } else if earlier[piece].get(at) is some(before) and is_same_work(before, next) {
-          after == before
-        } else {
-          after == next
-        }
-    }
-  }
-
-  finished = finished_blankings(earlier)
-  List.filled_by(fresh.size, piece => {
-    if piece == fresh.size - 1 { return fresh[piece] }
-    List.filled_by(fresh[piece].size, at => {
-      next = fresh[piece][at]
-      if next.is_blanking() and finished.get(next.block) is some(blanking) { return blanking }
-      if earlier[piece].get(at) is some(before) and is_same_work(before, next) {
-        before
-      } else {
-        next
-      }
-    })
-  })
-}
-
-// Takes two jobs for the same position in a piece. A slot's first block gains and loses its pages
-// as a copy comes and goes.
-fn is_same_work(before: Job, after: Job) -> Bool {
-  before.block == after.block and before.is_blanking() == after.is_blanking()
-}
-
-spec fn is_blanked(block: Block, jobs: [List<Job>]) -> Bool {
-  any list in jobs {
-    any each in list {
-      each.block == block and each.has_no_pages() and each.is_done()
-    }
-  }
-}
-
-spec fn is_finished_blanking(blanking: Job, jobs: [List<Job>]) -> Bool {
-  blanking.has_no_pages() and blanking.is_done() and any list in jobs {
-    any each in list { each == blanking }
-  }
-}
-
-// One blank block is as good as another, so these are found by their blocks and not by their
-// positions.
-fn finished_blankings(jobs: [List<Job>]) -> Map<Block, Job> {
-  claim every block, blanking in result {
-    blanking.block == block and is_finished_blanking(blanking, jobs)
-  }
-
-  claim every list in jobs {
-    every each in list {
-      if each.has_no_pages() and each.is_done() { result.has(each.block) }
-    }
-  }
-
-  var finished = Map<Block, Job>()
-  for list in jobs {
-    for each in list {
-      if each.is_blanking() and each.is_done() { finished[each.block] = each }
-    }
-  }
-
-  finished
 }

@@ -5,8 +5,14 @@ import ./image { Image }
 import ./job { Job }
 import ./placement { Placement }
 
+pub spec fn are_jobs_for(jobs: [List<Job>], firmware: Image, placed: Placement) -> Bool {
+  covers(jobs, placed.layout.places)
+    and are_good(jobs, placed.is_bad)
+    and carry_image(jobs, firmware, placed)
+}
+
 // Each piece's jobs are for its blocks, from the first.
-pub spec fn covers(jobs: [List<Job>], places: [List<Block>]) -> Bool {
+spec fn covers(jobs: [List<Job>], places: [List<Block>]) -> Bool {
   jobs.size == places.size
     and (every piece, list in jobs { list.size <= places[piece].size })
     and (every piece, list in jobs {
@@ -14,7 +20,7 @@ pub spec fn covers(jobs: [List<Job>], places: [List<Block>]) -> Bool {
     })
 }
 
-pub spec fn are_good(jobs: [List<Job>], is_bad: [Bool]) -> Bool {
+spec fn are_good(jobs: [List<Job>], is_bad: [Bool]) -> Bool {
   every list in jobs {
     every each in list { is_bad.get(each.block) == false }
   }
@@ -22,7 +28,7 @@ pub spec fn are_good(jobs: [List<Job>], is_bad: [Bool]) -> Bool {
 
 // A piece's jobs have the pages that belong in its blocks, in order. The last jobs have the pages
 // of the table that describes `placed`.
-pub spec fn carry_image(jobs: [List<Job>], firmware: Image, placed: Placement) -> Bool {
+spec fn carry_image(jobs: [List<Job>], firmware: Image, placed: Placement) -> Bool {
   jobs.size == firmware.pieces.size + 1
     and placed.copy_numbers.size == firmware.pieces.size
     and (every list in jobs {
@@ -42,8 +48,7 @@ pub spec fn carry_image(jobs: [List<Job>], firmware: Image, placed: Placement) -
 pub fn jobs_for(firmware: Image, placed: Placement) -> List<List<Job>> {
   proved require placed.is_of(firmware)
   claim never panics
-  claim covers(result, placed.layout.places) and carry_image(result, firmware, placed)
-  claim are_good(result, placed.is_bad)
+  claim are_jobs_for(result, firmware, placed)
   claim every list in result {
     every each in list { each.is_new() }
   }
