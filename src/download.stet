@@ -1,5 +1,7 @@
 // One board's download, as a machine that never waits. `command` is what to send next, and `answer`
 // takes the board's reply to it.
+part download/flash_model
+
 import ./carry_over
 import ./chip { Block }
 import ./image { Image }
@@ -114,17 +116,7 @@ pub fn Download.command(self) -> Command? {
 
   // So on the real flash, a page is written only if it and all after it in its block are blank. The
   // commit finds each block with its pages and nothing else.
-  claim every list in @jobs {
-    every each in list {
-      every flash: List<List<u8>> {
-        if @is_right_about(each, flash) {
-          (if result is some(:write(block, page, _)) and block == each.block {
-            each.is_blank_from(flash, page)
-          }) and (if result is some(:commit(_)) { each.is_held_by(flash) })
-        }
-      }
-    }
-  }
+  claim @is_safe_on_flash(result)
 
   match @phase {
     :withdrawing | :recalling(_) => :withdraw
@@ -276,37 +268,10 @@ pub fn Download.answer(edit self, reply: Reply) {
   claim carry_over.keeps_blanked_blocks(old @jobs, @jobs)
 
   // If the board follows the protocol, the download stays right about what each block holds.
-  claim every list in @jobs {
-    every after in list {
-      every flash: List<List<u8>> {
-        every next: List<List<u8>> {
-          if succeeds
-              and (old self).is_right_about_block(after.block, flash)
-              and is_obeyed((old self).command(), reply, after, flash, next) {
-            @is_right_about(after, next)
-          }
-        }
-      }
-    }
-  }
+  claim if succeeds { stays_right_about_flash(old self, reply, self) }
 
-  // The pages that an earlier connection left in a block are kept, if the rest of it is blank,
-  // unless they're those of a copy that has left its slot.
-  claim every piece, list in @jobs {
-    every at, after in list {
-      every flash: List<List<u8>> {
-        every count: Size {
-          if (old @jobs)[piece].get(at) is some(before)
-              and not after.has_no_pages()
-              and before.was_begun_in(flash, count)
-              and before.leaves_alone(count)
-              and is_read_from((old self).command(), reply, before.block, flash) {
-            after.leaves_alone(count)
-          }
-        }
-      }
-    }
-  }
+  // The pages that an earlier connection left in a block are kept.
+  claim keeps_earlier_pages(old self, reply, self)
 
   // No two jobs share a block, so the one whose page is being read is the current job.
   prove if @shows_failed_erase(reply) is not none {
@@ -388,19 +353,6 @@ pub spec fn Download.steps_left(self) -> Int {
   @jobs.sum(list => list.sum(each => each.steps_left()))
 }
 
-// `flash` is what the job's block really holds. A block that's being retired may hold anything.
-spec fn Download.is_right_about(self, each: Job, flash: [List<u8>]) -> Bool {
-  @phase == :retiring(each.block) or each.is_true_of(flash)
-}
-
-spec fn Download.is_right_about_block(self, block: Block, flash: [List<u8>]) -> Bool {
-  every list in @jobs {
-    every each in list {
-      if each.block == block { @is_right_about(each, flash) }
-    }
-  }
-}
-
 // Returns the block that's being read, if the reply has a page that should be blank and isn't.
 spec fn Download.shows_failed_erase(self, reply: Reply) -> Block? {
   if @command() is some(:read(block, page)) and reply is :data(bytes) and any list in @jobs {
@@ -409,37 +361,6 @@ spec fn Download.shows_failed_erase(self, reply: Reply) -> Block? {
     block
   } else {
     none
-  }
-}
-
-// What PROTOCOL.md lets a command do to the pages of a job's block, which go from `flash` to
-// `next`. A blanking job's erase isn't trusted, so it may leave anything.
-spec fn is_obeyed(
-  sent: Command?,
-  reply: Reply,
-  each: Job,
-  flash: [List<u8>],
-  next: [List<u8>],
-) -> Bool {
-  block = each.block
-  if reply is :failed(failed) { return failed == block or next == flash }
-  match sent {
-    some(:erase(erased)) if erased == block => {
-      each.has_no_pages() or every bytes in next { job.is_erased(bytes) }
-    }
-    some(:write(written, page, _)) if written == block => {
-      page < flash.size and reply is :data(bytes) and next == flash.with_item_at(page, bytes)
-    }
-    else => next == flash and is_read_from(sent, reply, block, flash)
-  }
-}
-
-// If the command reads a page of `block`, the bytes in the reply are those that are there.
-spec fn is_read_from(sent: Command?, reply: Reply, block: Block, flash: [List<u8>]) -> Bool {
-  if sent is some(:read(source, page)) and source == block and reply is :data(bytes) {
-    page < flash.size and flash[page] == bytes
-  } else {
-    true
   }
 }
 
