@@ -1,6 +1,6 @@
 // One board's download, as a machine that never waits. `command` is what to send next, and `answer`
-// takes the board's reply to it.
-part download/flash_model
+// takes the board's reply to it. Their claims are numbered as the rules in NOTES.md are.
+part download/flash_model, download/rules, proofs/download
 
 import ./carry_over
 import ./chip { Block }
@@ -67,15 +67,15 @@ pub fn Download.new(firmware: Image, take placed: Placement) -> Download {
 pub fn Download.command(self) -> Command? {
   claim never panics
 
-  // No bad block is touched.
+  // Rule 1. No bad block is touched.
   claim if result is some(:erase(block) | :write(block, _, _) | :commit(block)) {
     not @placed.is_bad[block]
   }
 
-  // No write carries a page that's all ff.
+  // Rule 4. No write carries a page that's all ff.
   claim if result is some(:write(_, _, bytes)) { not job.is_erased(bytes) }
 
-  // The table is committed only when every page of every block has been verified.
+  // Rule 3. The table is committed only when every page of every block has been verified.
   claim if result is some(:commit(block)) {
     block == @placed.layout.places[@placed.layout.places.size - 1][0] and every list in @jobs {
       every each in list { each.verified == each.page_count }
@@ -91,8 +91,8 @@ pub fn Download.command(self) -> Command? {
     }
   }
 
-  // A write is of its block's first page that isn't verified, and a block that's being filled isn't
-  // erased.
+  // Rule 5. A write is of its block's first page that isn't verified, and a block that's being
+  // filled isn't erased.
   claim every list in @jobs {
     every each in list {
       if result is some(:write(block, page, bytes)) and block == each.block {
@@ -114,8 +114,7 @@ pub fn Download.command(self) -> Command? {
     }
   }
 
-  // So on the real flash, a page is written only if it and all after it in its block are blank. The
-  // commit finds each block with its pages and nothing else.
+  // Rules 3 and 4, on the real flash. A write or a commit finds there what it should.
   claim @is_safe_on_flash(result)
 
   match @phase {
@@ -178,118 +177,54 @@ pub fn Download.heed(edit self, failures: [Block]) {
 
 // Fails with a Misfit if a block has failed and no layout fits what's left.
 pub fn Download.answer(edit self, reply: Reply) {
-  // A block that fails is retired next, and is bad from then on.
-  claim if succeeds and reply is :failed(block) { @command() == :retire(block) }
-  claim if succeeds
-      and (old self).command() is some(:write(block, _, sent))
-      and reply is :data(bytes) {
-    if bytes != sent { @command() == :retire(block) }
-  }
+  spec sent = (old self).command()
 
-  claim if succeeds and (old self).shows_failed_erase(reply) is some(block) {
-    @command() == :retire(block)
-  }
+  // Rule 1, bad blocks. One that fails is retired next, and is bad from then on.
+  claim if succeeds { retires_each_failure(old self, reply, self) }
+  claim if succeeds and sent is some(:retire(block)) { @placed.is_bad[block] }
+  claim keeps_bad_blocks(old self, self)
 
-  claim if succeeds and (old self).command() is some(:retire(block)) { @placed.is_bad[block] }
-  claim @placed.is_bad.size == (old @placed.is_bad).size
-  claim every block, was_bad in old @placed.is_bad {
-    if was_bad { @placed.is_bad[block] }
-  }
+  // Rule 2, the layout. A revision gives up no spare, or any other rule.
+  claim @placed.layout.needs == old @placed.layout.needs and @firmware == old @firmware
 
-  // No other block is retired, so a board isn't rejected for want of one that's good.
-  claim if succeeds and @command() is some(:retire(block)) {
-    reply == :failed(block)
-      or ((old self).command() is some(:write(written, _, sent))
-        and written == block
-        and reply != :data(sent))
-      or (old self).shows_failed_erase(reply) == block
-      or old @phase == :recalling(block)
-  }
+  // Rule 3, reading back. Nothing counts as verified until it has been, in its present place, and
+  // the download ends only with a commit that the board has confirmed.
+  claim counts_only_read_backs(old self, reply, self)
+  claim restarts_changed_table(old self, self)
+  claim if succeeds and @command() is none { sent is some(:commit(_)) and reply is :ok }
 
-  // A page that's written and read back correctly is counted, so the next write is of a later one.
-  claim if succeeds
-      and (old self).command() is some(:write(block, page, sent))
-      and reply == :data(sent) {
-    every list in @jobs {
-      every each in list {
-        if each.block == block { each.verified == page + 1 }
-      }
-    }
-  }
+  // Rules 3 and 4, on the real flash. The download stays right about what each block holds.
+  claim if succeeds { stays_right_about_flash(old self, reply, self) }
 
-  // Every reply that the protocol allows is taken, and brings the end nearer.
-  claim never panics
-  claim terminates
-  claim (fails WrongReply) == not is_allowed((old self).command(), reply, old @placed.is_bad)
-  claim if succeeds { @is_nearer_than(old self) }
+  // Rule 5, sending once. No progress is lost, whether this connection made it or an earlier one.
+  claim if succeeds { counts_good_write(old self, reply, self) }
+  claim keeps_progress(old self, self)
+  claim carry_over.keeps_blanked_blocks(old @jobs, @jobs)
+  claim keeps_earlier_pages(old self, reply, self)
 
-  // A board is rejected only when it has retired a block, and no layout fits what's left.
-  claim if fails planner.Misfit(misfit) {
-    (old self).command() is some(:retire(block))
-      and placement.is_ruled_out(@firmware, misfit, (old @placed.is_bad).with_item_at(block, true))
-  }
-
-  // The layout changes only as a block is retired, so the list of those is enough to resume.
+  // Rule 5 again. The layout changes only as a block is retired, so their list is enough to resume.
   claim if succeeds {
-    if (old self).command() is some(:retire(block)) {
+    if sent is some(:retire(block)) {
       placement.revise(@firmware, old @placed, block) returns revised and @placed == revised
     } else {
       @placed == old @placed
     }
   }
 
-  // A revision gives up no spare, or any other rule.
-  claim @placed.layout.needs == old @placed.layout.needs and @firmware == old @firmware
+  // Rule 6, a verdict. Every reply that the protocol allows is taken, and brings the end nearer.
+  claim never panics
+  claim terminates
+  claim (fails WrongReply) == not is_allowed(sent, reply, old @placed.is_bad)
+  claim if succeeds { @is_nearer_than(old self) }
 
-  // When anything moves, none of the earlier table counts as verified.
-  claim if @placed.layout.places != old @placed.layout.places
-      or @placed.copy_numbers != old @placed.copy_numbers {
-    every each in @jobs[@jobs.size - 1] { each.is_new() }
+  // Rule 6 again. A board is rejected only if no layout fits what its real failures have left.
+  claim if succeeds { retires_only_failures(old self, reply, self) }
+  claim if fails planner.Misfit(misfit) {
+    sent is some(:retire(block))
+      and placement.is_ruled_out(@firmware, misfit, (old @placed.is_bad).with_item_at(block, true))
   }
 
-  // The download ends only with a commit that the board has confirmed.
-  claim if succeeds and @command() is none {
-    (old self).command() is some(:commit(_)) and reply is :ok
-  }
-
-  claim every piece, list in @jobs {
-    every at, after in list {
-      is_earned((old @jobs)[piece].get(at), after, (old self).command(), reply)
-        or carry_over.is_finished_blanking(after, old @jobs)
-    }
-  }
-
-  claim every piece in 0..@jobs.size - 1 {
-    every at, after in @jobs[piece] {
-      if (old @jobs)[piece].get(at) is some(before) { is_kept(before, after) }
-    }
-  }
-
-  claim carry_over.keeps_blanked_blocks(old @jobs, @jobs)
-
-  // If the board follows the protocol, the download stays right about what each block holds.
-  claim if succeeds { stays_right_about_flash(old self, reply, self) }
-
-  // The pages that an earlier connection left in a block are kept.
-  claim keeps_earlier_pages(old self, reply, self)
-
-  // No two jobs share a block, so the one whose page is being read is the current job.
-  prove if @shows_failed_erase(reply) is not none {
-    @current is some(position)
-      and @command() is some(:read(_, page))
-      and reply is :data(bytes)
-      and @jobs[position.piece][position.at].is_failed_erase(page, bytes)
-  }
-
-  // Whether it's written or skipped, the page that's read back is the first that isn't verified.
-  prove if @phase is :filling and @current is some(position) {
-    current = @jobs[position.piece][position.at]
-    if current.stage is :verifying {
-      @command() is some(:read(block, page) | :write(block, page, _))
-        and block == current.block
-        and page == current.verified
-    }
-  }
+  proof replies_are_for_current_job(self, reply)
 
   match (@phase, reply) {
     (:withdrawing, :ok) => @phase = :filling
@@ -309,83 +244,6 @@ pub fn Download.answer(edit self, reply: Reply) {
     }
     else => fail WrongReply {}
   }
-}
-
-// The replies that PROTOCOL.md allows.
-spec fn is_allowed(sent: Command?, reply: Reply, is_bad: [Bool]) -> Bool {
-  command = sent else return false
-  match reply {
-    :ok => command is :withdraw | :erase(_) | :retire(_) | :commit(_)
-    :data(_) => command is :read(_, _) | :write(_, _, _)
-    :failed(block) => command is not :withdraw | :retire(_) and is_bad.get(block) == false
-  }
-}
-
-// None of these three numbers is ever negative, so a download can't get nearer forever.
-spec fn Download.is_nearer_than(self, earlier: Download) -> Bool {
-  if @good_blocks() != earlier.good_blocks() { return @good_blocks() < earlier.good_blocks() }
-  if @phases_left() != earlier.phases_left() { return @phases_left() < earlier.phases_left() }
-  @steps_left() < earlier.steps_left()
-}
-
-pub spec fn Download.good_blocks(self) -> Int {
-  claim result >= 0
-
-  @placed.is_bad.count(bad => not bad)
-}
-
-// Retiring comes last, since it goes back to filling only with one good block fewer.
-pub spec fn Download.phases_left(self) -> Int {
-  claim result >= 0
-
-  match @phase {
-    :withdrawing => 4
-    :filling => 3
-    :bootable => 2
-    :recalling(_) => 1
-    :retiring(_) => 0
-  }
-}
-
-pub spec fn Download.steps_left(self) -> Int {
-  claim result >= 0
-
-  @jobs.sum(list => list.sum(each => each.steps_left()))
-}
-
-// Returns the block that's being read, if the reply has a page that should be blank and isn't.
-spec fn Download.shows_failed_erase(self, reply: Reply) -> Block? {
-  if @command() is some(:read(block, page)) and reply is :data(bytes) and any list in @jobs {
-    any each in list { each.block == block and each.is_failed_erase(page, bytes) }
-  } {
-    block
-  } else {
-    none
-  }
-}
-
-// A page counts as verified only if it did before, in the same block, or if the board has just
-// read it back from there correctly.
-spec fn is_earned(earlier: Job?, after: Job, sent: Command?, reply: Reply) -> Bool {
-  if after.verified == 0 { return true }
-  before = earlier else return false
-  if after.block != before.block or after.pages != before.pages { return false }
-  after.verified == before.verified
-    or (after.verified == before.verified + 1
-      and sent is some(:read(block, page) | :write(block, page, _))
-      and block == before.block
-      and page == before.verified
-      and reply is :data(bytes)
-      and before.belongs(page, bytes))
-}
-
-// Once a block is being written or is done, it loses nothing for as long as its content stays.
-spec fn is_kept(before: Job, after: Job) -> Bool {
-  if after.block != before.block or after.has_no_pages() != before.has_no_pages() { return true }
-  (if before.is_done() { after == before })
-    and (if before.stage is :verifying {
-      after.stage is :verifying and after.verified >= before.verified
-    })
 }
 
 fn Download.record(edit self, reply: Reply) fails WrongReply {
