@@ -3,7 +3,7 @@ import ./chip { Block }
 import ./image { Image }
 import ./job { Job }
 import ./placement { Placement }
-import ./worklist { are_jobs_for, jobs_for }
+import ./worklist { are_good, carry_image, covers, jobs_for }
 
 // Turns the jobs for one placement into those for its revision.
 pub fn revise_jobs(
@@ -13,13 +13,16 @@ pub fn revise_jobs(
   revised: Placement,
 ) {
   proved require placed.is_of(firmware) and revised.is_of(firmware)
-  proved require are_jobs_for(jobs, firmware, placed)
+  proved require covers(jobs, placed.layout.places) and carry_image(jobs, firmware, placed)
+  proved require are_good(jobs, placed.is_bad)
   proved require every block, was_bad in placed.is_bad {
     if was_bad { revised.is_bad[block] }
   }
 
   claim never panics
-  claim are_jobs_for(jobs, firmware, revised)
+  claim covers(jobs, revised.layout.places)
+  claim are_good(jobs, revised.is_bad)
+  claim carry_image(jobs, firmware, revised)
 
   // A table that has changed starts again.
   claim if not revised.has_same_table(placed) {

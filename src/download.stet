@@ -8,7 +8,9 @@ import ./image { Image }
 import ./job { Job }
 import ./placement { Placement }
 import ./planner
-import ./worklist { Position, are_jobs_for, first_unfinished, is_first_unfinished, jobs_for }
+import ./worklist {
+  Position, are_good, carry_image, covers, first_unfinished, is_first_unfinished, jobs_for,
+}
 
 pub type Command =
   | withdraw  // The board mustn't boot from an older table while its content is overwritten.
@@ -37,8 +39,9 @@ pub type Download {
   jobs: List<List<Job>>,  // They're done in order, so the table is last.
   current: Position?,     // none when every job is done
 }
-  claim @placed.is_of(@firmware) and are_jobs_for(@jobs, @firmware, @placed)
-  claim @jobs.size > 0 and is_first_unfinished(@jobs, @current)
+  claim @jobs.size > 0 and covers(@jobs, @placed.layout.places)
+  claim is_first_unfinished(@jobs, @current) and are_good(@jobs, @placed.is_bad)
+  claim @placed.is_of(@firmware) and carry_image(@jobs, @firmware, @placed)
   claim planner.is_plannable(@placed.layout.needs, @placed.layout.is_avoided)
   claim if @phase is :retiring(block) | :recalling(block) { @placed.is_bad.get(block) == false }
 

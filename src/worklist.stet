@@ -5,14 +5,8 @@ import ./image { Image }
 import ./job { Job }
 import ./placement { Placement }
 
-pub spec fn are_jobs_for(jobs: [List<Job>], firmware: Image, placed: Placement) -> Bool {
-  covers(jobs, placed.layout.places)
-    and are_good(jobs, placed.is_bad)
-    and carry_image(jobs, firmware, placed)
-}
-
 // Each piece's jobs are for its blocks, from the first.
-spec fn covers(jobs: [List<Job>], places: [List<Block>]) -> Bool {
+pub spec fn covers(jobs: [List<Job>], places: [List<Block>]) -> Bool {
   jobs.size == places.size
     and (every piece, list in jobs { list.size <= places[piece].size })
     and (every piece, list in jobs {
@@ -20,7 +14,7 @@ spec fn covers(jobs: [List<Job>], places: [List<Block>]) -> Bool {
     })
 }
 
-spec fn are_good(jobs: [List<Job>], is_bad: [Bool]) -> Bool {
+pub spec fn are_good(jobs: [List<Job>], is_bad: [Bool]) -> Bool {
   every list in jobs {
     every each in list { is_bad.get(each.block) == false }
   }
@@ -28,7 +22,7 @@ spec fn are_good(jobs: [List<Job>], is_bad: [Bool]) -> Bool {
 
 // A piece's jobs have the pages that belong in its blocks, in order. The last jobs have the pages
 // of the table that describes `placed`.
-spec fn carry_image(jobs: [List<Job>], firmware: Image, placed: Placement) -> Bool {
+pub spec fn carry_image(jobs: [List<Job>], firmware: Image, placed: Placement) -> Bool {
   jobs.size == firmware.pieces.size + 1
     and placed.copy_numbers.size == firmware.pieces.size
     and (every list in jobs {
@@ -48,7 +42,8 @@ spec fn carry_image(jobs: [List<Job>], firmware: Image, placed: Placement) -> Bo
 pub fn jobs_for(firmware: Image, placed: Placement) -> List<List<Job>> {
   proved require placed.is_of(firmware)
   claim never panics
-  claim are_jobs_for(result, firmware, placed)
+  claim covers(result, placed.layout.places) and carry_image(result, firmware, placed)
+  claim are_good(result, placed.is_bad)
   claim every list in result {
     every each in list { each.is_new() }
   }
