@@ -32,14 +32,11 @@
 
 ### Rejections
 - A board that's rejected on its greeting is left untouched, so it may still boot older firmware. Its remembered failures stay, and only those that it has listed expire.
-- A board that's rejected after its download has begun has no committed table.
 - A rejection's reason counts every block that the board lists, even those retired after the one that was too many. But if a remembered failure is the one too many, the reason is as of that one, even if the later ones leave too few slots, and those are retired before it's given.
 
 ### Connections
 - A failure that the board hasn't confirmed or listed since the server learned of it never expires, even if an earlier greeting listed the block. Listing a block that the server doesn't remember makes it remember nothing.
 - A connection retires every failure that was remembered when its `HELLO` was read, even one that's forgotten before its turn comes.
-- A failure that arrives after `DONE` waits for the board's next download.
 - Connections are older or newer by when they opened, and not by when their greetings were read. So a late greeting on an older one gets `ERROR the board has connected again`, and its lists count for nothing on the newer.
 - An older connection stays open until its next line, or a minute's silence. Even a malformed reply there gets that `ERROR`, and the log says `unfinished` of it, whatever the newest connection has done.
-- Each new connection erases and reads every spare, and the first block of each empty slot.
 - A shutdown gives downloads 3.4 seconds, and then drops them with no verdict. Those boards can resume later.
