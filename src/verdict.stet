@@ -90,7 +90,8 @@ pub fn explain_misfit(firmware: Image, misfit: Misfit) -> Text {
     }
     :no_run(piece, longest) => {
       length = firmware.needs()[piece].size()
-      "{title(firmware, piece)} needs {length} blocks in a row, and the longest free run has {longest}"
+      name = title(firmware, piece)
+      "{name} needs {length} blocks in a row, and the longest free run has {longest}"
     }
     :crowded_runs(pieces) => {
       titles = pieces.map(piece => title(firmware, piece)).join(", ")
